@@ -1,0 +1,21 @@
+// What the operator lists: zones, hosts, services and their disks. It never changes during a run.
+
+pub type ZoneId = distinct Int
+pub type HostId = distinct Int
+pub type ServiceId = distinct Int
+
+// A disk is known by its place in its service's list, so it can't belong to two services.
+pub data DiskId { service: ServiceId, index: Int }
+
+pub data HostSpec { name: Text, zone: ZoneId, slots: Size }
+
+// A disk can attach only to a host in one of its zones.
+pub data DiskSpec { name: Text, zones: List<ZoneId> }
+
+pub data ServiceSpec { name: Text, disks: List<DiskSpec> }
+
+pub data Layout {
+  zones: Map<ZoneId, Text> = Map(),
+  hosts: Map<HostId, HostSpec> = Map(),
+  services: Map<ServiceId, ServiceSpec> = Map(),
+}

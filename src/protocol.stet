@@ -1,0 +1,34 @@
+// What the nodes say to each other. Any message may be lost, repeated or delivered very late.
+//
+// One idea makes that safe. A service's orders are ranked, a node keeps only the newest that it has
+// seen, and a reply names the order that it answers.
+import ./layout { DiskId, HostId, ServiceId }
+
+// One stay of a service on a host.
+pub data Placement {
+  service: ServiceId,
+  number: Int,  // Each of a service's placements has a higher number than the one before.
+  host: HostId,
+  boot: Int,  // It's only good until the host next loses power, which ends this boot.
+  disk_count: Size,
+}
+
+pub fn Placement.disk(self, index: Int) -> DiskId { DiskId { service: @service, index } }
+
+// A detach is forced if the host never said that it had unmounted the disk.
+pub type DiskAction = attach | detach | force_detach
+
+pub data DiskOrder { placement: Placement, action: DiskAction }
+
+// A later placement outranks an earlier one. Within a placement, detaching outranks attaching.
+pub fn DiskOrder.outranks(self, other: DiskOrder) -> Bool {
+  if @placement.number != other.placement.number {
+    return @placement.number > other.placement.number
+  }
+
+  @action != :attach and other.action == :attach
+}
+
+pub type Message =
+  | command(DiskId, DiskOrder)       // attacher to storage
+  | command_done(DiskId, DiskOrder)  // storage to attacher, naming the disk's latest command

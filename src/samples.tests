@@ -1,0 +1,16 @@
+// Values that the nodes' tests share.
+import ./layout { DiskId, HostId, ServiceId }
+import ./protocol { DiskOrder, Placement }
+
+pub const h1 = HostId(0)
+pub const h2 = HostId(1)
+pub const db = ServiceId(0)
+pub const db_data = DiskId { service: db, index: 0 }
+pub const db_log = DiskId { service: db, index: 1 }
+
+// db is placed on h1, and later on h2.
+pub const first = Placement { service: db, number: 1, host: h1, boot: 1, disk_count: 2 }
+pub const second = Placement { service: db, number: 2, host: h2, boot: 1, disk_count: 2 }
+
+pub fn attach(placement: Placement) -> DiskOrder { DiskOrder { placement, action: :attach } }
+pub fn detach(placement: Placement) -> DiskOrder { DiskOrder { placement, action: :detach } }
