@@ -29,6 +29,22 @@ pub fn DiskOrder.outranks(self, other: DiskOrder) -> Bool {
   @action != :attach and other.action == :attach
 }
 
+pub type HostAction = run | stop
+
+pub data HostOrder { placement: Placement, action: HostAction }
+
+// A later placement outranks an earlier one. Within a placement, stopping outranks running.
+pub fn HostOrder.outranks(self, other: HostOrder) -> Bool {
+  if @placement.number != other.placement.number {
+    return @placement.number > other.placement.number
+  }
+
+  @action == :stop and other.action == :run
+}
+
 pub type Message =
   | command(DiskId, DiskOrder)       // attacher to storage
   | command_done(DiskId, DiskOrder)  // storage to attacher, naming the disk's latest command
+  | order_host(HostOrder)            // scheduler to host
+  | host_done(HostOrder)             // host to scheduler
+  | heartbeat(HostId, boot: Int)     // host to scheduler

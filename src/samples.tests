@@ -1,6 +1,6 @@
 // Values that the nodes' tests share.
 import ./layout { DiskId, HostId, ServiceId }
-import ./protocol { DiskOrder, Placement }
+import ./protocol { DiskOrder, HostOrder, Placement }
 
 pub const h1 = HostId(0)
 pub const h2 = HostId(1)
@@ -14,3 +14,5 @@ pub const second = Placement { service: db, number: 2, host: h2, boot: 1, disk_c
 
 pub fn attach(placement: Placement) -> DiskOrder { DiskOrder { placement, action: :attach } }
 pub fn detach(placement: Placement) -> DiskOrder { DiskOrder { placement, action: :detach } }
+pub fn run(placement: Placement) -> HostOrder { HostOrder { placement, action: :run } }
+pub fn stop(placement: Placement) -> HostOrder { HostOrder { placement, action: :stop } }

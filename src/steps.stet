@@ -1,10 +1,17 @@
 // What the nodes record as they work. No node reads it: it's for the trace and the tests.
-import ./layout { DiskId }
-import ./protocol { DiskOrder }
+import ./layout { DiskId, HostId, ServiceId }
+import ./protocol { DiskOrder, HostOrder }
 
-pub type Step = | storage(StorageStep)
+pub type Step = storage(StorageStep) | host(HostId, HostStep)
 
 pub type StorageStep =
   | began(DiskId, DiskOrder)
   | finished(DiskId, DiskOrder)
   | refused_late(DiskId, DiskOrder)
+
+pub type HostStep =
+  | mounted(DiskId)
+  | started(ServiceId)
+  | stopped(ServiceId)
+  | unmounted(DiskId)
+  | ignored_late(HostOrder)
