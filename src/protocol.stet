@@ -15,6 +15,8 @@ pub data Placement {
 
 pub fn Placement.disk(self, index: Int) -> DiskId { DiskId { service: @service, index } }
 
+pub fn Placement.disks(self) -> List<DiskId> { List.filled_by(@disk_count, index => @disk(index)) }
+
 // A detach is forced if the host never said that it had unmounted the disk.
 pub type DiskAction = attach | detach | force_detach
 
@@ -43,6 +45,8 @@ pub fn HostOrder.outranks(self, other: HostOrder) -> Bool {
 }
 
 pub type Message =
+  | order_disks(DiskOrder)           // scheduler to attacher
+  | disks_done(DiskOrder)            // attacher to scheduler
   | command(DiskId, DiskOrder)       // attacher to storage
   | command_done(DiskId, DiskOrder)  // storage to attacher, naming the disk's latest command
   | order_host(HostOrder)            // scheduler to host

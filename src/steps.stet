@@ -2,7 +2,13 @@
 import ./layout { DiskId, HostId, ServiceId }
 import ./protocol { DiskOrder, HostOrder }
 
-pub type Step = storage(StorageStep) | host(HostId, HostStep)
+pub type Step = attacher(AttacherStep) | storage(StorageStep) | host(HostId, HostStep)
+
+pub type AttacherStep =
+  | asked(DiskId, DiskOrder)
+  | timed_out(DiskId, DiskOrder)
+  | confirmed(DiskId, DiskOrder, had_timed_out: Bool)
+  | ignored_late(DiskOrder)
 
 pub type StorageStep =
   | began(DiskId, DiskOrder)
