@@ -4,6 +4,10 @@
 // seen, and a reply names the order that it answers.
 import ./layout { DiskId, HostId, ServiceId }
 
+// Each node acts once in each tick.
+pub const tick = 1s
+pub const heartbeat_interval = 5s
+
 // One stay of a service on a host.
 pub data Placement {
   service: ServiceId,

@@ -2,7 +2,17 @@
 import ./layout { DiskId, HostId, ServiceId }
 import ./protocol { DiskOrder, HostOrder }
 
-pub type Step = attacher(AttacherStep) | storage(StorageStep) | host(HostId, HostStep)
+pub type Step =
+  | scheduler(SchedulerStep)
+  | attacher(AttacherStep)
+  | storage(StorageStep)
+  | host(HostId, HostStep)
+
+pub type SchedulerStep =
+  | host_silent(HostId)
+  | host_back(HostId)
+  | host_rebooted(HostId)
+  | host_off(HostId)
 
 pub type AttacherStep =
   | asked(DiskId, DiskOrder)

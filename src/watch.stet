@@ -1,0 +1,65 @@
+// What the scheduler has heard of each host. Silence is only a reason for suspicion. That a host
+// can't write is known only from hearing that its boot has ended.
+import ./layout { HostId }
+import ./protocol { Placement, heartbeat_interval, tick }
+import ./steps { Step }
+
+pub const silence_limit = 30s
+
+pub type Health = up | silent | off
+
+pub data Sighting { boot: Int = 1, health: Health = :up, silence: Duration = 0s }
+
+pub type Watch {
+  pub readonly hosts: Map<HostId, Sighting> = Map(),
+  since_any_message: Duration = 0s,
+}
+
+pub fn Watch.new() -> Watch { Watch {} }
+
+// At the start, each host is taken to be up and in its first boot.
+pub fn Watch.of(self, host: HostId) -> Sighting { @hosts.get(host) else Sighting {} }
+
+pub fn Watch.is_up(self, host: HostId) -> Bool { @of(host).health == :up }
+
+// Whether the host is known to have lost power since this placement was made.
+pub fn Watch.has_ended(self, placement: Placement) -> Bool {
+  @of(placement.host).boot > placement.boot
+}
+
+pub fn Watch.hear_anyone(edit self) { @since_any_message = 0s }
+
+pub fn Watch.pass_tick(edit self) { @since_any_message += tick }
+
+// Counts one tick against the host. Time in which nobody at all is heard doesn't count, or a
+// scheduler that had been cut off would come back and move every service.
+pub fn Watch.count_silence(edit self, host: HostId, edit steps: List<Step>) {
+  var seen = @of(host)
+  if seen.health != :up or @since_any_message > heartbeat_interval { return }
+
+  seen.silence += tick
+  if seen.silence >= silence_limit {
+    seen.health = :silent
+    steps.push(:scheduler(:host_silent(host)))
+  }
+
+  @hosts[host] = seen
+}
+
+pub fn Watch.hear_heartbeat(edit self, host: HostId, boot: Int, edit steps: List<Step>) {
+  seen = @of(host)
+  if boot < seen.boot { return }
+  if boot > seen.boot {
+    steps.push(:scheduler(:host_rebooted(host)))
+  } else if seen.health != :up {
+    steps.push(:scheduler(:host_back(host)))
+  }
+
+  @hosts[host] = Sighting { boot }
+}
+
+pub fn Watch.hear_powered_off(edit self, host: HostId, boot: Int, edit steps: List<Step>) {
+  if boot < @of(host).boot { return }
+  @hosts[host] = Sighting { boot: boot + 1, health: :off }
+  steps.push(:scheduler(:host_off(host)))
+}

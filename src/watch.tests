@@ -1,0 +1,41 @@
+import ./samples { first, h1 }
+
+fn Watch.wait(edit self, seconds: Int, hears_others: Bool) {
+  var steps = List<Step>()
+  for _ in 0..seconds {
+    if hears_others { @hear_anyone() }
+    @pass_tick()
+    @count_silence(h1, edit steps)
+  }
+}
+
+test "a host is silent after 30 seconds, which doesn't end its placements" {
+  var watch = Watch(), steps = List<Step>()
+  watch.wait(29, hears_others: true)
+  expect watch.is_up(h1)
+  watch.wait(1, hears_others: true)
+  expect watch.of(h1).health == :silent and not watch.has_ended(first)
+  watch.hear_heartbeat(h1, 1, edit steps)
+  expect watch.is_up(h1) and not watch.has_ended(first)
+}
+
+test "no host is blamed while nobody is heard" {
+  var watch = Watch()
+  watch.wait(600, hears_others: false)
+  expect watch.is_up(h1)
+}
+
+test "a late heartbeat doesn't bring back a host that's off" {
+  var watch = Watch(), steps = List<Step>()
+  watch.hear_powered_off(h1, 1, edit steps)
+  watch.hear_heartbeat(h1, 1, edit steps)
+  expect watch.of(h1).health == :off and watch.has_ended(first)
+}
+
+test "a reboot ends a placement, and a late word that the old boot is off changes nothing" {
+  var watch = Watch(), steps = List<Step>()
+  watch.hear_heartbeat(h1, 2, edit steps)
+  watch.hear_powered_off(h1, 1, edit steps)
+  expect watch.is_up(h1) and watch.has_ended(first)
+  expect steps == [:scheduler(:host_rebooted(h1))]
+}
