@@ -19,3 +19,20 @@ pub data Layout {
   hosts: Map<HostId, HostSpec> = Map(),
   services: Map<ServiceId, ServiceSpec> = Map(),
 }
+
+// Whether each of the service's disks is available in this zone.
+pub fn ServiceSpec.can_attach_in(self, zone: ZoneId) -> Bool {
+  @disks.all(disk => disk.zones.has(zone))
+}
+
+// Where the operator wants a service.
+pub type Wish = stopped | anywhere | in_zone(ZoneId) | on_host(HostId)
+
+pub fn Layout.allows(self, wish: Wish, host: HostId) -> Bool {
+  match wish {
+    :stopped => false
+    :anywhere => true
+    :in_zone(zone) => @hosts[host].zone == zone
+    :on_host(wanted) => host == wanted
+  }
+}

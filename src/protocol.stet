@@ -49,10 +49,13 @@ pub fn HostOrder.outranks(self, other: HostOrder) -> Bool {
 }
 
 pub type Message =
-  | order_disks(DiskOrder)           // scheduler to attacher
-  | disks_done(DiskOrder)            // attacher to scheduler
-  | command(DiskId, DiskOrder)       // attacher to storage
+  | order_disks(DiskOrder)  // scheduler to attacher
+  | disks_done(DiskOrder)  // attacher to scheduler
+  | command(DiskId, DiskOrder)  // attacher to storage
   | command_done(DiskId, DiskOrder)  // storage to attacher, naming the disk's latest command
-  | order_host(HostOrder)            // scheduler to host
-  | host_done(HostOrder)             // host to scheduler
-  | heartbeat(HostId, boot: Int)     // host to scheduler
+  | order_host(HostOrder)  // scheduler to host
+  | host_done(HostOrder)  // host to scheduler
+  | heartbeat(HostId, boot: Int)  // host to scheduler
+  | attacher_heartbeat  // attacher to scheduler, so that it hears someone even if no host is up
+  | power_off(HostId, boot: Int)  // scheduler to power service
+  | powered_off(HostId, boot: Int)  // power service to scheduler

@@ -1,6 +1,7 @@
 // What the nodes record as they work. No node reads it: it's for the trace and the tests.
 import ./layout { DiskId, HostId, ServiceId }
-import ./protocol { DiskOrder, HostOrder }
+import ./protocol { DiskOrder, HostOrder, Placement }
+import ./scheduler { Phase, Wait }
 
 pub type Step =
   | scheduler(SchedulerStep)
@@ -9,6 +10,10 @@ pub type Step =
   | host(HostId, HostStep)
 
 pub type SchedulerStep =
+  | entered(Placement, Phase)
+  | timed_out(Placement, Phase)
+  | asked_power_off(Placement)
+  | waits(ServiceId, Wait)
   | host_silent(HostId)
   | host_back(HostId)
   | host_rebooted(HostId)

@@ -1,0 +1,151 @@
+// The placement controller. It leads each service through the phases of a placement, and only goes
+// on when the last order is confirmed. A service has one placement at a time.
+//
+// It saves each change before it sends anything, so a crash only pauses it.
+part scheduler_placing
+
+import ./layout { HostId, Layout, ServiceId, Wish }
+import ./planner { Request, Room }
+import ./protocol { DiskOrder, HostOrder, Message, Placement }
+import ./retry { Retry }
+import ./steps { Step }
+import ./watch { Watch }
+
+pub type Phase = attaching | starting | running | stopping | detaching | force_detaching | released
+
+pub data Assignment { placement: Placement, phase: Phase, retry: Retry }
+
+// A placement holds its slots from before the first attach is sent until the last detach is
+// confirmed, since at any time in between a disk may be attached.
+pub fn Assignment.slots_on(self, host: HostId) -> Size {
+  if @placement.host == host and @phase != :released { @placement.disk_count } else { 0 }
+}
+
+// Whether the service is running or on its way to that, as opposed to leaving or gone.
+pub fn Assignment.is_active(self) -> Bool { @phase is :attaching | :starting | :running }
+
+// The order that this phase is waiting on.
+fn Assignment.order(self) -> Message? {
+  placement = @placement
+  match @phase {
+    :attaching => :order_disks(DiskOrder { placement, action: :attach })
+    :starting => :order_host(HostOrder { placement, action: :run })
+    :stopping => :order_host(HostOrder { placement, action: :stop })
+    :detaching => :order_disks(DiskOrder { placement, action: :detach })
+    :force_detaching => :order_disks(DiskOrder { placement, action: :force_detach })
+    :running | :released => none
+  }
+}
+
+pub type Scheduler {
+  pub readonly layout: Layout,
+  pub readonly assignments: Map<ServiceId, Assignment> = Map(),
+  pub readonly watch: Watch = Watch(),
+  pub readonly goals: Goals = Goals {},
+}
+
+pub fn Scheduler.new(take layout: Layout) -> Scheduler { Scheduler { layout } }
+
+pub fn Scheduler.receive(edit self, message: Message, edit steps: List<Step>) {
+  @watch.hear_anyone()
+  match message {
+    :heartbeat(host, boot) => @watch.hear_heartbeat(host, boot, edit steps)
+    :powered_off(host, boot) => @watch.hear_powered_off(host, boot, edit steps)
+    :disks_done(order) if @awaits(order.placement.service, :order_disks(order)) => @enter(
+      order.placement,
+      if order.action == :attach { :starting } else { :released },
+      edit steps,
+    )
+    :host_done(order) if @awaits(order.placement.service, :order_host(order)) =>
+      @enter(order.placement, if order.action == :run { :running } else { :detaching }, edit steps)
+    else => {}
+  }
+}
+
+fn Scheduler.awaits(self, service: ServiceId, order: Message) -> Bool {
+  @assignments.get(service) is some(assignment) and assignment.order() == order
+}
+
+fn Scheduler.enter(edit self, placement: Placement, phase: Phase, edit steps: List<Step>) {
+  @assignments[placement.service] = Assignment { placement, phase, retry: Retry() }
+  @goals.is_plan_stale = true
+  steps.push(:scheduler(:entered(placement, phase)))
+}
+
+// Decides what's next for this service, and returns the order that's due, if one is.
+pub fn Scheduler.reconcile(
+  edit self,
+  service: ServiceId,
+  now: Duration,
+  edit steps: List<Step>,
+) -> Message? {
+  if @assignments.get(service) is some(assignment) and assignment.phase != :released {
+    if @interruption(assignment) is some(phase) { @enter(assignment.placement, phase, edit steps) }
+  } else {
+    @place(service, edit steps)
+  }
+
+  @note_wait(service, edit steps)
+  @due_order(service, now, edit steps)
+}
+
+// The phase to go to without waiting for a reply, if this placement has to end.
+fn Scheduler.interruption(self, assignment: Assignment) -> Phase? {
+  has_ended = @watch.has_ended(assignment.placement)
+  is_up = @watch.is_up(assignment.placement.host)
+  match assignment.phase {
+    // The host was never told to mount anything, so it needn't be asked.
+    :attaching if has_ended or not is_up or @should_leave(assignment) => :detaching
+    :starting | :running | :stopping if has_ended => :force_detaching
+    :starting | :running if @should_leave(assignment) => :stopping
+    else => none
+  }
+}
+
+fn Scheduler.place(edit self, service: ServiceId, edit steps: List<Step>) {
+  host = @goals.plan.get(service) else return
+  if not @can_attach(service, host) { return }
+
+  placement = Placement {
+    service,
+    number: (@assignments.get(service)?.placement.number else 0) + 1,
+    host,
+    boot: @watch.of(host).boot,
+    disk_count: @layout.services[service].disks.size,
+  }
+
+  @enter(placement, :attaching, edit steps)
+}
+
+// Whether all of the service's disks could attach to this host now.
+fn Scheduler.can_attach(self, service: ServiceId, host: HostId) -> Bool {
+  needs = @layout.services[service]
+  offers = @layout.hosts[host]
+  needs.can_attach_in(offers.zone) and needs.disks.size <= offers.slots - @held_slots(host)
+}
+
+pub fn Scheduler.held_slots(self, host: HostId) -> Int {
+  var held = 0
+  for _, assignment in @assignments { held += assignment.slots_on(host) }
+  held
+}
+
+fn Scheduler.due_order(
+  edit self,
+  service: ServiceId,
+  now: Duration,
+  edit steps: List<Step>,
+) -> Message? {
+  edit assignment = @assignments.get(service) else return none
+  order = try assignment.order()
+  if try assignment.retry.attempt(now) == :first { return order }
+
+  placement = assignment.placement
+  if assignment.phase == :stopping and not @watch.is_up(placement.host) {
+    steps.push(:scheduler(:asked_power_off(placement)))
+    return :power_off(placement.host, placement.boot)
+  }
+
+  steps.push(:scheduler(:timed_out(placement, assignment.phase)))
+  order
+}

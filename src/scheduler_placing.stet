@@ -1,0 +1,123 @@
+// The scheduler's policy: where each service should go, and when it should leave. No safety rule
+// depends on anything here.
+part of scheduler
+
+// Why a service isn't on its way to where it's wanted.
+pub type Wait = for_a_host | for_slots(HostId)
+
+pub data Goals {
+  wishes: Map<ServiceId, Wish> = Map(),
+  drained: Set<HostId> = Set(),
+  usable: Set<HostId> = Set(),  // the hosts that were up and not drained when the plan was made
+  plan: Map<ServiceId, HostId> = Map(),  // where the services that need a new host will go
+  is_plan_stale: Bool = false,
+  waits: Map<ServiceId, Wait> = Map(),
+}
+
+// What the operator can ask for.
+pub type Instruction = want(ServiceId, Wish) | drain(HostId) | undrain(HostId)
+
+pub fn Scheduler.instruct(edit self, instruction: Instruction) {
+  match instruction {
+    :want(service, wish) => @goals.wishes[service] = wish
+    :drain(host) => @goals.drained.add(host)
+    :undrain(host) => _ = @goals.drained.swap_remove(host)
+  }
+
+  @goals.is_plan_stale = true
+}
+
+pub fn Scheduler.wish(self, service: ServiceId) -> Wish { @goals.wishes.get(service) else :stopped }
+
+// Begins a tick: notices silent hosts, and plans again if anything has changed.
+pub fn Scheduler.survey(edit self, edit steps: List<Step>) {
+  @watch.pass_tick()
+  var usable = Set<HostId>()
+  for host, _ in @layout.hosts {
+    @watch.count_silence(host, edit steps)
+    if @watch.is_up(host) and not @goals.drained.has(host) { usable.add(host) }
+  }
+
+  if not @goals.is_plan_stale and usable == @goals.usable { return }
+  @goals.usable = usable
+  requests = @layout.services.filter_map((service, _) => @request(service))
+  @goals.plan = planner.plan(requests, @rooms())
+  @goals.is_plan_stale = false
+}
+
+fn Scheduler.active_host(self, service: ServiceId) -> HostId? {
+  assignment = try @assignments.get(service)
+  if assignment.is_active() { assignment.placement.host } else { none }
+}
+
+// Whether the service is wanted, and has no host or one that it shouldn't stay on.
+fn Scheduler.needs_host(self, service: ServiceId) -> Bool {
+  wish = @wish(service)
+  if wish == :stopped { return false }
+  host = @active_host(service) else return true
+  not @goals.usable.has(host) or not @layout.allows(wish, host)
+}
+
+fn Scheduler.request(self, service: ServiceId) -> Request? {
+  if not @needs_host(service) { return none }
+
+  needs = @layout.services[service]
+  wish = @wish(service)
+  candidates = @goals.usable.keys()
+    .filter(host => @layout.allows(wish, host) and needs.can_attach_in(@layout.hosts[host].zone))
+  Request {
+    service,
+    slots: needs.disks.size,
+    candidates,
+    current: @active_host(service),
+    promised: @goals.plan.get(service),
+  }
+}
+
+fn Scheduler.rooms(self) -> Map<HostId, Room> {
+  var rooms = Map<HostId, Room>()
+  for id, host in @layout.hosts { rooms[id] = Room { free: host.slots } }
+  for _, assignment in @assignments {
+    host = assignment.placement.host
+    slots = assignment.slots_on(host)
+    if assignment.is_active() { rooms[host].free -= slots } else { rooms[host].clearing += slots }
+  }
+
+  rooms
+}
+
+// A wanted service leaves only if it has somewhere to go. If it's serving, it also waits until the
+// slots there are free, apart from those of services that haven't begun to leave either. Waiting
+// for those could be a deadlock, since they may be waiting for its own.
+fn Scheduler.should_leave(self, assignment: Assignment) -> Bool {
+  placement = assignment.placement
+  if @wish(placement.service) == :stopped { return true }
+  destination = @goals.plan.get(placement.service) else return false
+  if assignment.phase != :running or not @watch.is_up(placement.host) { return true }
+
+  var free: Int = @layout.hosts[destination].slots
+  for service, other in @assignments {
+    if other.placement.host != destination { continue }
+    if not (other.is_active() and @goals.plan.has(service)) { free -= other.slots_on(destination) }
+  }
+
+  free >= placement.disk_count
+}
+
+fn Scheduler.note_wait(edit self, service: ServiceId, edit steps: List<Step>) {
+  wait = @wait(service) else {
+    _ = @goals.waits.swap_remove(service)
+    return
+  }
+
+  if @goals.waits.put(service, wait) != wait { steps.push(:scheduler(:waits(service, wait))) }
+}
+
+pub fn Scheduler.wait(self, service: ServiceId) -> Wait? {
+  if not @needs_host(service) { return none }
+  if @assignments.get(service)?.phase is some(:stopping | :detaching | :force_detaching) {
+    return none
+  }
+
+  if @goals.plan.get(service) is some(host) { :for_slots(host) } else { :for_a_host }
+}
