@@ -8,6 +8,7 @@ pub type Step =
   | attacher(AttacherStep)
   | storage(StorageStep)
   | host(HostId, HostStep)
+  | power_cut(HostId)
 
 pub type SchedulerStep =
   | entered(Placement, Phase)

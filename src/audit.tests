@@ -1,0 +1,40 @@
+// The safety rules in the spec's words, checked against what's really mounted and attached. This
+// reads nothing that a controller believes.
+import ./cluster { Cluster }
+import ./layout { DiskId }
+
+pub fn expect_safe(cluster: Cluster) {
+  layout = cluster.scheduler.layout
+  var written = List<DiskId>()
+  for id, host in cluster.hosts {
+    for service, workload in host.workloads {
+      if workload.is_running {
+        expect workload.mounted == layout.services[service].disks.size
+      }
+
+      for index in 0..workload.mounted {
+        disk = DiskId { service, index }
+        volume = cluster.storage.volumes[disk]
+        expect volume.attached_to.has(id) and volume.busy_until is none
+        expect not written.has(disk)
+        written.push(disk)
+      }
+    }
+
+    var used = 0
+    for disk, volume in cluster.storage.volumes {
+      is_target = volume.order.placement.host == id
+      if is_target and volume.order.action == :force_detach {
+        expect host.boot > volume.order.placement.boot
+      }
+
+      if volume.attached_to.has(id) or (is_target and volume.busy_until is not none) {
+        expect layout.services[disk.service].disks[disk.index].zones.has(layout.hosts[id].zone)
+        expect volume.attached_to.size <= 1
+        used += 1
+      }
+    }
+
+    expect used <= layout.hosts[id].slots
+  }
+}

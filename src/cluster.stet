@@ -1,0 +1,101 @@
+// All the nodes, and the messages between them. Each method is one thing that can happen, and they
+// may be called in any order. There's no clock or network here: a message that has been sent can be
+// delivered at any time, any number of times, or never.
+import ./attacher { Attacher }
+import ./host { Host }
+import ./layout { DiskId, HostId, Layout, ServiceId }
+import ./protocol { Message }
+import ./scheduler { Instruction, Scheduler }
+import ./steps { Step }
+import ./storage { Storage }
+
+// Messages are numbered in the order that they were sent.
+pub data Mail { messages: Map<Int, Message> = Map(), sent_count: Int = 0 }
+
+fn Mail.post(edit self, message: Message?) {
+  @messages[@sent_count] = message else return
+  @sent_count += 1
+}
+
+pub type Cluster {
+  pub readonly scheduler: Scheduler,
+  pub readonly attacher: Attacher,
+  pub readonly storage: Storage,
+  pub readonly hosts: Map<HostId, Host>,
+  pub readonly mail: Mail,
+}
+
+pub fn Cluster.new(take layout: Layout) -> Cluster {
+  var hosts = Map<HostId, Host>()
+  for id, _ in layout.hosts { hosts[id] = Host(id) }
+  Cluster {
+    scheduler: Scheduler(layout),
+    attacher: Attacher(),
+    storage: Storage(),
+    hosts,
+    mail: Mail {},
+  }
+}
+
+pub fn Cluster.instruct(edit self, instruction: Instruction) { @scheduler.instruct(instruction) }
+
+pub fn Cluster.survey(edit self, edit steps: List<Step>) { @scheduler.survey(edit steps) }
+
+pub fn Cluster.step_scheduler(
+  edit self,
+  service: ServiceId,
+  now: Duration,
+  edit steps: List<Step>,
+) {
+  @mail.post(@scheduler.reconcile(service, now, edit steps))
+}
+
+pub fn Cluster.step_attacher(edit self, service: ServiceId, now: Duration, edit steps: List<Step>) {
+  for command in @attacher.reconcile(service, now, edit steps) { @mail.post(command) }
+}
+
+pub fn Cluster.step_storage(edit self, disk: DiskId, now: Duration, edit steps: List<Step>) {
+  @mail.post(@storage.work(disk, now, edit steps))
+}
+
+pub fn Cluster.step_host(edit self, host: HostId, service: ServiceId, edit steps: List<Step>) {
+  @mail.post(@hosts[host].reconcile(service, edit steps))
+}
+
+pub fn Cluster.send_heartbeat(edit self, host: HostId) { @mail.post(@hosts[host].heartbeat()) }
+
+pub fn Cluster.send_attacher_heartbeat(edit self) { @mail.post(:attacher_heartbeat) }
+
+pub fn Cluster.crash_attacher(edit self) { @attacher = Attacher() }
+
+pub fn Cluster.crash_host(edit self, host: HostId) { @hosts[host].lose_power() }
+
+pub fn Cluster.turn_on_host(edit self, host: HostId) { @hosts[host].turn_on() }
+
+// Hands a copy of a message to its node. If it begins a storage command, that's done at `done_at`.
+pub fn Cluster.deliver(edit self, number: Int, done_at: Duration, edit steps: List<Step>) {
+  message = @mail.messages[number]
+  match message {
+    :order_disks(order) => @mail.post(@attacher.receive_order(order, edit steps))
+    :command(disk, order) => @mail.post(@storage.receive(disk, order, done_at, edit steps))
+    :command_done(disk, order) => @mail.post(@attacher.receive_reply(disk, order, edit steps))
+    :order_host(order) => @mail.post(@hosts[order.placement.host].receive(order, edit steps))
+    :power_off(host, boot) => @power_off(host, boot, edit steps)
+    :disks_done(_) | :host_done(_) | :heartbeat(_, _) | :attacher_heartbeat | :powered_off(_, _) =>
+      @scheduler.receive(message, edit steps)
+  }
+}
+
+// Forgets a message that won't be delivered again.
+pub fn Cluster.discard(edit self, number: Int) { _ = @mail.messages.swap_remove(number) }
+
+// The power service, which works even if the host is cut off from the network. A request names one
+// boot, so a late one can't hurt a host that has restarted since.
+fn Cluster.power_off(edit self, host: HostId, boot: Int, edit steps: List<Step>) {
+  if @hosts[host].boot == boot {
+    @crash_host(host)
+    steps.push(:power_cut(host))
+  }
+
+  if @hosts[host].boot > boot { @mail.post(:powered_off(host, boot)) }
+}
