@@ -59,3 +59,22 @@ pub type Message =
   | attacher_heartbeat  // attacher to scheduler, so that it hears someone even if no host is up
   | power_off(HostId, boot: Int)  // scheduler to power service
   | powered_off(HostId, boot: Int)  // power service to scheduler
+
+pub type Node = scheduler | attacher | storage | power | host(HostId)
+
+// Returns the sender and the receiver.
+pub fn Message.route(self) -> (Node, Node) {
+  match self {
+    :order_disks(_) => (:scheduler, :attacher)
+    :disks_done(_) | :attacher_heartbeat => (:attacher, :scheduler)
+    :command(_, _) => (:attacher, :storage)
+    :command_done(_, _) => (:storage, :attacher)
+    :order_host(order) => (:scheduler, :host(order.placement.host))
+    :host_done(order) => (:host(order.placement.host), :scheduler)
+    :heartbeat(host, _) => (:host(host), :scheduler)
+    :power_off(_, _) => (:scheduler, :power)
+    :powered_off(_, _) => (:power, :scheduler)
+  }
+}
+
+pub fn Message.is_heartbeat(self) -> Bool { self is :heartbeat(_, _) | :attacher_heartbeat }

@@ -1,6 +1,6 @@
 // What the nodes record as they work. No node reads it: it's for the trace and the tests.
 import ./layout { DiskId, HostId, ServiceId }
-import ./protocol { DiskOrder, HostOrder, Placement }
+import ./protocol { DiskOrder, HostOrder, Message, Placement }
 import ./scheduler { Phase, Wait }
 
 pub type Step =
@@ -9,6 +9,7 @@ pub type Step =
   | storage(StorageStep)
   | host(HostId, HostStep)
   | power_cut(HostId)
+  | network(Message, Mishap)
 
 pub type SchedulerStep =
   | entered(Placement, Phase)
@@ -37,3 +38,5 @@ pub type HostStep =
   | stopped(ServiceId)
   | unmounted(DiskId)
   | ignored_late(HostOrder)
+
+pub type Mishap = lost | repeated | held_back(Duration)
