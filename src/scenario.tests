@@ -1,0 +1,72 @@
+import ./samples { db, db_log, h1 }
+
+const listing = """
+  zones east west
+  host h1 in west slots 2  # a comment
+  disk data in east west
+  disk log in west
+  service db uses data log
+
+  """
+
+test "it reads a layout" {
+  layout = parse(listing).layout
+  (east, west) = (ZoneId(0), ZoneId(1))
+  expect layout.zones.values() == ["east", "west"]
+  expect layout.hosts.values() == [HostSpec { name: "h1", zone: west, slots: 2 }]
+  expect layout.services[db].disks
+    == [DiskSpec { name: "data", zones: [east, west] }, DiskSpec { name: "log", zones: [west] }]
+}
+
+test "cues are sorted by time, and ties stay as they were written" {
+  script = parse("{listing}at 1m30s heal h1\r\nat 90s  cut h1\nstop db").script
+  expect script.map(cue => "{cue.at} {cue.wording}") == ["0s stop db", "90s heal h1", "90s cut h1"]
+}
+
+fn event_of(line: Str) -> Event { parse(listing + line).script[0].event }
+
+test event_of {
+  "run db anywhere"        => :instruct(:want(db, :anywhere))
+  "run db in west"         => :instruct(:want(db, :in_zone(ZoneId(1))))
+  "move db to h1"          => :instruct(:want(db, :on_host(h1)))
+  "undrain h1"             => :instruct(:undrain(h1))
+  "crash attacher"         => :crash(:attacher)
+  "lag h1 40s"             => :network(:lag(:host(h1), 40s))
+  "repeat 100%"            => :network(:repeat(100))
+  "hold 5% up to 2m"       => :network(:hold(5, 2m))
+  "storage takes 0s to 9s" => :storage_takes(Span { shortest: 0s, longest: 9s })
+  "slow log 1h"            => :slow(db_log, 1h)
+}
+
+fn mistake_in(line: Str) -> Text {
+  _ = parse(listing + line) catch mistake {
+    expect mistake.line_number == 6
+    return mistake.reason
+  }
+
+  "none"
+}
+
+test mistake_in {
+  "service copy uses log"                      => "log is already used by db"
+  "service web uses logs"                      => "logs isn't a disk that's listed above"
+  "host storage in east slots 1"               => "the name storage is taken"
+  "host h2 in north slots 1"                   => "north isn't a zone that's listed above"
+  "host h2 in east slots -1"                   => "-1 isn't a number of slots"
+  "host h2 in east slots 99999999999999999999" => "99999999999999999999 isn't a number of slots"
+  "zones a,b"                                  => "a name can have only ASCII letters, digits, '-', '_' and '.'"
+  "at 5s host h2 in east slots 1"              => "expected host NAME in ZONE slots COUNT, with no time"
+  "at -5s stop db"                             => "-5s isn't a time in whole seconds, such as 90s or 2m"
+  "at 1.5s stop db"                            => "1.5s isn't a time in whole seconds, such as 90s or 2m"
+  "at 5s"                                      => "expected at TIME, and then one event"
+  "move db to storage"                         => "storage isn't a host that's listed above"
+  "lose 101%"                                  => "101% isn't a share from 0% to 100%"
+  "network takes 5s to 1s"                     => "5s is longer than 1s"
+  "reboot h1"                                  => "reboot isn't a known kind of line"
+}
+
+test "a damaged file is read or refused, with no panic" (position: u16, byte: u8) {
+  var bytes = copy "{listing}at 9s hold 5% up to 2m\nslow log 1s\nrun db on h1".bytes
+  bytes[Int(position) % bytes.size] = byte
+  _ = parse(bytes.utf8_lossy()) catch mistake { expect mistake.line_number >= 1 }
+}
