@@ -1,9 +1,11 @@
 // What the nodes record as they work. No node reads it: it's for the trace and the tests.
 import ./layout { DiskId, HostId, ServiceId }
 import ./protocol { DiskOrder, HostOrder, Message, Placement }
+import ./scenario { Cue }
 import ./scheduler { Phase, Wait }
 
 pub type Step =
+  | cue(Cue)
   | scheduler(SchedulerStep)
   | attacher(AttacherStep)
   | storage(StorageStep)
@@ -40,3 +42,15 @@ pub type HostStep =
   | ignored_late(HostOrder)
 
 pub type Mishap = lost | repeated | held_back(Duration)
+
+// Whether something changed, as opposed to being tried again, refused or suspected.
+pub fn Step.is_progress(self) -> Bool {
+  match self {
+    :cue(_) | :power_cut(_) => true
+    :scheduler(step) => step is :entered(_, _)
+    :attacher(step) => step is :confirmed(_, _, _)
+    :storage(step) => step is not :refused_late(_, _)
+    :host(_, step) => step is not :ignored_late(_)
+    :network(_, _) => false
+  }
+}

@@ -1,0 +1,90 @@
+import ./audit { expect_safe }
+import ./layout { HostId, ServiceId, Wish }
+import ./storms { storm }
+
+// The hosts that the script's last words allow for a service, or none if it's to be stopped.
+fn allowed_hosts(given: Scenario, service: ServiceId) -> List<HostId>? {
+  var wish = Wish.stopped, drained = List<HostId>()
+  for cue in given.script {
+    match cue.event {
+      :instruct(:want(named, wanted)) if named == service => wish = wanted
+      :instruct(:drain(host)) => drained.push(host)
+      :instruct(:undrain(host)) => drained.retain(other => other != host)
+      else => {}
+    }
+  }
+
+  if wish == :stopped { return none }
+  given.layout.hosts.keys().filter(host => {
+    zone = given.layout.hosts[host].zone
+    (wish == :anywhere or wish == :on_host(host) or wish == :in_zone(zone))
+      and not drained.has(host)
+      and given.layout.services[service].disks.all(disk => disk.zones.has(zone))
+  })
+}
+
+// Each service is where it's wanted unless there's no room, and no other attachment is left over.
+fn expect_settled(cluster: Cluster, given: Scenario) {
+  for service, needs in given.layout.services {
+    running_on = cluster.hosts.keys().filter(host => cluster.hosts[host].is_running(service))
+    expect running_on.size <= 1
+    for disk, volume in cluster.storage.volumes {
+      if disk.service == service { expect volume.attached_to.keys() == running_on }
+    }
+
+    allowed = allowed_hosts(given, service) else {
+      expect running_on == []
+      continue
+    }
+
+    if running_on.any(host => allowed.has(host)) { continue }
+    for host in allowed {
+      used = cluster.storage.volumes.count((_, volume) => volume.attached_to.has(host))
+      expect used + needs.disks.size > given.layout.hosts[host].slots
+    }
+  }
+}
+
+fn weather(seed: Int) -> List<Step> {
+  given = scenario.parse(storm(seed))
+  var simulation = Simulation(given, seed), history = List<Step>()
+  while not simulation.is_over() {
+    steps = simulation.advance()
+    if not steps.is_empty() { expect_safe(simulation.cluster) }
+    history.extend(steps)
+  }
+
+  expect simulation.now < overtime
+  expect_settled(simulation.cluster, given)
+  expect simulation.cluster.mail.messages.all((_, message) => message.is_heartbeat())
+  history
+}
+
+test "a storm breaks no rule, and the cluster settles after it" (seed: u32) { _ = weather(seed) }
+
+test "storms reach the dangerous cases" {
+  history = List.filled_by(500, seed => seed).flat_map(seed => weather(seed))
+  expect history.count(step => step is :power_cut(_)) >= 5
+  expect history.count(step => step is :scheduler(:entered(_, :force_detaching))) >= 5
+  expect history.count(step => step is :scheduler(:waits(_, :for_slots(_)))) >= 5
+  expect history.count(step => step is :attacher(:confirmed(_, _, true))) >= 5
+  expect history.count(step => step is :storage(:refused_late(_, _))) >= 5
+  expect history.count(step => step is :host(_, :ignored_late(_))) >= 5
+}
+
+test "the same seed gives the same run" { expect weather(7) == weather(7) }
+
+test "a run that never rests ends an hour after its script" {
+  text = "zones z\nhost h in z slots 1\ndisk d in z\nservice s uses d\nslow d 9h\nat 1m run s on h"
+  var simulation = Simulation(scenario.parse(text), 1)
+  while not simulation.is_over() { _ = simulation.advance() }
+  expect simulation.now == 61m
+}
+
+test "a run ends five minutes after its last change" {
+  text = "zones z\nhost h in z slots 1\ndisk d in z\nservice s uses d\nslow d 20m\nat 1h run s on h"
+  var simulation = Simulation(scenario.parse(text), 1)
+  while not simulation.is_over() { _ = simulation.advance() }
+  expect simulation.cluster.hosts[HostId(0)].is_running(ServiceId(0))
+  expect 85m < simulation.now < 86m
+}

@@ -1,0 +1,61 @@
+// Makes random scenarios: five minutes of moves and faults of every kind, and then a full repair.
+import random { Rng }
+
+pub fn storm(seed: Int) -> Text {
+  var rng = random.new(seed), text = "zones z0 z1\n"
+  hosts = List.filled_by(rng.between(1, 4), index => "h{index}")
+  for host in hosts {
+    text += "host {host} in z{rng.below(2)} slots {rng.below(5)}\n"
+  }
+
+  services = List.filled_by(rng.between(1, 5), index => "s{index}")
+  for service in services {
+    disks = List.filled_by(rng.below(4), index => "{service}-d{index}")
+    for disk in disks {
+      text += "disk {disk} in {pick(edit rng, ["z0", "z1", "z0 z1", "z0 z1", "z0 z1", "z0 z1"])}\n"
+    }
+
+    text += if disks.is_empty() {
+      "service {service}\n"
+    } else {
+      "service {service} uses {disks.join(" ")}\n"
+    }
+
+    text += "run {service} anywhere\n"
+  }
+
+  nodes = hosts + ["scheduler", "attacher", "storage", "power"]
+  for _ in 0..rng.below(40) {
+    (service, host, node) = (pick(edit rng, services), pick(edit rng, hosts), pick(edit rng, nodes))
+    amount = rng.below(60)
+    event = pick(edit rng, [
+      "move {service} to {host}",
+      "run {service} anywhere",
+      "run {service} in z0",
+      "stop {service}",
+      "drain {host}",
+      "undrain {host}",
+      "crash {node}",
+      "restart {node}",
+      "cut {node}",
+      "heal {node}",
+      "lag {node} {amount}s",
+      "lose {amount}%",
+      "repeat {amount}%",
+      "hold {amount}% up to 2m",
+      "storage takes 0s to {amount}s",
+    ])
+    text += "at {rng.below(300)}s {event}\n"
+  }
+
+  text += "at 5m lose 0%\nat 5m hold 0% up to 0s\n"
+  for node in nodes {
+    text += "at 5m heal {node}\nat 5m lag {node} 0s\nat 5m restart {node}\n"
+  }
+
+  // A request to cut a host's power may still have been on its way.
+  for host in hosts { text += "at 10m restart {host}\n" }
+  text
+}
+
+fn pick(edit rng: Rng, choices: [Text]) -> Text { choices[rng.below(choices.size)] }
