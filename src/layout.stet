@@ -36,3 +36,11 @@ pub fn Layout.allows(self, wish: Wish, host: HostId) -> Bool {
     :on_host(wanted) => host == wanted
   }
 }
+
+pub fn Layout.host_name(self, host: HostId) -> Str { @hosts[host].name }
+
+pub fn Layout.service_name(self, service: ServiceId) -> Str { @services[service].name }
+
+pub fn Layout.disk_name(self, disk: DiskId) -> Str {
+  @services[disk.service].disks[disk.index].name
+}
