@@ -80,3 +80,11 @@ test "a service with nowhere to go keeps running" {
   expect scheduler.after([]) is none
   expect scheduler.wait(db) == Wait.for_a_host
 }
+
+test "the slots of a service that's to be stopped are promised at once" {
+  var scheduler = running_on_h1()
+  scheduler.instruct(:want(db, :stopped))
+  scheduler.instruct(:want(cache, :on_host(h1)))
+  expect scheduler.after([], service: cache) is none
+  expect scheduler.wait(cache) == Wait.for_slots(h1)
+}

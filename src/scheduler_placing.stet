@@ -77,10 +77,11 @@ fn Scheduler.request(self, service: ServiceId) -> Request? {
 fn Scheduler.rooms(self) -> Map<HostId, Room> {
   var rooms = Map<HostId, Room>()
   for id, host in @layout.hosts { rooms[id] = Room { free: host.slots } }
-  for _, assignment in @assignments {
+  for service, assignment in @assignments {
     host = assignment.placement.host
     slots = assignment.slots_on(host)
-    if assignment.is_active() { rooms[host].free -= slots } else { rooms[host].clearing += slots }
+    may_stay = assignment.is_active() and @wish(service) != :stopped
+    if may_stay { rooms[host].free -= slots } else { rooms[host].clearing += slots }
   }
 
   rooms
