@@ -1,8 +1,12 @@
 // disks [--seed N] [--until TIME] [FILE]
+//
+// Exits with 0 if every service ends as it's wanted, 1 if one is still waiting, and 2 for bad
+// input.
 import cli
 import io
 import system
 import ./narration
+import ./report
 import ./scenario { Scenario, is_whole_seconds }
 import ./simulation { Simulation }
 
@@ -20,12 +24,20 @@ Options is cli.Cli { file as "FILE" }
 fn play(take given: Scenario, options: Options) -> u8 {
   var run = Simulation(given, options.seed)
   while not should_end(run, options.until) {
-    for step in run.advance() {
+    steps = run.advance()
+    for step in steps {
       Console.print(narration.line(run.cluster.scheduler.layout, run.now, step))
+    }
+
+    is_asked = steps.any(step => step is :cue(cue) and cue.event == :explain)
+    if is_asked and not should_end(run, options.until) {
+      Console.print("\n{report.of(run).text}\n")
     }
   }
 
-  0
+  ending = report.of(run)
+  Console.print("\n{ending.text}")
+  if ending.is_settled { 0 } else { 1 }
 }
 
 fn should_end(run: Simulation, until: Time?) -> Bool {

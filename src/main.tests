@@ -91,3 +91,40 @@ test "bad input is refused before anything is printed" with scenarios {
     expect run_example("move", "--until 1.5s").exit_code == 2
   })
 }
+
+test "stuck services are explained, and the exit code says so" with scenarios {
+  expected = """
+    At 332s, 3 services are waiting.
+      db is running on h1, and is wanted anywhere
+        waits for a suitable host
+          h1: drained
+          h2: 2 slots needed, 1 free
+          h3: data can't attach in west
+      mail is running on h2, as wanted
+      search is not running, and is wanted in west
+        waits for storage to confirm attach(pages, h3) [not begun; storage is cut off]
+      archive is not running, and is wanted anywhere
+        waits for a suitable host
+          h1, h2: new can't attach in east
+          h3: old can't attach in west
+      h1 has 0 of 2 slots free, and holds data, log
+      h2 has 1 of 2 slots free, and holds inbox
+      h3 has 1 of 2 slots free, and holds pages (attaching)
+
+    """
+  with_tool(() => {
+    outcome = run_example("stuck")
+    (_, ending) = outcome.stdout.cut_text("\n\n")
+    expect ending == expected
+    expect outcome.exit_code == 1
+  })
+}
+
+test "explain prints the report that a run would end with at that time" with scenarios {
+  with_tool(() => {
+    stopped_early = run_example("uncertain", "--until 45s")
+    (_, some(ending)) = stopped_early.stdout.cut_text("\n\n") else panic("there's no report")
+    expect stopped_early.exit_code == 1 and ending.starts_with("At 45s, 2 services are waiting.")
+    expect run_example("uncertain").stdout.contains(ending)
+  })
+}

@@ -106,11 +106,11 @@ fn message_words(layout: Layout, message: Message) -> Text {
   }
 }
 
-fn command(layout: Layout, disk: DiskId, order: DiskOrder) -> Text {
+pub fn command(layout: Layout, disk: DiskId, order: DiskOrder) -> Text {
   "{order.action.name}({layout.disk_name(disk)}, {layout.host_name(order.placement.host)})"
 }
 
-fn disk_order(layout: Layout, order: DiskOrder) -> Text {
+pub fn disk_order(layout: Layout, order: DiskOrder) -> Text {
   order_words(layout, order.action.name, order.placement)
 }
 

@@ -25,7 +25,7 @@ pub fn Assignment.slots_on(self, host: HostId) -> Size {
 pub fn Assignment.is_active(self) -> Bool { @phase is :attaching | :starting | :running }
 
 // The order that this phase is waiting on.
-fn Assignment.order(self) -> Message? {
+pub fn Assignment.order(self) -> Message? {
   placement = @placement
   match @phase {
     :attaching => :order_disks(DiskOrder { placement, action: :attach })

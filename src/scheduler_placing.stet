@@ -35,7 +35,7 @@ pub fn Scheduler.survey(edit self, edit steps: List<Step>) {
   var usable = Set<HostId>()
   for host, _ in @layout.hosts {
     @watch.count_silence(host, edit steps)
-    if @watch.is_up(host) and not @goals.drained.has(host) { usable.add(host) }
+    if @is_usable(host) { usable.add(host) }
   }
 
   if not @goals.is_plan_stale and usable == @goals.usable { return }
@@ -43,6 +43,10 @@ pub fn Scheduler.survey(edit self, edit steps: List<Step>) {
   requests = @layout.services.filter_map((service, _) => @request(service))
   @goals.plan = planner.plan(requests, @rooms())
   @goals.is_plan_stale = false
+}
+
+fn Scheduler.is_usable(self, host: HostId) -> Bool {
+  @watch.is_up(host) and not @goals.drained.has(host)
 }
 
 fn Scheduler.active_host(self, service: ServiceId) -> HostId? {
@@ -55,7 +59,7 @@ fn Scheduler.needs_host(self, service: ServiceId) -> Bool {
   wish = @wish(service)
   if wish == :stopped { return false }
   host = @active_host(service) else return true
-  not @goals.usable.has(host) or not @layout.allows(wish, host)
+  not @is_usable(host) or not @layout.allows(wish, host)
 }
 
 fn Scheduler.request(self, service: ServiceId) -> Request? {

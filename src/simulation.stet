@@ -16,7 +16,7 @@ const overtime = 1h
 pub type Simulation {
   pub readonly cluster: Cluster,
   pub readonly now: Duration = -tick,  // the time of the latest tick
-  pub readonly last_progress: Duration = 0s,
+  last_progress: Duration = 0s,
   network: Network,
   script: List<Cue>,
   next_cue: Size = 0,

@@ -1,0 +1,219 @@
+// Says where each service is and what it's waiting for. That's what the controllers believe. What
+// only the simulator can know about a wait, such as that a node is down, is in square brackets.
+import ./layout { DiskId, HostId, Layout, ServiceId, Wish }
+import ./narration { slot_count }
+import ./protocol { DiskOrder, Node, Placement }
+import ./scheduler { Assignment, Scheduler }
+import ./simulation { Simulation }
+
+pub data Report { text: Text, is_settled: Bool }
+
+type Reporter {
+  run: read Simulation,
+  scheduler: read Scheduler,
+  layout: read Layout,
+  free_slots: Map<HostId, Int>,
+}
+
+pub fn of(run: Simulation) -> Report {
+  controller = run.cluster.scheduler
+  var free_slots = Map<HostId, Int>()
+  for id, host in controller.layout.hosts {
+    free_slots[id] = host.slots - controller.held_slots(id)
+  }
+
+  Reporter { run, scheduler: controller, layout: controller.layout, free_slots }.report()
+}
+
+fn Reporter.report(self) -> Report {
+  var lines = List<Text>(), waiting = 0
+  for id, service in @layout.services {
+    waits = @waits(id)
+    if waits.is_empty() {
+      lines.push("{service.name} is {@whereabouts(id)}, as wanted")
+    } else {
+      waiting += 1
+      lines.push(
+        "{service.name} is {@whereabouts(id)}, and is wanted {@wish_words(@scheduler.wish(id))}"
+      )
+      for wait in waits { lines.push("  {wait}") }
+    }
+  }
+
+  for id, host in @layout.hosts {
+    lines.push(
+      "{host.name} has {@free_slots[id]} of {slot_count(host.slots)} free{@holders(id)}{@hidden([:host(id)])}"
+    )
+  }
+
+  verdict = if waiting == 0 {
+    "no service is"
+  } else {
+    waiting.with_noun("service is", "services are")
+  }
+
+  var text = "At {@run.now}, {verdict} waiting."
+  for line in lines { text += "\n  {line}" }
+  Report { text, is_settled: waiting == 0 }
+}
+
+fn Reporter.whereabouts(self, service: ServiceId) -> Text {
+  for id, host in @run.cluster.hosts {
+    if host.is_running(service) { return "running on {@layout.host_name(id)}" }
+  }
+
+  "not running"
+}
+
+fn Reporter.wish_words(self, wish: Wish) -> Text {
+  match wish {
+    :stopped => "stopped"
+    :anywhere => "anywhere"
+    :in_zone(zone) => "in {@layout.zones[zone]}"
+    :on_host(host) => "on {@layout.host_name(host)}"
+  }
+}
+
+// The disks that hold a host's slots.
+fn Reporter.holders(self, host: HostId) -> Text {
+  var names = List<Text>()
+  for _, assignment in @scheduler.assignments {
+    if assignment.slots_on(host) == 0 { continue }
+    mark = match assignment.phase {
+      :attaching => " (attaching)"
+      :detaching | :force_detaching => " (detaching)"
+      :starting | :running | :stopping | :released => ""
+    }
+
+    for disk in assignment.placement.disks() { names.push("{@layout.disk_name(disk)}{mark}") }
+  }
+
+  if names.is_empty() { "" } else { ", and holds {names.join(", ")}" }
+}
+
+// Returns no lines if the service is as the operator wants it.
+fn Reporter.waits(self, service: ServiceId) -> List<Text> {
+  var lines =
+    @scheduler.assignments.get(service).map(assignment => @reply_waits(assignment)) else []
+  match @scheduler.wait(service) {
+    some(:for_slots(host)) => lines.push(@slot_wait(service, host))
+    some(:for_a_host) => lines.append(@host_waits(service))
+    none => {}
+  }
+
+  if not lines.is_empty() and @run.trouble(:scheduler) is some(:down) {
+    return ["waits for the scheduler{@hidden([:scheduler])}"]
+  }
+
+  lines
+}
+
+fn Reporter.reply_waits(self, assignment: Assignment) -> List<Text> {
+  match assignment.order() {
+    some(:order_disks(order)) => @disk_waits(order)
+    some(:order_host(order)) if order.action == :run => [@start_wait(order.placement)]
+    some(:order_host(order)) => [@stop_wait(order.placement)]
+    _ if assignment.phase == :running => @unnoticed_crash(assignment.placement)
+    else => []
+  }
+}
+
+fn Reporter.start_wait(self, placement: Placement) -> Text {
+  host = placement.host
+  "waits for {@layout.host_name(host)} to confirm the start{@hidden([:scheduler, :host(host)])}"
+}
+
+fn Reporter.stop_wait(self, placement: Placement) -> Text {
+  host = @layout.host_name(placement.host)
+  if @scheduler.watch.is_up(placement.host) {
+    "waits for {host} to confirm the stop and the unmounts{@hidden([:scheduler, :host(placement.host)])}"
+  } else {
+    "waits for power to confirm that {host} is off: it's silent, and may be writing{@hidden([:scheduler, :power])}"
+  }
+}
+
+fn Reporter.unnoticed_crash(self, placement: Placement) -> List<Text> {
+  host = placement.host
+  if @run.cluster.hosts[host].is_running(placement.service) or not @scheduler.watch.is_up(host) {
+    return []
+  }
+
+  [
+    "waits for the scheduler to notice that {@layout.host_name(host)} lost power{@hidden([:scheduler, :host(host)])}",
+  ]
+}
+
+fn Reporter.disk_waits(self, order: DiskOrder) -> List<Text> {
+  attacher = @run.cluster.attacher
+  disks = attacher.unconfirmed(order)
+  if attacher.tasks.get(order.placement.service)?.order != order or disks.is_empty() {
+    return [
+      "waits for the attacher to answer {narration.disk_order(@layout, order)}{@hidden([:scheduler, :attacher])}",
+    ]
+  }
+
+  disks.map(disk => {
+    hidden = @hidden([:attacher, :storage], [@command_progress(disk, order)])
+    "waits for storage to confirm {narration.command(@layout, disk, order)}{hidden}"
+  })
+}
+
+fn Reporter.command_progress(self, disk: DiskId, order: DiskOrder) -> Text {
+  volume = @run.cluster.storage.volumes.get(disk) else return "not begun"
+  match (volume.order == order, volume.busy_until is not none) {
+    (true, true) => "in progress"
+    (true, false) => "done, but no reply has arrived"
+    (false, true) => "still busy with {narration.command(@layout, disk, volume.order)}"
+    (false, false) => "not begun"
+  }
+}
+
+fn Reporter.slot_wait(self, service: ServiceId, host: HostId) -> Text {
+  needed = slot_count(@layout.services[service].disks.size)
+  "waits for {needed} on {@layout.host_name(host)}, which has {@free_slots[host]} free{@holders(host)}"
+}
+
+// Says what's wrong with each host that the wish allows.
+fn Reporter.host_waits(self, service: ServiceId) -> List<Text> {
+  var by_obstacle = Map<Text, List<Text>>()
+  for id, host in @layout.hosts {
+    if @layout.allows(@scheduler.wish(service), id) {
+      by_obstacle.get_or_insert(@obstacle(service, id), []).push(host.name)
+    }
+  }
+
+  if by_obstacle.is_empty() {
+    return ["waits for a host, but none is listed where it's wanted"]
+  }
+
+  var lines: List<Text> = ["waits for a suitable host"]
+  for obstacle, hosts in by_obstacle { lines.push("  {hosts.join(", ")}: {obstacle}") }
+  lines
+}
+
+// The obstacles that can never go away come first.
+fn Reporter.obstacle(self, service: ServiceId, id: HostId) -> Text {
+  host = @layout.hosts[id]
+  disks = @layout.services[service].disks
+  if disks.first_where(disk => not disk.zones.has(host.zone)) is some(disk) {
+    return "{disk.name} can't attach in {@layout.zones[host.zone]}"
+  }
+
+  needed = "{slot_count(disks.size)} needed"
+  if host.slots < disks.size { return "{needed}, {host.slots} in all" }
+  if @scheduler.goals.drained.has(id) { return "drained" }
+  if not @scheduler.watch.is_up(id) { return @scheduler.watch.of(id).health.name }
+  if @free_slots[id] < disks.size { return "{needed}, {@free_slots[id]} free" }
+  "{needed}, and the free ones are promised to other services"
+}
+
+// These facts, and what's wrong with any of these nodes.
+fn Reporter.hidden(self, nodes: [Node], take facts: List<Text> = []) -> Text {
+  for node in nodes {
+    trouble = @run.trouble(node) else continue
+    name = if node is :host(id) { "{@layout.host_name(id)}" } else { "{node}" }
+    facts.push("{name} is {trouble.name.replace("_", " ")}")
+  }
+
+  if facts.is_empty() { "" } else { " [{facts.join("; ")}]" }
+}

@@ -1,0 +1,67 @@
+import ./scenario
+import ./storms { storm }
+
+const listing = """
+  zones east west
+  host h1 in east slots 1
+  host h2 in east slots 1
+  disk data in east
+  disk pages in east
+  service db uses data
+  service search uses pages
+  storage takes 3s to 3s
+  run db anywhere
+
+  """
+
+// What the report says below db's own line. Semicolons separate the lines of the script.
+fn db_waits(script: Str, until: Duration) -> Text {
+  var run = Simulation(scenario.parse(listing + script.replace(";", "\n")), 1)
+  while run.now < until { _ = run.advance() }
+  (before_search, _) = of(run).text.cut_text("\n  search is")
+  before_search.lines()[2..].map(line => line.trim()).join(" / ")
+}
+
+test db_waits {
+  "", 20s                                       => ""
+  "at 20s stop db", 1m                          => ""
+  "at 20s crash scheduler", 1m                  => ""
+  "at 20s crash scheduler; at 30s drain h1", 1m => "waits for the scheduler [scheduler is down]"
+  "crash attacher", 1m                          => "waits for the attacher to answer attach(db#1, h1) [attacher is down]"
+  "cut storage", 1m                             => "waits for storage to confirm attach(data, h1) [not begun; storage is cut off]"
+  "", 3s                                        => "waits for storage to confirm attach(data, h1) [in progress]"
+  "", 5s                                        => "waits for storage to confirm attach(data, h1) [done, but no reply has arrived]"
+  "slow data 5m; at 9s stop db", 1m             => "waits for storage to confirm detach(data, h1) [still busy with attach(data, h1)]"
+  "cut h1", 20s                                 => "waits for h1 to confirm the start [h1 is cut off]"
+  "at 20s crash h1", 30s                        => "waits for the scheduler to notice that h1 lost power [h1 is down]"
+  "at 20s stop db", 20s                         => "waits for h1 to confirm the stop and the unmounts"
+  "cut power; at 20s cut h1", 2m                => "waits for power to confirm that h1 is off: it's silent, and may be writing [power is cut off]"
+  "drain h2; at 20s cut h1", 2m                 => "waits for a suitable host / h1: silent / h2: drained"
+  "at 20s cut h1; at 2m move db to h1", 3m      => "waits for a suitable host / h1: off"
+  "run search on h2; at 20s move db to h2", 1m  => "waits for a suitable host / h2: 1 slot needed, 0 free"
+  "at 20s run db in west", 1m                   => "waits for a host, but none is listed where it's wanted"
+  "slow pages 5m; run search on h2; at 20s stop search; at 20s drain h1", 1m => "waits for 1 slot on h2, which has 0 free, and holds pages (detaching)"
+  "stop db; run search on h1; at 20s move search to h2; at 21s run db on h2", 22s => "waits for a suitable host / h2: 1 slot needed, and the free ones are promised to other services"
+}
+
+test "at any moment, a service that isn't as it's wanted has a wait" (seed: u32) {
+  var run = Simulation(scenario.parse(storm(seed)), seed)
+  while run.now < 6m {
+    if run.advance().is_empty() { continue }
+    told = of(run)
+    controller = run.cluster.scheduler
+    for id, service in controller.layout.services {
+      host = run.cluster.hosts.keys().first_where(host => run.cluster.hosts[host].is_running(id))
+      is_as_wanted = match (controller.wish(id), host) {
+        (wish, none) => wish == :stopped
+        (wish, some(on)) =>
+          controller.layout.allows(wish, on) and not controller.goals.drained.has(on)
+      }
+
+      if is_as_wanted { continue }
+
+      (_, some(rest)) = told.text.cut_text("\n  {service.name} is") else panic("it has no line")
+      expect rest.lines()[1].starts_with("    waits for") and not told.is_settled
+    }
+  }
+}
