@@ -43,6 +43,23 @@ pub type Scheduler {
   pub readonly watch: Watch = Watch(),
   pub readonly goals: Goals = Goals {},
 }
+  // No host's slots are overbooked, counting every placement that hasn't been released.
+  claim every id, host in @layout.hosts { slots_held(@assignments, id) <= host.slots }
+  // A placement covers all of its service's disks, and each of them can attach to its host.
+  claim every service, assignment in @assignments {
+    assignment.placement.service == service and suits(@layout, assignment.placement)
+  }
+
+pub spec fn slots_held(assignments: Map<ServiceId, Assignment>, host: HostId) -> Int {
+  assignments.values().sum(assignment => assignment.slots_on(host))
+}
+
+pub spec fn suits(given: Layout, placement: Placement) -> Bool {
+  given.services.get(placement.service) is some(service)
+    and given.hosts.get(placement.host) is some(host)
+    and placement.disk_count == service.disks.size
+    and every disk in service.disks { disk.zones.has(host.zone) }
+}
 
 pub fn Scheduler.new(take layout: Layout) -> Scheduler { Scheduler { layout } }
 
@@ -66,7 +83,21 @@ fn Scheduler.awaits(self, service: ServiceId, order: Message) -> Bool {
   @assignments.get(service) is some(assignment) and assignment.order() == order
 }
 
+pub spec fn Scheduler.holds_slots(self, placement: Placement) -> Bool {
+  @assignments.get(placement.service) is some(assignment)
+    and assignment.placement == placement
+    and assignment.phase != :released
+}
+
+spec fn Scheduler.has_room_for(self, placement: Placement) -> Bool {
+  @layout.hosts.get(placement.host) is some(host)
+    and slots_held(@assignments, placement.host) + placement.disk_count <= host.slots
+}
+
 fn Scheduler.enter(edit self, placement: Placement, phase: Phase, edit steps: List<Step>) {
+  proved require suits(@layout, placement)
+  proved require @holds_slots(placement) or @has_room_for(placement)
+
   @assignments[placement.service] = Assignment { placement, phase, retry: Retry() }
   @goals.is_plan_stale = true
   steps.push(:scheduler(:entered(placement, phase)))
@@ -125,6 +156,8 @@ fn Scheduler.can_attach(self, service: ServiceId, host: HostId) -> Bool {
 }
 
 pub fn Scheduler.held_slots(self, host: HostId) -> Int {
+  claim result == slots_held(@assignments, host)
+
   var held = 0
   for _, assignment in @assignments { held += assignment.slots_on(host) }
   held
