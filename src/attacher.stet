@@ -16,19 +16,34 @@ pub type Attacher {
 pub fn Attacher.new() -> Attacher { Attacher {} }
 
 // Whether the storage service has said that this order, or a newer one, is done for this disk.
-fn Attacher.is_confirmed(self, disk: DiskId, order: DiskOrder) -> Bool {
+pub fn Attacher.is_confirmed(self, disk: DiskId, order: DiskOrder) -> Bool {
   @observed.get(disk) is some(done) and not order.outranks(done)
 }
 
 pub fn Attacher.unconfirmed(self, order: DiskOrder) -> List<DiskId> {
+  claim every disk: DiskId {
+    result.has(disk) == (order.placement.has(disk) and not @is_confirmed(disk, order))
+  }
+
   order.placement.disks().filter(disk => not @is_confirmed(disk, order))
 }
 
+// An order is reported as done only if every one of its disks is confirmed.
+pub spec fn Attacher.can_vouch_for(self, reply: Message) -> Bool {
+  reply is :disks_done(order) and every disk: DiskId {
+    if order.placement.has(disk) { @is_confirmed(disk, order) }
+  }
+}
+
 fn Attacher.report(self, order: DiskOrder) -> Message? {
+  claim if result is some(reply) { @can_vouch_for(reply) }
+
   if @unconfirmed(order).is_empty() { :disks_done(order) } else { none }
 }
 
 pub fn Attacher.receive_order(edit self, order: DiskOrder, edit steps: List<Step>) -> Message? {
+  claim if result is some(reply) { @can_vouch_for(reply) }
+
   edit task = @tasks.get_or_insert(order.placement.service, Task { order, retry: Retry() })
   if task.order.outranks(order) {
     steps.push(:attacher(:ignored_late(order)))
@@ -45,6 +60,8 @@ pub fn Attacher.receive_reply(
   done: DiskOrder,
   edit steps: List<Step>,
 ) -> Message? {
+  claim if result is some(reply) { @can_vouch_for(reply) }
+
   if @is_confirmed(disk, done) { return none }
   @observed[disk] = done
 
@@ -61,6 +78,14 @@ pub fn Attacher.reconcile(
   now: Duration,
   edit steps: List<Step>,
 ) -> List<Message> {
+  claim every message in result {
+    message is :command(disk, order)
+      and order.placement.has(disk)
+      and (old @tasks).get(service)?.order == order
+  }
+
+  claim every id, task in @tasks { (old @tasks).get(id)?.order == task.order }
+
   order = @tasks.get(service)?.order else return []
   disks = @unconfirmed(order)
   if disks.is_empty() { return [] }

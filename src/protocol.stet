@@ -19,7 +19,20 @@ pub data Placement {
 
 pub fn Placement.disk(self, index: Int) -> DiskId { DiskId { service: @service, index } }
 
-pub fn Placement.disks(self) -> List<DiskId> { List.filled_by(@disk_count, index => @disk(index)) }
+pub spec fn Placement.has(self, disk: DiskId) -> Bool {
+  disk.service == @service and 0 <= disk.index < @disk_count
+}
+
+pub fn Placement.disks(self) -> List<DiskId> {
+  claim every disk: DiskId { result.has(disk) == @has(disk) }
+
+  disks = List.filled_by(@disk_count, index => @disk(index))
+  prove every disk: DiskId {
+    if @has(disk) { disks[disk.index] == disk }
+  }
+
+  disks
+}
 
 // A detach is forced if the host never said that it had unmounted the disk.
 pub type DiskAction = attach | detach | force_detach

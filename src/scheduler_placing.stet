@@ -31,9 +31,13 @@ pub fn Scheduler.wish(self, service: ServiceId) -> Wish { @goals.wishes.get(serv
 
 // Begins a tick: notices silent hosts, and plans again if anything has changed.
 pub fn Scheduler.survey(edit self, edit steps: List<Step>) {
+  claim every id: HostId { @watch.of(id).boot == (old @watch).of(id).boot }
+
   @watch.pass_tick()
   var usable = Set<HostId>()
   for host, _ in @layout.hosts {
+    invariant every id: HostId { @watch.of(id).boot == (old @watch).of(id).boot }
+
     @watch.count_silence(host, edit steps)
     if @is_usable(host) { usable.add(host) }
   }

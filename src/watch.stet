@@ -34,6 +34,9 @@ pub fn Watch.pass_tick(edit self) { @since_any_message += tick }
 // Counts one tick against the host. Time in which nobody at all is heard doesn't count, or a
 // scheduler that had been cut off would come back and move every service.
 pub fn Watch.count_silence(edit self, host: HostId, edit steps: List<Step>) {
+  // Silence never ends a boot.
+  claim every id: HostId { @of(id).boot == (old self).of(id).boot }
+
   var seen = @of(host)
   if seen.health != :up or @since_any_message > heartbeat_interval { return }
 
