@@ -2,6 +2,9 @@
 // may be called in any order. There's no clock or network here: a message that has been sent can be
 // delivered at any time, any number of times, or never.
 import ./attacher { Attacher }
+import ./consistency {
+  is_sound_attacher, is_sound_host, is_sound_message, is_sound_scheduler, is_sound_volume,
+}
 import ./host { Host }
 import ./layout { DiskId, HostId, Layout, ServiceId }
 import ./protocol { Message }
@@ -24,6 +27,48 @@ pub type Cluster {
   pub readonly hosts: Map<HostId, Host>,
   pub readonly mail: Mail,
 }
+  // No disk has two hosts that can write to it.
+  claim every disk: DiskId {
+    every id, machine in @hosts {
+      every other_id, other in @hosts {
+        if machine.can_write(disk) and other.can_write(disk) { id == other_id }
+      }
+    }
+  }
+  // While a host has a disk mounted, it's attached there, and the storage service isn't touching
+  // it.
+  claim every disk: DiskId {
+    every id, machine in @hosts {
+      if machine.can_write(disk) {
+        @storage.volumes.get(disk) is some(volume)
+          and volume.attached_to.has(id)
+          and volume.busy_until is none
+      }
+    }
+  }
+  // A disk is detached by force only if the boot that it was attached for is really over.
+  claim every _, volume in @storage.volumes {
+    placement = volume.order.placement
+    if volume.order.action == :force_detach and @hosts.get(placement.host) is some(machine) {
+      machine.boot > placement.boot
+    }
+  }
+  // A running service has every one of its listed disks attached and mounted.
+  claim every id, machine in @hosts {
+    every disk: DiskId {
+      if machine.is_running(disk.service) and @scheduler.layout.lists(disk) {
+        @storage.is_attached(disk, id) and machine.can_write(disk)
+      }
+    }
+  }
+  // These are what the rules above follow from.
+  claim is_sound_scheduler(@scheduler, @storage, @hosts)
+  claim is_sound_attacher(@scheduler, @storage, @hosts, @attacher)
+  claim every disk, volume in @storage.volumes { is_sound_volume(@scheduler, @hosts, disk, volume) }
+  claim every id, machine in @hosts { is_sound_host(@scheduler, id, machine) }
+  claim every _, message in @mail.messages {
+    is_sound_message(@scheduler, @storage, @hosts, message)
+  }
 
 pub fn Cluster.new(take layout: Layout) -> Cluster {
   var hosts = Map<HostId, Host>()

@@ -44,3 +44,7 @@ pub fn Layout.service_name(self, service: ServiceId) -> Str { @services[service]
 pub fn Layout.disk_name(self, disk: DiskId) -> Str {
   @services[disk.service].disks[disk.index].name
 }
+
+pub spec fn Layout.lists(self, disk: DiskId) -> Bool {
+  @services.get(disk.service) is some(service) and 0 <= disk.index < service.disks.size
+}
