@@ -3,7 +3,8 @@
 // delivered at any time, any number of times, or never.
 import ./attacher { Attacher }
 import ./consistency {
-  is_sound_attacher, is_sound_host, is_sound_message, is_sound_scheduler, is_sound_volume,
+  booked_disks, is_sound_attacher, is_sound_host, is_sound_message, is_sound_scheduler,
+  is_sound_volume,
 }
 import ./host { Host }
 import ./layout { DiskId, HostId, Layout, ServiceId }
@@ -53,6 +54,12 @@ pub type Cluster {
       machine.boot > placement.boot
     }
   }
+  // A disk is attached, or on its way, only to a host in one of its zones.
+  claim every id, listed in @scheduler.layout.hosts {
+    every disk, _ in @storage.volumes {
+      if @storage.takes_slot(disk, id) { @scheduler.layout.is_available(disk, listed.zone) }
+    }
+  }
   // A running service has every one of its listed disks attached and mounted.
   claim every id, machine in @hosts {
     every disk: DiskId {
@@ -69,6 +76,21 @@ pub type Cluster {
   claim every _, message in @mail.messages {
     is_sound_message(@scheduler, @storage, @hosts, message)
   }
+
+// No host has more disks attached, attaching or detaching than it has slots.
+pub proof fn slots_suffice(cluster: Cluster, id: HostId) {
+  require cluster.scheduler.layout.hosts.has(id)
+
+  claim cluster.storage.disks_on(id).size <= cluster.scheduler.layout.hosts[id].slots
+
+  assignments = cluster.scheduler.assignments.values()
+  prove every disk in cluster.storage.disks_on(id) { booked_disks(assignments, id).has(disk) } by {
+    prove cluster.scheduler.assignments.has(disk.service)
+    prove assignments.has(cluster.scheduler.assignments[disk.service])
+  }
+
+  pigeonhole(cluster.storage.disks_on(id), disk => disk, booked_disks(assignments, id))
+}
 
 pub fn Cluster.new(take layout: Layout) -> Cluster {
   var hosts = Map<HostId, Host>()

@@ -4,7 +4,7 @@ import ./attacher { Attacher }
 import ./host { Host, Workload }
 import ./layout { DiskId, HostId, ServiceId }
 import ./protocol { DiskOrder, HostOrder, Message, Placement }
-import ./scheduler { Scheduler }
+import ./scheduler { Assignment, Scheduler }
 import ./storage { Storage, Volume }
 
 type Hosts = Map<HostId, Host>
@@ -153,4 +153,28 @@ pub spec fn is_sound_host(control: Scheduler, id: HostId, machine: Host) -> Bool
       and workload.mounted <= placement.disk_count
       and (not workload.is_running or workload.mounted == placement.disk_count)
   }
+}
+
+// One disk for each slot that the scheduler counts as held on this host.
+pub spec fn booked_disks(assignments: [Assignment], id: HostId) -> [DiskId] {
+  claim result.size == assignments.sum(assignment => assignment.slots_on(id))
+  claim every assignment in assignments {
+    every disk: DiskId {
+      if assignment.slots_on(id) > 0 and assignment.placement.has(disk) { result.has(disk) }
+    }
+  }
+
+  last = assignments.last() else return []
+  booked_disks(assignments[..assignments.size - 1], id)
+    + first_disks(last.placement.service, last.slots_on(id))
+}
+
+spec fn first_disks(service: ServiceId, count: Size) -> [DiskId] {
+  claim result.size == count
+  claim every disk: DiskId {
+    if disk.service == service and 0 <= disk.index < count { result.has(disk) }
+  }
+
+  if count == 0 { return [] }
+  first_disks(service, count - 1) + [DiskId { service, index: count - 1 }]
 }

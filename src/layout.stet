@@ -48,3 +48,7 @@ pub fn Layout.disk_name(self, disk: DiskId) -> Str {
 pub spec fn Layout.lists(self, disk: DiskId) -> Bool {
   @services.get(disk.service) is some(service) and 0 <= disk.index < service.disks.size
 }
+
+pub spec fn Layout.is_available(self, disk: DiskId, zone: ZoneId) -> Bool {
+  @lists(disk) and @services[disk.service].disks[disk.index].zones.has(zone)
+}

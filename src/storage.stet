@@ -20,6 +20,16 @@ pub fn Storage.is_attached(self, disk: DiskId, host: HostId) -> Bool {
   @volumes.get(disk) is some(volume) and volume.attached_to.has(host)
 }
 
+pub spec fn Storage.takes_slot(self, disk: DiskId, host: HostId) -> Bool {
+  volume = @volumes.get(disk) else return false
+  volume.attached_to.has(host)
+    or (volume.busy_until is not none and volume.order.placement.host == host)
+}
+
+pub spec fn Storage.disks_on(self, host: HostId) -> [DiskId] {
+  @volumes.keys().filter(disk => @takes_slot(disk, host))
+}
+
 // Takes a command, which will be done at `done_at` if it's new and the disk isn't busy.
 pub fn Storage.receive(
   edit self,
