@@ -17,3 +17,22 @@
 5. A service starts only when all its disks are attached to its host and mounted there.
 6. Once the faults end, each service gets to where the operator wants it, or the report says what
    it's waiting for.
+
+## Other rules
+- `on HOST` and `move` pin a service. If that host fails, the service waits for it.
+- A service that's wanted stays where it is, even on a drained or silent host, until it has somewhere
+  to go. If it's running on a host that's up, it also waits for detaches that it needs there.
+- Services on full hosts can swap, or move round in a ring. One of them stops first to make room.
+- A service that's where it's wanted is never moved to make room for another.
+- Placing is greedy, so it may miss a tight arrangement. Services that are down go first, and each
+  gets the host that it fits most tightly, preferring one whose slots are free already.
+- Hosts send a heartbeat every 5s, and are silent after 30s without one. Time in which the scheduler
+  hears from nobody doesn't count. Attaching to a host that falls silent is abandoned.
+- An order times out after 15s, and is then repeated every 30s for as long as it takes.
+- A host is turned off when a stop times out while it's silent. That ends all its services, even
+  those with nowhere else to go, and it stays off until the script restarts it.
+- A crashed attacher forgets everything. A crashed scheduler, storage service or power service only
+  pauses and misses its messages. The operator's wishes are recorded even while the scheduler is down.
+- The trace leaves out heartbeats, and messages that are lost because a node is down or cut off.
+- Without `--until`, a run ends when the script is done, storage is idle, and nothing has changed for
+  5 minutes plus two of the slowest trips so far. At the latest, it ends an hour after the script.
