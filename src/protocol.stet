@@ -26,12 +26,7 @@ pub spec fn Placement.has(self, disk: DiskId) -> Bool {
 pub fn Placement.disks(self) -> List<DiskId> {
   claim every disk: DiskId { result.has(disk) == @has(disk) }
 
-  disks = List.filled_by(@disk_count, index => @disk(index))
-  prove every disk: DiskId {
-    if @has(disk) { disks[disk.index] == disk }
-  }
-
-  disks
+  List.filled_by(@disk_count, index => @disk(index))
 }
 
 // A detach is forced if the host never said that it had unmounted the disk.

@@ -36,8 +36,6 @@ pub fn Scheduler.survey(edit self, edit steps: List<Step>) {
   @watch.pass_tick()
   var usable = Set<HostId>()
   for host, _ in @layout.hosts {
-    invariant every id: HostId { @watch.of(id).boot == (old @watch).of(id).boot }
-
     @watch.count_silence(host, edit steps)
     if @is_usable(host) { usable.add(host) }
   }
