@@ -28,7 +28,10 @@ fn scheduler_words(layout: Layout, step: SchedulerStep) -> Text {
     :entered(placement, phase) => phase_words(layout, placement, phase)
     :timed_out(placement, phase) =>
       "asks again: {label(layout, placement)} is still {phase.name.replace("_", "-")}"
-    :asked_power_off(placement) => "asks to turn {layout.host_name(placement.host)} off: {label(layout, placement)} may still be running"
+    :asked_power_off(placement) => {
+      host = layout.host_name(placement.host)
+      "asks to turn {host} off: {label(layout, placement)} may still be running"
+    }
     :waits(service, :for_a_host) => "finds no suitable host for {layout.service_name(service)}"
     :waits(service, :for_slots(host)) =>
       "holds {layout.service_name(service)} back until slots on {layout.host_name(host)} are free"

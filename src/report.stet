@@ -41,9 +41,8 @@ fn Reporter.report(self) -> Report {
   }
 
   for id, host in @layout.hosts {
-    lines.push(
-      "{host.name} has {@free_slots[id]} of {slot_count(host.slots)} free{@holders(id)}{@hidden([:host(id)])}"
-    )
+    free = "{@free_slots[id]} of {slot_count(host.slots)} free"
+    lines.push("{host.name} has {free}{@holders(id)}{@hidden([:host(id)])}")
   }
 
   verdict = if waiting == 0 {
@@ -126,9 +125,11 @@ fn Reporter.start_wait(self, placement: Placement) -> Text {
 fn Reporter.stop_wait(self, placement: Placement) -> Text {
   host = @layout.host_name(placement.host)
   if @scheduler.watch.is_up(placement.host) {
-    "waits for {host} to confirm the stop and the unmounts{@hidden([:scheduler, :host(placement.host)])}"
+    hidden = @hidden([:scheduler, :host(placement.host)])
+    "waits for {host} to confirm the stop and the unmounts{hidden}"
   } else {
-    "waits for power to confirm that {host} is off: it's silent, and may be writing{@hidden([:scheduler, :power])}"
+    hidden = @hidden([:scheduler, :power])
+    "waits for power to confirm that {host} is off: it's silent, and may be writing{hidden}"
   }
 }
 
@@ -138,18 +139,16 @@ fn Reporter.unnoticed_crash(self, placement: Placement) -> List<Text> {
     return []
   }
 
-  [
-    "waits for the scheduler to notice that {@layout.host_name(host)} lost power{@hidden([:scheduler, :host(host)])}",
-  ]
+  hidden = @hidden([:scheduler, :host(host)])
+  ["waits for the scheduler to notice that {@layout.host_name(host)} lost power{hidden}"]
 }
 
 fn Reporter.disk_waits(self, order: DiskOrder) -> List<Text> {
   attacher = @run.cluster.attacher
   disks = attacher.unconfirmed(order)
   if attacher.tasks.get(order.placement.service)?.order != order or disks.is_empty() {
-    return [
-      "waits for the attacher to answer {narration.disk_order(@layout, order)}{@hidden([:scheduler, :attacher])}",
-    ]
+    hidden = @hidden([:scheduler, :attacher])
+    return ["waits for the attacher to answer {narration.disk_order(@layout, order)}{hidden}"]
   }
 
   disks.map(disk => {
@@ -170,7 +169,8 @@ fn Reporter.command_progress(self, disk: DiskId, order: DiskOrder) -> Text {
 
 fn Reporter.slot_wait(self, service: ServiceId, host: HostId) -> Text {
   needed = slot_count(@layout.services[service].disks.size)
-  "waits for {needed} on {@layout.host_name(host)}, which has {@free_slots[host]} free{@holders(host)}"
+  name = @layout.host_name(host)
+  "waits for {needed} on {name}, which has {@free_slots[host]} free{@holders(host)}"
 }
 
 // Says what's wrong with each host that the wish allows.

@@ -1,0 +1,81 @@
+// The terms of the scheduler's claims: which changes of phase it may make, and what it may send.
+part of scheduler
+
+// An assignment without its timer.
+pub spec fn Scheduler.stage(self, service: ServiceId) -> (Placement, Phase)? {
+  assignment = @assignments.get(service) else return none
+  (assignment.placement, assignment.phase)
+}
+
+pub spec fn announces(message: Message, host: HostId, boot: Int) -> Bool {
+  match message {
+    :heartbeat(sender, current) => sender == host and boot == current
+    :powered_off(target, ended) => target == host and boot == ended + 1
+    else => false
+  }
+}
+
+// The changes of phase that a reply can cause.
+pub spec fn is_answered(
+  before: (Placement, Phase)?,
+  after: (Placement, Phase)?,
+  reply: Message,
+) -> Bool {
+  some((placement, from)) = before else return false
+  some((same, to)) = after else return false
+  same == placement and match (from, to) {
+    (:attaching, :starting) => reply == :disks_done(DiskOrder { placement, action: :attach })
+    (:starting, :running) => reply == :host_done(HostOrder { placement, action: :run })
+    (:stopping, :detaching) => reply == :host_done(HostOrder { placement, action: :stop })
+    (:detaching, :released) => reply == :disks_done(DiskOrder { placement, action: :detach })
+    (:force_detaching, :released) =>
+      reply == :disks_done(DiskOrder { placement, action: :force_detach })
+    else => false
+  }
+}
+
+// The changes of phase that the scheduler can make by itself.
+pub spec fn is_decided(
+  before: (Placement, Phase)?,
+  after: (Placement, Phase)?,
+  seen: Watch,
+) -> Bool {
+  some((placement, to)) = after else return false
+  some((earlier, from)) = before else return to == :attaching
+  match (from, to) {
+    (:released, :attaching) => placement.number > earlier.number
+    (:attaching, :detaching) | (:starting | :running, :stopping) => placement == earlier
+    (:starting | :running | :stopping, :force_detaching) =>
+      placement == earlier and seen.has_ended(placement)
+    else => false
+  }
+}
+
+pub spec fn Scheduler.orders_disks(self, order: DiskOrder) -> Bool {
+  phase: Phase = match order.action {
+    :attach => :attaching
+    :detach => :detaching
+    :force_detach => :force_detaching
+  }
+
+  @stage(order.placement.service) == (order.placement, phase)
+}
+
+pub spec fn Scheduler.orders_host(self, order: HostOrder) -> Bool {
+  phase: Phase = match order.action {
+    :run => :starting
+    :stop => :stopping
+  }
+
+  @stage(order.placement.service) == (order.placement, phase)
+}
+
+// It sends only current orders. Asking to turn a host off is always safe.
+pub spec fn Scheduler.may_send(self, message: Message) -> Bool {
+  match message {
+    :order_disks(order) => @orders_disks(order)
+    :order_host(order) => @orders_host(order)
+    :power_off(_, _) => true
+    else => false
+  }
+}
