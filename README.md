@@ -69,8 +69,8 @@ These hold for the nodes' real code, with any layout, any order of steps, crashe
 wishes, and any loss, repetition or delay of messages:
 - No disk is ever mounted on two hosts.
 - While a host has a disk mounted, the disk is attached there, and no detach of it has begun.
-- The storage service begins a forced detach only if the host has really lost power, ending the boot
-  that the disk was attached for.
+- A forced detach begins only when the host's boot that the placement names is really over. A boot
+  ends only by a loss of power, which leaves nothing mounted.
 - No host has more disks attached, attaching or detaching than it has slots.
 - A service is placed only on a host that has slots for all its disks, in a zone that they all reach.
   Placements that aren't confirmed as attached, or as detached, count against those slots.

@@ -26,6 +26,8 @@ pub type Host {
   // A stopped service keeps its entry, so that a late order can't start it again.
   pub readonly workloads: Map<ServiceId, Workload> = Map(),
 }
+  // A boot ends only by a loss of power, which leaves nothing mounted or running.
+  claim every method { @boot == old @boot or (not @is_on and @workloads.is_empty()) }
 
 pub fn Host.new(id: HostId) -> Host { Host { id } }
 
