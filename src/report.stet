@@ -100,7 +100,10 @@ fn Reporter.waits(self, service: ServiceId) -> List<Text> {
     none => {}
   }
 
-  if not lines.is_empty() and @run.trouble(:scheduler) is some(:down) {
+  // A scheduler that's up acts on a stop at once.
+  is_stop_unread =
+    @scheduler.wish(service) == :stopped and @scheduler.active_host(service) is not none
+  if is_stop_unread or (not lines.is_empty() and @run.trouble(:scheduler) is some(:down)) {
     return ["waits for the scheduler{@hidden([:scheduler])}"]
   }
 

@@ -27,6 +27,7 @@ test db_waits {
   "at 20s stop db", 1m                          => ""
   "at 20s crash scheduler", 1m                  => ""
   "at 20s crash scheduler; at 30s drain h1", 1m => "waits for the scheduler [scheduler is down]"
+  "at 20s crash scheduler; at 30s stop db", 1m  => "waits for the scheduler [scheduler is down]"
   "crash attacher", 1m                          => "waits for the attacher to answer attach(db#1, h1) [attacher is down]"
   "cut storage", 1m                             => "waits for storage to confirm attach(data, h1) [not begun; storage is cut off]"
   "", 3s                                        => "waits for storage to confirm attach(data, h1) [in progress]"

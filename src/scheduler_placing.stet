@@ -51,7 +51,7 @@ fn Scheduler.is_usable(self, host: HostId) -> Bool {
   @watch.is_up(host) and not @goals.drained.has(host)
 }
 
-fn Scheduler.active_host(self, service: ServiceId) -> HostId? {
+pub fn Scheduler.active_host(self, service: ServiceId) -> HostId? {
   assignment = try @assignments.get(service)
   if assignment.is_active() { assignment.placement.host } else { none }
 }
