@@ -9,7 +9,8 @@
 - May two services share a disk? Here they may not, and a scenario that tries is refused.
 
 ## Rules that must always hold
-1. No disk ever has two hosts that can write to it.
+1. No disk ever has two hosts that can write to it. No service ever runs on two hosts, even if it
+   has no disks.
 2. A disk is never pulled from under a host that's using it. It's detached by force only after its
    old host is confirmed unable to write.
 3. No host is given more disks than it has slots, counting those whose attachment is uncertain.

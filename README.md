@@ -67,7 +67,7 @@ joins the nodes and states the rules, and consistency.stet says why they hold.
 ## What's proved
 These hold for the nodes' real code, with any layout, any order of steps, crashes and operator's
 wishes, and any loss, repetition or delay of messages:
-- No disk is ever mounted on two hosts.
+- No disk is ever mounted on two hosts. No service ever runs on two hosts, even if it has no disks.
 - While a host has a disk mounted, the disk is attached there, and no detach of it has begun.
 - A forced detach begins only when the host's boot that the placement names is really over. A boot
   ends only by a loss of power, which leaves nothing mounted.

@@ -1,15 +1,17 @@
 // The safety rules in the spec's words, checked against what's really mounted and attached. This
 // reads nothing that a controller believes.
 import ./cluster { Cluster }
-import ./layout { DiskId }
+import ./layout { DiskId, ServiceId }
 
 pub fn expect_safe(cluster: Cluster) {
   layout = cluster.scheduler.layout
-  var written = List<DiskId>()
+  var written = List<DiskId>(), running = List<ServiceId>()
   for id, host in cluster.hosts {
     for service, workload in host.workloads {
       if workload.is_running {
         expect workload.mounted == layout.services[service].disks.size
+        expect host.is_on and not running.has(service)
+        running.push(service)
       }
 
       for index in 0..workload.mounted {

@@ -36,6 +36,14 @@ pub type Cluster {
       }
     }
   }
+  // No service runs on two hosts, even if it has no disks.
+  claim every service: ServiceId {
+    every id, machine in @hosts {
+      every other_id, other in @hosts {
+        if machine.is_running(service) and other.is_running(service) { id == other_id }
+      }
+    }
+  }
   // While a host has a disk mounted, it's attached there, and the storage service isn't touching
   // it.
   claim every disk: DiskId {
