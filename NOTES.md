@@ -14,7 +14,8 @@
 2. A disk is never pulled from under a host that's using it. It's detached by force only after its
    old host is confirmed unable to write.
 3. No host is given more disks than it has slots, counting those whose attachment is uncertain.
-4. A service is placed only on a host where all its disks can attach.
+4. A service is placed only on a host where all its disks can attach, and where the operator wants
+   it at that moment. It's never placed on a host that's drained, silent or off.
 5. A service starts only when all its disks are attached to its host and mounted there.
 6. Once the faults end, each service gets to where the operator wants it, or the report says what
    it's waiting for.

@@ -74,6 +74,8 @@ wishes, and any loss, repetition or delay of messages:
 - No host has more disks attached, attaching or detaching than it has slots.
 - A service is placed only on a host that has slots for all its disks, in a zone that they all reach.
   Placements that aren't confirmed as attached, or as detached, count against those slots.
+- A service is placed only where the operator wants it at that moment, and never on a host that's
+  drained, or that the scheduler takes to be silent or off.
 - A running service has all its disks attached to its host and mounted there.
 
 That rests on how the world is modeled: messages aren't forged, the scheduler and the storage service

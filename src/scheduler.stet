@@ -49,6 +49,19 @@ pub type Scheduler {
   claim every service, assignment in @assignments {
     assignment.placement.service == service and suits(@layout, assignment.placement)
   }
+  // A service is placed only where the operator wants it at that moment, and never on a host that's
+  // drained, silent or off.
+  claim every method {
+    every service, assignment in @assignments {
+      (old @assignments).get(service)?.placement == assignment.placement
+        or (old self).welcomes(service, assignment.placement.host)
+    }
+  }
+  // Only the operator changes what's wanted, and nobody changes the layout.
+  claim every method except [instruct] {
+    identical(@goals.wishes, old @goals.wishes) and identical(@goals.drained, old @goals.drained)
+  }
+  claim every method { identical(@layout, old @layout) }
 
 pub spec fn slots_held(assignments: Map<ServiceId, Assignment>, host: HostId) -> Int {
   assignments.values().sum(assignment => assignment.slots_on(host))
@@ -110,7 +123,8 @@ spec fn Scheduler.has_room_for(self, placement: Placement) -> Bool {
 
 fn Scheduler.enter(edit self, placement: Placement, phase: Phase, edit steps: List<Step>) {
   proved require suits(@layout, placement)
-  proved require @holds_slots(placement) or @has_room_for(placement)
+  proved require @holds_slots(placement)
+    or (@has_room_for(placement) and @welcomes(placement.service, placement.host))
 
   @assignments[placement.service] = Assignment { placement, phase, retry: Retry() }
   @goals.is_plan_stale = true
@@ -155,7 +169,7 @@ fn Scheduler.interruption(self, assignment: Assignment) -> Phase? {
 }
 
 fn Scheduler.place(edit self, service: ServiceId, edit steps: List<Step>) {
-  host = @goals.plan.get(service) else return
+  host = @destination(service) else return
   if not @can_attach(service, host) { return }
 
   placement = Placement {

@@ -88,3 +88,12 @@ test "the slots of a service that's to be stopped are promised at once" {
   expect scheduler.after([], service: cache) is none
   expect scheduler.wait(cache) == Wait.for_slots(h1)
 }
+
+test "a plan that the operator has overtaken places nothing" {
+  var scheduler = new_scheduler(), steps = List<Step>()
+  scheduler.instruct(:want(db, :on_host(h1)))
+  scheduler.survey(edit steps)
+  scheduler.instruct(each(Instruction.drain(h1), :want(db, :on_host(h2)), :want(db, :stopped)))
+  expect scheduler.reconcile(db, 0s, edit steps) is none
+  expect scheduler.assignments.is_empty()
+}

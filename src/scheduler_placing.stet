@@ -1,5 +1,5 @@
-// The scheduler's policy: where each service should go, and when it should leave. No safety rule
-// depends on anything here.
+// The scheduler's policy: where each service should go, and when it should leave. No rule about
+// disks or slots depends on anything here.
 part of scheduler
 
 // Why a service isn't on its way to where it's wanted.
@@ -18,6 +18,19 @@ pub data Goals {
 pub type Instruction = want(ServiceId, Wish) | drain(HostId) | undrain(HostId)
 
 pub fn Scheduler.instruct(edit self, instruction: Instruction) {
+  claim every id: ServiceId {
+    @wish(id) == match instruction {
+      :want(named, wish) if named == id => wish
+      else => (old self).wish(id)
+    }
+  }
+
+  claim every id: HostId {
+    @goals.drained.has(id)
+      == (instruction == :drain(id)
+        or ((old @goals).drained.has(id) and instruction != :undrain(id)))
+  }
+
   match instruction {
     :want(service, wish) => @goals.wishes[service] = wish
     :drain(host) => @goals.drained.add(host)
@@ -51,6 +64,16 @@ fn Scheduler.is_usable(self, host: HostId) -> Bool {
   @watch.is_up(host) and not @goals.drained.has(host)
 }
 
+fn Scheduler.is_eligible(self, service: ServiceId, host: HostId) -> Bool {
+  @is_usable(host) and @layout.allows(@wish(service), host)
+}
+
+// The plan's host for this service. It's checked again, since the plan may be out of date.
+fn Scheduler.destination(self, service: ServiceId) -> HostId? {
+  host = try @goals.plan.get(service)
+  if @is_eligible(service, host) { host } else { none }
+}
+
 pub fn Scheduler.active_host(self, service: ServiceId) -> HostId? {
   assignment = try @assignments.get(service)
   if assignment.is_active() { assignment.placement.host } else { none }
@@ -58,10 +81,9 @@ pub fn Scheduler.active_host(self, service: ServiceId) -> HostId? {
 
 // Whether the service is wanted, and has no host or one that it shouldn't stay on.
 fn Scheduler.needs_host(self, service: ServiceId) -> Bool {
-  wish = @wish(service)
-  if wish == :stopped { return false }
+  if @wish(service) == :stopped { return false }
   host = @active_host(service) else return true
-  not @is_usable(host) or not @layout.allows(wish, host)
+  not @is_eligible(service, host)
 }
 
 fn Scheduler.request(self, service: ServiceId) -> Request? {

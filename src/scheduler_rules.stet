@@ -7,6 +7,22 @@ pub spec fn Scheduler.stage(self, service: ServiceId) -> (Placement, Phase)? {
   (assignment.placement, assignment.phase)
 }
 
+// The operator wants the service on this host, and hasn't drained it. This doesn't call the
+// policy's functions, so that a slip in one of those can't change the rule too.
+pub spec fn Scheduler.is_wanted_on(self, service: ServiceId, host: HostId) -> Bool {
+  wish = @goals.wishes.get(service) else return false
+  not @goals.drained.has(host) and match wish {
+    :stopped => false
+    :anywhere => true
+    :in_zone(zone) => @layout.hosts.get(host)?.zone == zone
+    :on_host(pinned) => pinned == host
+  }
+}
+
+spec fn Scheduler.welcomes(self, service: ServiceId, host: HostId) -> Bool {
+  @is_wanted_on(service, host) and @watch.of(host).health == :up
+}
+
 pub spec fn announces(message: Message, host: HostId, boot: Int) -> Bool {
   match message {
     :heartbeat(sender, current) => sender == host and boot == current
