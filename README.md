@@ -76,6 +76,9 @@ wishes, and any loss, repetition or delay of messages:
   Placements that aren't confirmed as attached, or as detached, count against those slots.
 - A service is placed only where the operator wants it at that moment, and never on a host that's
   drained, or that the scheduler takes to be silent or off.
+- A service is taken off its host only if the operator stops it, the host has lost power, or the
+  host is drained, silent or no longer wanted. In those last three cases the plan has to name another
+  host where it's wanted, unless it's still attaching to a silent one.
 - A running service has all its disks attached to its host and mounted there.
 
 That rests on how the world is modeled: messages aren't forged, the scheduler and the storage service

@@ -57,6 +57,15 @@ pub type Scheduler {
         or (old self).welcomes(service, assignment.placement.host)
     }
   }
+  // A service that's where it's wanted is left alone, and any other stays until it has somewhere
+  // to go.
+  claim every method {
+    every service, assignment in old @assignments {
+      if is_coming_or_there(assignment.phase) and not @keeps(service, assignment.placement) {
+        (old self).may_end(assignment)
+      }
+    }
+  }
   // Only the operator changes what's wanted, and nobody changes the layout.
   claim every method except [instruct] {
     identical(@goals.wishes, old @goals.wishes) and identical(@goals.drained, old @goals.drained)
@@ -125,6 +134,11 @@ fn Scheduler.enter(edit self, placement: Placement, phase: Phase, edit steps: Li
   proved require suits(@layout, placement)
   proved require @holds_slots(placement)
     or (@has_room_for(placement) and @welcomes(placement.service, placement.host))
+  proved require if @assignments.get(placement.service) is some(current) {
+    not is_coming_or_there(current.phase)
+      or (current.placement == placement and is_coming_or_there(phase))
+      or @may_end(current)
+  }
 
   @assignments[placement.service] = Assignment { placement, phase, retry: Retry() }
   @goals.is_plan_stale = true

@@ -97,3 +97,12 @@ test "a plan that the operator has overtaken places nothing" {
   expect scheduler.reconcile(db, 0s, edit steps) is none
   expect scheduler.assignments.is_empty()
 }
+
+test "a plan that the operator has overtaken stops nothing" {
+  var scheduler = running_on_h1(), steps = List<Step>()
+  scheduler.instruct(:want(db, :on_host(h2)))
+  scheduler.survey(edit steps)
+  scheduler.instruct(each(Instruction.drain(h2), :want(db, :anywhere)))
+  expect scheduler.reconcile(db, 0s, edit steps) is none
+  expect scheduler.active_host(db) == h1
+}

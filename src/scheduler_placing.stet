@@ -71,7 +71,7 @@ fn Scheduler.is_eligible(self, service: ServiceId, host: HostId) -> Bool {
 // The plan's host for this service. It's checked again, since the plan may be out of date.
 fn Scheduler.destination(self, service: ServiceId) -> HostId? {
   host = try @goals.plan.get(service)
-  if @is_eligible(service, host) { host } else { none }
+  if @needs_host(service) and @is_eligible(service, host) { host } else { none }
 }
 
 pub fn Scheduler.active_host(self, service: ServiceId) -> HostId? {
@@ -121,7 +121,7 @@ fn Scheduler.rooms(self) -> Map<HostId, Room> {
 fn Scheduler.should_leave(self, assignment: Assignment) -> Bool {
   placement = assignment.placement
   if @wish(placement.service) == :stopped { return true }
-  destination = @goals.plan.get(placement.service) else return false
+  destination = @destination(placement.service) else return false
   if assignment.phase != :running or not @watch.is_up(placement.host) { return true }
 
   var free: Int = @layout.hosts[destination].slots

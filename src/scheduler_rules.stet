@@ -23,6 +23,22 @@ spec fn Scheduler.welcomes(self, service: ServiceId, host: HostId) -> Bool {
   @is_wanted_on(service, host) and @watch.of(host).health == :up
 }
 
+spec fn is_coming_or_there(phase: Phase) -> Bool { phase is :attaching | :starting | :running }
+
+spec fn Scheduler.keeps(self, service: ServiceId, placement: Placement) -> Bool {
+  @stage(service) is some((current, phase)) and current == placement and is_coming_or_there(phase)
+}
+
+// The only reasons to take a service off its host.
+spec fn Scheduler.may_end(self, assignment: Assignment) -> Bool {
+  Placement { service, host, boot, .. } = assignment.placement
+  has_somewhere_to_go = @goals.plan.get(service) is some(next) and @welcomes(service, next)
+  @goals.wishes.get(service) is none | some(:stopped)
+    or @watch.of(host).boot > boot
+    or (assignment.phase == :attaching and @watch.of(host).health != :up)
+    or (not @welcomes(service, host) and has_somewhere_to_go)
+}
+
 pub spec fn announces(message: Message, host: HostId, boot: Int) -> Bool {
   match message {
     :heartbeat(sender, current) => sender == host and boot == current
