@@ -79,6 +79,8 @@ wishes, and any loss, repetition or delay of messages:
 - A service is taken off its host only if the operator stops it, the host has lost power, or the
   host is drained, silent or no longer wanted. In those last three cases the plan has to name another
   host where it's wanted, unless it's still attaching to a silent one.
+- A host is taken to be silent only after more than 30 of the scheduler's ticks have been counted
+  against it, one at a time. Each heartbeat from its current boot starts the count again.
 - A running service has all its disks attached to its host and mounted there.
 
 That rests on how the world is modeled: messages aren't forged, the scheduler and the storage service

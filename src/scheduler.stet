@@ -66,6 +66,12 @@ pub type Scheduler {
       }
     }
   }
+  // A host's silence is counted only by `survey`, a second at a time.
+  claim every method except [survey] {
+    every id: HostId {
+      @watch.of(id).silence <= max((old @watch).of(id).silence, 0s)
+    }
+  }
   // Only the operator changes what's wanted, and nobody changes the layout.
   claim every method except [instruct] {
     identical(@goals.wishes, old @goals.wishes) and identical(@goals.drained, old @goals.drained)
@@ -91,6 +97,11 @@ pub fn Scheduler.receive(edit self, message: Message, edit steps: List<Step>) {
     boot = @watch.of(host).boot
     boot == (old @watch).of(host).boot
       or (boot > (old @watch).of(host).boot and announces(message, host, boot))
+  }
+
+  // A heartbeat ends a host's silence, unless it's from a boot that's over.
+  claim if message is :heartbeat(host, boot) and boot >= (old @watch).of(host).boot {
+    @watch.of(host).health == :up and @watch.of(host).silence == 0s
   }
 
   // Only the reply to a service's current order moves it on.

@@ -54,6 +54,7 @@ test "a move stops, detaches, attaches and starts, and old replies don't hurry i
 
 test "a silent host is asked to stop, then powered off, and only then loses its disks" {
   var scheduler = running_on_h1()
+  _ = scheduler.after([:heartbeat(h1, 1)])
   orders = List.filled_by(30, _ => scheduler.after([:heartbeat(h2, 1)]))
   expect orders.filter_map(order => order) == [:order_host(stop(first))]
   expect scheduler.after([], 15s) == Message.power_off(h1, 1)

@@ -45,6 +45,7 @@ pub fn Scheduler.wish(self, service: ServiceId) -> Wish { @goals.wishes.get(serv
 // Begins a tick: notices silent hosts, and plans again if anything has changed.
 pub fn Scheduler.survey(edit self, edit steps: List<Step>) {
   claim every id: HostId { @watch.of(id).boot == (old @watch).of(id).boot }
+  claim every id: HostId { @watch.of(id).silence <= (old @watch).of(id).silence + 1s }
 
   @watch.pass_tick()
   var usable = Set<HostId>()

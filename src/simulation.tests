@@ -88,3 +88,10 @@ test "a run ends five minutes after its last change" {
   expect simulation.cluster.hosts[HostId(0)].is_running(ServiceId(0))
   expect 85m < simulation.now < 86m
 }
+
+test "a host is silent a full 30 seconds after its last heartbeat arrived" {
+  // The last one is sent at 25s, and takes a second.
+  var simulation = Simulation(scenario.parse("zones z\nhost h in z slots 1\nat 30s cut h"), 1)
+  while simulation.cluster.scheduler.watch.is_up(HostId(0)) { _ = simulation.advance() }
+  expect simulation.now == 56s
+}

@@ -14,6 +14,7 @@ pub type Watch {
   pub readonly hosts: Map<HostId, Sighting> = Map(),
   since_any_message: Duration = 0s,
 }
+  claim every _, seen in @hosts { seen.health != :silent or seen.silence > 30s }
 
 pub fn Watch.new() -> Watch { Watch {} }
 
@@ -36,12 +37,15 @@ pub fn Watch.pass_tick(edit self) { @since_any_message += tick }
 pub fn Watch.count_silence(edit self, host: HostId, edit steps: List<Step>) {
   // Silence never ends a boot.
   claim every id: HostId { @of(id).boot == (old self).of(id).boot }
+  claim every id: HostId { id == host or @of(id) == (old self).of(id) }
+  claim @of(host).silence <= (old self).of(host).silence + 1s
 
   var seen = @of(host)
   if seen.health != :up or @since_any_message > heartbeat_interval { return }
 
+  // The count includes the tick in which the last heartbeat came, so it has to pass the limit.
   seen.silence += tick
-  if seen.silence >= silence_limit {
+  if seen.silence > silence_limit {
     seen.health = :silent
     steps.push(:scheduler(:host_silent(host)))
   }

@@ -11,6 +11,8 @@ fn Watch.wait(edit self, seconds: Int, hears_others: Bool) {
 
 test "a host is silent after 30 seconds, which doesn't end its placements" {
   var watch = Watch(), steps = List<Step>()
+  watch.hear_heartbeat(h1, 1, edit steps)
+  watch.wait(1, hears_others: true)  // This is the tick in which it came.
   watch.wait(29, hears_others: true)
   expect watch.is_up(h1)
   watch.wait(1, hears_others: true)
