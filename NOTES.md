@@ -17,7 +17,8 @@
 4. A service is placed only on a host where all its disks can attach, and where the operator wants
    it at that moment. It's never placed on a host that's drained, silent or off.
 5. A service starts only when all its disks are attached to its host and mounted there.
-6. Once the faults end, each service gets to where the operator wants it, or the report says what
+6. The scheduler asks to turn a host off only when a stop times out while that host is silent.
+7. Once the faults end, each service gets to where the operator wants it, or the report says what
    it's waiting for.
 
 ## Other rules
@@ -32,7 +33,8 @@
   hears from nobody doesn't count. Attaching to a host that falls silent is abandoned.
 - An order times out after 15s, and is then repeated every 30s for as long as it takes.
 - A host is turned off when a stop times out while it's silent. That ends all its services, even
-  those with nowhere else to go, and it stays off until the script restarts it.
+  those with nowhere else to go, and it stays off until the script restarts it. The request can't be
+  taken back: a late one still turns off a host that's been heard again, unless it has rebooted.
 - A crashed attacher forgets everything. A crashed scheduler, storage service or power service only
   pauses and misses its messages. The operator's wishes are recorded even while the scheduler is down.
 - The trace leaves out heartbeats, and messages that are lost because a node is down or cut off.

@@ -81,6 +81,9 @@ wishes, and any loss, repetition or delay of messages:
   host where it's wanted, unless it's still attaching to a silent one.
 - A host is taken to be silent only after more than 30 of the scheduler's ticks have been counted
   against it, one at a time. Each heartbeat from its current boot starts the count again.
+- A host is asked to be turned off only while it's silent, and only if a stop that was first sent to
+  it at least 15s before is still unconfirmed. A host loses power only by a crash, or by such a
+  request for its current boot. The request may arrive after the host has been heard again.
 - A running service has all its disks attached to its host and mounted there.
 
 That rests on how the world is modeled: messages aren't forged, the scheduler and the storage service

@@ -76,6 +76,16 @@ pub type Cluster {
       }
     }
   }
+  // Only the scheduler asks for a host to be turned off, and `step_scheduler` says when.
+  claim every method except [step_scheduler] {
+    every number, message in @mail.messages {
+      if message is :power_off(_, _) { (old @mail).messages.get(number) == message }
+    }
+  }
+  // A host loses power only in a crash, or as `deliver` says.
+  claim every method except [crash_host, deliver, power_off] {
+    every id, machine in old @hosts { keeps_power(machine, @hosts.get(id)) }
+  }
   // These are what the rules above follow from.
   claim is_sound_scheduler(@scheduler, @storage, @hosts)
   claim is_sound_attacher(@scheduler, @storage, @hosts, @attacher)
@@ -84,6 +94,10 @@ pub type Cluster {
   claim every _, message in @mail.messages {
     is_sound_message(@scheduler, @storage, @hosts, message)
   }
+
+spec fn keeps_power(before: Host, after: Host?) -> Bool {
+  after is some(machine) and machine.boot == before.boot and (machine.is_on or not before.is_on)
+}
 
 // No host has more disks attached, attaching or detaching than it has slots.
 pub proof fn slots_suffice(cluster: Cluster, id: HostId) {
@@ -122,6 +136,12 @@ pub fn Cluster.step_scheduler(
   now: Duration,
   edit steps: List<Step>,
 ) {
+  claim every number, message in @mail.messages {
+    if message is :power_off(host, boot) and (old @mail).messages.get(number) != message {
+      (old @scheduler).may_turn_off(service, host, boot, now)
+    }
+  }
+
   @mail.post(@scheduler.reconcile(service, now, edit steps))
 }
 
@@ -149,6 +169,12 @@ pub fn Cluster.turn_on_host(edit self, host: HostId) { @hosts[host].turn_on() }
 
 // Hands a copy of a message to its node. If it begins a storage command, that's done at `done_at`.
 pub fn Cluster.deliver(edit self, number: Int, done_at: Duration, edit steps: List<Step>) {
+  // The only message that costs a host its power is a request that names it and its current boot.
+  claim every id, machine in old @hosts {
+    keeps_power(machine, @hosts.get(id))
+      or (old @mail).messages.get(number) == Message.power_off(id, machine.boot)
+  }
+
   message = @mail.messages[number]
   match message {
     :order_disks(order) => @mail.post(@attacher.receive_order(order, edit steps))

@@ -6,18 +6,28 @@ const longest_timeout = 30s
 
 pub type Attempt = first | again
 
-pub type Retry { due: Duration? = none, pub readonly has_timed_out: Bool = false }
+pub type Retry {
+  pub readonly first_sent: Duration? = none,
+  due: Duration = 0s,
+  pub readonly has_timed_out: Bool = false,
+}
+  claim if @first_sent is some(sent) { @due >= sent + 15s }
 
 pub fn Retry.new() -> Retry { Retry {} }
 
 // Returns none while the last attempt may still be answered in time.
 pub fn Retry.attempt(edit self, now: Duration) -> Attempt? {
-  due = @due else {
+  claim (result == :first) == (old @first_sent is none)
+  claim @first_sent == ((old @first_sent) else now)
+  claim if result == :again { old @first_sent is some(sent) and now >= sent + 15s }
+
+  if @first_sent is none {
+    @first_sent = now
     @due = now + first_timeout
     return :first
   }
 
-  if now < due { return none }
+  if now < @due { return none }
   @due = now + longest_timeout
   @has_timed_out = true
   :again

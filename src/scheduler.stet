@@ -72,6 +72,12 @@ pub type Scheduler {
       @watch.of(id).silence <= max((old @watch).of(id).silence, 0s)
     }
   }
+  // A stop's timer starts only when the stop is sent, which those two claim for themselves.
+  claim every method except [reconcile, due_order] {
+    every id: ServiceId {
+      @sent_stop(id) is none or @sent_stop(id) == (old self).sent_stop(id)
+    }
+  }
   // Only the operator changes what's wanted, and nobody changes the layout.
   claim every method except [instruct] {
     identical(@goals.wishes, old @goals.wishes) and identical(@goals.drained, old @goals.drained)
@@ -169,6 +175,13 @@ pub fn Scheduler.reconcile(
   }
 
   claim if result is some(message) { @may_send(message) }
+  claim if result is some(:power_off(host, boot)) {
+    (old self).may_turn_off(service, host, boot, now)
+  }
+
+  claim every id: ServiceId {
+    is_timed((old self).sent_stop(id), @sent_stop(id), result, now)
+  }
 
   if @assignments.get(service) is some(assignment) and assignment.phase != :released {
     if @interruption(assignment) is some(phase) { @enter(assignment.placement, phase, edit steps) }
@@ -231,13 +244,20 @@ fn Scheduler.due_order(
 ) -> Message? {
   claim every other: ServiceId { @stage(other) == (old self).stage(other) }
   claim if result is some(message) { @may_send(message) }
+  claim if result is some(:power_off(host, boot)) {
+    (old self).may_turn_off(service, host, boot, now)
+  }
+
+  claim every id: ServiceId {
+    is_timed((old self).sent_stop(id), @sent_stop(id), result, now)
+  }
 
   edit assignment = @assignments.get(service) else return none
   order = try assignment.order()
   if try assignment.retry.attempt(now) == :first { return order }
 
   placement = assignment.placement
-  if assignment.phase == :stopping and not @watch.is_up(placement.host) {
+  if assignment.phase == :stopping and @watch.is_silent(placement.host) {
     steps.push(:scheduler(:asked_power_off(placement)))
     return :power_off(placement.host, placement.boot)
   }

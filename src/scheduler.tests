@@ -63,6 +63,20 @@ test "a silent host is asked to stop, then powered off, and only then loses its 
     == Message.order_disks(DiskOrder { placement: first, action: :force_detach })
 }
 
+test "a host that's heard from is never turned off, however long its stop takes" {
+  var scheduler = running_on_h1()
+  scheduler.instruct(:want(db, :stopped))
+  orders = List.filled_by(100, at => scheduler.after([:heartbeat(h1, 1)], at * 1s))
+  expect orders.filter_map(order => order) == List.filled(4, Message.order_host(stop(first)))
+}
+
+test "a silent host is left on if its service has nowhere to go" {
+  var scheduler = running_on_h1()
+  scheduler.instruct(:want(db, :on_host(h1)))
+  for at in 0..100 { expect scheduler.after([:heartbeat(h2, 1)], at * 1s) is none }
+  expect scheduler.watch.is_silent(h1)
+}
+
 test "an attach that was never confirmed holds its slots until the detach is" {
   var scheduler = new_scheduler()
   scheduler.instruct(:want(db, :on_host(h1)))

@@ -102,7 +102,43 @@ pub spec fn Scheduler.orders_host(self, order: HostOrder) -> Bool {
   @stage(order.placement.service) == (order.placement, phase)
 }
 
-// It sends only current orders. Asking to turn a host off is always safe.
+// The placement that this service has been told to stop, and when it was first told, if that
+// hasn't been confirmed.
+pub spec fn Scheduler.sent_stop(self, service: ServiceId) -> (Placement, Duration)? {
+  assignment = @assignments.get(service) else return none
+  sent = assignment.retry.first_sent else return none
+  if assignment.phase == :stopping { (assignment.placement, sent) } else { none }
+}
+
+// A stop is recorded as sent only at the moment that it is.
+pub spec fn is_timed(
+  before: (Placement, Duration)?,
+  after: (Placement, Duration)?,
+  message: Message?,
+  now: Duration,
+) -> Bool {
+  some((placement, sent)) = after else return true
+  after == before
+    or (sent == now and message == Message.order_host(HostOrder { placement, action: :stop }))
+}
+
+// Turning a host off ends every service on it. The only reason is that a stop which was sent to
+// this boot of it has had no answer for 15s, and it's silent.
+pub spec fn Scheduler.may_turn_off(
+  self,
+  service: ServiceId,
+  host: HostId,
+  boot: Int,
+  now: Duration,
+) -> Bool {
+  @sent_stop(service) is some((placement, sent))
+    and placement.host == host
+    and placement.boot == boot
+    and now >= sent + 15s
+    and @watch.of(host).health == :silent
+}
+
+// It sends only current orders. `may_turn_off` has the rule for a request to cut the power.
 pub spec fn Scheduler.may_send(self, message: Message) -> Bool {
   match message {
     :order_disks(order) => @orders_disks(order)

@@ -95,3 +95,15 @@ test "a host is silent a full 30 seconds after its last heartbeat arrived" {
   while simulation.cluster.scheduler.watch.is_up(HostId(0)) { _ = simulation.advance() }
   expect simulation.now == 56s
 }
+
+test "a late request turns off a host that has come back, but not one that has rebooted" {
+  reboots = each(false, true)
+  text = "zones z\nhost h in z slots 1\nservice s\nrun s on h\nlag power 2m\n"
+    + "at 10s cut h\nat 10s stop s\nat 1m heal h\nat 90s run s on h\n"
+    + if reboots { "at 70s crash h\nat 71s restart h" } else { "" }
+  var simulation = Simulation(scenario.parse(text), 1)
+  while simulation.now < 2m { _ = simulation.advance() }
+  expect simulation.cluster.hosts[HostId(0)].is_running(ServiceId(0))
+  while not simulation.is_over() { _ = simulation.advance() }
+  expect simulation.cluster.hosts[HostId(0)].is_running(ServiceId(0)) == reboots
+}

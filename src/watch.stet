@@ -23,6 +23,8 @@ pub fn Watch.of(self, host: HostId) -> Sighting { @hosts.get(host) else Sighting
 
 pub fn Watch.is_up(self, host: HostId) -> Bool { @of(host).health == :up }
 
+pub fn Watch.is_silent(self, host: HostId) -> Bool { @of(host).health == :silent }
+
 // Whether the host is known to have lost power since this placement was made.
 pub fn Watch.has_ended(self, placement: Placement) -> Bool {
   @of(placement.host).boot > placement.boot
