@@ -85,6 +85,9 @@ wishes, and any loss, repetition or delay of messages:
   it at least 15s before is still unconfirmed. A host loses power only by a crash, or by such a
   request for its current boot. The request may arrive after the host has been heard again.
 - A running service has all its disks attached to its host and mounted there.
+- The report finds no wait for a service only if it's really as wanted. A wanted one is then running
+  on a host that its wish allows, and that isn't drained. A stopped one isn't running, and has no disk
+  mounted, attached, attaching or detaching.
 
 That rests on how the world is modeled: messages aren't forged, the scheduler and the storage service
 keep their state through a crash, and a host keeps a count of its boots.

@@ -1,5 +1,6 @@
 // Says where each service is and what it's waiting for. That's what the controllers believe. What
 // only the simulator can know about a wait, such as that a node is down, is in square brackets.
+import ./cluster { Cluster }
 import ./layout { DiskId, HostId, Layout, ServiceId, Wish }
 import ./narration { slot_count }
 import ./protocol { DiskOrder, Node, Placement }
@@ -14,8 +15,33 @@ type Reporter {
   layout: read Layout,
   free_slots: Map<HostId, Int>,
 }
+  claim identical(@scheduler, @run.cluster.scheduler)
+
+// What "as wanted" promises about the real hosts and disks, whatever the controllers believe.
+pub spec fn is_as_wanted(real: Cluster, service: ServiceId) -> Bool {
+  if real.scheduler.goals.wishes.get(service) is none | some(:stopped) {
+    return holds_nothing(real, service)
+  }
+
+  any id, machine in real.hosts {
+    machine.is_running(service) and real.scheduler.is_wanted_on(service, id)
+  }
+}
+
+// It isn't running, and none of its disks is mounted, attached, attaching or detaching.
+spec fn holds_nothing(real: Cluster, service: ServiceId) -> Bool {
+  (every _, machine in real.hosts { not machine.is_running(service) }) and every disk: DiskId {
+    disk.service != service or every id, machine in real.hosts {
+      not machine.can_write(disk) and not real.storage.takes_slot(disk, id)
+    }
+  }
+}
 
 pub fn of(run: Simulation) -> Report {
+  claim if result.is_settled {
+    every id, _ in run.cluster.scheduler.layout.services { is_as_wanted(run.cluster, id) }
+  }
+
   controller = run.cluster.scheduler
   var free_slots = Map<HostId, Int>()
   for id, host in controller.layout.hosts {
@@ -26,6 +52,10 @@ pub fn of(run: Simulation) -> Report {
 }
 
 fn Reporter.report(self) -> Report {
+  claim if result.is_settled {
+    every id, _ in @layout.services { is_as_wanted(@run.cluster, id) }
+  }
+
   var lines = List<Text>(), waiting = 0
   for id, service in @layout.services {
     waits = @waits(id)
@@ -92,6 +122,8 @@ fn Reporter.holders(self, host: HostId) -> Text {
 
 // Returns no lines if the service is as the operator wants it.
 fn Reporter.waits(self, service: ServiceId) -> List<Text> {
+  claim if result.is_empty() { is_as_wanted(@run.cluster, service) }
+
   var lines =
     @scheduler.assignments.get(service).map(assignment => @reply_waits(assignment)) else []
   match @scheduler.wait(service) {
