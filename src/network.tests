@@ -37,3 +37,30 @@ test "held messages are overtaken, and the last copy of each is marked" {
     expect copies.map(arrival => arrival.is_last_copy) == [false, true]
   }
 }
+
+test "a trip takes any time in the given span" {
+  arrivals = arrivals_under([:delay(Span { shortest: 2s, longest: 4s })], 100)
+  expect Set.of(arrivals.map(arrival => arrival.at.seconds())) == Set.of([2, 3, 4])
+}
+
+test "the steps say exactly what became of a message" (seed: u32) {
+  var network = Network(random.new(seed)), steps = List<Step>(), trips = List<Duration>()
+  for change in [Change.lose(30), :repeat(50), :hold(50, 9s)] { network.change(change) }
+  message = Message.order_host(run(first))
+  is_on_its_way = network.send(0, message, 0s, edit steps)
+  while network.next_arrival(1h) is some(arrival) { trips.push(arrival.at) }
+
+  var copies = 1, late_trips = List<Duration>()
+  for step in steps {
+    :network(named, mishap) = step else panic("it isn't the network's step")
+    expect named == message
+    match mishap {
+      :lost => copies -= 1
+      :repeated => copies += 1
+      :held_back(extra) => late_trips.push(1s + extra)
+    }
+  }
+
+  expect trips.size == copies and is_on_its_way == (copies > 0)
+  expect trips.filter(trip => trip > 1s) == late_trips.sorted()
+}

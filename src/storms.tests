@@ -9,8 +9,10 @@ pub fn storm(seed: Int) -> Text {
   }
 
   services = List.filled_by(rng.between(1, 5), index => "s{index}")
+  var all_disks = List<Text>()
   for service in services {
     disks = List.filled_by(rng.below(4), index => "{service}-d{index}")
+    all_disks.extend(disks)
     for disk in disks {
       text += "disk {disk} in {pick(edit rng, ["z0", "z1", "z0 z1", "z0 z1", "z0 z1", "z0 z1"])}\n"
     }
@@ -25,13 +27,13 @@ pub fn storm(seed: Int) -> Text {
   }
 
   nodes = hosts + ["scheduler", "attacher", "storage", "power"]
-  for _ in 0..rng.below(40) {
+  for _ in 0..rng.below(48) {
     (service, host, node) = (pick(edit rng, services), pick(edit rng, hosts), pick(edit rng, nodes))
     amount = rng.below(60)
     event = pick(edit rng, [
       "move {service} to {host}",
       "run {service} anywhere",
-      "run {service} in z0",
+      "run {service} in z{rng.below(2)}",
       "stop {service}",
       "drain {host}",
       "undrain {host}",
@@ -44,11 +46,14 @@ pub fn storm(seed: Int) -> Text {
       "repeat {amount}%",
       "hold {amount}% up to 2m",
       "storage takes 0s to {amount}s",
+      "network takes 0s to {amount / 4}s",
+      if all_disks.is_empty() { "explain" } else { "slow {pick(edit rng, all_disks)} {amount}s" },
+      "explain",
     ])
     text += "at {rng.below(300)}s {event}\n"
   }
 
-  text += "at 5m lose 0%\nat 5m hold 0% up to 0s\n"
+  text += "at 5m lose 0%\nat 5m hold 0% up to 0s\nat 5m network takes 1s to 1s\n"
   for node in nodes {
     text += "at 5m heal {node}\nat 5m lag {node} 0s\nat 5m restart {node}\n"
   }
