@@ -1,0 +1,43 @@
+// Runs a scenario, reads its trace as a user would, and expects the trace to agree with the cluster
+// after every tick. So a step can't be left out or made up, or name the wrong thing.
+import ./narration
+import ./scenario { Cue }
+import ./simulation { Simulation }
+import ./world_replay { World, real_machines, words_of }
+
+pub data Replay { run: Simulation, world: World, script: List<Cue> }
+
+pub fn Replay.new(text: Str, seed: Int) -> Replay {
+  given = scenario.parse(text)
+  Replay { run: Simulation(given, seed), world: World(given.layout), script: given.script }
+}
+
+// Runs the next tick, and returns its lines.
+pub fn Replay.advance(edit self) -> List<Text> {
+  steps = @run.advance()
+  lines = steps.map(step => narration.line(@run.cluster.scheduler.layout, @run.now, step))
+
+  cues = @script.filter(cue => cue.at == @run.now)
+  for index, cue in cues { expect lines[index].ends_with("  {cue.wording}") }
+  for index, line in lines {
+    words = words_of(line)
+    expect words[0] == "{@run.now.seconds()}s"
+    expect (words[1] is "OPERATOR" | "WORLD") == (index < cues.size)
+    @read(words[1], words[2..])
+  }
+
+  expect @world.machines == real_machines(@run.cluster)
+  lines
+}
+
+fn Replay.read(edit self, actor: Str, words: [Str]) {
+  expect not @world.is_down(actor)
+  match actor {
+    "OPERATOR" => @world.read_operator(words)
+    "WORLD" => @world.read_fault(words)
+    "power" => @world.read_power(words)
+    "storage" => @world.read_storage(words)
+    "scheduler" | "attacher" | "network" => {}
+    else => @world.read_host(actor, words)
+  }
+}
