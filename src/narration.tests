@@ -19,6 +19,13 @@ test "the traces that are checked have every kind of line" {
     "unmounts",
     "ignores the late run",
     "ignores the late stop",
+    "BY FORCE",
+    "asks to turn",
+    "asks again",
+    "back until slots",
+    "finds no suitable host",
+    "hears from",
+    "has rebooted",
   ]
   for phrase in phrases { expect lines.count(line => line.contains(phrase)) >= 3 }
 }

@@ -2,10 +2,11 @@
 // after every tick. So a step can't be left out or made up, or name the wrong thing.
 import ./narration
 import ./scenario { Cue }
+import ./scheduler_replay { Beliefs }
 import ./simulation { Simulation }
 import ./world_replay { World, real_machines, words_of }
 
-pub data Replay { run: Simulation, world: World, script: List<Cue> }
+pub data Replay { run: Simulation, world: World, beliefs: Beliefs = Beliefs {}, script: List<Cue> }
 
 pub fn Replay.new(text: Str, seed: Int) -> Replay {
   given = scenario.parse(text)
@@ -27,6 +28,7 @@ pub fn Replay.advance(edit self) -> List<Text> {
   }
 
   expect @world.machines == real_machines(@run.cluster)
+  @beliefs.compare(@run.cluster.scheduler)
   lines
 }
 
@@ -37,7 +39,8 @@ fn Replay.read(edit self, actor: Str, words: [Str]) {
     "WORLD" => @world.read_fault(words)
     "power" => @world.read_power(words)
     "storage" => @world.read_storage(words)
-    "scheduler" | "attacher" | "network" => {}
+    "scheduler" => @beliefs.read(@world, @run.now, words)
+    "attacher" | "network" => {}
     else => @world.read_host(actor, words)
   }
 }

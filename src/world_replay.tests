@@ -76,6 +76,17 @@ pub fn World.new(layout: Layout) -> World {
 
 pub fn World.is_down(self, node: Str) -> Bool { @crashed.has(node) or @machines.off.has(node) }
 
+pub fn World.allows(self, service: Str, host: Str) -> Bool {
+  wish = @wishes[service]
+  wish == "anywhere" or wish == "on {host}" or wish == "in {@hosts[host].zone}"
+}
+
+// Whether the service could attach there if the host were empty.
+pub fn World.suits(self, service: Str, host: Str) -> Bool {
+  disks = @disks[service]
+  disks.size <= @hosts[host].slots and disks.all(disk => @zones[disk].has(@hosts[host].zone))
+}
+
 pub fn World.read_operator(edit self, words: [Str]) {
   match words {
     ["run", service, "anywhere"] => @wishes[service] = "anywhere"

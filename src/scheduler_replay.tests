@@ -1,0 +1,158 @@
+// Rebuilds the scheduler's record from its lines of the trace, and expects each decision that it
+// announces to follow from the lines before.
+import ./scheduler { Scheduler }
+import ./world_replay { World, unknown }
+
+// A placement. Its label is such as "db#2", and `since` is when its phase began.
+pub data Stay { label: Text, number: Int, host: Text, phase: Text, since: Duration }
+
+pub fn Stay.is_active(self) -> Bool { @phase is "attaching" | "starting" | "running" }
+
+pub data Beliefs {
+  stays: Map<Text, Stay> = Map(),   // by service
+  health: Map<Text, Text> = Map(),  // by host, unless it's up
+  waits: Map<Text, Text> = Map(),   // by service, the host whose slots it waits for, or "any"
+}
+
+pub fn service_of(label: Str) -> Str { label.cut('#').0 }
+
+pub fn slot_words(count: Int) -> Text {
+  if count == 1 { "1 slot" } else { "{count} slots" }
+}
+
+pub fn Beliefs.free_slots(self, world: World, host: Str) -> Int {
+  var free = world.hosts[host].slots
+  for service, stay in @stays {
+    if stay.host == host and stay.phase != "released" { free -= world.disks[service].size }
+  }
+
+  free
+}
+
+// Whether this host would do for the service, if it had room.
+pub fn Beliefs.would_do(self, world: World, service: Str, host: Str) -> Bool {
+  world.allows(service, host)
+    and world.suits(service, host)
+    and not world.drained.has(host)
+    and not @health.has(host)
+}
+
+pub fn Beliefs.read(edit self, world: World, now: Duration, words: [Str]) {
+  match words {
+    ["places", label, "on", host, "taking", count, slots] => {
+      expect "{count} {slots}" == slot_words(world.disks[service_of(label)].size)
+      @place(world, now, label, host)
+    }
+    ["tells", host, "to", "run", label, "all", "its", "disks", "are", "attached"] => {
+      expect world.disks[service_of(label)].all(disk => world.machines.attached.get(disk) == host)
+      @move_on(now, label, host, ["attaching"], "starting")
+    }
+    ["learns", "that", label, "is", "running", "on", host] => {
+      machines = world.machines
+      expect machines.running.get(service_of(label)) == host or machines.power_losses.has(host)
+      @move_on(now, label, host, ["starting"], "running")
+    }
+    ["tells", host, "to", "stop", label] => {
+      expect @has_reason_to_stop(world, service_of(label), host)
+      @move_on(now, label, host, ["starting", "running"], "stopping")
+    }
+    ["orders", label, "detached", "from", host, "where", "none", ..] => {
+      expect_idle(world, service_of(label))
+      @move_on(now, label, host, ["attaching", "stopping"], "detaching")
+    }
+    ["orders", label, "detached", "BY", "FORCE", host, "is", "confirmed", ..] => {
+      expect_idle(world, service_of(label))
+      expect world.machines.power_losses.has(host)
+      @move_on(now, label, host, ["starting", "running", "stopping"], "force-detaching")
+    }
+    ["ends", label, "freeing", count, slots, "on", host] => {
+      disks = world.disks[service_of(label)]
+      expect "{count} {slots}" == slot_words(disks.size)
+      expect not disks.any(disk => world.machines.attached.has(disk))
+      @move_on(now, label, host, ["detaching", "force-detaching"], "released")
+    }
+    else => @read_remark(world, now, words)
+  }
+}
+
+fn Beliefs.place(edit self, world: World, now: Duration, label: Str, host: Str) {
+  service = service_of(label)
+  earlier = @stays.get(service)
+  number = (earlier?.number else 0) + 1
+  expect label == "{service}#{number}" and (earlier?.phase else "released") == "released"
+  expect @would_do(world, service, host) and @free_slots(world, host) >= world.disks[service].size
+  @stays[service] = Stay { label, number, host, phase: "attaching", since: now }
+}
+
+fn Beliefs.move_on(edit self, now: Duration, label: Str, host: Str, from: [Str], to: Str) {
+  edit stay = @stays[service_of(label)]
+  expect stay.label == label and stay.host == host and from.has(stay.phase)
+  stay.phase = to
+  stay.since = now
+}
+
+fn Beliefs.has_reason_to_stop(self, world: World, service: Str, host: Str) -> Bool {
+  if world.wishes[service] == "stopped" { return true }
+  not @would_do(world, service, host)
+    and world.hosts.any((other, _) => @would_do(world, service, other))
+}
+
+fn expect_idle(world: World, service: Str) {
+  expect not world.machines.running.has(service)
+  expect not world.disks[service].any(disk => world.machines.mounted.has(disk))
+}
+
+// The lines that change no phase.
+fn Beliefs.read_remark(edit self, world: World, now: Duration, words: [Str]) {
+  match words {
+    ["asks", "again", label, "is", "still", phase] => {
+      stay = @stays[service_of(label)]
+      expect stay.label == label and stay.phase == phase and now >= stay.since + 15s
+    }
+    ["asks", "to", "turn", host, "off", label, "may", "still", "be", "running"] => {
+      stay = @stays[service_of(label)]
+      expect stay.label == label and stay.host == host and stay.phase == "stopping"
+      expect now >= stay.since + 15s and @health.get(host) == "silent"
+    }
+    ["finds", "no", "suitable", "host", "for", service] => @waits[service] = "any"
+    ["holds", service, "back", "until", "slots", "on", host, "are", "free"] => {
+      expect @would_do(world, service, host)
+        and @free_slots(world, host) < world.disks[service].size
+      @waits[service] = host
+    }
+    ["has", "had", "no", "heartbeat", "from", host, "for", "30s"] =>
+      expect @health.put(host, "silent") is none
+    ["hears", "from", host, "again"] => expect @health.swap_remove(host) is not none
+    ["learns", "that", host, "has", "rebooted"] => {
+      expect world.machines.power_losses.has(host)
+      _ = @health.swap_remove(host)
+    }
+    ["learns", "that", host, "is", "off"] => {
+      expect world.machines.power_losses.has(host)
+      @health[host] = "off"
+    }
+    else => unknown(words)
+  }
+}
+
+pub fn Beliefs.compare(edit self, real: Scheduler) {
+  hosts = real.layout.hosts
+  for id, host in hosts {
+    expect (@health.get(host.name) else "up") == real.watch.of(id).health.name
+  }
+
+  for id, service in real.layout.services {
+    told = @stays.get(service.name).map(stay => (stay.number, stay.host, stay.phase))
+    expect told == real.assignments.get(id).map(assignment => {
+      placement = assignment.placement
+      (placement.number, hosts[placement.host].name, assignment.phase.name.replace("_", "-"))
+    })
+
+    // The end of a wait has no line of its own.
+    match real.goals.waits.get(id) {
+      none => _ = @waits.swap_remove(service.name)
+      some(:for_a_host) => expect @waits.get(service.name) == "any"
+      some(:for_slots(host)) => expect @waits.get(service.name) == hosts[host].name
+    }
+  }
+}
