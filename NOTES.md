@@ -37,6 +37,8 @@
   taken back: a late one still turns off a host that's been heard again, unless it has rebooted.
 - A crashed attacher forgets everything. A crashed scheduler, storage service or power service only
   pauses and misses its messages. The operator's wishes are recorded even while the scheduler is down.
-- The trace leaves out heartbeats, and messages that are lost because a node is down or cut off.
+- The trace leaves out heartbeats, messages that are lost because a node is down or cut off, and the
+  arrival of a message that its node has no use for, unless it's a late order. If the scheduler gives a
+  service two orders in one second, both are printed, and only the second is sent.
 - Without `--until`, a run ends when the script is done, storage is idle, and nothing has changed for
   5 minutes plus two of the slowest trips so far. At the latest, it ends an hour after the script.

@@ -26,6 +26,12 @@ test "the traces that are checked have every kind of line" {
     "finds no suitable host",
     "hears from",
     "has rebooted",
+    "ignores the late attach",
+    "times out on",
+    "loses the reply to",
+    "repeats",
+    "delays",
+    "power_off(",
   ]
   for phrase in phrases { expect lines.count(line => line.contains(phrase)) >= 3 }
 }

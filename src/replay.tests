@@ -1,12 +1,19 @@
 // Runs a scenario, reads its trace as a user would, and expects the trace to agree with the cluster
 // after every tick. So a step can't be left out or made up, or name the wrong thing.
+import ./mail_replay { Post }
 import ./narration
 import ./scenario { Cue }
 import ./scheduler_replay { Beliefs }
 import ./simulation { Simulation }
 import ./world_replay { World, real_machines, words_of }
 
-pub data Replay { run: Simulation, world: World, beliefs: Beliefs = Beliefs {}, script: List<Cue> }
+pub data Replay {
+  run: Simulation,
+  world: World,
+  beliefs: Beliefs = Beliefs {},
+  timed_out: Set<Text> = Set(),
+  script: List<Cue>,
+}
 
 pub fn Replay.new(text: Str, seed: Int) -> Replay {
   given = scenario.parse(text)
@@ -15,7 +22,9 @@ pub fn Replay.new(text: Str, seed: Int) -> Replay {
 
 // Runs the next tick, and returns its lines.
 pub fn Replay.advance(edit self) -> List<Text> {
+  var post = Post(@run.cluster, @timed_out)
   steps = @run.advance()
+  for host in post.heard_hosts(@run) { @beliefs.last_heard[host] = @run.now }
   lines = steps.map(step => narration.line(@run.cluster.scheduler.layout, @run.now, step))
 
   cues = @script.filter(cue => cue.at == @run.now)
@@ -25,8 +34,15 @@ pub fn Replay.advance(edit self) -> List<Text> {
     expect words[0] == "{@run.now.seconds()}s"
     expect (words[1] is "OPERATOR" | "WORLD") == (index < cues.size)
     @read(words[1], words[2..])
+    post.read(@world, words[1], words[2..])
   }
 
+  for (receiver, order) in @beliefs.take_orders() {
+    post.send(@world, "scheduler", receiver, order)
+  }
+
+  post.compare(@run)
+  @timed_out = post.timed_out
   expect @world.machines == real_machines(@run.cluster)
   @beliefs.compare(@run.cluster.scheduler)
   lines

@@ -9,9 +9,11 @@ pub data Stay { label: Text, number: Int, host: Text, phase: Text, since: Durati
 pub fn Stay.is_active(self) -> Bool { @phase is "attaching" | "starting" | "running" }
 
 pub data Beliefs {
-  stays: Map<Text, Stay> = Map(),   // by service
+  stays: Map<Text, Stay> = Map(),  // by service
   health: Map<Text, Text> = Map(),  // by host, unless it's up
-  waits: Map<Text, Text> = Map(),   // by service, the host whose slots it waits for, or "any"
+  waits: Map<Text, Text> = Map(),  // by service, the host whose slots it waits for, or "any"
+  last_heard: Map<Text, Duration> = Map(),  // by host. This is from the mail, and not the trace.
+  orders: Map<Text, (Text, Text)> = Map(),  // by service, this tick's receiver and order
 }
 
 pub fn service_of(label: Str) -> Str { label.cut('#').0 }
@@ -82,6 +84,7 @@ fn Beliefs.place(edit self, world: World, now: Duration, label: Str, host: Str) 
   expect label == "{service}#{number}" and (earlier?.phase else "released") == "released"
   expect @would_do(world, service, host) and @free_slots(world, host) >= world.disks[service].size
   @stays[service] = Stay { label, number, host, phase: "attaching", since: now }
+  @send_order(service)
 }
 
 fn Beliefs.move_on(edit self, now: Duration, label: Str, host: Str, from: [Str], to: Str) {
@@ -89,6 +92,24 @@ fn Beliefs.move_on(edit self, now: Duration, label: Str, host: Str, from: [Str],
   expect stay.label == label and stay.host == host and from.has(stay.phase)
   stay.phase = to
   stay.since = now
+  @send_order(service_of(label))
+}
+
+// An order that's overtaken within its tick is never sent.
+fn Beliefs.send_order(edit self, service: Str) {
+  Stay { label, host, phase, .. } = @stays[service]
+  @orders[service] = match phase {
+    "attaching" => ("attacher", "attach {label} {host}")
+    "starting" => (host, "run {label} {host}")
+    "stopping" => (host, "stop {label} {host}")
+    "detaching" => ("attacher", "detach {label} {host}")
+    "force-detaching" => ("attacher", "force_detach {label} {host}")
+    else => return
+  }
+}
+
+pub fn Beliefs.take_orders(edit self) -> List<(Text, Text)> {
+  replace(edit @orders, Map()).values()
 }
 
 fn Beliefs.has_reason_to_stop(self, world: World, service: Str, host: Str) -> Bool {
@@ -108,11 +129,13 @@ fn Beliefs.read_remark(edit self, world: World, now: Duration, words: [Str]) {
     ["asks", "again", label, "is", "still", phase] => {
       stay = @stays[service_of(label)]
       expect stay.label == label and stay.phase == phase and now >= stay.since + 15s
+      @send_order(service_of(label))
     }
     ["asks", "to", "turn", host, "off", label, "may", "still", "be", "running"] => {
       stay = @stays[service_of(label)]
       expect stay.label == label and stay.host == host and stay.phase == "stopping"
       expect now >= stay.since + 15s and @health.get(host) == "silent"
+      @orders[service_of(label)] = ("power", "power_off {host}")
     }
     ["finds", "no", "suitable", "host", "for", service] => @waits[service] = "any"
     ["holds", service, "back", "until", "slots", "on", host, "are", "free"] => {
@@ -120,8 +143,10 @@ fn Beliefs.read_remark(edit self, world: World, now: Duration, words: [Str]) {
         and @free_slots(world, host) < world.disks[service].size
       @waits[service] = host
     }
-    ["has", "had", "no", "heartbeat", "from", host, "for", "30s"] =>
+    ["has", "had", "no", "heartbeat", "from", host, "for", "30s"] => {
+      expect now >= (@last_heard.get(host) else 0s) + 30s
       expect @health.put(host, "silent") is none
+    }
     ["hears", "from", host, "again"] => expect @health.swap_remove(host) is not none
     ["learns", "that", host, "has", "rebooted"] => {
       expect world.machines.power_losses.has(host)
