@@ -146,7 +146,7 @@ fn Reporter.reply_waits(self, assignment: Assignment) -> List<Text> {
   match assignment.order() {
     some(:order_disks(order)) => @disk_waits(order)
     some(:order_host(order)) if order.action == :run => [@start_wait(order.placement)]
-    some(:order_host(order)) => [@stop_wait(order.placement)]
+    some(:order_host(_)) => [@stop_wait(assignment)]
     _ if assignment.phase == :running => @unnoticed_crash(assignment.placement)
     else => []
   }
@@ -157,14 +157,17 @@ fn Reporter.start_wait(self, placement: Placement) -> Text {
   "waits for {@layout.host_name(host)} to confirm the start{@hidden([:scheduler, :host(host)])}"
 }
 
-fn Reporter.stop_wait(self, placement: Placement) -> Text {
-  host = @layout.host_name(placement.host)
-  if @scheduler.watch.is_up(placement.host) {
-    hidden = @hidden([:scheduler, :host(placement.host)])
-    "waits for {host} to confirm the stop and the unmounts{hidden}"
-  } else {
+fn Reporter.stop_wait(self, assignment: Assignment) -> Text {
+  id = assignment.placement.host
+  host = @layout.host_name(id)
+  troubles = @hidden([:scheduler, :host(id)])
+  if @scheduler.watch.is_up(id) {
+    "waits for {host} to confirm the stop and the unmounts{troubles}"
+  } else if assignment.has_asked_power_off {
     hidden = @hidden([:scheduler, :power])
     "waits for power to confirm that {host} is off: it's silent, and may be writing{hidden}"
+  } else {
+    "waits for {host} to confirm the stop, or for that to time out: it's silent{troubles}"
   }
 }
 

@@ -1,3 +1,5 @@
+import ./replay { Replay }
+import ./report_audit { expect_true }
 import ./scenario
 import ./storms { storm }
 
@@ -36,6 +38,7 @@ test db_waits {
   "cut h1", 20s                                 => "waits for h1 to confirm the start [h1 is cut off]"
   "at 20s crash h1", 30s                        => "waits for the scheduler to notice that h1 lost power [h1 is down]"
   "at 20s stop db", 20s                         => "waits for h1 to confirm the stop and the unmounts"
+  "cut power; at 20s cut h1", 1m                => "waits for h1 to confirm the stop, or for that to time out: it's silent [h1 is cut off]"
   "cut power; at 20s cut h1", 2m                => "waits for power to confirm that h1 is off: it's silent, and may be writing [power is cut off]"
   "drain h2; at 20s cut h1", 2m                 => "waits for a suitable host / h1: silent / h2: drained"
   "at 20s cut h1; at 2m move db to h1", 3m      => "waits for a suitable host / h1: off"
@@ -65,4 +68,50 @@ test "at any moment, a service that isn't as it's wanted has a wait" (seed: u32)
       expect rest.lines()[1].starts_with("    waits for") and not told.is_settled
     }
   }
+}
+
+// Returns the reports, from each tick in which something happens and from the end.
+fn checked_reports(seed: Int) -> List<Text> {
+  var replay = Replay(storm(seed), seed), reports = List<Text>()
+  while not replay.run.is_over() {
+    if replay.advance().is_empty() and not replay.run.is_over() { continue }
+    told = of(replay.run)
+    expect_true(told, replay)
+    reports.push(told.text)
+  }
+
+  reports
+}
+
+test "at any moment of a storm, all that the report says is true" (seed: u32) {
+  _ = checked_reports(seed)
+}
+
+test "the reports that are checked give every kind of reason" {
+  reports = List.filled_by(300, seed => seed).flat_map(seed => checked_reports(seed))
+  phrases = [
+    "is not running, as wanted",
+    "for the scheduler [",
+    "to notice that",
+    "the attacher to answer",
+    "confirm force_detach",
+    "not begun",
+    "in progress",
+    "still busy with",
+    "no reply has arrived",
+    "confirm the start",
+    "and the unmounts",
+    "or for that to time out",
+    "power to confirm",
+    ", which has",
+    "none is listed",
+    "can't attach",
+    " in all",
+    ": drained",
+    ": silent",
+    ": off",
+    "needed, 0 free",
+    "promised to other",
+  ]
+  for phrase in phrases { expect reports.any(told => told.contains(phrase)) }
 }

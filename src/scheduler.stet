@@ -13,7 +13,12 @@ import ./watch { Watch }
 
 pub type Phase = attaching | starting | running | stopping | detaching | force_detaching | released
 
-pub data Assignment { placement: Placement, phase: Phase, retry: Retry }
+pub data Assignment {
+  placement: Placement,
+  phase: Phase,
+  retry: Retry,
+  has_asked_power_off: Bool = false,
+}
 
 // A placement holds its slots from before the first attach is sent until the last detach is
 // confirmed, since at any time in between a disk may be attached.
@@ -258,6 +263,7 @@ fn Scheduler.due_order(
 
   placement = assignment.placement
   if assignment.phase == :stopping and @watch.is_silent(placement.host) {
+    assignment.has_asked_power_off = true
     steps.push(:scheduler(:asked_power_off(placement)))
     return :power_off(placement.host, placement.boot)
   }

@@ -4,7 +4,14 @@ import ./scheduler { Scheduler }
 import ./world_replay { World, unknown }
 
 // A placement. Its label is such as "db#2", and `since` is when its phase began.
-pub data Stay { label: Text, number: Int, host: Text, phase: Text, since: Duration }
+pub data Stay {
+  label: Text,
+  number: Int,
+  host: Text,
+  phase: Text,
+  since: Duration,
+  has_asked_power_off: Bool = false,
+}
 
 pub fn Stay.is_active(self) -> Bool { @phase is "attaching" | "starting" | "running" }
 
@@ -135,6 +142,7 @@ fn Beliefs.read_remark(edit self, world: World, now: Duration, words: [Str]) {
       stay = @stays[service_of(label)]
       expect stay.label == label and stay.host == host and stay.phase == "stopping"
       expect now >= stay.since + 15s and @health.get(host) == "silent"
+      @stays[service_of(label)].has_asked_power_off = true
       @orders[service_of(label)] = ("power", "power_off {host}")
     }
     ["finds", "no", "suitable", "host", "for", service] => @waits[service] = "any"
