@@ -1,5 +1,7 @@
 // These tests run the real main on a simulated machine.
 import server/scenarios { CommandResult, run_command }
+import ./replay { Replay }
+import ./storms { storm }
 
 const examples = embed "../scenarios/"
 
@@ -88,6 +90,8 @@ test "bad input is refused before anything is printed" with scenarios {
       stderr: "disks: line 3: web isn't a service that's listed above\n",
     }
 
+    expect run_command("", input: [0xff])
+      == CommandResult { exit_code: 2, stderr: "disks: the scenario isn't UTF-8\n" }
     expect run_example("move", "--until 1.5s").exit_code == 2
   })
 }
@@ -126,5 +130,32 @@ test "explain prints the report that a run would end with at that time" with sce
     (_, some(ending)) = stopped_early.stdout.cut_text("\n\n") else panic("there's no report")
     expect stopped_early.exit_code == 1 and ending.starts_with("At 45s, 2 services are waiting.")
     expect run_example("uncertain").stdout.contains(ending)
+  })
+}
+
+// The trace and the reports that the other tests check, as the command has to print them.
+fn checked_outcome(seed: Int, until: Duration?) -> CommandResult {
+  var replay = Replay(storm(seed), seed), stdout = ""
+  loop {
+    lines = replay.advance()
+    for line in lines { stdout += "{line}\n" }
+    if (until is none and replay.run.is_over()) or until == replay.run.now { break }
+    if lines.any(line => line.ends_with("OPERATOR   explain")) {
+      stdout += "\n{report.of(replay.run).text}\n\n"
+    }
+  }
+
+  ending = report.of(replay.run).text
+  exit_code: u8 = if ending.contains("no service is waiting") { 0 } else { 1 }
+  CommandResult { exit_code, stdout: "{stdout}\n{ending}\n" }
+}
+
+test "the command prints all of a storm, and its exit code follows the report" with scenarios {
+  with_tool(() => {
+    for seed in 0..20 {
+      text = storm(seed)
+      expect run_command("--seed {seed}", input: text) == checked_outcome(seed, none)
+      expect run_command("--seed {seed} --until 2m", input: text) == checked_outcome(seed, 2m)
+    }
   })
 }
