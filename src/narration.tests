@@ -1,4 +1,6 @@
 import ./replay { Replay }
+import ./samples { first, run }
+import ./scenario
 import ./storms { storm }
 
 fn trace_of(text: Str, seed: Int) -> List<Text> {
@@ -34,4 +36,31 @@ test "the traces that are checked have every kind of line" {
     "power_off(",
   ]
   for phrase in phrases { expect lines.count(line => line.contains(phrase)) >= 3 }
+}
+
+// Few storms get this far.
+test "a host that's turned off twice is named both times" {
+  text = """
+    zones z
+    host h1 in z slots 1
+    host h2 in z slots 1
+    disk data in z
+    service db uses data
+    run db on h2
+    at 30s cut h2
+    at 30s move db to h1
+    at 2m heal h2
+    at 2m restart h2
+    at 2m move db to h2
+    at 4m cut h2
+    at 4m stop db
+    """
+  cuts = trace_of(text, 1).filter(line => line.contains("  power  "))
+  expect cuts == ["   76s  power      turns h2 off", "  286s  power      turns h2 off"]
+}
+
+test "a delay's line gives its length" {
+  layout = scenario.parse("zones z\nhost h1 in z slots 1\nservice db").layout
+  expect line(layout, 9s, :network(:order_host(run(first)), :held_back(40s)))
+    == "    9s  network    delays run(db#1, h1) by 40s"
 }

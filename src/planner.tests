@@ -34,6 +34,10 @@ test "a service with one choice goes before a service with two" {
   expect hosts_for([wants(0, 1, [0, 1]), wants(1, 1, [0])], [1, 1]) == [1, 0]
 }
 
+test "a service that's down goes before one that's running" {
+  expect hosts_for([wants(0, 1, [0], on: 1), wants(1, 1, [0])], [1, 0]) == [none, 0]
+}
+
 test "services on full hosts swap, or move round in a ring" {
   expect hosts_for([wants(0, 2, [1], on: 0), wants(1, 2, [0], on: 1)], [0, 0]) == [1, 0]
 

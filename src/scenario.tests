@@ -29,9 +29,14 @@ test event_of {
   "run db anywhere"        => :instruct(:want(db, :anywhere))
   "run db in west"         => :instruct(:want(db, :in_zone(ZoneId(1))))
   "move db to h1"          => :instruct(:want(db, :on_host(h1)))
+  "run db on h1"           => :instruct(:want(db, :on_host(h1)))
+  "stop db"                => :instruct(:want(db, :stopped))
+  "drain h1"               => :instruct(:drain(h1))
   "undrain h1"             => :instruct(:undrain(h1))
   "crash attacher"         => :crash(:attacher)
   "lag h1 40s"             => :network(:lag(:host(h1), 40s))
+  "lose 10%"               => :network(:lose(10))
+  "network takes 1s to 3s" => :network(:delay(Span { shortest: 1s, longest: 3s }))
   "repeat 100%"            => :network(:repeat(100))
   "hold 5% up to 2m"       => :network(:hold(5, 2m))
   "storage takes 0s to 9s" => :storage_takes(Span { shortest: 0s, longest: 9s })

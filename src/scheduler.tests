@@ -121,3 +121,27 @@ test "a plan that the operator has overtaken stops nothing" {
   expect scheduler.reconcile(db, 0s, edit steps) is none
   expect scheduler.active_host(db) == h1
 }
+
+test "attaching to a host that falls silent is abandoned, even with nowhere else to go" {
+  var scheduler = new_scheduler()
+  scheduler.instruct(:want(db, :on_host(h1)))
+  orders = List.filled_by(40, _ => scheduler.after([:heartbeat(h2, 1)]))
+  expect orders.filter_map(order => order)
+    == [:order_disks(attach(first)), :order_disks(detach(first))]
+}
+
+test "a service waits for a detach that it needs only while its own host is up" {
+  var scheduler = running_on_h1()
+  scheduler.instruct(:want(cache, :on_host(h2)))
+  _ = scheduler.after([], service: cache)
+  scheduler.instruct(:want(cache, :stopped))
+  _ = scheduler.after([], service: cache)
+
+  scheduler.instruct(:want(db, :on_host(h2)))
+  for _ in 0..40 {
+    expect scheduler.after([:heartbeat(h1, 1), :heartbeat(h2, 1)]) is none
+  }
+
+  orders = List.filled_by(40, _ => scheduler.after([:heartbeat(h2, 1)]))
+  expect orders.filter_map(order => order) == [:order_host(stop(first))]
+}

@@ -65,11 +65,24 @@ pub fn Beliefs.read(edit self, world: World, now: Duration, words: [Str]) {
       expect @has_reason_to_stop(world, service_of(label), host)
       @move_on(now, label, host, ["starting", "running"], "stopping")
     }
-    ["orders", label, "detached", "from", host, "where", "none", ..] => {
+    ["orders", label, "detached", "from", host, "where", ..] => {
+      expect words[6..].join(" ") == "none of its disks is mounted"
       expect_idle(world, service_of(label))
       @move_on(now, label, host, ["attaching", "stopping"], "detaching")
     }
-    ["orders", label, "detached", "BY", "FORCE", host, "is", "confirmed", ..] => {
+    [
+      "orders",
+      label,
+      "detached",
+      "BY",
+      "FORCE",
+      host,
+      "is",
+      "confirmed",
+      "unable",
+      "to",
+      "write",
+    ] => {
       expect_idle(world, service_of(label))
       expect world.machines.power_losses.has(host)
       @move_on(now, label, host, ["starting", "running", "stopping"], "force-detaching")

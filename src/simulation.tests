@@ -91,9 +91,8 @@ test "a run ends five minutes after its last change" {
 
 test "a host is silent a full 30 seconds after its last heartbeat arrived" {
   // The last one is sent at 25s, and takes a second.
-  var simulation = Simulation(scenario.parse("zones z\nhost h in z slots 1\nat 30s cut h"), 1)
-  while simulation.cluster.scheduler.watch.is_up(HostId(0)) { _ = simulation.advance() }
-  expect simulation.now == 56s
+  expect small_run("at 30s cut h", 55s).cluster.scheduler.watch.is_up(HostId(0))
+  expect small_run("at 30s cut h", 56s).cluster.scheduler.watch.is_silent(HostId(0))
 }
 
 test "a late request turns off a host that has come back, but not one that has rebooted" {
@@ -106,4 +105,34 @@ test "a late request turns off a host that has come back, but not one that has r
   expect simulation.cluster.hosts[HostId(0)].is_running(ServiceId(0))
   while not simulation.is_over() { _ = simulation.advance() }
   expect simulation.cluster.hosts[HostId(0)].is_running(ServiceId(0)) == reboots
+}
+
+// A run of one service with one disk on one host, up to this time.
+fn small_run(script: Str, until: Duration, seed: Int = 1) -> Simulation {
+  text = "zones z\nhost h in z slots 1\ndisk d in z\nservice s uses d\n{script}"
+  var simulation = Simulation(scenario.parse(text), seed)
+  while simulation.now < until { _ = simulation.advance() }
+  simulation
+}
+
+test "a message that's on its way is lost if its node is down or cut off when it arrives" {
+  fault = each("", "at 5s cut attacher", "at 5s crash attacher")
+  script = "network takes 10s to 10s\nrun s on h\n{fault}"
+  expect small_run(script, 9s).cluster.attacher.tasks.is_empty()
+  expect small_run(script, 10s).cluster.attacher.tasks.is_empty() == (fault != "")
+}
+
+test "the only host is found silent only if the attacher can still be heard" {
+  expect small_run("cut h", 5m).cluster.scheduler.watch.is_silent(HostId(0))
+  expect small_run("cut h\ncrash attacher", 5m).cluster.scheduler.watch.is_up(HostId(0))
+}
+
+test "storage takes 3 to 8 seconds unless the script says otherwise" {
+  // The command arrives at 2s.
+  times = List.filled_by(100, seed => {
+    volumes = small_run("run s on h", 2s, seed).cluster.storage.volumes.values()
+    (volumes[0].busy_until else panic("it's done already")).seconds() - 2
+  })
+
+  expect Set.of(times) == Set.of([3, 4, 5, 6, 7, 8])
 }

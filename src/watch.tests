@@ -24,7 +24,7 @@ test "a host is silent after 30 seconds, which doesn't end its placements" {
 test "no host is blamed while nobody is heard" {
   var watch = Watch()
   watch.wait(600, hears_others: false)
-  expect watch.is_up(h1)
+  expect watch.is_up(h1) and watch.of(h1).silence == 5s  // the usual gap between heartbeats
 }
 
 test "a late heartbeat doesn't bring back a host that's off" {
