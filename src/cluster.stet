@@ -108,7 +108,9 @@ pub proof fn slots_suffice(cluster: Cluster, id: HostId) {
   assignments = cluster.scheduler.assignments.values()
   prove every disk in cluster.storage.disks_on(id) { booked_disks(assignments, id).has(disk) } by {
     prove cluster.scheduler.assignments.has(disk.service)
-    prove assignments.has(cluster.scheduler.assignments[disk.service])
+    spec owner = cluster.scheduler.assignments[disk.service]
+    prove owner.placement.has(disk) and owner.slots_on(id) > 0
+    prove assignments.has(owner)
   }
 
   pigeonhole(cluster.storage.disks_on(id), disk => disk, booked_disks(assignments, id))
