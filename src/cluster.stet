@@ -86,6 +86,11 @@ pub type Cluster {
   claim every method except [crash_host, deliver, power_off] {
     every id, machine in old @hosts { keeps_power(machine, @hosts.get(id)) }
   }
+  // Nothing but the operator's instruction changes what's wanted.
+  claim every method except [instruct] {
+    identical(@scheduler.goals.wishes, old @scheduler.goals.wishes)
+      and identical(@scheduler.goals.drained, old @scheduler.goals.drained)
+  }
   // These are what the rules above follow from.
   claim is_sound_scheduler(@scheduler, @storage, @hosts)
   claim is_sound_attacher(@scheduler, @storage, @hosts, @attacher)

@@ -30,11 +30,13 @@ pub spec fn is_as_wanted(real: Cluster, service: ServiceId) -> Bool {
 
 // It isn't running, and none of its disks is mounted, attached, attaching or detaching.
 spec fn holds_nothing(real: Cluster, service: ServiceId) -> Bool {
-  (every _, machine in real.hosts { not machine.is_running(service) }) and every disk: DiskId {
-    disk.service != service or every id, machine in real.hosts {
-      not machine.can_write(disk) and not real.storage.takes_slot(disk, id)
-    }
-  }
+  (every _, machine in real.hosts { not machine.is_running(service) })
+    and every index: Int { is_unused(real, DiskId { service, index }) }
+}
+
+spec fn is_unused(real: Cluster, disk: DiskId) -> Bool {
+  (every _, machine in real.hosts { not machine.can_write(disk) })
+    and every host: HostId { not real.storage.takes_slot(disk, host) }
 }
 
 pub fn of(run: Simulation) -> Report {

@@ -77,7 +77,8 @@ pub type Scheduler {
       @watch.of(id).silence <= max((old @watch).of(id).silence, 0s)
     }
   }
-  // A stop's timer starts only when the stop is sent, which those two claim for themselves.
+  // A stop's timer starts only when the stop is sent. The two methods that can send one claim that
+  // with `is_timed`.
   claim every method except [reconcile, due_order] {
     every id: ServiceId {
       @sent_stop(id) is none or @sent_stop(id) == (old self).sent_stop(id)
