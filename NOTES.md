@@ -7,6 +7,8 @@
   service refuses one that's older than the last it took. Without that, no controller could ever
   rule out a late attach. It checks nothing else: not slots, not zones, and not a second host.
 - May two services share a disk? Here they may not, and a scenario that tries is refused.
+- Should a host that's heard again be spared, or kept empty, while a request to turn it off may still
+  be on its way? Here it's used as usual, so the late request also ends any service placed since.
 
 ## Rules that must always hold
 1. No disk ever has two hosts that can write to it. No service ever runs on two hosts, even if it
@@ -20,6 +22,7 @@
 6. The scheduler asks to turn a host off only when a stop times out while that host is silent.
 7. Once the faults end, each service gets to where the operator wants it, or the report says what
    it's waiting for.
+8. The trace and the report are true. A stopped service is "as wanted" only once it holds no disk.
 
 ## Other rules
 - `on HOST` and `move` pin a service. If that host fails, the service waits for it.
@@ -30,7 +33,8 @@
 - Placing is greedy, so it may miss a tight arrangement. Services that are down go first, and each
   gets the host that it fits most tightly, preferring one whose slots are free already.
 - Hosts send a heartbeat every 5s, and are silent after 30s without one. Time in which the scheduler
-  hears from nobody doesn't count. Attaching to a host that falls silent is abandoned.
+  hears from nobody doesn't count, after its first 5s. Attaching to a host that falls silent is
+  abandoned.
 - An order times out after 15s, and is then repeated every 30s for as long as it takes.
 - A host is turned off when a stop times out while it's silent. That ends all its services, even
   those with nowhere else to go, and it stays off until the script restarts it. The request can't be
@@ -40,5 +44,7 @@
 - The trace leaves out heartbeats, messages that are lost because a node is down or cut off, and the
   arrival of a message that its node has no use for, unless it's a late order. If the scheduler gives a
   service two orders in one second, both are printed, and only the second is sent.
+- What the scheduler "learns", and a reason outside square brackets, is what it last heard. So a host
+  that has restarted is still "off" until its heartbeat gets through.
 - Without `--until`, a run ends when the script is done, storage is idle, and nothing has changed for
   5 minutes plus two of the slowest trips so far. At the latest, it ends an hour after the script.

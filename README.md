@@ -62,7 +62,9 @@ keeps only the newest order, so a late one does nothing. If a silent host doesn'
 the scheduler asks to have it turned off, and waits for that before it forces a detach.
 
 src/ has a module for each node, apart from the power service, which is in cluster.stet. That file
-joins the nodes and states the rules, and consistency.stet says why they hold.
+joins the nodes and states the rules, and consistency.stet says why they hold. The rules for
+placing a service and turning a host off are in scheduler.stet, with their terms in
+scheduler_rules.stet. replay.tests reads a trace back, and report_audit.tests a report.
 
 ## What's proved
 These hold for the nodes' real code, with any layout, any order of steps, crashes and operator's
@@ -76,28 +78,43 @@ wishes, and any loss, repetition or delay of messages:
   Placements that aren't confirmed as attached, or as detached, count against those slots.
 - A service is placed only where the operator wants it at that moment, and never on a host that's
   drained, or that the scheduler takes to be silent or off.
+- A running service has all its disks attached to its host and mounted there.
 - A service is taken off its host only if the operator stops it, the host has lost power, or the
-  host is drained, silent or no longer wanted. In those last three cases the plan has to name another
-  host where it's wanted, unless it's still attaching to a silent one.
+  host is drained, silent or no longer wanted. In those last three cases another host where it's
+  wanted has been chosen first, unless it was still attaching to a silent one.
 - A host is taken to be silent only after more than 30 of the scheduler's ticks have been counted
   against it, one at a time. Each heartbeat from its current boot starts the count again.
-- A host is asked to be turned off only while it's silent, and only if a stop that was first sent to
-  it at least 15s before is still unconfirmed. A host loses power only by a crash, or by such a
-  request for its current boot. The request may arrive after the host has been heard again.
-- A running service has all its disks attached to its host and mounted there.
-- The report finds no wait for a service only if it's really as wanted. A wanted one is then running
-  on a host that its wish allows, and that isn't drained. A stopped one isn't running, and has no disk
-  mounted, attached, attaching or detaching.
+- The scheduler asks to turn a host off only while it's silent, and only if a stop that was first sent
+  to it at least 15s before is still unconfirmed. A host loses power only by a crash, or by such a
+  request for its current boot.
+- The report finds nothing to wait for only if a service is really as wanted. A wanted one is then
+  running on a host that its wish allows, and that isn't drained. A stopped one isn't running, and has
+  no disk mounted, attached, attaching or detaching.
 
-That rests on how the world is modeled: messages aren't forged, the scheduler and the storage service
-keep their state through a crash, and a host keeps a count of its boots.
+### Where the proofs stop
+- They rest on how the world is modeled: messages aren't forged, the scheduler and the storage service
+  keep their state through a crash, and a host keeps a count of its boots.
+- They say what never happens. A cluster that did nothing, or a report that always found a wait, would
+  meet them.
+- They begin at the layout and the wishes as the scheduler is given them, and end before the words
+  that are printed and the exit code. That a tick is one second is up to the simulator.
+- The rule for turning a host off is about the moment of asking. The request may arrive after the host
+  has been heard again.
+- That the chosen host has room when a service leaves its old one isn't proved. Slots and zones are
+  checked again when it's placed.
 
 ## What's only tested
-- That services do get where they're wanted once the faults end, if a suitable host has room. Hundreds
-  of random storms check that, and the rules above too.
-- The choice of hosts, reading a scenario, the simulated network, and the words of the trace and the
-  report.
-- That nothing panics. Lookups and arithmetic are checked at run time.
+Hundreds of random storms of moves and faults check the first three of these.
+- That services do get where they're wanted once the faults end, if a suitable host has room.
+- The trace. A test reads its lines, rebuilds the disks, the hosts and the scheduler's record from
+  them, and compares those with the cluster after every tick. It also matches each printed order,
+  refusal and confirmation with the real messages.
+- The report. At each tick in which something happens, and at the end, every line has to be true: where
+  each service is, each reason for a wait, each count of slots, and each fact in brackets.
+- That the command prints that trace and those reports, and exits as the last report says.
+- The choice of hosts, reading a scenario, the simulated network, and when an order is repeated.
+
+Lookups and arithmetic are checked at run time. That they never panic is only tested.
 
 Every simulated second is worked through, so a run's cost grows with its length. Failing over a zone
 with 10,000 services and 2,000 hosts, in 17 simulated minutes, takes about 6 seconds.
