@@ -23,21 +23,25 @@ fn allowed_hosts(given: Scenario, service: ServiceId) -> List<HostId>? {
   })
 }
 
+fn running_on(cluster: Cluster, service: ServiceId) -> List<HostId> {
+  cluster.hosts.keys().filter(host => cluster.hosts[host].is_running(service))
+}
+
 // Each service is where it's wanted unless there's no room, and no other attachment is left over.
 fn expect_settled(cluster: Cluster, given: Scenario) {
   for service, needs in given.layout.services {
-    running_on = cluster.hosts.keys().filter(host => cluster.hosts[host].is_running(service))
-    expect running_on.size <= 1
+    hosts = running_on(cluster, service)
+    expect hosts.size <= 1
     for disk, volume in cluster.storage.volumes {
-      if disk.service == service { expect volume.attached_to.keys() == running_on }
+      if disk.service == service { expect volume.attached_to.keys() == hosts }
     }
 
     allowed = allowed_hosts(given, service) else {
-      expect running_on == []
+      expect hosts == []
       continue
     }
 
-    if running_on.any(host => allowed.has(host)) { continue }
+    if hosts.any(host => allowed.has(host)) { continue }
     for host in allowed {
       used = cluster.storage.volumes.count((_, volume) => volume.attached_to.has(host))
       expect used + needs.disks.size > given.layout.hosts[host].slots
@@ -135,4 +139,29 @@ test "storage takes 3 to 8 seconds unless the script says otherwise" {
   })
 
   expect Set.of(times) == Set.of([3, 4, 5, 6, 7, 8])
+}
+
+// Where each service is running at this time, or "-". The hosts are h0, h1 and so on, and each
+// service is one letter and has one disk of the same name in capitals. Semicolons separate lines.
+fn places(slots: [Int], services: Str, script: Str, until: Duration) -> Text {
+  var text = "zones z\n"
+  for index, count in slots { text += "host h{index} in z slots {count}\n" }
+  for name in services.words() {
+    text += "disk {name.upper_ascii()} in z\nservice {name} uses {name.upper_ascii()}\n"
+  }
+
+  var simulation = Simulation(scenario.parse(text + script.replace(";", "\n")), 1)
+  while simulation.now < until { _ = simulation.advance() }
+  cluster = simulation.cluster
+  cluster.scheduler.layout.services
+    .map((id, _) => {
+      running_on(cluster, id).first().map(host => "h{Int(host)}") else "-"
+    })
+    .join(" ")
+}
+
+test "a service takes free slots over those of one that can't leave yet" {
+  script = "run b on h0; run x on h1; at 30s slow X 50m; at 30s stop x;"
+    + "at 1m move b to h1; at 2m run a anywhere"
+  expect places([1, 1, 2], "a b x", script, 3m) == "h2 h0 -"
 }
