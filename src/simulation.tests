@@ -1,4 +1,5 @@
 import ./audit { expect_safe }
+import ./crowds { crowd }
 import ./layout { HostId, ServiceId, Wish }
 import ./storms { storm }
 
@@ -27,6 +28,11 @@ fn running_on(cluster: Cluster, service: ServiceId) -> List<HostId> {
   cluster.hosts.keys().filter(host => cluster.hosts[host].is_running(service))
 }
 
+fn unused_slots(cluster: Cluster, host: HostId) -> Int {
+  used = cluster.storage.volumes.count((_, volume) => volume.attached_to.has(host))
+  cluster.scheduler.layout.hosts[host].slots - used
+}
+
 // Each service is where it's wanted unless there's no room, and no other attachment is left over.
 fn expect_settled(cluster: Cluster, given: Scenario) {
   for service, needs in given.layout.services {
@@ -42,10 +48,7 @@ fn expect_settled(cluster: Cluster, given: Scenario) {
     }
 
     if hosts.any(host => allowed.has(host)) { continue }
-    for host in allowed {
-      used = cluster.storage.volumes.count((_, volume) => volume.attached_to.has(host))
-      expect used + needs.disks.size > given.layout.hosts[host].slots
-    }
+    for host in allowed { expect unused_slots(cluster, host) < needs.disks.size }
   }
 }
 
@@ -164,4 +167,25 @@ test "a service takes free slots over those of one that can't leave yet" {
   script = "run b on h0; run x on h1; at 30s slow X 50m; at 30s stop x;"
     + "at 1m move b to h1; at 2m run a anywhere"
   expect places([1, 1, 2], "a b x", script, 3m) == "h2 h0 -"
+}
+
+// No service waits beside a suitable host with more unused slots than all who wait for it need.
+fn expect_no_idle_room(cluster: Cluster, given: Scenario) {
+  var waiting = Map<HostId, List<Int>>()  // the slots that each would need there
+  for service, needs in given.layout.services {
+    allowed = allowed_hosts(given, service) else continue
+    if running_on(cluster, service).any(host => allowed.has(host)) { continue }
+    for host in allowed { waiting.get_or_insert(host, []).push(needs.disks.size) }
+  }
+
+  for host, needs in waiting { expect unused_slots(cluster, host) < needs.sum() }
+}
+
+test "while detaches are stuck, no service waits beside room that nobody else could use" {
+  for seed in 0..1000 {
+    given = scenario.parse(crowd(seed))
+    var simulation = Simulation(given, seed)
+    while simulation.now < 20m { _ = simulation.advance() }
+    expect_no_idle_room(simulation.cluster, given)
+  }
 }

@@ -1,0 +1,46 @@
+// Makes random scenarios in which the hosts are nearly full. At 1m some services are stopped, and
+// their detaches take half an hour. At 2m most of the others are told to move, and at 10m a few
+// new ones are started. The disks of a service are slow only if its name begins with "slow".
+import random { Rng }
+
+pub fn crowd(seed: Int) -> Text {
+  var rng = random.new(seed), text = "zones z0 z1\n", script = ""
+  host_count = rng.between(2, 6)
+  for host in 0..host_count {
+    var slots = max(rng.between(-2, 2), 0)
+    for index in 0..rng.below(4) {
+      is_slow = rng.below(5) == 0
+      name = "{if is_slow { "slow" } else { "s" }}{host}-{index}"
+      disks = add_service(edit text, edit rng, name)
+      slots += disks.size
+      script += "run {name} on h{host}\n"
+      if is_slow {
+        for disk in disks { script += "at 1m slow {disk} 30m\n" }
+        script += "at 1m stop {name}\n"
+      } else {
+        script += match rng.below(6) {
+          0 => ""
+          1 => "at 2m run {name} in z{rng.below(2)}\n"
+          else => "at 2m move {name} to h{rng.below(host_count)}\n"
+        }
+      }
+    }
+
+    text += "host h{host} in z{rng.below(2)} slots {slots}\n"
+  }
+
+  for index in 0..rng.below(3) {
+    _ = add_service(edit text, edit rng, "new{index}")
+    script += "at 10m run new{index} anywhere\n"
+  }
+
+  text + script
+}
+
+// Returns the names of its disks.
+fn add_service(edit text: Text, edit rng: Rng, name: Str) -> List<Text> {
+  disks = List.filled_by(max(rng.below(3), 1), index => "{name}-d{index}")
+  for disk in disks { text += "disk {disk} in z0 z1\n" }
+  text += "service {name} uses {disks.join(" ")}\n"
+  disks
+}
