@@ -45,7 +45,9 @@ fn Plan.unplanned(self, requests: [Request]) -> List<Request> {
 fn Plan.keep_promises(edit self, requests: [Request]) {
   @move_together(requests.filter_map(request => only_as_promised(request)))
   for request in requests {
-    if @destinations.has(request.service) { @move_alone(request) }
+    promised = @destinations.get(request.service) else continue
+    @rooms[promised].free += request.slots
+    if not @assign(request) { panic("the promised host has room") }
   }
 }
 
@@ -62,9 +64,7 @@ fn possible_rings(requests: [Request]) -> List<Request> {
 }
 
 fn Plan.move_alone(edit self, request: Request) {
-  origin = @destinations.get(request.service) else request.current
-  @add_free(origin, request.slots)
-  if not @assign(request) { @add_free(origin, -request.slots) }
+  if @assign(request) { @vacate(request) }
 }
 
 // Moves the group at once, so that its members can take each other's slots. Those that find no room
@@ -72,7 +72,7 @@ fn Plan.move_alone(edit self, request: Request) {
 fn Plan.move_together(edit self, take group: List<Request>) {
   while not group.is_empty() {
     var trial = copy self
-    for request in group { trial.add_free(request.current, request.slots) }
+    for request in group { trial.vacate(request) }
 
     size = group.size
     group.retain(request => trial.assign(request))
@@ -92,11 +92,14 @@ fn Plan.assign(edit self, request: Request) -> Bool {
     (room.free - room.clearing < request.slots, request.promised != host, room.free)
   }) else return false
 
-  @add_free(best, -request.slots)
+  @rooms[best].free -= request.slots
   @destinations[request.service] = best
   true
 }
 
-fn Plan.add_free(edit self, host: HostId?, slots: Int) {
-  if host is some(id) { @rooms[id].free += slots }
+// The slots that a service leaves behind can be promised, but they're held until it has gone.
+fn Plan.vacate(edit self, request: Request) {
+  edit room = @rooms[request.current else return]
+  room.free += request.slots
+  room.clearing += request.slots
 }
