@@ -189,3 +189,17 @@ test "while detaches are stuck, no service waits beside room that nobody else co
     expect_no_idle_room(simulation.cluster, given)
   }
 }
+
+const stuck_on_h2 = "run x on h2; at 30s slow X 50m; at 30s stop x;"
+
+test "a service keeps running while the one whose slot it needs can't leave" {
+  script = stuck_on_h2 + "run a on h0; run b on h1; at 1m move a to h1; at 1m move b to h2"
+  expect places([1, 1, 1], "a b x", script, 30m) == "h0 h1 -"
+  expect places([1, 1, 1], "a b x", script, 55m) == "h1 h2 -"
+}
+
+test "two services don't both stop for one free slot" {
+  script = stuck_on_h2 + "run a on h0; run b on h1; at 1m move a to h2; at 1m move b to h2"
+  expect places([1, 1, 2], "a b x", script, 30m) == "h2 h1 -"
+  expect places([1, 1, 2], "a b x", script, 55m) == "h2 h2 -"
+}
