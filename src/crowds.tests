@@ -1,11 +1,15 @@
 // Makes random scenarios in which the hosts are nearly full. At 1m some services are stopped, and
 // their detaches take half an hour. At 2m most of the others are told to move, and at 10m a few
 // new ones are started. The disks of a service are slow only if its name begins with "slow".
+//
+// In some, every move is to a later host, so that none is part of a ring. There a slow service may
+// move too.
 import random { Rng }
 
 pub fn crowd(seed: Int) -> Text {
   var rng = random.new(seed), text = "zones z0 z1\n", script = ""
   host_count = rng.between(2, 6)
+  is_one_way = rng.below(3) == 0
   for host in 0..host_count {
     var slots = max(rng.between(-2, 2), 0)
     for index in 0..rng.below(4) {
@@ -16,13 +20,14 @@ pub fn crowd(seed: Int) -> Text {
       script += "run {name} on h{host}\n"
       if is_slow {
         for disk in disks { script += "at 1m slow {disk} 30m\n" }
-        script += "at 1m stop {name}\n"
-      } else {
-        script += match rng.below(6) {
-          0 => ""
-          1 => "at 2m run {name} in z{rng.below(2)}\n"
-          else => "at 2m move {name} to h{rng.below(host_count)}\n"
-        }
+      }
+
+      script += match rng.below(6) {
+        choice if is_slow and (choice < 3 or not is_one_way) => "at 1m stop {name}\n"
+        _ if is_one_way => "at 2m move {name} to h{rng.between(host, host_count - 1)}\n"
+        0 => ""
+        1 => "at 2m run {name} in z{rng.below(2)}\n"
+        else => "at 2m move {name} to h{rng.below(host_count)}\n"
       }
     }
 

@@ -169,16 +169,22 @@ test "a service takes free slots over those of one that can't leave yet" {
   expect places([1, 1, 2], "a b x", script, 3m) == "h2 h0 -"
 }
 
-// No service waits beside a suitable host with more unused slots than all who wait for it need.
+// No service waits beside a suitable host with more unused slots than all who wait for it need,
+// unless it's waiting for its own disks.
 fn expect_no_idle_room(cluster: Cluster, given: Scenario) {
-  var waiting = Map<HostId, List<Int>>()  // the slots that each would need there
+  var needed = Map<HostId, Int>(), awaited = Set<HostId>()
   for service, needs in given.layout.services {
     allowed = allowed_hosts(given, service) else continue
     if running_on(cluster, service).any(host => allowed.has(host)) { continue }
-    for host in allowed { waiting.get_or_insert(host, []).push(needs.disks.size) }
+    for host in allowed { needed.get_or_insert(host, 0) += needs.disks.size }
+
+    is_busy = cluster.storage.volumes.any(
+      (disk, volume) => disk.service == service and volume.busy_until is not none
+    )
+    if not is_busy { awaited.extend(allowed) }
   }
 
-  for host, needs in waiting { expect unused_slots(cluster, host) < needs.sum() }
+  for host in awaited { expect unused_slots(cluster, host) < needed[host] }
 }
 
 test "while detaches are stuck, no service waits beside room that nobody else could use" {
@@ -202,4 +208,25 @@ test "two services don't both stop for one free slot" {
   script = stuck_on_h2 + "run a on h0; run b on h1; at 1m move a to h2; at 1m move b to h2"
   expect places([1, 1, 2], "a b x", script, 30m) == "h2 h1 -"
   expect places([1, 1, 2], "a b x", script, 55m) == "h2 h2 -"
+}
+
+test "a move never keeps a service down for another's slow detach, and every move ends" {
+  for seed in 0..500 {
+    given = scenario.parse(crowd(seed))
+    var simulation = Simulation(given, seed), stopped_at = Map<ServiceId, Duration>()
+    while simulation.now < 4h {
+      for step in simulation.advance() {
+        match step {
+          :host(_, :stopped(id)) if not given.layout.service_name(id).starts_with("slow") =>
+            stopped_at[id] = simulation.now
+          :host(_, :started(id)) if stopped_at.swap_remove(id) is some(since) =>
+            expect simulation.now - since < 3m
+          else => {}
+        }
+      }
+    }
+
+    expect stopped_at.is_empty()
+    expect_settled(simulation.cluster, given)
+  }
 }
