@@ -27,8 +27,10 @@
 ## Other rules
 - `on HOST` and `move` pin a service. If that host fails, the service waits for it.
 - A service that's wanted stays where it is, even on a drained or silent host, until it has somewhere
-  to go. If it's running on a host that's up, it also waits for detaches that it needs there.
-- Services on full hosts can swap, or move round in a ring. One of them stops first to make room.
+  to go. If it's running on a host that's up, it also waits until slots there are free, and aren't
+  promised to a service that's down. One that goes down or is started later may still take them first.
+- Services on full hosts can swap, or move round in a ring. Some of them stop first to make room, but
+  only once their hosts need no other detach to have room for all who wait for them.
 - A service that's where it's wanted is never moved to make room for another.
 - Placing is greedy, so it may miss a tight arrangement. Services that are down go first, and each
   gets the host that it fits most tightly, preferring one whose slots are free already.

@@ -64,7 +64,8 @@ the scheduler asks to have it turned off, and waits for that before it forces a 
 src/ has a module for each node, apart from the power service, which is in cluster.stet. That file
 joins the nodes and states the rules, and consistency.stet says why they hold. The rules for
 placing a service and turning a host off are in scheduler.stet, with their terms in
-scheduler_rules.stet. replay.tests reads a trace back, and report_audit.tests a report.
+scheduler_rules.stet. planner.stet chooses hosts, and departures.stet says when a running service may
+stop for its move. replay.tests reads a trace back, and report_audit.tests a report.
 
 ## What's proved
 These hold for the nodes' real code, with any layout, any order of steps, crashes and operator's

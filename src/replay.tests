@@ -44,7 +44,7 @@ pub fn Replay.advance(edit self) -> List<Text> {
   post.compare(@run)
   @timed_out = post.timed_out
   expect @world.machines == real_machines(@run.cluster)
-  @beliefs.compare(@run.cluster.scheduler)
+  @beliefs.compare(@world, @run.cluster.scheduler)
   lines
 }
 

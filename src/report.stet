@@ -208,9 +208,11 @@ fn Reporter.command_progress(self, disk: DiskId, order: DiskOrder) -> Text {
 }
 
 fn Reporter.slot_wait(self, service: ServiceId, host: HostId) -> Text {
-  needed = slot_count(@layout.services[service].disks.size)
-  name = @layout.host_name(host)
-  "waits for {needed} on {name}, which has {@free_slots[host]} free{@holders(host)}"
+  needed = @layout.services[service].disks.size
+  free = @free_slots[host]
+  promised = if free >= needed { " but promised to other services" } else { "" }
+  wait = "waits for {slot_count(needed)} on {@layout.host_name(host)}"
+  "{wait}, which has {free} free{promised}{@holders(host)}"
 }
 
 // Says what's wrong with each host that the wish allows.

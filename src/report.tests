@@ -1,3 +1,4 @@
+import ./crowds { crowd }
 import ./replay { Replay }
 import ./report_audit { expect_true }
 import ./scenario
@@ -71,8 +72,8 @@ test "at any moment, a service that isn't as it's wanted has a wait" (seed: u32)
 }
 
 // Returns the reports, from each tick in which something happens and from the end.
-fn checked_reports(seed: Int) -> List<Text> {
-  var replay = Replay(storm(seed), seed), reports = List<Text>()
+fn checked_reports(text: Str, seed: Int) -> List<Text> {
+  var replay = Replay(text, seed), reports = List<Text>()
   while not replay.run.is_over() {
     if replay.advance().is_empty() and not replay.run.is_over() { continue }
     told = of(replay.run)
@@ -84,11 +85,16 @@ fn checked_reports(seed: Int) -> List<Text> {
 }
 
 test "at any moment of a storm, all that the report says is true" (seed: u32) {
-  _ = checked_reports(seed)
+  _ = checked_reports(storm(seed), seed)
+}
+
+test "in a crowded cluster, all that the report says is true" {
+  reports = List.filled_by(100, seed => seed).flat_map(seed => checked_reports(crowd(seed), seed))
+  expect reports.any(told => told.contains("free but promised to other services"))
 }
 
 test "the reports that are checked give every kind of reason" {
-  reports = List.filled_by(300, seed => seed).flat_map(seed => checked_reports(seed))
+  reports = List.filled_by(300, seed => seed).flat_map(seed => checked_reports(storm(seed), seed))
   phrases = [
     "is not running, as wanted",
     "for the scheduler [",

@@ -185,8 +185,10 @@ fn Subject.expect_no_room(self, lines: [Str]) {
     ["waits", "for", _, _, "on", host, ..] => {
       free = beliefs.free_slots(world, host)
       expect beliefs.would_do(world, @name, host) and beliefs.waits.get(@name) == host
-      expect free < needed and lines.size == 1
-      state = "which has {free} free{holdings(@replay, host)}"
+      expect lines.size == 1
+      expect free - beliefs.awaited_slots(@replay.run.cluster.scheduler, @id, host) < needed
+      promised = if free < needed { "" } else { " but promised to other services" }
+      state = "which has {free} free{promised}{holdings(@replay, host)}"
       expect lines[0] == "    waits for {slot_words(needed)} on {host}, {state}"
     }
     else => unknown(words)

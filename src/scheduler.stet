@@ -4,6 +4,7 @@
 // It saves each change before it sends anything, so a crash only pauses it.
 part scheduler_placing, scheduler_rules
 
+import ./departures { Move }
 import ./layout { HostId, Layout, ServiceId, Wish }
 import ./planner { Request, Room }
 import ./protocol { DiskOrder, HostOrder, Message, Placement }

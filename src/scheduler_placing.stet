@@ -10,6 +10,7 @@ pub data Goals {
   drained: Set<HostId> = Set(),
   usable: Set<HostId> = Set(),  // the hosts that were up and not drained when the plan was made
   plan: Map<ServiceId, HostId> = Map(),  // where the services that need a new host will go
+  may_stop: Set<ServiceId> = Set(),  // the serving ones among those whose turn has come
   is_plan_stale: Bool = false,
   waits: Map<ServiceId, Wait> = Map(),
 }
@@ -58,6 +59,7 @@ pub fn Scheduler.survey(edit self, edit steps: List<Step>) {
   @goals.usable = usable
   requests = @layout.services.filter_map((service, _) => @request(service))
   @goals.plan = planner.plan(requests, @rooms())
+  @goals.may_stop = @choose_departures()
   @goals.is_plan_stale = false
 }
 
@@ -116,22 +118,37 @@ fn Scheduler.rooms(self) -> Map<HostId, Room> {
   rooms
 }
 
-// A wanted service leaves only if it has somewhere to go. If it's serving, it also waits until the
-// slots there are free, apart from those of services that haven't begun to leave either. Waiting
-// for those could be a deadlock, since they may be waiting for its own.
-fn Scheduler.should_leave(self, assignment: Assignment) -> Bool {
-  placement = assignment.placement
-  if @wish(placement.service) == :stopped { return true }
-  destination = @destination(placement.service) else return false
-  if assignment.phase != :running or not @watch.is_up(placement.host) { return true }
+fn Scheduler.is_serving(self, assignment: Assignment) -> Bool {
+  assignment.phase == :running and @watch.is_up(assignment.placement.host)
+}
 
-  var free: Int = @layout.hosts[destination].slots
-  for service, other in @assignments {
-    if other.placement.host != destination { continue }
-    if not (other.is_active() and @goals.plan.has(service)) { free -= other.slots_on(destination) }
+// Services that aren't serving have the first call on free slots.
+fn Scheduler.choose_departures(self) -> Set<ServiceId> {
+  var spare = Map<HostId, Int>(), moves = List<Move>()
+  for id, host in @layout.hosts { spare[id] = host.slots }
+  for _, assignment in @assignments {
+    host = assignment.placement.host
+    spare[host] -= assignment.slots_on(host)
   }
 
-  free >= placement.disk_count
+  for service, to in @goals.plan {
+    slots = @layout.services[service].disks.size
+    if @assignments.get(service) is some(assignment) and @is_serving(assignment) {
+      moves.push(Move { service, slots, from: assignment.placement.host, to })
+    } else {
+      spare[to] -= slots
+    }
+  }
+
+  departures.choose(moves, spare)
+}
+
+// A wanted service leaves only if it has somewhere to go. If it's serving, it also waits its turn.
+fn Scheduler.should_leave(self, assignment: Assignment) -> Bool {
+  service = assignment.placement.service
+  if @wish(service) == :stopped { return true }
+  @destination(service) is not none
+    and (not @is_serving(assignment) or @goals.may_stop.has(service))
 }
 
 fn Scheduler.note_wait(edit self, service: ServiceId, edit steps: List<Step>) {

@@ -1,5 +1,6 @@
 // Rebuilds the scheduler's record from its lines of the trace, and expects each decision that it
 // announces to follow from the lines before.
+import ./layout { ServiceId }
 import ./scheduler { Scheduler }
 import ./world_replay { World, unknown }
 
@@ -160,8 +161,7 @@ fn Beliefs.read_remark(edit self, world: World, now: Duration, words: [Str]) {
     }
     ["finds", "no", "suitable", "host", "for", service] => @waits[service] = "any"
     ["holds", service, "back", "until", "slots", "on", host, "are", "free"] => {
-      expect @would_do(world, service, host)
-        and @free_slots(world, host) < world.disks[service].size
+      expect @would_do(world, service, host)  // `compare` checks that it has no room.
       @waits[service] = host
     }
     ["has", "had", "no", "heartbeat", "from", host, "for", "30s"] => {
@@ -181,7 +181,22 @@ fn Beliefs.read_remark(edit self, world: World, now: Duration, words: [Str]) {
   }
 }
 
-pub fn Beliefs.compare(edit self, real: Scheduler) {
+// The slots on this host that a running service has to leave for others, which the plan sends there
+// and which have left their old hosts. A service that isn't running leaves none.
+pub fn Beliefs.awaited_slots(self, real: Scheduler, service: ServiceId, host: Str) -> Int {
+  if @stays.get(real.layout.services[service].name)?.phase != "running" { return 0 }
+
+  var slots = 0
+  for id, destination in real.goals.plan {
+    other = real.layout.services[id]
+    has_a_host = @stays.get(other.name) is some(stay) and stay.is_active()
+    if real.layout.hosts[destination].name == host and not has_a_host { slots += other.disks.size }
+  }
+
+  slots
+}
+
+pub fn Beliefs.compare(edit self, world: World, real: Scheduler) {
   hosts = real.layout.hosts
   for id, host in hosts {
     expect (@health.get(host.name) else "up") == real.watch.of(id).health.name
@@ -198,7 +213,11 @@ pub fn Beliefs.compare(edit self, real: Scheduler) {
     match real.goals.waits.get(id) {
       none => _ = @waits.swap_remove(service.name)
       some(:for_a_host) => expect @waits.get(service.name) == "any"
-      some(:for_slots(host)) => expect @waits.get(service.name) == hosts[host].name
+      some(:for_slots(host)) => {
+        name = hosts[host].name
+        expect @waits.get(service.name) == name
+        expect @free_slots(world, name) - @awaited_slots(real, id, name) < service.disks.size
+      }
     }
   }
 }

@@ -210,11 +210,19 @@ test "two services don't both stop for one free slot" {
   expect places([1, 1, 2], "a b x", script, 55m) == "h2 h2 -"
 }
 
+// Slow moves that take turns can outlast the hour at which a run is cut short.
+fn Simulation.is_at_rest(self) -> Bool {
+  @is_over()
+    and @now >= @last_progress + patience
+    and @cluster.storage.volumes.all((_, volume) => volume.busy_until is none)
+}
+
 test "a move never keeps a service down for another's slow detach, and every move ends" {
+  set_time_limit(120s)
   for seed in 0..500 {
     given = scenario.parse(crowd(seed))
     var simulation = Simulation(given, seed), stopped_at = Map<ServiceId, Duration>()
-    while simulation.now < 4h {
+    while not simulation.is_at_rest() {
       for step in simulation.advance() {
         match step {
           :host(_, :stopped(id)) if not given.layout.service_name(id).starts_with("slow") =>

@@ -1,0 +1,50 @@
+// Decides which running services may stop for their planned moves. A stop can't be taken back, and
+// a detach may take any length of time, so a service stops only when there are free slots for it.
+// The exception is a ring, whose services would wait for each other forever.
+import graph
+import ./layout { HostId, ServiceId }
+
+pub data Move { service: ServiceId, slots: Size, from: HostId, to: HostId }
+
+// Returns the services that may stop now. `spare` has each host's free slots, less those that are
+// promised to services that aren't in `moves`, so it may be negative.
+pub fn choose(moves: [Move], take spare: Map<HostId, Int>) -> Set<ServiceId> {
+  var leaving = Set<ServiceId>(), blocked = List<Move>()
+  for move in moves {
+    if move.slots == 0 or spare[move.to] >= move.slots {
+      spare[move.to] -= move.slots
+      leaving.add(move.service)
+    } else {
+      blocked.push(move)
+    }
+  }
+
+  // These may count on the slots of one that's still running, which then waits for their detaches.
+  in_rings = ready_rings(blocked, copy spare)
+  for move in in_rings { spare[move.from] += move.slots }
+  for move in in_rings {
+    if spare[move.to] < move.slots { continue }
+    spare[move.to] -= move.slots
+    spare[move.from] -= move.slots
+    leaving.add(move.service)
+  }
+
+  leaving
+}
+
+// The moves in rings that need no slots but their own and spare ones. Rings that share a host count
+// as one, and each host needs room for all who wait for it, since any of them may get there first.
+fn ready_rings(blocked: [Move], take spare: Map<HostId, Int>) -> List<Move> {
+  edges = blocked.map(move => (move.from, move.to))
+  var ring_of = Map<HostId, Int>()
+  for ring, hosts in graph.strongly_connected_components(spare.keys(), edges) {
+    for host in hosts { ring_of[host] = ring }
+  }
+
+  in_rings = blocked.filter(move => ring_of[move.from] == ring_of[move.to])
+  for move in in_rings { spare[move.from] += move.slots }
+  for move in blocked { spare[move.to] -= move.slots }
+
+  short = Set.of(spare.filter_map((host, left) => if left < 0 { ring_of[host] } else { none }))
+  in_rings.filter(move => not short.has(ring_of[move.to]))
+}
