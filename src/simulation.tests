@@ -238,3 +238,9 @@ test "a move never keeps a service down for another's slow detach, and every mov
     expect_settled(simulation.cluster, given)
   }
 }
+
+test "a swap goes ahead though others queue behind it" {
+  script = "run a on h0; run b on h1; run c on h2; run d on h3;"
+    + "at 1m move a to h1; at 1m move b to h0; at 1m move c to h0; at 1m move d to h2"
+  expect places([1, 1, 1, 1], "c d a b", script, 5m) == "h2 h3 h1 h0"
+}
