@@ -1,3 +1,5 @@
+import random
+
 fn wants(
   service: Int,
   slots: Size,
@@ -62,6 +64,30 @@ test "a promise of held slots is traded for free ones" {
   expect hosts_for([wants(0, 1, [0, 1], promised: 0)], [1, 1], clearing: [1]) == [1]
 }
 
+// Expects the plan to fit, and to leave out nobody who would fit too. Returns the requests that it
+// leaves out, and the slots that are left on each host.
+fn checked_plan(requests: [Request], free: [Int]) -> (List<Request>, List<Int>) {
+  var left = copy free, waiting = List<Request>()
+  for index, destination in hosts_for(requests, free) {
+    request = requests[index]
+    host = destination else {
+      waiting.push(request)
+      continue
+    }
+
+    expect request.candidates.has(HostId(host))
+    left[host] -= request.slots
+    if request.current is some(origin) { left[Int(origin)] += request.slots }
+  }
+
+  expect left.all(slots => slots >= 0)
+  for request in waiting {
+    expect request.candidates.all(host => left[Int(host)] < request.slots)
+  }
+
+  (waiting, left)
+}
+
 type Small = Int where 0 <= it <= 3
 data Sample { slots: Small, candidates: List<Small>, on: Small?, promised: Small? }
 
@@ -75,18 +101,30 @@ test "a plan fits, and leaves nobody out who would fit too" (
     requests.push(wants(service, sample.slots, candidates, sample.on, sample.promised))
   }
 
-  var left = free.map(slots => Int(slots))
-  hosts = hosts_for(requests, left)
-  for index, sample in samples {
-    host = hosts[index] else continue
-    expect requests[index].candidates.has(HostId(host))
-    left[host] -= sample.slots
-    if sample.on is some(origin) { left[origin] += sample.slots }
-  }
+  _ = checked_plan(requests, free.map(slots => Int(slots)))
+}
 
-  expect left.all(slots => slots >= 0)
-  for index, request in requests {
-    expect hosts[index] is not none
-      or request.candidates.all(host => left[Int(host)] < request.slots)
+// Whether the path leads back to its start, with each service fitting in place of the next.
+fn closes_ring(path: [Request], waiting: [Request], left: [Int]) -> Bool {
+  last = path[path.size - 1]
+  waiting.any(next => {
+    host = next.current else return false
+    if not last.candidates.has(host) or left[Int(host)] + next.slots < last.slots { return false }
+    next == path[0]
+      or (not path.any(step => step.current == host) and closes_ring(path + [next], waiting, left))
+  })
+}
+
+test "a plan for full hosts fits, and leaves no ring waiting" {
+  for seed in 0..5000 {
+    var rng = random.new(seed)
+    requests = List.filled_by(rng.between(2, 8), service => {
+      on = rng.below(5)
+      candidates = List.filled_by(rng.between(1, 2), _ => (on + rng.between(1, 4)) % 5)
+      wants(service, rng.between(1, 3), candidates, on)
+    })
+
+    (waiting, left) = checked_plan(requests, List.filled_by(5, _ => rng.below(2)))
+    expect not waiting.any(first => closes_ring([first], waiting, left))
   }
 }
