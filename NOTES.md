@@ -32,8 +32,9 @@
 - Services on full hosts can swap, or move round in a ring. Some of them stop first to make room, but
   only once their hosts need no other detach to have room for all who wait for them.
 - A service that's where it's wanted is never moved to make room for another.
-- Placing is greedy, so it may miss a tight arrangement. Services that are down go first, and each
-  gets the host that it fits most tightly, preferring one whose slots are free already.
+- Placing is greedy, so it may miss a tight arrangement, such as a trade of several services for one,
+  but it leaves no ring waiting in which each fits in place of the next. Services that are down go
+  first, and each gets the host that it fits most tightly, preferring one whose slots are free already.
 - Hosts send a heartbeat every 5s, and are silent after 30s without one. Time in which the scheduler
   hears from nobody doesn't count, after its first 5s. Attaching to a host that falls silent is
   abandoned.

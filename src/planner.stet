@@ -1,5 +1,6 @@
 // Chooses hosts for the services that need one. It only proposes: the scheduler checks each
 // placement again before it gives any order. It's greedy, so it may miss a tight arrangement.
+import graph
 import ./layout { HostId, ServiceId }
 
 pub data Request {
@@ -29,10 +30,12 @@ pub fn plan(requests: [Request], take rooms: Map<HostId, Room>) -> Map<ServiceId
   loop {
     planned = draft.destinations.size
     for request in draft.unplanned(queue) { draft.move_alone(request) }
-    if draft.destinations.size == planned {
-      draft.move_together(possible_rings(draft.unplanned(queue)))
-    }
+    if draft.destinations.size > planned { continue }
 
+    // Moving them all finds trades of several for one, but a bystander can spoil it.
+    movers = possible_rings(draft.unplanned(queue))
+    draft.move_together(movers)
+    if draft.destinations.size == planned { draft.move_together(draft.simple_rings(movers)) }
     if draft.destinations.size == planned { return draft.destinations }
   }
 }
@@ -61,6 +64,45 @@ fn possible_rings(requests: [Request]) -> List<Request> {
   movers = requests.filter(request => request.current is not none)
   wanted = Set.of(movers.flat_map(mover => mover.candidates))
   movers.filter(mover => mover.current is some(host) and wanted.has(host))
+}
+
+// Rings in which each service fits in place of the next, with that host as its only candidate. If
+// there's any such ring, this finds at least one.
+fn Plan.simple_rings(self, take movers: List<Request>) -> List<Request> {
+  loop {
+    largest = largest_on_each_host(movers)
+    size = movers.size
+    movers.retain(mover => @way_in(mover, largest) is not none)
+    if movers.size == size { break }
+  }
+
+  // Each host's largest now fits in place of another's, so every path ends in a ring.
+  largest = largest_on_each_host(movers)
+  var next = Map<HostId, HostId>()
+  for host, mover in largest {
+    next[host] = @way_in(mover, largest) else panic("it was kept")
+  }
+
+  graph.strongly_connected_components(next.keys(), next.map((from, to) => (from, to)))
+    .filter(hosts => hosts.size > 1)
+    .flat_map(hosts => hosts.map(host => Request { ..largest[host], candidates: [next[host]] }))
+}
+
+fn largest_on_each_host(movers: [Request]) -> Map<HostId, Request> {
+  var largest = Map<HostId, Request>()
+  for mover in movers {
+    host = mover.current else panic("a mover has a host")
+    if mover.slots > (largest.get(host)?.slots else -1) { largest[host] = mover }
+  }
+
+  largest
+}
+
+// A candidate that would have room if its largest mover left.
+fn Plan.way_in(self, mover: Request, largest: Map<HostId, Request>) -> HostId? {
+  mover.candidates.first_where(
+    host => largest.get(host) is some(other) and @rooms[host].free + other.slots >= mover.slots
+  )
 }
 
 fn Plan.move_alone(edit self, request: Request) {
