@@ -244,3 +244,10 @@ test "a swap goes ahead though others queue behind it" {
     + "at 1m move a to h1; at 1m move b to h0; at 1m move c to h0; at 1m move d to h2"
   expect places([1, 1, 1, 1], "c d a b", script, 5m) == "h2 h3 h1 h0"
 }
+
+test "a run doesn't end while a restarted attacher is catching up over a slow network" {
+  script = "run s on h\nat 3s crash attacher\nat 1m network takes 6m to 6m\nat 2m restart attacher"
+  var simulation = small_run("at 3s cut scheduler\n{script}\nat 2m heal scheduler", 0s)
+  while not simulation.is_over() { _ = simulation.advance() }
+  expect simulation.cluster.hosts[HostId(0)].is_running(ServiceId(0))
+}
