@@ -251,3 +251,22 @@ test "a run doesn't end while a restarted attacher is catching up over a slow ne
   while not simulation.is_over() { _ = simulation.advance() }
   expect simulation.cluster.hosts[HostId(0)].is_running(ServiceId(0))
 }
+
+test "however two nodes fail before the network slows, nothing changes after a run ends" {
+  set_time_limit(120s)
+  nodes: List<Text> = ["h", "scheduler", "attacher", "storage", "power"]
+  moment = each(1, 4, 9, 15, 21, 24, 27)  // in each phase of a start and a stop
+  var script = "run s on h\nat 20s stop s\nat 2m network takes 6m to 6m\n"
+  for node in [nodes[each(0..5)], nodes[each(0..5)]] {
+    script += "at {moment}s crash {node}\nat 2m restart {node}\n"
+  }
+
+  var simulation = small_run(script, 0s)
+  while not simulation.is_over() { _ = simulation.advance() }
+
+  end = simulation.now
+  if end == 2m + overtime { return }  // It was cut short.
+  while simulation.now < end + 30m {
+    expect not simulation.advance().any(step => step.is_progress())
+  }
+}
