@@ -50,4 +50,4 @@
 - What the scheduler "learns", and a reason outside square brackets, is what it last heard. So a host
   that has restarted is still "off" until its heartbeat gets through.
 - Without `--until`, a run ends when the script is done, storage is idle, and nothing has changed for
-  5 minutes plus two of the slowest trips so far. At the latest, it ends an hour after the script.
+  5 minutes plus three of the slowest trips so far. At the latest, it ends an hour after the script.

@@ -98,7 +98,7 @@ test "bad input is refused before anything is printed" with scenarios {
 
 test "stuck services are explained, and the exit code says so" with scenarios {
   expected = """
-    At 332s, 3 services are waiting.
+    At 333s, 3 services are waiting.
       db is running on h1, and is wanted anywhere
         waits for a suitable host
           h1: drained

@@ -10,6 +10,10 @@ import ./steps { Step }
 // A run is over when nothing has changed for this long, which is enough for ten retries.
 const patience = 5m
 
+// The most messages that it takes to get from one change to the next. A restarted attacher needs an
+// order, its own command and the reply before it knows that a disk is done.
+const trips_between_changes = 3
+
 // A bad enough network never lets the cluster rest, so a run also ends this long after its script.
 const overtime = 1h
 
@@ -40,7 +44,7 @@ pub fn Simulation.new(take scenario: Scenario, seed: Int) -> Simulation {
 pub fn Simulation.is_over(self) -> Bool {
   if @next_cue < @script.size { return false }
   if @now >= (@script.last()?.at else 0s) + overtime { return true }
-  @now >= @last_progress + patience + @network.longest_trip * 2
+  @now >= @last_progress + patience + @network.longest_trip * trips_between_changes
     and @cluster.storage.volumes.all((_, volume) => volume.busy_until is none)
 }
 
