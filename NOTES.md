@@ -9,6 +9,16 @@
 - May two services share a disk? Here they may not, and a scenario that tries is refused.
 - Should a host that's heard again be spared, or kept empty, while a request to turn it off may still
   be on its way? Here it's used as usual, so the late request also ends any service placed since.
+- Should a scheduler that restarts listen for heartbeats before it turns a host off? Here a stop that
+  timed out while it was down counts at once, so it can turn off a host that healed minutes before.
+- Should `stop` on a silent host turn that host off? Here it does, even for a service with no disks,
+  and that ends the other services there.
+- Should a chain of moves over full hosts be quick, or keep its services up? Here each runs until its
+  slot is free, so they go one at a time, and about 290 fit in the hour after a script.
+- Should a service that has stopped for a move keep the free slots that it stopped for? Here one
+  that's started meanwhile may take them, and the first then stays down until others are free.
+- Should a run go on for as long as an order is being repeated? Here five quiet minutes end it, so
+  with `lose 50%` about one run in seven ends with a wait that `--until` would have seen through.
 
 ## Rules that must always hold
 1. No disk ever has two hosts that can write to it. No service ever runs on two hosts, even if it
@@ -42,6 +52,7 @@
 - A host is turned off when a stop times out while it's silent. That ends all its services, even
   those with nowhere else to go, and it stays off until the script restarts it. The request can't be
   taken back: a late one still turns off a host that's been heard again, unless it has rebooted.
+- `restart` does nothing to a node that's up. To reboot a host, crash it first.
 - A crashed attacher forgets everything. A crashed scheduler, storage service or power service only
   pauses and misses its messages. The operator's wishes are recorded even while the scheduler is down.
 - The trace leaves out heartbeats, messages that are lost because a node is down or cut off, and the

@@ -101,7 +101,7 @@ wishes, and any loss, repetition or delay of messages:
   that are printed and the exit code. That a tick is one second is up to the simulator.
 - The rule for turning a host off is about the moment of asking. The request may arrive after the host
   has been heard again.
-- That the chosen host has room when a service leaves its old one isn't proved. Slots and zones are
+- That the chosen host has room when a service leaves its old one is only tested. Slots and zones are
   checked again when it's placed.
 
 ## What's only tested
@@ -112,8 +112,12 @@ Hundreds of random storms of moves and faults check the first three of these.
   refusal and confirmation with the real messages.
 - The report. At each tick in which something happens, and at the end, every line has to be true: where
   each service is, each reason for a wait, each count of slots, and each fact in brackets.
+- That a running service isn't stopped for a move only to wait for someone else's stuck detach, and
+  that none waits beside room that nobody else could use. Hundreds of random crowded clusters check
+  both. That services which could trade places in a ring do so is tested on random plans.
 - That the command prints that trace and those reports, and exits as the last report says.
-- The choice of hosts, reading a scenario, the simulated network, and when an order is repeated.
+- The choice of hosts, reading a scenario, the simulated network, when an order is repeated, and when
+  a run ends.
 
 Lookups and arithmetic are checked at run time. That they never panic is only tested.
 

@@ -10,7 +10,7 @@ pub data Goals {
   drained: Set<HostId> = Set(),
   usable: Set<HostId> = Set(),  // the hosts that were up and not drained when the plan was made
   plan: Map<ServiceId, HostId> = Map(),  // where the services that need a new host will go
-  may_stop: Set<ServiceId> = Set(),  // the serving ones among those whose turn has come
+  may_stop: Set<ServiceId> = Set(),  // those of them that are serving, and may stop now
   is_plan_stale: Bool = false,
   waits: Map<ServiceId, Wait> = Map(),
 }
