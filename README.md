@@ -122,4 +122,4 @@ Hundreds of random storms of moves and faults check the first three of these.
 Lookups and arithmetic are checked at run time. That they never panic is only tested.
 
 Every simulated second is worked through, so a run's cost grows with its length. Failing over a zone
-with 10,000 services and 2,000 hosts, in 17 simulated minutes, takes about 6 seconds.
+with 10,000 services and 2,000 hosts, in 19 simulated minutes, takes about 10 seconds.
