@@ -159,3 +159,28 @@ test "the command prints all of a storm, and its exit code follows the report" w
     }
   })
 }
+
+// Each scenario there has a file with all that the command prints for it.
+const transcripts = embed "../test/transcripts/"
+
+fn transcript_file(name: Str) -> Text {
+  (_, contents) = transcripts.first_where(((file, _)) => file == name) else panic("no such file")
+  contents.utf8_lossy()
+}
+
+fn expect_transcript(name: Str, options: Str, exit_code: u8 = 0) {
+  expect run_command(options, input: transcript_file("{name}.txt"))
+    == CommandResult { exit_code, stdout: transcript_file("{name}.out") }
+}
+
+test "a host is kept empty while a request to turn it off may still arrive" with scenarios {
+  with_tool(() => expect_transcript("request-wins", "--until 200s"))
+}
+
+test "a request that has been taken back is refused" with scenarios {
+  with_tool(() => expect_transcript("take-back-wins", "--until 200s"))
+}
+
+test "a take-back is repeated until power answers, and the host's services stay" with scenarios {
+  with_tool(() => expect_transcript("power-is-down", "--until 140s"))
+}
