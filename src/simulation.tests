@@ -1,6 +1,7 @@
 import ./audit { expect_safe }
 import ./crowds { crowd }
 import ./layout { HostId, ServiceId, Wish }
+import ./outages { outage }
 import ./storms { storm }
 
 // The hosts that the script's last words allow for a service, or none if it's to be stopped.
@@ -268,5 +269,42 @@ test "however two nodes fail before the network slows, nothing changes after a r
   if end == 2m + overtime { return }  // It was cut short.
   while simulation.now < end + 30m {
     expect not simulation.advance().any(step => step.is_progress())
+  }
+}
+
+// Delivers a copy of each message that's on its way to power, in a copy of the cluster. None may
+// turn off a host that has been given a service since it was sent.
+fn expect_no_request_hurts_newcomers(cluster: Cluster, mail_at_placing: Map<HostId, Int>) {
+  for number, message in cluster.mail.messages {
+    if message.route().1 != :power { continue }
+    var trial = copy cluster, steps = List<Step>()
+    trial.deliver(number, 0s, edit steps)
+    for host, sent_count in mail_at_placing {
+      if number < sent_count { expect trial.hosts[host].boot == cluster.hosts[host].boot }
+    }
+  }
+}
+
+test "no request to turn a host off can end a later placement, and no host is kept empty for good" {
+  set_time_limit(120s)
+  for seed in 0..300 {
+    given = scenario.parse(outage(seed))
+    var simulation = Simulation(given, seed), mail_at_placing = Map<HostId, Int>()
+    while not simulation.is_over() {
+      sent_count = simulation.cluster.mail.sent_count
+      steps = simulation.advance()
+      for step in steps {
+        if step is :scheduler(:entered(placement, :attaching)) {
+          mail_at_placing[placement.host] = sent_count
+        }
+      }
+
+      if steps.is_empty() { continue }
+      expect_safe(simulation.cluster)
+      expect_no_request_hurts_newcomers(simulation.cluster, mail_at_placing)
+    }
+
+    expect_settled(simulation.cluster, given)
+    expect simulation.cluster.mail.messages.all((_, message) => message.is_heartbeat())
   }
 }
