@@ -7,8 +7,6 @@
   service refuses one that's older than the last it took. Without that, no controller could ever
   rule out a late attach. It checks nothing else: not slots, not zones, and not a second host.
 - May two services share a disk? Here they may not, and a scenario that tries is refused.
-- Should a host that's heard again be spared, or kept empty, while a request to turn it off may still
-  be on its way? Here it's used as usual, so the late request also ends any service placed since.
 - Should a scheduler that restarts listen for heartbeats before it turns a host off? Here a stop that
   timed out while it was down counts at once, so it can turn off a host that healed minutes before.
 - Should `stop` on a silent host turn that host off? Here it does, even for a service with no disks,
@@ -27,12 +25,16 @@
    old host is confirmed unable to write.
 3. No host is given more disks than it has slots, counting those whose attachment is uncertain.
 4. A service is placed only on a host where all its disks can attach, and where the operator wants
-   it at that moment. It's never placed on a host that's drained, silent or off.
+   it at that moment. It's never placed on a host that's drained, silent or off, or that may still be
+   turned off.
 5. A service starts only when all its disks are attached to its host and mounted there.
 6. The scheduler asks to turn a host off only when a stop times out while that host is silent.
 7. Once the faults end, each service gets to where the operator wants it, or the report says what
    it's waiting for.
 8. The trace and the report are true. A stopped service is "as wanted" only once it holds no disk.
+9. A request to turn a host off never ends a service that was placed there after the request was made,
+   however messages are lost, repeated or delayed.
+10. Once the faults end, a host that's on and heard can be placed on again without a reboot.
 
 ## Other rules
 - `on HOST` and `move` pin a service. If that host fails, the service waits for it.
@@ -50,8 +52,14 @@
   abandoned.
 - An order times out after 15s, and is then repeated every 30s for as long as it takes.
 - A host is turned off when a stop times out while it's silent. That ends all its services, even
-  those with nowhere else to go, and it stays off until the script restarts it. The request can't be
-  taken back: a late one still turns off a host that's been heard again, unless it has rebooted.
+  those with nowhere else to go, and it stays off until the script restarts it.
+- A heartbeat from a boot that the scheduler has asked to turn off makes it take the request back. The
+  take-back is repeated like an order, even if the host falls silent again, until it's confirmed, the
+  boot is known to be over, or a new request is made. Until then the host keeps its services, but
+  nothing is placed on it or stopped to move there.
+- Power refuses a request that has been taken back, and carries out one that arrives first. It answers
+  a take-back for a boot that's over by saying that the host is off. No take-back or confirmation
+  counts against a later request.
 - `restart` does nothing to a node that's up. To reboot a host, crash it first.
 - A crashed attacher forgets everything. A crashed scheduler, storage service or power service only
   pauses and misses its messages. The operator's wishes are recorded even while the scheduler is down.

@@ -8,7 +8,8 @@ import ./consistency {
 }
 import ./host { Host }
 import ./layout { DiskId, HostId, Layout, ServiceId }
-import ./protocol { Message }
+import ./power { Power }
+import ./protocol { Message, PowerRequest }
 import ./scheduler { Instruction, Scheduler }
 import ./steps { Step }
 import ./storage { Storage }
@@ -26,6 +27,7 @@ pub type Cluster {
   pub readonly attacher: Attacher,
   pub readonly storage: Storage,
   pub readonly hosts: Map<HostId, Host>,
+  pub readonly power: Power,
   pub readonly mail: Mail,
 }
   // No disk has two hosts that can write to it.
@@ -79,7 +81,7 @@ pub type Cluster {
   // Only the scheduler asks for a host to be turned off, and `step_scheduler` says when.
   claim every method except [step_scheduler] {
     every number, message in @mail.messages {
-      if message is :power_off(_, _) { (old @mail).messages.get(number) == message }
+      if message is :power_off(_) { (old @mail).messages.get(number) == message }
     }
   }
   // A host loses power only in a crash, or as `deliver` says.
@@ -129,6 +131,7 @@ pub fn Cluster.new(take layout: Layout) -> Cluster {
     attacher: Attacher(),
     storage: Storage(),
     hosts,
+    power: Power(),
     mail: Mail {},
   }
 }
@@ -144,12 +147,16 @@ pub fn Cluster.step_scheduler(
   edit steps: List<Step>,
 ) {
   claim every number, message in @mail.messages {
-    if message is :power_off(host, boot) and (old @mail).messages.get(number) != message {
-      (old @scheduler).may_turn_off(service, host, boot, now)
+    if message is :power_off(request) and (old @mail).messages.get(number) != message {
+      (old @scheduler).may_turn_off(service, request, now)
     }
   }
 
   @mail.post(@scheduler.reconcile(service, now, edit steps))
+}
+
+pub fn Cluster.step_take_back(edit self, host: HostId, now: Duration, edit steps: List<Step>) {
+  @mail.post(@scheduler.take_back(host, now, edit steps))
 }
 
 pub fn Cluster.step_attacher(edit self, service: ServiceId, now: Duration, edit steps: List<Step>) {
@@ -176,10 +183,14 @@ pub fn Cluster.turn_on_host(edit self, host: HostId) { @hosts[host].turn_on() }
 
 // Hands a copy of a message to its node. If it begins a storage command, that's done at `done_at`.
 pub fn Cluster.deliver(edit self, number: Int, done_at: Duration, edit steps: List<Step>) {
-  // The only message that costs a host its power is a request that names it and its current boot.
+  // The only message that costs a host its power is a request that names it and its current boot,
+  // and that hasn't been taken back.
   claim every id, machine in old @hosts {
     keeps_power(machine, @hosts.get(id))
-      or (old @mail).messages.get(number) == Message.power_off(id, machine.boot)
+      or ((old @mail).messages.get(number) is some(:power_off(request))
+        and request.host == id
+        and request.boot == machine.boot
+        and not (old @power).refuses(request))
   }
 
   message = @mail.messages[number]
@@ -188,9 +199,14 @@ pub fn Cluster.deliver(edit self, number: Int, done_at: Duration, edit steps: Li
     :command(disk, order) => @mail.post(@storage.receive(disk, order, done_at, edit steps))
     :command_done(disk, order) => @mail.post(@attacher.receive_reply(disk, order, edit steps))
     :order_host(order) => @mail.post(@hosts[order.placement.host].receive(order, edit steps))
-    :power_off(host, boot) => @power_off(host, boot, edit steps)
-    :disks_done(_) | :host_done(_) | :heartbeat(_, _) | :attacher_heartbeat | :powered_off(_, _) =>
-      @scheduler.receive(message, edit steps)
+    :power_off(request) => @power_off(request, edit steps)
+    :keep_on(request) => @keep_on(request)
+    :disks_done(_)
+      | :host_done(_)
+      | :heartbeat(_, _)
+      | :attacher_heartbeat
+      | :powered_off(_, _)
+      | :kept_on(_) => @scheduler.receive(message, edit steps)
   }
 }
 
@@ -199,11 +215,27 @@ pub fn Cluster.discard(edit self, number: Int) { _ = @mail.messages.swap_remove(
 
 // The power service, which works even if the host is cut off from the network. A request names one
 // boot, so a late one can't hurt a host that has restarted since.
-fn Cluster.power_off(edit self, host: HostId, boot: Int, edit steps: List<Step>) {
+fn Cluster.power_off(edit self, request: PowerRequest, edit steps: List<Step>) {
+  PowerRequest { host, boot, .. } = request
+  if @power.refuses(request) {
+    steps.push(:power_refused_late(host))
+    return
+  }
+
   if @hosts[host].boot == boot {
     @crash_host(host)
     steps.push(:power_cut(host))
   }
 
   if @hosts[host].boot > boot { @mail.post(:powered_off(host, boot)) }
+}
+
+// A take-back that comes too late gets the answer that the request got, which may have been lost.
+fn Cluster.keep_on(edit self, request: PowerRequest) {
+  if @hosts[request.host].boot > request.boot {
+    @mail.post(:powered_off(request.host, request.boot))
+  } else {
+    @power.take_back(request)
+    @mail.post(:kept_on(request))
+  }
 }

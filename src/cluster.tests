@@ -27,7 +27,8 @@ fn Cluster.do_anything(edit self, edit rng: random.Rng, now: Duration, edit step
     2..=3 => @instruct(:want(service, wishes[rng.below(wishes.size)]))
     4..=9 => @turn_on_host(host)
     10..=19 => @send_heartbeat(host)
-    20..=49 => @survey(edit steps)
+    20..=22 => @step_take_back(host, now, edit steps)
+    23..=49 => @survey(edit steps)
     50..=69 => @step_scheduler(service, now, edit steps)
     70..=89 => @step_attacher(service, now, edit steps)
     90..=119 => @step_storage(DiskId { service, index: rng.below(2) }, now, edit steps)

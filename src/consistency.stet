@@ -87,7 +87,7 @@ pub spec fn is_sound_message(
     :host_done(order) => order.action == :run or has_stopped(hosts, order.placement)
     :heartbeat(id, boot) => has_reached_boot(hosts, id, boot)
     :powered_off(id, boot) => has_reached_boot(hosts, id, boot + 1)
-    :attacher_heartbeat | :power_off(_, _) => true
+    :attacher_heartbeat | :power_off(_) | :keep_on(_) | :kept_on(_) => true
   }
 }
 

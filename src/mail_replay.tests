@@ -21,11 +21,13 @@ fn name_of(layout: Layout, message: Message) -> Text? {
     :order_disks(order) => about_placement(layout, order.action.name, order.placement)
     :order_host(order) => about_placement(layout, order.action.name, order.placement)
     :command(disk, order) => about_disk(layout, disk, order)
-    :power_off(host, _) => "power_off {layout.hosts[host].name}"
+    :power_off(request) => "power_off {layout.hosts[request.host].name}"
+    :keep_on(request) => "keep_on {layout.hosts[request.host].name}"
     :disks_done(order) => "the reply to {try name_of(layout, :order_disks(order))}"
     :host_done(order) => "the reply to {try name_of(layout, :order_host(order))}"
     :command_done(disk, order) => "the reply to {about_disk(layout, disk, order)}"
-    :powered_off(host, boot) => "the reply to {try name_of(layout, :power_off(host, boot))}"
+    :powered_off(host, _) => "the reply to power_off {layout.hosts[host].name}"
+    :kept_on(request) => "the reply to {try name_of(layout, :keep_on(request))}"
     :heartbeat(_, _) | :attacher_heartbeat => none
   }
 }
@@ -43,6 +45,7 @@ fn is_late(cluster: Cluster, message: Message) -> Bool {
         or (host.workloads.get(order.placement.service) is some(workload)
           and workload.order.outranks(order))
     }
+    :power_off(request) => cluster.power.refuses(request)
     else => false
   }
 }

@@ -19,6 +19,7 @@ fn actor_and_words(layout: Layout, step: Step) -> (Text, Text) {
     :storage(done) => ("storage", storage_words(layout, done))
     :host(host, done) => (layout.host_name(host), host_words(layout, done))
     :power_cut(host) => ("power", "turns {layout.host_name(host)} off")
+    :power_refused_late(host) => ("power", "refuses the late power_off({layout.host_name(host)})")
     :network(message, mishap) => ("network", network_words(layout, message, mishap))
   }
 }
@@ -32,6 +33,7 @@ fn scheduler_words(layout: Layout, step: SchedulerStep) -> Text {
       host = layout.host_name(placement.host)
       "asks to turn {host} off: {label(layout, placement)} may still be running"
     }
+    :took_back(host) => "takes back its request to turn {layout.host_name(host)} off"
     :waits(service, :for_a_host) => "finds no suitable host for {layout.service_name(service)}"
     :waits(service, :for_slots(host)) =>
       "holds {layout.service_name(service)} back until slots on {layout.host_name(host)} are free"
@@ -39,6 +41,7 @@ fn scheduler_words(layout: Layout, step: SchedulerStep) -> Text {
     :host_back(host) => "hears from {layout.host_name(host)} again"
     :host_rebooted(host) => "learns that {layout.host_name(host)} has rebooted"
     :host_off(host) => "learns that {layout.host_name(host)} is off"
+    :host_stays_on(host) => "learns that {layout.host_name(host)} will stay on"
   }
 }
 
@@ -103,8 +106,10 @@ fn message_words(layout: Layout, message: Message) -> Text {
     :command_done(disk, order) => "the reply to {command(layout, disk, order)}"
     :order_host(order) => host_order(layout, order)
     :host_done(order) => "the reply to {host_order(layout, order)}"
-    :power_off(host, _) => "power_off({layout.host_name(host)})"
+    :power_off(request) => "power_off({layout.host_name(request.host)})"
     :powered_off(host, _) => "the reply to power_off({layout.host_name(host)})"
+    :keep_on(request) => "keep_on({layout.host_name(request.host)})"
+    :kept_on(request) => "the reply to keep_on({layout.host_name(request.host)})"
     :heartbeat(_, _) | :attacher_heartbeat => "a heartbeat"
   }
 }

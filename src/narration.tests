@@ -1,3 +1,4 @@
+import ./outages { outage }
 import ./replay { Replay }
 import ./samples { first, run }
 import ./scenario
@@ -34,6 +35,18 @@ test "the traces that are checked have every kind of line" {
     "repeats",
     "delays",
     "power_off(",
+  ]
+  for phrase in phrases { expect lines.count(line => line.contains(phrase)) >= 3 }
+}
+
+test "the trace of an outage says what really happened to each request" {
+  lines = List.filled_by(100, seed => seed).flat_map(seed => trace_of(outage(seed), seed))
+  phrases = [
+    "takes back",
+    "will stay on",
+    "refuses the late power_off",
+    "delays keep_on(",
+    "the reply to keep_on(",
   ]
   for phrase in phrases { expect lines.count(line => line.contains(phrase)) >= 3 }
 }

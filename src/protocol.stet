@@ -56,6 +56,10 @@ pub fn HostOrder.outranks(self, other: HostOrder) -> Bool {
   @action == :stop and other.action == :run
 }
 
+// A request to turn off one boot of a host. Its repeats have the same number, and a request that's
+// made after it has been taken back has a higher one.
+pub data PowerRequest { host: HostId, boot: Int, number: Int }
+
 pub type Message =
   | order_disks(DiskOrder)  // scheduler to attacher
   | disks_done(DiskOrder)  // attacher to scheduler
@@ -65,8 +69,10 @@ pub type Message =
   | host_done(HostOrder)  // host to scheduler
   | heartbeat(HostId, boot: Int)  // host to scheduler
   | attacher_heartbeat  // attacher to scheduler, so that it hears someone even if no host is up
-  | power_off(HostId, boot: Int)  // scheduler to power service
+  | power_off(PowerRequest)  // scheduler to power service
   | powered_off(HostId, boot: Int)  // power service to scheduler
+  | keep_on(PowerRequest)  // scheduler to power service, taking the request back
+  | kept_on(PowerRequest)  // power service to scheduler
 
 pub type Node = scheduler | attacher | storage | power | host(HostId)
 
@@ -80,8 +86,8 @@ pub fn Message.route(self) -> (Node, Node) {
     :order_host(order) => (:scheduler, :host(order.placement.host))
     :host_done(order) => (:host(order.placement.host), :scheduler)
     :heartbeat(host, _) => (:host(host), :scheduler)
-    :power_off(_, _) => (:scheduler, :power)
-    :powered_off(_, _) => (:power, :scheduler)
+    :power_off(_) | :keep_on(_) => (:scheduler, :power)
+    :powered_off(_, _) | :kept_on(_) => (:power, :scheduler)
   }
 }
 

@@ -165,7 +165,7 @@ fn Reporter.stop_wait(self, assignment: Assignment) -> Text {
   troubles = @hidden([:scheduler, :host(id)])
   if @scheduler.watch.is_up(id) {
     "waits for {host} to confirm the stop and the unmounts{troubles}"
-  } else if assignment.has_asked_power_off {
+  } else if assignment.power_request is some(request) and @scheduler.watch.stands_by(request) {
     hidden = @hidden([:scheduler, :power])
     "waits for power to confirm that {host} is off: it's silent, and may be writing{hidden}"
   } else {
@@ -245,6 +245,7 @@ fn Reporter.obstacle(self, service: ServiceId, id: HostId) -> Text {
   if host.slots < disks.size { return "{needed}, {host.slots} in all" }
   if @scheduler.goals.drained.has(id) { return "drained" }
   if not @scheduler.watch.is_up(id) { return @scheduler.watch.of(id).health.name }
+  if @scheduler.watch.may_be_turned_off(id) { return "may still be turned off" }
   if @free_slots[id] < disks.size { return "{needed}, {@free_slots[id]} free" }
   "{needed}, and the free ones are promised to other services"
 }

@@ -1,4 +1,5 @@
 import ./crowds { crowd }
+import ./outages { outage }
 import ./replay { Replay }
 import ./report_audit { expect_true }
 import ./scenario
@@ -43,6 +44,11 @@ test db_waits {
   "cut power; at 20s cut h1", 2m                => "waits for power to confirm that h1 is off: it's silent, and may be writing [power is cut off]"
   "drain h2; at 20s cut h1", 2m                 => "waits for a suitable host / h1: silent / h2: drained"
   "at 20s cut h1; at 2m move db to h1", 3m      => "waits for a suitable host / h1: off"
+  "cut power; at 20s cut h1; at 1m9s lag h1 9m; at 70s heal h1; at 72s cut h1", 3m => "waits for power to confirm that h1 is off: it's silent, and may be writing [power is cut off]"
+  "cut power; at 20s cut h1; at 1m9s lag h1 9m; at 70s heal h1; at 72s cut h1", 110s => "waits for h1 to confirm the stop, or for that to time out: it's silent [h1 is cut off]"
+  "cut power; at 20s cut h1; at 70s heal h1; at 2m move db to h1", 3m => "waits for a suitable host / h1: may still be turned off"
+  "cut power; at 20s cut h1; at 70s heal h1; at 2m move db to h1; at 2m drain h1", 3m => "waits for a suitable host / h1: drained"
+  "cut power; at 20s cut h1; at 70s heal h1; at 2m move db to h1; at 2m cut h1", 3m => "waits for a suitable host / h1: silent"
   "run search on h2; at 20s move db to h2", 1m  => "waits for a suitable host / h2: 1 slot needed, 0 free"
   "at 20s run db in west", 1m                   => "waits for a host, but none is listed where it's wanted"
   "slow pages 5m; run search on h2; at 20s stop search; at 20s drain h1", 1m => "waits for 1 slot on h2, which has 0 free, and holds pages (detaching)"
@@ -91,6 +97,11 @@ test "at any moment of a storm, all that the report says is true" (seed: u32) {
 test "in a crowded cluster, all that the report says is true" {
   reports = List.filled_by(100, seed => seed).flat_map(seed => checked_reports(crowd(seed), seed))
   expect reports.any(told => told.contains("free but promised to other services"))
+}
+
+test "in an outage, all that the report says is true" {
+  reports = List.filled_by(100, seed => seed).flat_map(seed => checked_reports(outage(seed), seed))
+  expect reports.any(told => told.contains(": may still be turned off"))
 }
 
 test "the reports that are checked give every kind of reason" {

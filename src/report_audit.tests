@@ -99,14 +99,14 @@ fn Subject.is_at_rest(self) -> Bool {
   }
 
   host = world.machines.running.get(@name) else return false
-  stay?.phase == "running" and beliefs.would_do(world, @name, host)
+  stay?.phase == "running" and beliefs.could_stay(world, @name, host)
 }
 
 fn Subject.is_looking_for_a_host(self) -> Bool {
   Replay { world, beliefs, .. } = @replay
   if world.wishes[@name] == "stopped" { return false }
   stay = beliefs.stays.get(@name) else return true
-  stay.phase == "released" or (stay.is_active() and not beliefs.would_do(world, @name, stay.host))
+  stay.phase == "released" or (stay.is_active() and not beliefs.could_stay(world, @name, stay.host))
 }
 
 // The answers that are due to the last order in the trace.
@@ -207,6 +207,8 @@ fn Subject.expect_obstacle(self, host: Str, words: [Str]) {
       and not world.zones[disk].has(zone)
     ["drained"] => expect world.drained.has(host)
     [health] => expect beliefs.health.get(host) == health
+    ["may", "still", "be", "turned", "off"] =>
+      expect beliefs.shutdowns.has(host) and beliefs.could_stay(world, @name, host)
     [_, _, "needed", all, "in", "all"] =>
       expect all.to_int() == listed.slots and listed.slots < needed
     [_, _, "needed", count, "free"] => expect count.to_int() == free and free < needed

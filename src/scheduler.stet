@@ -7,7 +7,7 @@ part scheduler_placing, scheduler_rules
 import ./departures { Move }
 import ./layout { HostId, Layout, ServiceId, Wish }
 import ./planner { Request, Room }
-import ./protocol { DiskOrder, HostOrder, Message, Placement }
+import ./protocol { DiskOrder, HostOrder, Message, Placement, PowerRequest }
 import ./retry { Retry }
 import ./steps { Step }
 import ./watch { Watch }
@@ -18,7 +18,7 @@ pub data Assignment {
   placement: Placement,
   phase: Phase,
   retry: Retry,
-  has_asked_power_off: Bool = false,
+  power_request: PowerRequest? = none,  // the last one that was sent because this stop timed out
 }
 
 // A placement holds its slots from before the first attach is sent until the last detach is
@@ -56,7 +56,7 @@ pub type Scheduler {
     assignment.placement.service == service and suits(@layout, assignment.placement)
   }
   // A service is placed only where the operator wants it at that moment, and never on a host that's
-  // drained, silent or off.
+  // drained, silent or off, or that may still be turned off.
   claim every method {
     every service, assignment in @assignments {
       (old @assignments).get(service)?.placement == assignment.placement
@@ -127,6 +127,7 @@ pub fn Scheduler.receive(edit self, message: Message, edit steps: List<Step>) {
   match message {
     :heartbeat(host, boot) => @watch.hear_heartbeat(host, boot, edit steps)
     :powered_off(host, boot) => @watch.hear_powered_off(host, boot, edit steps)
+    :kept_on(request) => @watch.hear_kept_on(request, edit steps)
     :disks_done(order) if @awaits(order.placement.service, :order_disks(order)) => {
       next: Phase = if order.action == :attach { :starting } else { :released }
       @enter(order.placement, next, edit steps)
@@ -182,9 +183,7 @@ pub fn Scheduler.reconcile(
   }
 
   claim if result is some(message) { @may_send(message) }
-  claim if result is some(:power_off(host, boot)) {
-    (old self).may_turn_off(service, host, boot, now)
-  }
+  claim if result is some(:power_off(request)) { (old self).may_turn_off(service, request, now) }
 
   claim every id: ServiceId {
     is_timed((old self).sent_stop(id), @sent_stop(id), result, now)
@@ -251,9 +250,7 @@ fn Scheduler.due_order(
 ) -> Message? {
   claim every other: ServiceId { @stage(other) == (old self).stage(other) }
   claim if result is some(message) { @may_send(message) }
-  claim if result is some(:power_off(host, boot)) {
-    (old self).may_turn_off(service, host, boot, now)
-  }
+  claim if result is some(:power_off(request)) { (old self).may_turn_off(service, request, now) }
 
   claim every id: ServiceId {
     is_timed((old self).sent_stop(id), @sent_stop(id), result, now)
@@ -264,12 +261,24 @@ fn Scheduler.due_order(
   if try assignment.retry.attempt(now) == :first { return order }
 
   placement = assignment.placement
-  if assignment.phase == :stopping and @watch.is_silent(placement.host) {
-    assignment.has_asked_power_off = true
+  if assignment.phase == :stopping and @watch.ask_power_off(placement) is some(request) {
+    assignment.power_request = request
     steps.push(:scheduler(:asked_power_off(placement)))
-    return :power_off(placement.host, placement.boot)
+    return :power_off(request)
   }
 
   steps.push(:scheduler(:timed_out(placement, assignment.phase)))
   order
+}
+
+// Returns the message that takes back a request to turn this host off, if one is due.
+pub fn Scheduler.take_back(
+  edit self,
+  host: HostId,
+  now: Duration,
+  edit steps: List<Step>,
+) -> Message? {
+  request = try @watch.due_take_back(host, now)
+  steps.push(:scheduler(:took_back(host)))
+  :keep_on(request)
 }

@@ -57,8 +57,9 @@ test "a silent host is asked to stop, then powered off, and only then loses its 
   _ = scheduler.after([:heartbeat(h1, 1)])
   orders = List.filled_by(30, _ => scheduler.after([:heartbeat(h2, 1)]))
   expect orders.filter_map(order => order) == [:order_host(stop(first))]
-  expect scheduler.after([], 15s) == Message.power_off(h1, 1)
-  expect scheduler.after([], 1h) == Message.power_off(h1, 1)
+  request = PowerRequest { host: h1, boot: 1, number: 1 }
+  expect scheduler.after([], 15s) == Message.power_off(request)
+  expect scheduler.after([], 1h) == Message.power_off(request)
   expect scheduler.after([each(Message.powered_off(h1, 1), Message.heartbeat(h1, 2))], 1h)
     == Message.order_disks(DiskOrder { placement: first, action: :force_detach })
 }

@@ -9,6 +9,7 @@ pub data Goals {
   wishes: Map<ServiceId, Wish> = Map(),
   drained: Set<HostId> = Set(),
   usable: Set<HostId> = Set(),  // the hosts that were up and not drained when the plan was made
+  open: Set<HostId> = Set(),  // those of them that could be given a service
   plan: Map<ServiceId, HostId> = Map(),  // where the services that need a new host will go
   may_stop: Set<ServiceId> = Set(),  // those of them that are serving, and may stop now
   is_plan_stale: Bool = false,
@@ -49,14 +50,16 @@ pub fn Scheduler.survey(edit self, edit steps: List<Step>) {
   claim every id: HostId { @watch.of(id).silence <= (old @watch).of(id).silence + 1s }
 
   @watch.pass_tick()
-  var usable = Set<HostId>()
+  var usable = Set<HostId>(), open = Set<HostId>()
   for host, _ in @layout.hosts {
     @watch.count_silence(host, edit steps)
     if @is_usable(host) { usable.add(host) }
+    if @is_open(host) { open.add(host) }
   }
 
-  if not @goals.is_plan_stale and usable == @goals.usable { return }
+  if not @goals.is_plan_stale and usable == @goals.usable and open == @goals.open { return }
   @goals.usable = usable
+  @goals.open = open
   requests = @layout.services.filter_map((service, _) => @request(service))
   @goals.plan = planner.plan(requests, @rooms())
   @goals.may_stop = @choose_departures()
@@ -67,14 +70,23 @@ fn Scheduler.is_usable(self, host: HostId) -> Bool {
   @watch.is_up(host) and not @goals.drained.has(host)
 }
 
-fn Scheduler.is_eligible(self, service: ServiceId, host: HostId) -> Bool {
+// A host that may still be turned off keeps its services, but gets no more.
+fn Scheduler.is_open(self, host: HostId) -> Bool {
+  @is_usable(host) and not @watch.may_be_turned_off(host)
+}
+
+fn Scheduler.may_stay_on(self, service: ServiceId, host: HostId) -> Bool {
   @is_usable(host) and @layout.allows(@wish(service), host)
+}
+
+fn Scheduler.may_go_to(self, service: ServiceId, host: HostId) -> Bool {
+  @is_open(host) and @layout.allows(@wish(service), host)
 }
 
 // The plan's host for this service. It's checked again, since the plan may be out of date.
 fn Scheduler.destination(self, service: ServiceId) -> HostId? {
   host = try @goals.plan.get(service)
-  if @needs_host(service) and @is_eligible(service, host) { host } else { none }
+  if @needs_host(service) and @may_go_to(service, host) { host } else { none }
 }
 
 pub fn Scheduler.active_host(self, service: ServiceId) -> HostId? {
@@ -86,7 +98,7 @@ pub fn Scheduler.active_host(self, service: ServiceId) -> HostId? {
 fn Scheduler.needs_host(self, service: ServiceId) -> Bool {
   if @wish(service) == :stopped { return false }
   host = @active_host(service) else return true
-  not @is_eligible(service, host)
+  not @may_stay_on(service, host)
 }
 
 fn Scheduler.request(self, service: ServiceId) -> Request? {
@@ -94,7 +106,7 @@ fn Scheduler.request(self, service: ServiceId) -> Request? {
 
   needs = @layout.services[service]
   wish = @wish(service)
-  candidates = @goals.usable.keys()
+  candidates = @goals.open.keys()
     .filter(host => @layout.allows(wish, host) and needs.can_attach_in(@layout.hosts[host].zone))
   Request {
     service,

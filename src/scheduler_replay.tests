@@ -11,7 +11,7 @@ pub data Stay {
   host: Text,
   phase: Text,
   since: Duration,
-  has_asked_power_off: Bool = false,
+  has_asked_power_off: Bool = false,  // and not taken that back
 }
 
 pub fn Stay.is_active(self) -> Bool { @phase is "attaching" | "starting" | "running" }
@@ -19,9 +19,10 @@ pub fn Stay.is_active(self) -> Bool { @phase is "attaching" | "starting" | "runn
 pub data Beliefs {
   stays: Map<Text, Stay> = Map(),  // by service
   health: Map<Text, Text> = Map(),  // by host, unless it's up
+  shutdowns: Map<Text, Text> = Map(),  // by host, "asked" or "taken back" until that's settled
   waits: Map<Text, Text> = Map(),  // by service, the host whose slots it waits for, or "any"
   last_heard: Map<Text, Duration> = Map(),  // by host. This is from the mail, and not the trace.
-  orders: Map<Text, (Text, Text)> = Map(),  // by service, this tick's receiver and order
+  orders: Map<Text, (Text, Text)> = Map(),  // by service or host, this tick's receiver and order
 }
 
 pub fn service_of(label: Str) -> Str { label.cut('#').0 }
@@ -39,12 +40,17 @@ pub fn Beliefs.free_slots(self, world: World, host: Str) -> Int {
   free
 }
 
-// Whether this host would do for the service, if it had room.
-pub fn Beliefs.would_do(self, world: World, service: Str, host: Str) -> Bool {
+// Whether the service could stay on this host, if it were there.
+pub fn Beliefs.could_stay(self, world: World, service: Str, host: Str) -> Bool {
   world.allows(service, host)
     and world.suits(service, host)
     and not world.drained.has(host)
     and not @health.has(host)
+}
+
+// Whether this host would do for the service, if it had room.
+pub fn Beliefs.would_do(self, world: World, service: Str, host: Str) -> Bool {
+  @could_stay(world, service, host) and not @shutdowns.has(host)
 }
 
 pub fn Beliefs.read(edit self, world: World, now: Duration, words: [Str]) {
@@ -135,7 +141,7 @@ pub fn Beliefs.take_orders(edit self) -> List<(Text, Text)> {
 
 fn Beliefs.has_reason_to_stop(self, world: World, service: Str, host: Str) -> Bool {
   if world.wishes[service] == "stopped" { return true }
-  not @would_do(world, service, host)
+  not @could_stay(world, service, host)
     and world.hosts.any((other, _) => @would_do(world, service, other))
 }
 
@@ -157,8 +163,15 @@ fn Beliefs.read_remark(edit self, world: World, now: Duration, words: [Str]) {
       expect stay.label == label and stay.host == host and stay.phase == "stopping"
       expect now >= stay.since + 15s and @health.get(host) == "silent"
       @stays[service_of(label)].has_asked_power_off = true
+      @shutdowns[host] = "asked"
       @orders[service_of(label)] = ("power", "power_off {host}")
     }
+    ["takes", "back", "its", "request", "to", "turn", host, "off"] => {
+      expect @shutdowns.get(host) == "taken back"
+      @orders[host] = ("power", "keep_on {host}")
+    }
+    ["learns", "that", host, "will", "stay", "on"] =>
+      expect @shutdowns.swap_remove(host) == "taken back"
     ["finds", "no", "suitable", "host", "for", service] => @waits[service] = "any"
     ["holds", service, "back", "until", "slots", "on", host, "are", "free"] => {
       expect @would_do(world, service, host)  // `compare` checks that it has no room.
@@ -168,14 +181,22 @@ fn Beliefs.read_remark(edit self, world: World, now: Duration, words: [Str]) {
       expect now >= (@last_heard.get(host) else 0s) + 30s
       expect @health.put(host, "silent") is none
     }
-    ["hears", "from", host, "again"] => expect @health.swap_remove(host) is not none
+    ["hears", "from", host, "again"] => {
+      expect @health.swap_remove(host) is not none
+      if @shutdowns.has(host) { @shutdowns[host] = "taken back" }
+      for _, edit stay in @stays {
+        if stay.host == host { stay.has_asked_power_off = false }
+      }
+    }
     ["learns", "that", host, "has", "rebooted"] => {
       expect world.machines.power_losses.has(host)
       _ = @health.swap_remove(host)
+      _ = @shutdowns.swap_remove(host)
     }
     ["learns", "that", host, "is", "off"] => {
       expect world.machines.power_losses.has(host)
       @health[host] = "off"
+      _ = @shutdowns.swap_remove(host)
     }
     else => unknown(words)
   }
@@ -200,6 +221,7 @@ pub fn Beliefs.compare(edit self, world: World, real: Scheduler) {
   hosts = real.layout.hosts
   for id, host in hosts {
     expect (@health.get(host.name) else "up") == real.watch.of(id).health.name
+    expect @shutdowns.has(host.name) == real.watch.may_be_turned_off(id)
   }
 
   for id, service in real.layout.services {

@@ -19,8 +19,12 @@ pub spec fn Scheduler.is_wanted_on(self, service: ServiceId, host: HostId) -> Bo
   }
 }
 
-spec fn Scheduler.welcomes(self, service: ServiceId, host: HostId) -> Bool {
+spec fn Scheduler.belongs_on(self, service: ServiceId, host: HostId) -> Bool {
   @is_wanted_on(service, host) and @watch.of(host).health == :up
+}
+
+spec fn Scheduler.welcomes(self, service: ServiceId, host: HostId) -> Bool {
+  @belongs_on(service, host) and @watch.of(host).shutdown is :safe
 }
 
 spec fn is_coming_or_there(phase: Phase) -> Bool { phase is :attaching | :starting | :running }
@@ -36,7 +40,7 @@ spec fn Scheduler.may_end(self, assignment: Assignment) -> Bool {
   @goals.wishes.get(service) is none | some(:stopped)
     or @watch.of(host).boot > boot
     or (assignment.phase == :attaching and @watch.of(host).health != :up)
-    or (not @welcomes(service, host) and has_somewhere_to_go)
+    or (not @belongs_on(service, host) and has_somewhere_to_go)
 }
 
 pub spec fn announces(message: Message, host: HostId, boot: Int) -> Bool {
@@ -127,15 +131,14 @@ pub spec fn is_timed(
 pub spec fn Scheduler.may_turn_off(
   self,
   service: ServiceId,
-  host: HostId,
-  boot: Int,
+  request: PowerRequest,
   now: Duration,
 ) -> Bool {
   @sent_stop(service) is some((placement, sent))
-    and placement.host == host
-    and placement.boot == boot
+    and placement.host == request.host
+    and placement.boot == request.boot
     and now >= sent + 15s
-    and @watch.of(host).health == :silent
+    and @watch.of(request.host).health == :silent
 }
 
 // It sends only current orders. `may_turn_off` has the rule for a request to cut the power.
@@ -143,7 +146,7 @@ pub spec fn Scheduler.may_send(self, message: Message) -> Bool {
   match message {
     :order_disks(order) => @orders_disks(order)
     :order_host(order) => @orders_host(order)
-    :power_off(_, _) => true
+    :power_off(_) => true
     else => false
   }
 }

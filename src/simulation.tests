@@ -110,8 +110,9 @@ test "a late request turns off a host that has come back, but not one that has r
     + if reboots { "at 70s crash h\nat 71s restart h" } else { "" }
   var simulation = Simulation(scenario.parse(text), 1)
   while simulation.now < 2m { _ = simulation.advance() }
-  expect simulation.cluster.hosts[HostId(0)].is_running(ServiceId(0))
+  expect simulation.cluster.hosts[HostId(0)].is_running(ServiceId(0)) == reboots
   while not simulation.is_over() { _ = simulation.advance() }
+  expect simulation.cluster.hosts[HostId(0)].is_on == reboots
   expect simulation.cluster.hosts[HostId(0)].is_running(ServiceId(0)) == reboots
 }
 
@@ -307,4 +308,28 @@ test "no request to turn a host off can end a later placement, and no host is ke
     expect_settled(simulation.cluster, given)
     expect simulation.cluster.mail.messages.all((_, message) => message.is_heartbeat())
   }
+}
+
+// h is asked to be turned off at 66s, and is heard again at 71s.
+const heard_again = "run s on h\nat 20s cut h\nat 51s stop s\nat 70s heal h\n"
+
+test "a host that falls silent again is turned off, whatever became of the last take-back" {
+  // The take-back is confirmed, or it or its confirmation arrives after the new request at 126s.
+  fate = each(
+    "",
+    "at 70s lag power 1m\nat 72s lag power 0s",
+    "at 72s lag scheduler 1m\nat 73s lag scheduler 0s",
+  )
+  script = "{heard_again}crash power\nat 70s restart power\nat 72s cut h\n{fate}\n"
+    + "at 80s cut power\nat 125s heal power\nat 125s lag power 20s"
+  expect small_run(script, 146s).cluster.hosts[HostId(0)].is_on
+  expect small_run(script, 146s).cluster.scheduler.watch.may_be_turned_off(HostId(0))
+  expect not small_run(script, 147s).cluster.hosts[HostId(0)].is_on
+}
+
+test "a take-back that comes too late is told that the host is off" {
+  // The request arrives at 77s, and the reply to it is lost.
+  script = "{heard_again}lag power 10s\nat 77s cut scheduler\nat 78s heal scheduler"
+  expect small_run(script, 82s).cluster.scheduler.watch.is_up(HostId(0))
+  expect small_run(script, 83s).cluster.scheduler.watch.of(HostId(0)).health == :off
 }

@@ -11,17 +11,20 @@ pub type Step =
   | storage(StorageStep)
   | host(HostId, HostStep)
   | power_cut(HostId)
+  | power_refused_late(HostId)
   | network(Message, Mishap)
 
 pub type SchedulerStep =
   | entered(Placement, Phase)
   | timed_out(Placement, Phase)
   | asked_power_off(Placement)
+  | took_back(HostId)
   | waits(ServiceId, Wait)
   | host_silent(HostId)
   | host_back(HostId)
   | host_rebooted(HostId)
   | host_off(HostId)
+  | host_stays_on(HostId)
 
 pub type AttacherStep =
   | asked(DiskId, DiskOrder)
@@ -51,6 +54,6 @@ pub fn Step.is_progress(self) -> Bool {
     :attacher(step) => step is :confirmed(_, _, _)
     :storage(step) => step is not :refused_late(_, _)
     :host(_, step) => step is not :ignored_late(_)
-    :network(_, _) => false
+    :power_refused_late(_) | :network(_, _) => false
   }
 }

@@ -1,14 +1,24 @@
-// What the scheduler has heard of each host. Silence is only a reason for suspicion. That a host
-// can't write is known only from hearing that its boot has ended.
+// What the scheduler has heard of each host, and has asked power to do to it. Silence is only a
+// reason for suspicion. That a host can't write is known only from hearing that its boot has ended.
 import ./layout { HostId }
-import ./protocol { Placement, heartbeat_interval, tick }
+import ./protocol { Placement, PowerRequest, heartbeat_interval, tick }
+import ./retry { Retry }
 import ./steps { Step }
 
 pub const silence_limit = 30s
 
 pub type Health = up | silent | off
 
-pub data Sighting { boot: Int = 1, health: Health = :up, silence: Duration = 0s }
+// Where the requests to turn a boot off stand. It's safe if power will carry out none of them.
+pub type Shutdown = safe | asked | taking_back(Retry)
+
+pub data Sighting {
+  boot: Int = 1,
+  health: Health = :up,
+  silence: Duration = 0s,
+  shutdown: Shutdown = :safe,
+  request_count: Int = 0,  // in this boot
+}
 
 pub type Watch {
   pub readonly hosts: Map<HostId, Sighting> = Map(),
@@ -28,6 +38,38 @@ pub fn Watch.is_silent(self, host: HostId) -> Bool { @of(host).health == :silent
 // Whether the host is known to have lost power since this placement was made.
 pub fn Watch.has_ended(self, placement: Placement) -> Bool {
   @of(placement.host).boot > placement.boot
+}
+
+pub fn Watch.may_be_turned_off(self, host: HostId) -> Bool { @of(host).shutdown is not :safe }
+
+fn Watch.latest_request(self, host: HostId) -> PowerRequest {
+  PowerRequest { host, boot: @of(host).boot, number: @of(host).request_count }
+}
+
+// Whether the scheduler still wants this request carried out.
+pub fn Watch.stands_by(self, request: PowerRequest) -> Bool {
+  @of(request.host).shutdown is :asked and request == @latest_request(request.host)
+}
+
+// Returns the request to send, if the placement's host is silent.
+pub fn Watch.ask_power_off(edit self, placement: Placement) -> PowerRequest? {
+  var seen = @of(placement.host)
+  if seen.health != :silent or seen.boot != placement.boot { return none }
+
+  if seen.shutdown is not :asked { seen.request_count += 1 }
+  seen.shutdown = :asked
+  @hosts[placement.host] = seen
+  @latest_request(placement.host)
+}
+
+// Returns the request to take back, if it's time to say so.
+pub fn Watch.due_take_back(edit self, host: HostId, now: Duration) -> PowerRequest? {
+  edit seen = @hosts.get(host) else return none
+  if edit seen.shutdown is :taking_back(retry) and retry.attempt(now) is not none {
+    return @latest_request(host)
+  }
+
+  none
 }
 
 pub fn Watch.hear_anyone(edit self) { @since_any_message = 0s }
@@ -56,15 +98,25 @@ pub fn Watch.count_silence(edit self, host: HostId, edit steps: List<Step>) {
 }
 
 pub fn Watch.hear_heartbeat(edit self, host: HostId, boot: Int, edit steps: List<Step>) {
-  seen = @of(host)
+  var seen = @of(host)
   if boot < seen.boot { return }
   if boot > seen.boot {
     steps.push(:scheduler(:host_rebooted(host)))
+    seen = Sighting { boot }
   } else if seen.health != :up {
     steps.push(:scheduler(:host_back(host)))
   }
 
-  @hosts[host] = Sighting { boot }
+  if seen.shutdown is :asked { seen.shutdown = :taking_back(Retry()) }
+  @hosts[host] = Sighting { ..seen, health: :up, silence: 0s }
+}
+
+// A confirmation says nothing about a request that was made after the one that it names.
+pub fn Watch.hear_kept_on(edit self, request: PowerRequest, edit steps: List<Step>) {
+  seen = @of(request.host)
+  if seen.shutdown is not :taking_back(_) or request != @latest_request(request.host) { return }
+  @hosts[request.host] = Sighting { ..seen, shutdown: :safe }
+  steps.push(:scheduler(:host_stays_on(request.host)))
 }
 
 pub fn Watch.hear_powered_off(edit self, host: HostId, boot: Int, edit steps: List<Step>) {

@@ -41,3 +41,18 @@ test "a reboot ends a placement, and a late word that the old boot is off change
   expect watch.is_up(h1) and watch.has_ended(first)
   expect steps == [:scheduler(:host_rebooted(h1))]
 }
+
+test "only the confirmation of the latest take-back makes a host safe" {
+  var watch = Watch(), steps = List<Step>(), requests = List<PowerRequest>()
+  for _ in 0..2 {
+    watch.wait(31, hears_others: true)
+    requests.push(watch.ask_power_off(first) else panic("it's silent"))
+    watch.hear_heartbeat(h1, 1, edit steps)
+    expect watch.due_take_back(h1, 0s) == requests.last()
+  }
+
+  watch.hear_kept_on(requests[0], edit steps)
+  expect watch.may_be_turned_off(h1)
+  watch.hear_kept_on(requests[1], edit steps)
+  expect not watch.may_be_turned_off(h1) and watch.due_take_back(h1, 1h) is none
+}

@@ -121,6 +121,7 @@ fn World.lose_power(edit self, host: Str) {
 }
 
 pub fn World.read_power(edit self, words: [Str]) {
+  if words is ["refuses", "the", "late", "power_off", _] { return }
   ["turns", host, "off"] = words else unknown(words)
   expect not @is_down(host)
   @lose_power(host)
