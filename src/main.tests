@@ -184,3 +184,11 @@ test "a request that has been taken back is refused" with scenarios {
 test "a take-back is repeated until power answers, and the host's services stay" with scenarios {
   with_tool(() => expect_transcript("power-is-down", "--until 140s"))
 }
+
+test "a restarted scheduler spares a host that healed while it was down" with scenarios {
+  with_tool(() => expect_transcript("restart-hears-host", "--until 150s"))
+}
+
+test "a restarted scheduler turns off a host that stays silent" with scenarios {
+  with_tool(() => expect_transcript("restart-host-stays-silent", "--until 3m"))
+}
