@@ -333,3 +333,17 @@ test "a take-back that comes too late is told that the host is off" {
   expect small_run(script, 82s).cluster.scheduler.watch.is_up(HostId(0))
   expect small_run(script, 83s).cluster.scheduler.watch.of(HostId(0)).health == :off
 }
+
+test "a scheduler that was away turns a host off only if it's still cut off" {
+  (fault, repair) = each(("crash", "restart"), ("cut", "heal"))
+  heals = each(true, false)
+  for leaves in 45..66 by 2 {
+    for away in 15..80 by 4 {
+      // h is silent from 46s, and its stop times out at 66s.
+      script = "run s on h\nat 20s cut h\nat 51s stop s\nat {leaves}s {fault} scheduler\n"
+        + "at {leaves + away}s {repair} scheduler\n"
+        + if heals { "at {leaves + away}s heal h" } else { "" }
+      expect small_run(script, 4m).cluster.hosts[HostId(0)].is_on == heals
+    }
+  }
+}
