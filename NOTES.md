@@ -7,8 +7,6 @@
   service refuses one that's older than the last it took. Without that, no controller could ever
   rule out a late attach. It checks nothing else: not slots, not zones, and not a second host.
 - May two services share a disk? Here they may not, and a scenario that tries is refused.
-- Should a scheduler that restarts listen for heartbeats before it turns a host off? Here a stop that
-  timed out while it was down counts at once, so it can turn off a host that healed minutes before.
 - Should `stop` on a silent host turn that host off? Here it does, even for a service with no disks,
   and that ends the other services there.
 - Should a chain of moves over full hosts be quick, or keep its services up? Here each runs until its
@@ -53,6 +51,8 @@
 - An order times out after 15s, and is then repeated every 30s for as long as it takes.
 - A host is turned off when a stop times out while it's silent. That ends all its services, even
   those with nowhere else to go, and it stays off until the script restarts it.
+- A scheduler that has restarted, or has heard from nobody for 15s or more, asks to turn no host off
+  until 15s after the next message that it hears. Meanwhile a stop that times out is only sent again.
 - A heartbeat from a boot that the scheduler has asked to turn off makes it take the request back. The
   take-back is repeated like an order, even if the host falls silent again, until it's confirmed, the
   boot is known to be over, or a new request is made. Until then the host keeps its services, but

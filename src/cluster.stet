@@ -175,6 +175,8 @@ pub fn Cluster.send_heartbeat(edit self, host: HostId) { @mail.post(@hosts[host]
 
 pub fn Cluster.send_attacher_heartbeat(edit self) { @mail.post(:attacher_heartbeat) }
 
+pub fn Cluster.crash_scheduler(edit self) { @scheduler.crash() }
+
 pub fn Cluster.crash_attacher(edit self) { @attacher = Attacher() }
 
 pub fn Cluster.crash_host(edit self, host: HostId) { @hosts[host].lose_power() }

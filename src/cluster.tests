@@ -25,7 +25,8 @@ fn Cluster.do_anything(edit self, edit rng: random.Rng, now: Duration, edit step
     0 => @crash_host(host)
     1 => @crash_attacher()
     2..=3 => @instruct(:want(service, wishes[rng.below(wishes.size)]))
-    4..=9 => @turn_on_host(host)
+    4 => @crash_scheduler()
+    5..=9 => @turn_on_host(host)
     10..=19 => @send_heartbeat(host)
     20..=22 => @step_take_back(host, now, edit steps)
     23..=49 => @survey(edit steps)
@@ -40,7 +41,7 @@ fn Cluster.do_anything(edit self, edit rng: random.Rng, now: Duration, edit step
 
 test "the rules hold whatever happens, in whatever order" {
   var steps = List<Step>()
-  for seed in 0..20 {
+  for seed in 0..40 {
     var cluster = Cluster(tight_layout()), rng = random.new(seed)
     cluster.send_attacher_heartbeat()
     for second in 0..10_000 {

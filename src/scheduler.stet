@@ -1,7 +1,8 @@
 // The placement controller. It leads each service through the phases of a placement, and only goes
 // on when the last order is confirmed. A service has one placement at a time.
 //
-// It saves each change before it sends anything, so a crash only pauses it.
+// It saves each change before it sends anything, so a crash costs it only the messages that it
+// misses.
 part scheduler_placing, scheduler_rules
 
 import ./departures { Move }
@@ -103,6 +104,8 @@ pub spec fn suits(given: Layout, placement: Placement) -> Bool {
 }
 
 pub fn Scheduler.new(take layout: Layout) -> Scheduler { Scheduler { layout } }
+
+pub fn Scheduler.crash(edit self) { @watch.stop_listening() }
 
 pub fn Scheduler.receive(edit self, message: Message, edit steps: List<Step>) {
   // It learns of a boot's end only by being told.

@@ -127,7 +127,8 @@ pub spec fn is_timed(
 }
 
 // Turning a host off ends every service on it. The only reason is that a stop which was sent to
-// this boot of it has had no answer for 15s, and it's silent.
+// this boot of it has had no answer for 15s, and it's silent. The scheduler also has to have been
+// hearing messages for 15s, with no crash and no gap of 15s.
 pub spec fn Scheduler.may_turn_off(
   self,
   service: ServiceId,
@@ -139,6 +140,8 @@ pub spec fn Scheduler.may_turn_off(
     and placement.boot == request.boot
     and now >= sent + 15s
     and @watch.of(request.host).health == :silent
+    and (@watch.listened else 0s) > 15s
+    and @watch.since_any_message <= 15s
 }
 
 // It sends only current orders. `may_turn_off` has the rule for a request to cut the power.

@@ -82,6 +82,7 @@ fn Simulation.apply(edit self, event: Event) {
     :restart(:host(id)) => @cluster.turn_on_host(id)
     :crash(node) => {
       @crashed.add(node)
+      if node == :scheduler { @cluster.crash_scheduler() }
       if node == :attacher { @cluster.crash_attacher() }
     }
     :restart(node) => _ = @crashed.swap_remove(node)

@@ -347,3 +347,9 @@ test "a scheduler that was away turns a host off only if it's still cut off" {
     }
   }
 }
+
+test "restarting a scheduler that's up doesn't make it listen" {
+  script = "run s on h\nat 20s cut h\nat 51s stop s\nat 60s restart scheduler"
+  expect not small_run(script, 67s).cluster.hosts[HostId(0)].is_on
+  expect small_run("at 60s crash scheduler\n{script}", 96s).cluster.hosts[HostId(0)].is_on
+}

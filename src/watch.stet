@@ -7,6 +7,13 @@ import ./steps { Step }
 
 pub const silence_limit = 30s
 
+// After this long with no message, or a crash, what the scheduler knows of the hosts is out of
+// date.
+const deafness_limit = 15s
+
+// It then listens for this long before it turns a host off.
+const listening_time = 15s
+
 pub type Health = up | silent | off
 
 // Where the requests to turn a boot off stand. It's safe if power will carry out none of them.
@@ -22,7 +29,9 @@ pub data Sighting {
 
 pub type Watch {
   pub readonly hosts: Map<HostId, Sighting> = Map(),
-  since_any_message: Duration = 0s,
+  pub readonly since_any_message: Duration = 0s,
+  // The time since the first message after the last crash or spell of deafness, if one has come.
+  pub readonly listened: Duration? = none,
 }
   claim every _, seen in @hosts { seen.health != :silent or seen.silence > 30s }
 
@@ -51,10 +60,15 @@ pub fn Watch.stands_by(self, request: PowerRequest) -> Bool {
   @of(request.host).shutdown is :asked and request == @latest_request(request.host)
 }
 
-// Returns the request to send, if the placement's host is silent.
+// Both counts include the tick in which their message came.
+fn Watch.has_listened(self) -> Bool {
+  @since_any_message <= deafness_limit and @listened is some(time) and time > listening_time
+}
+
+// Returns the request to send, if the placement's host is silent and that's no stale news.
 pub fn Watch.ask_power_off(edit self, placement: Placement) -> PowerRequest? {
   var seen = @of(placement.host)
-  if seen.health != :silent or seen.boot != placement.boot { return none }
+  if seen.health != :silent or seen.boot != placement.boot or not @has_listened() { return none }
 
   if seen.shutdown is not :asked { seen.request_count += 1 }
   seen.shutdown = :asked
@@ -72,9 +86,17 @@ pub fn Watch.due_take_back(edit self, host: HostId, now: Duration) -> PowerReque
   none
 }
 
-pub fn Watch.hear_anyone(edit self) { @since_any_message = 0s }
+pub fn Watch.hear_anyone(edit self) {
+  if @listened is none or @since_any_message >= deafness_limit { @listened = 0s }
+  @since_any_message = 0s
+}
 
-pub fn Watch.pass_tick(edit self) { @since_any_message += tick }
+pub fn Watch.stop_listening(edit self) { @listened = none }
+
+pub fn Watch.pass_tick(edit self) {
+  @since_any_message += tick
+  if edit @listened is some(time) { time += tick }
+}
 
 // Counts one tick against the host. Time in which nobody at all is heard doesn't count, or a
 // scheduler that had been cut off would come back and move every service.

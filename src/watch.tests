@@ -56,3 +56,26 @@ test "only the confirmation of the latest take-back makes a host safe" {
   watch.hear_kept_on(requests[1], edit steps)
   expect not watch.may_be_turned_off(h1) and watch.due_take_back(h1, 1h) is none
 }
+
+// How many seconds after messages begin to come again a silent host may be turned off.
+fn seconds_to_listen(gap: Int, crashes: Bool) -> Int {
+  var watch = Watch(), seconds = 0
+  watch.wait(40, hears_others: true)
+  if crashes { watch.stop_listening() }
+  watch.wait(gap - 1, hears_others: false)
+  expect (watch.ask_power_off(first) is none) == (crashes or gap > 15)
+  loop {
+    watch.wait(1, hears_others: true)
+    if watch.ask_power_off(first) is not none { return seconds }
+    seconds += 1
+  }
+}
+
+test seconds_to_listen {
+  14, false  => 0
+  15, false  => 15
+  16, false  => 15
+  600, false => 15
+  1, true    => 15
+  600, true  => 15
+}
