@@ -192,3 +192,7 @@ test "a restarted scheduler spares a host that healed while it was down" with sc
 test "a restarted scheduler turns off a host that stays silent" with scenarios {
   with_tool(() => expect_transcript("restart-host-stays-silent", "--until 3m"))
 }
+
+test "a service that has stopped for a free slot gets it" with scenarios {
+  with_tool(() => expect_transcript("mover-keeps-slot", "--until 55s", exit_code: 1))
+}
