@@ -49,3 +49,22 @@ fn add_service(edit text: Text, edit rng: Rng, name: Str) -> List<Text> {
   text += "service {name} uses {disks.join(" ")}\n"
   disks
 }
+
+// A crowd in which more services are started while the moves are under way. They're listed first,
+// so each tick comes to them first.
+pub fn rush(seed: Int) -> Text {
+  var rng = random.stream(seed, 1), text = "", script = ""
+  for index in 0..4 {
+    _ = add_service(edit text, edit rng, "late{index}")
+    wish = match rng.below(4) {
+      0 => "anywhere"
+      1 => "in z{rng.below(2)}"
+      else => "on h{rng.below(2)}"
+    }
+
+    script += "at {rng.between(121, 150)}s run late{index} {wish}\n"
+  }
+
+  (zones, some(rest)) = crowd(seed).cut('\n') else panic("it begins with the zones")
+  "{zones}\n{text}{rest}{script}"
+}

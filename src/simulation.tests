@@ -1,5 +1,5 @@
 import ./audit { expect_safe }
-import ./crowds { crowd }
+import ./crowds { crowd, rush }
 import ./layout { HostId, ServiceId, Wish }
 import ./outages { outage }
 import ./storms { storm }
@@ -352,4 +352,30 @@ test "restarting a scheduler that's up doesn't make it listen" {
   script = "run s on h\nat 20s cut h\nat 51s stop s\nat 60s restart scheduler"
   expect not small_run(script, 67s).cluster.hosts[HostId(0)].is_on
   expect small_run("at 60s crash scheduler\n{script}", 96s).cluster.hosts[HostId(0)].is_on
+}
+
+// A service in a ring also has to wait for the one whose place it takes to stop.
+test "a service that's started during a move never keeps the mover down, and every move ends" {
+  set_time_limit(120s)
+  for seed in 0..1000 {
+    given = scenario.parse(rush(seed))
+    var simulation = Simulation(given, seed), stopped_at = Map<ServiceId, Duration>()
+    var last_stop = Map<HostId, Duration>()
+    while not simulation.is_at_rest() {
+      for step in simulation.advance() {
+        match step {
+          :host(host, :stopped(id)) if not given.layout.service_name(id).starts_with("slow") => {
+            stopped_at[id] = simulation.now
+            last_stop[host] = simulation.now
+          }
+          :host(host, :started(id)) if stopped_at.swap_remove(id) is some(since) =>
+            expect simulation.now - max(since, last_stop.get(host) else since) < 3m
+          else => {}
+        }
+      }
+    }
+
+    expect stopped_at.is_empty()
+    expect_settled(simulation.cluster, given)
+  }
 }
