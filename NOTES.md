@@ -11,8 +11,9 @@
   and that ends the other services there.
 - Should a chain of moves over full hosts be quick, or keep its services up? Here each runs until its
   slot is free, so they go one at a time, and about 290 fit in the hour after a script.
-- Should a service that has stopped for a move keep the free slots that it stopped for? Here one
-  that's started meanwhile may take them, and the first then stays down until others are free.
+- Should a swap or ring that has begun keep its room too, though its slots weren't free when its first
+  service stopped? Here it does, even for a member that's still running. Otherwise a latecomer could
+  keep the first one down for the length of someone else's detach.
 - Should a run go on for as long as an order is being repeated? Here five quiet minutes end it, so
   with `lose 50%` about one run in seven ends with a wait that `--until` would have seen through.
 
@@ -39,8 +40,12 @@
 - A service that's wanted stays where it is, even on a drained or silent host, until it has somewhere
   to go. If it's running on a host that's up, it also waits until slots there are free, and aren't
   promised to a service that's down. One that goes down or is started later may still take them first.
+- Once it has stopped for free slots, they're its own. Another service goes elsewhere, or waits. They're
+  given up if it's no longer wanted there, or the host can no longer be placed on. A service that's
+  stopped because its host is silent keeps none.
 - Services on full hosts can swap, or move round in a ring. Some of them stop first to make room, but
-  only once their hosts need no other detach to have room for all who wait for them.
+  only once their hosts need no other detach to have room for all who wait for them. Until the ring is
+  done, a service that's started or goes down later gets only the room that's left over on its hosts.
 - A service that's where it's wanted is never moved to make room for another.
 - Placing is greedy, so it may miss a tight arrangement, such as a trade of several services for one,
   but it leaves no ring waiting in which each fits in place of the next. Services that are down go

@@ -6,9 +6,14 @@ import ./layout { HostId, ServiceId }
 
 pub data Move { service: ServiceId, slots: Size, from: HostId, to: HostId }
 
-// Returns the services that may stop now. `spare` has each host's free slots, less those that are
-// promised to services that aren't in `moves`, so it may be negative.
-pub fn choose(moves: [Move], take spare: Map<HostId, Int>) -> Set<ServiceId> {
+pub data Choice {
+  leaving: Set<ServiceId>,   // the services that may stop now
+  in_rings: Set<ServiceId>,  // all of the rings that begin now. Some have to stop later.
+}
+
+// `spare` has each host's free slots, less those that are promised to services that aren't in
+// `moves`, so it may be negative.
+pub fn choose(moves: [Move], take spare: Map<HostId, Int>) -> Choice {
   var leaving = Set<ServiceId>(), blocked = List<Move>()
   for move in moves {
     if move.slots == 0 or spare[move.to] >= move.slots {
@@ -29,7 +34,7 @@ pub fn choose(moves: [Move], take spare: Map<HostId, Int>) -> Set<ServiceId> {
     leaving.add(move.service)
   }
 
-  leaving
+  Choice { leaving, in_rings: Set.of(in_rings.map(move => move.service)) }
 }
 
 // The moves in rings that need no slots but their own and spare ones. Rings that share a host count

@@ -6,7 +6,7 @@ fn leaving(moves: [(Size, Int, Int)], spare: [Int]) -> List<Int> {
   })
 
   by_host = Map.of_pairs(List.filled_by(spare.size, host => (HostId(host), spare[host])))
-  choose(listed, by_host).keys().map(service => Int(service))
+  choose(listed, by_host).leaving.keys().map(service => Int(service))
 }
 
 test "a chain moves from its free end, and a free slot is counted once" {

@@ -1,4 +1,4 @@
-import ./crowds { crowd }
+import ./crowds { crowd, rush }
 import ./outages { outage }
 import ./replay { Replay }
 import ./report_audit { expect_true }
@@ -97,6 +97,10 @@ test "at any moment of a storm, all that the report says is true" (seed: u32) {
 test "in a crowded cluster, all that the report says is true" {
   reports = List.filled_by(100, seed => seed).flat_map(seed => checked_reports(crowd(seed), seed))
   expect reports.any(told => told.contains("free but promised to other services"))
+}
+
+test "when services are started during moves, all that the report says is true" {
+  for seed in 0..100 { _ = checked_reports(rush(seed), seed) }
 }
 
 test "in an outage, all that the report says is true" {

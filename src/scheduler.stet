@@ -3,9 +3,9 @@
 //
 // It saves each change before it sends anything, so a crash costs it only the messages that it
 // misses.
-part scheduler_placing, scheduler_rules
+part scheduler_placing, scheduler_reserving, scheduler_rules
 
-import ./departures { Move }
+import ./departures { Choice, Move }
 import ./layout { HostId, Layout, ServiceId, Wish }
 import ./planner { Request, Room }
 import ./protocol { DiskOrder, HostOrder, Message, Placement, PowerRequest }
@@ -217,7 +217,9 @@ fn Scheduler.interruption(self, assignment: Assignment) -> Phase? {
 
 fn Scheduler.place(edit self, service: ServiceId, edit steps: List<Step>) {
   host = @destination(service) else return
-  if not @can_attach(service, host) { return }
+  free = @layout.hosts[host].slots - @held_slots(host)
+  if not @can_attach(service, host, free) { return }
+  if not @spares_reservations(service, host, free) { return }
 
   placement = Placement {
     service,
@@ -228,13 +230,13 @@ fn Scheduler.place(edit self, service: ServiceId, edit steps: List<Step>) {
   }
 
   @enter(placement, :attaching, edit steps)
+  _ = @goals.reserved.owners.swap_remove(service)
 }
 
 // Whether all of the service's disks could attach to this host now.
-fn Scheduler.can_attach(self, service: ServiceId, host: HostId) -> Bool {
+fn Scheduler.can_attach(self, service: ServiceId, host: HostId, free: Int) -> Bool {
   needs = @layout.services[service]
-  offers = @layout.hosts[host]
-  needs.can_attach_in(offers.zone) and needs.disks.size <= offers.slots - @held_slots(host)
+  needs.can_attach_in(@layout.hosts[host].zone) and needs.disks.size <= free
 }
 
 pub fn Scheduler.held_slots(self, host: HostId) -> Int {

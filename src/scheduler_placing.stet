@@ -12,6 +12,7 @@ pub data Goals {
   open: Set<HostId> = Set(),  // those of them that could be given a service
   plan: Map<ServiceId, HostId> = Map(),  // where the services that need a new host will go
   may_stop: Set<ServiceId> = Set(),  // those of them that are serving, and may stop now
+  reserved: Reservations = Reservations {},
   is_plan_stale: Bool = false,
   waits: Map<ServiceId, Wait> = Map(),
 }
@@ -60,9 +61,13 @@ pub fn Scheduler.survey(edit self, edit steps: List<Step>) {
   if not @goals.is_plan_stale and usable == @goals.usable and open == @goals.open { return }
   @goals.usable = usable
   @goals.open = open
-  requests = @layout.services.filter_map((service, _) => @request(service))
-  @goals.plan = planner.plan(requests, @rooms())
-  @goals.may_stop = @choose_departures()
+  @drop_reservations()
+  plan = @plan_around_owners()
+  @goals.reserved.latecomers = @find_latecomers(plan)
+  @goals.plan = plan
+  choice = @choose_departures()
+  @reserve(choice)
+  @goals.may_stop = choice.leaving
   @goals.is_plan_stale = false
 }
 
@@ -134,24 +139,33 @@ fn Scheduler.is_serving(self, assignment: Assignment) -> Bool {
   assignment.phase == :running and @watch.is_up(assignment.placement.host)
 }
 
-// Services that aren't serving have the first call on free slots.
-fn Scheduler.choose_departures(self) -> Set<ServiceId> {
-  var spare = Map<HostId, Int>(), moves = List<Move>()
-  for id, host in @layout.hosts { spare[id] = host.slots }
+fn Scheduler.slots_needed(self, service: ServiceId) -> Size { @layout.services[service].disks.size }
+
+pub fn Scheduler.free_slots(self) -> Map<HostId, Int> {
+  var free = Map<HostId, Int>()
+  for id, host in @layout.hosts { free[id] = host.slots }
   for _, assignment in @assignments {
     host = assignment.placement.host
-    spare[host] -= assignment.slots_on(host)
+    free[host] -= assignment.slots_on(host)
   }
 
+  free
+}
+
+// Services that aren't serving have the first call on free slots, and a ring's latecomers the last.
+fn Scheduler.choose_departures(self) -> Choice {
+  latecomers = @goals.reserved.latecomers
+  var spare = @free_slots(), moves = List<Move>()
   for service, to in @goals.plan {
-    slots = @layout.services[service].disks.size
+    slots = @slots_needed(service)
     if @assignments.get(service) is some(assignment) and @is_serving(assignment) {
       moves.push(Move { service, slots, from: assignment.placement.host, to })
-    } else {
+    } else if not latecomers.has(service) {
       spare[to] -= slots
     }
   }
 
+  moves.sort_by(move => latecomers.has(move.service))
   departures.choose(moves, spare)
 }
 

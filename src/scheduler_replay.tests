@@ -203,15 +203,24 @@ fn Beliefs.read_remark(edit self, world: World, now: Duration, words: [Str]) {
 }
 
 // The slots on this host that a running service has to leave for others, which the plan sends there
-// and which have left their old hosts. A service that isn't running leaves none.
+// and which have left their old hosts. A service that isn't running leaves only those that movers
+// own, unless it has come late to a ring's host. Then it leaves those of all the others.
 pub fn Beliefs.awaited_slots(self, real: Scheduler, service: ServiceId, host: Str) -> Int {
-  if @stays.get(real.layout.services[service].name)?.phase != "running" { return 0 }
-
+  is_running = @stays.get(real.layout.services[service].name)?.phase == "running"
+  reserved = real.goals.reserved
   var slots = 0
   for id, destination in real.goals.plan {
     other = real.layout.services[id]
     has_a_host = @stays.get(other.name) is some(stay) and stay.is_active()
-    if real.layout.hosts[destination].name == host and not has_a_host { slots += other.disks.size }
+    is_ahead = if is_running {
+      not has_a_host
+    } else {
+      reserved.owners.has(id) or reserved.latecomers.has(service)
+    }
+
+    if real.layout.hosts[destination].name == host and id != service and is_ahead {
+      slots += other.disks.size
+    }
   }
 
   slots

@@ -219,26 +219,28 @@ fn Simulation.is_at_rest(self) -> Bool {
     and @cluster.storage.volumes.all((_, volume) => volume.busy_until is none)
 }
 
-test "a move never keeps a service down for another's slow detach, and every move ends" {
-  set_time_limit(120s)
-  for seed in 0..500 {
-    given = scenario.parse(crowd(seed))
-    var simulation = Simulation(given, seed), stopped_at = Map<ServiceId, Duration>()
-    while not simulation.is_at_rest() {
-      for step in simulation.advance() {
-        match step {
-          :host(_, :stopped(id)) if not given.layout.service_name(id).starts_with("slow") =>
-            stopped_at[id] = simulation.now
-          :host(_, :started(id)) if stopped_at.swap_remove(id) is some(since) =>
-            expect simulation.now - since < 3m
-          else => {}
-        }
+fn expect_short_outages(text: Str, seed: Int) {
+  given = scenario.parse(text)
+  var simulation = Simulation(given, seed), stopped_at = Map<ServiceId, Duration>()
+  while not simulation.is_at_rest() {
+    for step in simulation.advance() {
+      match step {
+        :host(_, :stopped(id)) if not given.layout.service_name(id).starts_with("slow") =>
+          stopped_at[id] = simulation.now
+        :host(_, :started(id)) if stopped_at.swap_remove(id) is some(since) =>
+          expect simulation.now - since < 3m
+        else => {}
       }
     }
-
-    expect stopped_at.is_empty()
-    expect_settled(simulation.cluster, given)
   }
+
+  expect stopped_at.is_empty()
+  expect_settled(simulation.cluster, given)
+}
+
+test "a move never keeps a service down for another's slow detach, and every move ends" {
+  set_time_limit(120s)
+  for seed in 0..500 { expect_short_outages(crowd(seed), seed) }
 }
 
 test "a swap goes ahead though others queue behind it" {
@@ -354,28 +356,68 @@ test "restarting a scheduler that's up doesn't make it listen" {
   expect small_run("at 60s crash scheduler\n{script}", 96s).cluster.hosts[HostId(0)].is_on
 }
 
-// A service in a ring also has to wait for the one whose place it takes to stop.
 test "a service that's started during a move never keeps the mover down, and every move ends" {
   set_time_limit(120s)
-  for seed in 0..1000 {
-    given = scenario.parse(rush(seed))
-    var simulation = Simulation(given, seed), stopped_at = Map<ServiceId, Duration>()
-    var last_stop = Map<HostId, Duration>()
-    while not simulation.is_at_rest() {
-      for step in simulation.advance() {
-        match step {
-          :host(host, :stopped(id)) if not given.layout.service_name(id).starts_with("slow") => {
-            stopped_at[id] = simulation.now
-            last_stop[host] = simulation.now
-          }
-          :host(host, :started(id)) if stopped_at.swap_remove(id) is some(since) =>
-            expect simulation.now - max(since, last_stop.get(host) else since) < 3m
-          else => {}
-        }
-      }
-    }
+  for seed in 0..1200 { expect_short_outages(rush(seed), seed) }
+}
 
-    expect stopped_at.is_empty()
-    expect_settled(simulation.cluster, given)
-  }
+// a stops at 1m for the one free slot on h2, and its own detach takes a minute.
+const moving_to_h2 =
+  stuck_on_h2 + "run a on h0; at 1m slow A 1m; at 1m move a to h2;" + "at 90s slow A 0s;"
+
+test "a mover keeps its slot against a service that goes down later" {
+  script = moving_to_h2 + "run b on h1; at 1m run b anywhere; at 1m drain h0; at 1m crash h1"
+  expect places([1, 1, 2], "b a x", script, 5m) == "- h2 -"
+}
+
+test "a service that's started during a move goes elsewhere if it can" {
+  expect places([1, 2, 2], "b a x", moving_to_h2 + "at 65s run b anywhere", 90s) == "h1 - -"
+}
+
+test "a mover that may go anywhere isn't sent off to make room for a latecomer" {
+  script = stuck_on_h2
+    + "run a on h0; drain h1; at 1m run a anywhere; at 1m drain h0;"
+    + "at 62s undrain h1; at 62s run b on h2"
+  expect places([1, 1, 2], "b a x", script, 5m) == "- h2 -"
+}
+
+test "a mover gives up its slot if it's no longer wanted there" {
+  script = moving_to_h2 + "at 65s run b on h2; at 70s {each("stop a", "move a to h1")}"
+  expect places([1, 1, 2], "b a x", script, 90s) == "h2 - -"
+}
+
+test "a mover gives up its slot if the host can no longer be placed on" {
+  script = moving_to_h2 + "at 65s run b on h2; at 70s drain h2; at 71s undrain h2"
+  expect places([1, 1, 2], "b a x", script, 90s) == "h2 - -"
+}
+
+test "a service with no disks isn't held back by a mover's slots" {
+  script = "service e;" + moving_to_h2 + "at 65s run e on h2"
+  expect places([1, 1, 2], "a x", script, 90s) == "- - h2"
+}
+
+const swap_with_h2 = "run a on h0; run b on h2; at 1m move a to h2; at 1m move b to h0;"
+
+test "the first of a swap to stop keeps the slot that the second leaves" {
+  script = stuck_on_h2 + swap_with_h2 + "at 65s run c on h2"
+  expect places([1, 1, 2], "c a b x", script, 5m) == "- h2 h0 -"
+}
+
+// a stops first, and then its host gets a slow detach too.
+const swap_from_h2 =
+  "run x on h2; run a on h2; run b on h0; at 1m move a to h0; at 1m move b to h2;"
+    + "at 61s slow X 50m; at 61s stop x;"
+
+test "the second of a swap gets the slot that the first leaves" {
+  (latecomer, stays) = each(("at 65s run c on h2", "-"), ("run c on h1; at 65s move c to h2", "h1"))
+  expect places([1, 1, 2], "c a b x", swap_from_h2 + latecomer, 5m) == "{stays} h0 h2 -"
+}
+
+test "a swap that's called off keeps nothing from its first service" {
+  expect places([1, 1, 2], "a b x", swap_from_h2 + "at 65s move a to h2", 5m) == "h2 h0 -"
+}
+
+test "a swap doesn't hold back a service that was waiting when it began" {
+  script = swap_with_h2 + "at 1m slow A 30m; at 1m run c on h2"
+  expect places([1, 1, 2], "a b c", script, 5m) == "- h2 h2"
 }

@@ -1,0 +1,93 @@
+// Keeps room for the services that have stopped for a move, until they're placed. One that stopped
+// for free slots owns them. A ring's slots aren't free yet, so its hosts hold back latecomers.
+part of scheduler
+
+pub data Reservations {
+  owners: Map<ServiceId, HostId> = Map(),
+  in_rings: Set<ServiceId> = Set(),  // the members of rings that have begun, even if still running
+  latecomers: Set<ServiceId> = Set(),  // those that the plan sends where a ring needs the room
+}
+
+// Drops the reservations of services that have been placed, or can't go where they were planned to.
+fn Scheduler.drop_reservations(edit self) {
+  var kept = copy @goals.reserved
+  kept.owners.retain((service, _) => @destination(service) is not none)
+  kept.in_rings.retain(service => @destination(service) is not none)
+
+  // One that's still running is part of a ring only while another waits for its slots.
+  awaited = Set.of(kept.in_rings.map(service => @goals.plan[service]))
+  kept.in_rings.retain(service => @active_host(service).map(host => awaited.has(host)) else true)
+  @goals.reserved = kept
+}
+
+// A service that owns slots goes there, and the planner places the rest.
+fn Scheduler.plan_around_owners(self) -> Map<ServiceId, HostId> {
+  owners = @goals.reserved.owners
+  var rooms = @rooms(), requests = List<Request>()
+  for service, needs in @layout.services {
+    if owners.get(service) is some(host) {
+      rooms[host].free -= needs.disks.size
+    } else if @request(service) is some(request) {
+      requests.push(request)
+    }
+  }
+
+  var plan = planner.plan(requests, rooms)
+  for service, host in owners { plan[service] = host }
+  plan
+}
+
+// When a ring begins, its hosts have room for all who wait for them, with no detach but its own.
+// Returns the services that a new plan adds to those hosts, and that would spoil that.
+fn Scheduler.find_latecomers(self, plan: Map<ServiceId, HostId>) -> Set<ServiceId> {
+  Reservations { owners, in_rings, latecomers } = @goals.reserved
+  ring_hosts = Set.of(in_rings.filter_map(service => plan.get(service)))
+  var room = @free_slots(), added = List<ServiceId>(), late = Set<ServiceId>()
+  for service in in_rings {
+    assignment = @assignments[service]
+    room[assignment.placement.host] += assignment.slots_on(assignment.placement.host)
+  }
+
+  for service, host in plan {
+    if not ring_hosts.has(host) { continue }
+    was_waiting = @goals.plan.get(service) == host and not latecomers.has(service)
+    if was_waiting or in_rings.has(service) or owners.has(service) {
+      room[host] -= @slots_needed(service)
+    } else {
+      added.push(service)
+    }
+  }
+
+  for service in added {
+    slots = @slots_needed(service)
+    if slots > max(room[plan[service]], 0) {
+      late.add(service)
+    } else {
+      room[plan[service]] -= slots
+    }
+  }
+
+  late
+}
+
+fn Scheduler.reserve(edit self, choice: Choice) {
+  @goals.reserved.in_rings.add_all(choice.in_rings)
+  for service in choice.leaving.difference(choice.in_rings) {
+    if @slots_needed(service) > 0 { @goals.reserved.owners[service] = @goals.plan[service] }
+  }
+}
+
+// Whether the service can be placed on a host with this many free slots, and take none that's kept
+// for another.
+fn Scheduler.spares_reservations(self, service: ServiceId, host: HostId, free: Int) -> Bool {
+  Reservations { owners, latecomers, .. } = @goals.reserved
+  if owners.has(service) or @slots_needed(service) == 0 { return true }
+  if latecomers.has(service) { return false }
+
+  var left = free
+  for owner, kept_on in owners {
+    if kept_on == host { left -= @slots_needed(owner) }
+  }
+
+  @slots_needed(service) <= left
+}
