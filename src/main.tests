@@ -196,3 +196,7 @@ test "a restarted scheduler turns off a host that stays silent" with scenarios {
 test "a service that has stopped for a free slot gets it" with scenarios {
   with_tool(() => expect_transcript("mover-keeps-slot", "--until 55s", exit_code: 1))
 }
+
+test "a run on a lossy network goes on until its service has started" with scenarios {
+  with_tool(() => expect_transcript("lossy", ""))
+}

@@ -1,0 +1,7 @@
+zones z
+host h1 in z slots 1
+disk data in z
+service db uses data
+storage takes 3s to 3s
+lose 50%
+run db on h1
