@@ -2,6 +2,7 @@ import ./audit { expect_safe }
 import ./crowds { crowd, rush }
 import ./layout { HostId, ServiceId, Wish }
 import ./outages { outage }
+import ./report
 import ./storms { storm }
 
 // The hosts that the script's last words allow for a service, or none if it's to be stopped.
@@ -420,4 +421,35 @@ test "a swap that's called off keeps nothing from its first service" {
 test "a swap doesn't hold back a service that was waiting when it began" {
   script = swap_with_h2 + "at 1m slow A 30m; at 1m run c on h2"
   expect places([1, 1, 2], "a b c", script, 5m) == "- h2 h2"
+}
+
+test "on a lossy network, a run ends at the first quiet moment with nobody waiting, or the limit" {
+  set_time_limit(120s)
+  loss = each(1, 50, 80, 99)
+  for seed in 0..50 {
+    var simulation = small_run("lose {loss}%\nrun s on h", 0s, seed)
+    while simulation.now < overtime {
+      is_quiet =
+        simulation.now >= simulation.last_progress + 5m + 3 * simulation.network.longest_trip
+      expect simulation.is_over() == (is_quiet and report.of(simulation).is_settled)
+      if simulation.is_over() { break }
+      _ = simulation.advance()
+    }
+
+    expect simulation.is_over()
+  }
+}
+
+test "a wait that can't end is seen through to the limit only while some messages get lost" {
+  (losses, is_seen_through) = each(
+    ("lose 1%", true),
+    ("lose 99%", true),
+    ("lose 0%", false),
+    ("lose 100%", false),
+    ("lose 50%\nlose 0%", false),
+  )
+  var simulation = small_run("{losses}\ndrain h\nrun s on h", 0s)
+  while not simulation.is_over() { _ = simulation.advance() }
+  expect simulation.now == 1h or simulation.now < 6m
+  expect (simulation.now == 1h) == is_seen_through
 }
