@@ -14,8 +14,6 @@
 - Should a swap or ring that has begun keep its room too, though its slots weren't free when its first
   service stopped? Here it does, even for a member that's still running. Otherwise a latecomer could
   keep the first one down for the length of someone else's detach.
-- Should a run go on for as long as an order is being repeated? Here five quiet minutes end it, so
-  with `lose 50%` about one run in seven ends with a wait that `--until` would have seen through.
 
 ## Rules that must always hold
 1. No disk ever has two hosts that can write to it. No service ever runs on two hosts, even if it
@@ -74,4 +72,5 @@
 - What the scheduler "learns", and a reason outside square brackets, is what it last heard. So a host
   that has restarted is still "off" until its heartbeat gets through.
 - Without `--until`, a run ends when the script is done, storage is idle, and nothing has changed for
-  5 minutes plus three of the slowest trips so far. At the latest, it ends an hour after the script.
+  5 minutes plus three of the slowest trips so far. While the network loses from 1% to 99% of
+  messages, no service may be waiting either. At the latest, it ends an hour after the script.

@@ -60,6 +60,9 @@ pub fn Network.change(edit self, change: Change) {
 
 pub fn Network.is_cut_off(self, node: Node) -> Bool { @cut_off.has(node) }
 
+// Whether a message may be lost, and yet get through if it's sent often enough.
+pub fn Network.is_lossy(self) -> Bool { 0 < @loss_chance < 100 }
+
 // Returns false if no copy of the message is on its way.
 pub fn Network.send(
   edit self,

@@ -44,13 +44,18 @@ pub fn of(run: Simulation) -> Report {
     every id, _ in run.cluster.scheduler.layout.services { is_as_wanted(run.cluster, id) }
   }
 
-  controller = run.cluster.scheduler
-  var free_slots = Map<HostId, Int>()
-  for id, host in controller.layout.hosts {
-    free_slots[id] = host.slots - controller.held_slots(id)
-  }
+  Reporter(run).report()
+}
 
-  Reporter { run, scheduler: controller, layout: controller.layout, free_slots }.report()
+// Whether the report would say that a service is waiting. This is cheap enough to ask in each tick.
+pub fn finds_a_wait(run: Simulation) -> Bool {
+  reporter = Reporter(run)
+  reporter.layout.services.any((id, _) => not reporter.waits(id).is_empty())
+}
+
+fn Reporter.new(run: Simulation) -> Reporter {
+  scheduler = run.cluster.scheduler
+  Reporter { run, scheduler, layout: scheduler.layout, free_slots: scheduler.free_slots() }
 }
 
 fn Reporter.report(self) -> Report {

@@ -239,7 +239,7 @@ fn Scheduler.can_attach(self, service: ServiceId, host: HostId, free: Int) -> Bo
   needs.can_attach_in(@layout.hosts[host].zone) and needs.disks.size <= free
 }
 
-pub fn Scheduler.held_slots(self, host: HostId) -> Int {
+fn Scheduler.held_slots(self, host: HostId) -> Int {
   claim result == slots_held(@assignments, host)
 
   var held = 0

@@ -4,10 +4,12 @@ import ./cluster { Cluster }
 import ./layout { DiskId }
 import ./network { Network, Span }
 import ./protocol { Message, Node, heartbeat_interval, tick }
+import ./report
 import ./scenario { Cue, Event, Scenario }
 import ./steps { Step }
 
-// A run is over when nothing has changed for this long, which is enough for ten retries.
+// A run is over when nothing has changed for this long, which is enough for ten retries. On a lossy
+// network all of those may fail, so there it also goes on while a service is waiting.
 const patience = 5m
 
 // The most messages that it takes to get from one change to the next. A restarted attacher needs an
@@ -46,6 +48,7 @@ pub fn Simulation.is_over(self) -> Bool {
   if @now >= (@script.last()?.at else 0s) + overtime { return true }
   @now >= @last_progress + patience + @network.longest_trip * trips_between_changes
     and @cluster.storage.volumes.all((_, volume) => volume.busy_until is none)
+    and not (@network.is_lossy() and report.finds_a_wait(self))
 }
 
 pub type Trouble = down | cut_off
