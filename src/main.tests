@@ -200,3 +200,11 @@ test "a service that has stopped for a free slot gets it" with scenarios {
 test "a run on a lossy network goes on until its service has started" with scenarios {
   with_tool(() => expect_transcript("lossy", ""))
 }
+
+test "a host can't be named network" with scenarios {
+  input = "zones z\nhost network in z slots 1\nservice web\nrun web anywhere\n"
+  with_tool(() => {
+    expect run_command("", input: input)
+      == CommandResult { exit_code: 2, stderr: "disks: line 2: the name network is taken\n" }
+  })
+}
