@@ -77,3 +77,17 @@ test "a delay's line gives its length" {
   expect line(layout, 9s, :network(:order_host(run(first)), :held_back(40s)))
     == "    9s  network    delays run(db#1, h1) by 40s"
 }
+
+test "no host can have the name of anyone else who acts in a trace" {
+  text = outage(1)
+  hosts = scenario.parse(text).layout.hosts.map((_, host) => host.name)
+  actors = Set.of(trace_of(text, 1).map(line => Text(line.words().list()[1])))
+  others = actors.keys().filter(actor => not hosts.has(actor))
+  expect others.size == 7
+  for name in others {
+    expect scenario.parse("zones z\nhost {name} in z slots 1") fails scenario.Mistake {
+      line_number: 2,
+      reason: "the name {name} is taken",
+    }
+  }
+}
