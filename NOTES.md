@@ -63,6 +63,7 @@
 - Power refuses a request that has been taken back, and carries out one that arrives first. It answers
   a take-back for a boot that's over by saying that the host is off. No take-back or confirmation
   counts against a later request.
+- A host can't be named `network`, `WORLD` or `OPERATOR`. A zone, a disk or a service can.
 - `restart` does nothing to a node that's up. To reboot a host, crash it first.
 - A crashed attacher forgets everything. A crashed scheduler, storage service or power service only
   pauses and misses its messages. The operator's wishes are recorded even while the scheduler is down.

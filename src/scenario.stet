@@ -72,7 +72,7 @@ fn Reader.define(edit self, name: Str, take meaning: Meaning) {
     refuse("a name can have only ASCII letters, digits, '-', '_' and '.'")
   }
 
-  if @names.has(name) { refuse("the name {name} is taken") }
+  if @names.has(name) { refuse_taken(name) }
   @names[name] = meaning
 }
 
@@ -84,6 +84,10 @@ fn Reader.add_zone(edit self, name: Str) {
 
 fn Reader.add_host(edit self, name: Str, zone: Str, count: Str) {
   slots = parse_size(count) else refuse("{count} isn't a number of slots")
+
+  // These aren't nodes, but they have lines in the trace as a host does.
+  if name is "network" | "WORLD" | "OPERATOR" { refuse_taken(name) }
+
   id = HostId(@layout.hosts.size)
   @define(name, :node(:host(id)))
   @layout.hosts[id] = HostSpec { name, zone: @zone(zone), slots }
@@ -205,5 +209,7 @@ fn span(from: Str, to: Str) -> Span {
 fn refuse_name(name: Str, kind: Str) -> never {
   refuse("{name} isn't a {kind} that's listed above")
 }
+
+fn refuse_taken(name: Str) -> never { refuse("the name {name} is taken") }
 
 fn refuse(reason: Str) -> never { fail Problem { reason } }

@@ -56,6 +56,9 @@ test mistake_in {
   "service copy uses log"                      => "log is already used by db"
   "service web uses logs"                      => "logs isn't a disk that's listed above"
   "host storage in east slots 1"               => "the name storage is taken"
+  "host WORLD in east slots 1"                 => "the name WORLD is taken"
+  "host world in east slots 1"                 => "none"
+  "service network"                            => "none"
   "host h2 in north slots 1"                   => "north isn't a zone that's listed above"
   "host h2 in east slots -1"                   => "-1 isn't a number of slots"
   "host h2 in east slots 99999999999999999999" => "99999999999999999999 isn't a number of slots"
