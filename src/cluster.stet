@@ -3,8 +3,8 @@
 // delivered at any time, any number of times, or never.
 import ./attacher { Attacher }
 import ./consistency {
-  booked_disks, is_sound_attacher, is_sound_host, is_sound_message, is_sound_scheduler,
-  is_sound_volume,
+  booked_disks, is_harmless, is_sound_power_message, is_sound_attacher, is_sound_host,
+  is_sound_message, is_sound_scheduler, is_sound_volume,
 }
 import ./host { Host }
 import ./layout { DiskId, HostId, Layout, ServiceId }
@@ -88,6 +88,24 @@ pub type Cluster {
   claim every method except [crash_host, deliver, power_off] {
     every id, machine in old @hosts { keeps_power(machine, @hosts.get(id)) }
   }
+  // A service is placed on a host only if every request that was sent to turn it off is harmless.
+  claim every method {
+    every service, assignment in @scheduler.assignments {
+      every _, message in (old @mail).messages {
+        if message is :power_off(request)
+            and request.host == assignment.placement.host
+            and (old @scheduler).assignments.get(service)?.placement != assignment.placement {
+          is_harmless(@power, @hosts, request)
+        }
+      }
+    }
+  }
+  // A request that's harmless stays so, and `deliver` says that it then turns nothing off.
+  claim every method {
+    every request: PowerRequest {
+      if is_harmless(old @power, old @hosts, request) { is_harmless(@power, @hosts, request) }
+    }
+  }
   // Nothing but the operator's instruction changes what's wanted.
   claim every method except [instruct] {
     identical(@scheduler.goals.wishes, old @scheduler.goals.wishes)
@@ -100,6 +118,9 @@ pub type Cluster {
   claim every id, machine in @hosts { is_sound_host(@scheduler, id, machine) }
   claim every _, message in @mail.messages {
     is_sound_message(@scheduler, @storage, @hosts, message)
+  }
+  claim every _, message in @mail.messages {
+    is_sound_power_message(@scheduler, @power, @hosts, message)
   }
 
 spec fn keeps_power(before: Host, after: Host?) -> Bool {

@@ -3,7 +3,8 @@
 import ./attacher { Attacher }
 import ./host { Host, Workload }
 import ./layout { DiskId, HostId, ServiceId }
-import ./protocol { DiskOrder, HostOrder, Message, Placement }
+import ./power { Power }
+import ./protocol { DiskOrder, HostOrder, Message, Placement, PowerRequest }
 import ./scheduler { Assignment, Scheduler }
 import ./storage { Storage, Volume }
 
@@ -88,6 +89,25 @@ pub spec fn is_sound_message(
     :heartbeat(id, boot) => has_reached_boot(hosts, id, boot)
     :powered_off(id, boot) => has_reached_boot(hosts, id, boot + 1)
     :attacher_heartbeat | :power_off(_) | :keep_on(_) | :kept_on(_) => true
+  }
+}
+
+// Power would do nothing to the host if this request arrived.
+pub spec fn is_harmless(switches: Power, hosts: Hosts, request: PowerRequest) -> Bool {
+  switches.refuses(request) or has_reached_boot(hosts, request.host, request.boot + 1)
+}
+
+// The scheduler knows of every request that could still turn a host off.
+pub spec fn is_sound_power_message(
+  control: Scheduler,
+  switches: Power,
+  hosts: Hosts,
+  message: Message,
+) -> Bool {
+  match message {
+    :power_off(request) => is_harmless(switches, hosts, request) or control.watch.fears(request)
+    :kept_on(request) => switches.refuses(request)
+    else => true
   }
 }
 

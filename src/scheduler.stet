@@ -79,6 +79,14 @@ pub type Scheduler {
       @watch.of(id).silence <= max((old @watch).of(id).silence, 0s)
     }
   }
+  // So is the time for which it has listened, and only a message ends a spell of hearing nobody.
+  claim every method except [survey] {
+    (@watch.listened else 0s) <= max((old @watch).listened else 0s, 0s)
+  }
+  claim every method except [receive] {
+    @watch.since_any_message >= (old @watch).since_any_message
+      and (@watch.listened is none or (old @watch).listened is not none)
+  }
   // A stop's timer starts only when the stop is sent. The two methods that can send one claim that
   // with `is_timed`.
   claim every method except [reconcile, due_order] {
@@ -105,7 +113,11 @@ pub spec fn suits(given: Layout, placement: Placement) -> Bool {
 
 pub fn Scheduler.new(take layout: Layout) -> Scheduler { Scheduler { layout } }
 
-pub fn Scheduler.crash(edit self) { @watch.stop_listening() }
+pub fn Scheduler.crash(edit self) {
+  claim @watch.listened is none
+
+  @watch.stop_listening()
+}
 
 pub fn Scheduler.receive(edit self, message: Message, edit steps: List<Step>) {
   // It learns of a boot's end only by being told.
@@ -118,6 +130,11 @@ pub fn Scheduler.receive(edit self, message: Message, edit steps: List<Step>) {
   // A heartbeat ends a host's silence, unless it's from a boot that's over.
   claim if message is :heartbeat(host, boot) and boot >= (old @watch).of(host).boot {
     @watch.of(host).health == :up and @watch.of(host).silence == 0s
+  }
+
+  // The first message after a crash, or after 15s without one, starts the time of listening again.
+  claim if (old @watch).listened is none or (old @watch).since_any_message >= 15s {
+    @watch.listened == 0s
   }
 
   // Only the reply to a service's current order moves it on.

@@ -49,6 +49,8 @@ pub fn Scheduler.wish(self, service: ServiceId) -> Wish { @goals.wishes.get(serv
 pub fn Scheduler.survey(edit self, edit steps: List<Step>) {
   claim every id: HostId { @watch.of(id).boot == (old @watch).of(id).boot }
   claim every id: HostId { @watch.of(id).silence <= (old @watch).of(id).silence + 1s }
+  claim (@watch.listened else 0s) <= ((old @watch).listened else 0s) + 1s
+  claim @watch.since_any_message == (old @watch).since_any_message + 1s
 
   @watch.pass_tick()
   var usable = Set<HostId>(), open = Set<HostId>()

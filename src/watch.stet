@@ -55,6 +55,12 @@ fn Watch.latest_request(self, host: HostId) -> PowerRequest {
   PowerRequest { host, boot: @of(host).boot, number: @of(host).request_count }
 }
 
+// The scheduler allows for this request being carried out.
+pub spec fn Watch.fears(self, request: PowerRequest) -> Bool {
+  seen = @of(request.host)
+  seen.shutdown is not :safe and request.boot == seen.boot and request.number <= seen.request_count
+}
+
 // Whether the scheduler still wants this request carried out.
 pub fn Watch.stands_by(self, request: PowerRequest) -> Bool {
   @of(request.host).shutdown is :asked and request == @latest_request(request.host)
