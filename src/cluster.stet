@@ -196,7 +196,11 @@ pub fn Cluster.send_heartbeat(edit self, host: HostId) { @mail.post(@hosts[host]
 
 pub fn Cluster.send_attacher_heartbeat(edit self) { @mail.post(:attacher_heartbeat) }
 
-pub fn Cluster.crash_scheduler(edit self) { @scheduler.crash() }
+pub fn Cluster.crash_scheduler(edit self) {
+  claim @scheduler.watch.listened is none
+
+  @scheduler.crash()
+}
 
 pub fn Cluster.crash_attacher(edit self) { @attacher = Attacher() }
 

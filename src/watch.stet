@@ -7,8 +7,7 @@ import ./steps { Step }
 
 pub const silence_limit = 30s
 
-// After this long with no message, or a crash, what the scheduler knows of the hosts is out of
-// date.
+// After a crash, or this long with no message, the scheduler's news of the hosts is stale.
 const deafness_limit = 15s
 
 // It then listens for this long before it turns a host off.
@@ -71,10 +70,11 @@ fn Watch.has_listened(self) -> Bool {
   @since_any_message <= deafness_limit and @listened is some(time) and time > listening_time
 }
 
-// Returns the request to send, if the placement's host is silent and that's no stale news.
+// Returns the request to send, if the placement's host is silent and that news isn't stale.
 pub fn Watch.ask_power_off(edit self, placement: Placement) -> PowerRequest? {
   var seen = @of(placement.host)
-  if seen.health != :silent or seen.boot != placement.boot or not @has_listened() { return none }
+  if not @is_silent(placement.host) or seen.boot != placement.boot { return none }
+  if not @has_listened() { return none }
 
   if seen.shutdown is not :asked { seen.request_count += 1 }
   seen.shutdown = :asked
