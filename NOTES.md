@@ -1,19 +1,13 @@
 # Notes
 
 ## Open questions
-- What confirms that a host is "unable to write"? Here, either the power service says that it has
-  turned the host off, or the host itself reports that it has rebooted since. Silence never does.
-- Does the storage service put a disk's commands in order? Here each command has a number, and the
-  service refuses one that's older than the last it took. Without that, no controller could ever
-  rule out a late attach. It checks nothing else: not slots, not zones, and not a second host.
-- May two services share a disk? Here they may not, and a scenario that tries is refused.
-- Should `stop` on a silent host turn that host off? Here it does, even for a service with no disks,
-  and that ends the other services there.
-- Should a chain of moves over full hosts be quick, or keep its services up? Here each runs until its
-  slot is free, so they go one at a time, and about 290 fit in the hour after a script.
 - Should a swap or ring that has begun keep its room too, though its slots weren't free when its first
   service stopped? Here it does, even for a member that's still running. Otherwise a latecomer could
   keep the first one down for the length of someone else's detach.
+- Should a service that's stopped because its host is silent keep slots, as a mover does? Here it counts
+  as down, and keeps none.
+- What should power say to a take-back for a boot that's over? Here it says that the host is off, as it
+  does to a request, so that the take-back isn't repeated for ever.
 
 ## Rules that must always hold
 1. No disk ever has two hosts that can write to it. No service ever runs on two hosts, even if it
@@ -34,16 +28,22 @@
 10. Once the faults end, a host that's on and heard can be placed on again without a reboot.
 
 ## Other rules
+- A host is confirmed unable to write when the power service says that it's off, or the host itself
+  reports that it has rebooted since. Silence never confirms it.
+- Each command for a disk has a number, and storage refuses one that's older than the last it took. It
+  checks nothing else: not slots, not zones, and not a second host.
+- Two services may not share a disk, and a scenario that tries is refused.
 - `on HOST` and `move` pin a service. If that host fails, the service waits for it.
 - A service that's wanted stays where it is, even on a drained or silent host, until it has somewhere
   to go. If it's running on a host that's up, it also waits until slots there are free, and aren't
   promised to a service that's down. One that goes down or is started later may still take them first.
 - Once it has stopped for free slots, they're its own. Another service goes elsewhere, or waits. They're
-  given up if it's no longer wanted there, or the host can no longer be placed on. A service that's
-  stopped because its host is silent keeps none.
+  given up if it's no longer wanted there, or the host can no longer be placed on.
 - Services on full hosts can swap, or move round in a ring. Some of them stop first to make room, but
   only once their hosts need no other detach to have room for all who wait for them. Until the ring is
   done, a service that's started or goes down later gets only the room that's left over on its hosts.
+- A chain of moves over full hosts keeps its services up, so they go one at a time. About 290 fit in
+  the hour after a script.
 - A service that's where it's wanted is never moved to make room for another.
 - Placing is greedy, so it may miss a tight arrangement, such as a trade of several services for one,
   but it leaves no ring waiting in which each fits in place of the next. Services that are down go
@@ -60,13 +60,12 @@
   take-back is repeated like an order, even if the host falls silent again, until it's confirmed, the
   boot is known to be over, or a new request is made. Until then the host keeps its services, but
   nothing is placed on it or stopped to move there.
-- Power refuses a request that has been taken back, and carries out one that arrives first. It answers
-  a take-back for a boot that's over by saying that the host is off. No take-back or confirmation
-  counts against a later request.
+- Power refuses a request that has been taken back, and carries out one that arrives first. No take-back
+  or confirmation counts against a later request.
 - A host can't be named `network`, `WORLD` or `OPERATOR`. A zone, a disk or a service can.
 - `restart` does nothing to a node that's up. To reboot a host, crash it first.
-- A crashed attacher forgets everything. A crashed scheduler, storage service or power service only
-  pauses and misses its messages. The operator's wishes are recorded even while the scheduler is down.
+- A crashed attacher forgets everything. A crashed scheduler, storage service or power service keeps
+  what it knows, and misses its messages. The operator's wishes are recorded while the scheduler is down.
 - The trace leaves out heartbeats, messages that are lost because a node is down or cut off, and the
   arrival of a message that its node has no use for, unless it's a late order. If the scheduler gives a
   service two orders in one second, both are printed, and only the second is sent.

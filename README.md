@@ -50,6 +50,9 @@ scenarios/ has six. List each thing before you name it. `#` begins a comment.
 | `storage takes 5s to 40s` | The time for an attach or a detach, which at first is 3s to 8s |
 | `slow DISK 1m` | Adds to that time for one disk |
 
+**`stop` on a silent host turns that host off,** even if the service has no disks. That ends every
+other service there, and the host stays off until the script restarts it.
+
 ## How it works
     host <--> scheduler <--> attacher <--> storage
                   ^
@@ -59,13 +62,15 @@ The scheduler gives a service one numbered *placement* at a time, such as `db#2`
 attaching, starting, running, stopping and detaching, and holds its slots until the last detach is
 confirmed. Every order names its placement, and is repeated until it's answered. Each node
 keeps only the newest order, so a late one does nothing. If a silent host doesn't confirm a stop,
-the scheduler asks to have it turned off, and waits for that before it forces a detach.
+the scheduler asks to have it turned off, and waits for that before it forces a detach. If the host is
+heard again, the scheduler takes the request back, and places nothing there until power has answered.
 
-src/ has a module for each node, apart from the power service, which is in cluster.stet. That file
+src/ has a module for each node, though the power service's switches are in cluster.stet. That file
 joins the nodes and states the rules, and consistency.stet says why they hold. The rules for
 placing a service and turning a host off are in scheduler.stet, with their terms in
-scheduler_rules.stet. planner.stet chooses hosts, and departures.stet says when a running service may
-stop for its move. replay.tests reads a trace back, and report_audit.tests a report.
+scheduler_rules.stet. planner.stet chooses hosts, departures.stet says when a running service may
+stop for its move, and scheduler_reserving.stet keeps its slots for it. replay.tests reads a trace
+back, and report_audit.tests a report. test/transcripts/ has scenarios with their whole output.
 
 ## What's proved
 These hold for the nodes' real code, with any layout, any order of steps, crashes and operator's
@@ -79,6 +84,7 @@ wishes, and any loss, repetition or delay of messages:
   Placements that aren't confirmed as attached, or as detached, count against those slots.
 - A service is placed only where the operator wants it at that moment, and never on a host that's
   drained, or that the scheduler takes to be silent or off.
+- A request to turn a host off never ends a service that was placed there after the request was sent.
 - A running service has all its disks attached to its host and mounted there.
 - A service is taken off its host only if the operator stops it, the host has lost power, or the
   host is drained, silent or no longer wanted. In those last three cases another host where it's
@@ -87,20 +93,22 @@ wishes, and any loss, repetition or delay of messages:
   against it, one at a time. Each heartbeat from its current boot starts the count again.
 - The scheduler asks to turn a host off only while it's silent, and only if a stop that was first sent
   to it at least 15s before is still unconfirmed. A host loses power only by a crash, or by such a
-  request for its current boot.
+  request for its current boot whose take-back hasn't reached power.
+- After a crash, or more than 15 of its ticks with no message, the scheduler asks to turn no host off
+  until it has counted 15 more from the next message that it hears.
 - The report finds nothing to wait for only if a service is really as wanted. A wanted one is then
   running on a host that its wish allows, and that isn't drained. A stopped one isn't running, and has
   no disk mounted, attached, attaching or detaching.
 
 ### Where the proofs stop
-- They rest on how the world is modeled: messages aren't forged, the scheduler and the storage service
+- They rest on how the world is modeled: messages aren't forged, the scheduler, storage and power
   keep their state through a crash, and a host keeps a count of its boots.
 - They say what never happens. A cluster that did nothing, or a report that always found a wait, would
   meet them.
 - They begin at the layout and the wishes as the scheduler is given them, and end before the words
   that are printed and the exit code. That a tick is one second is up to the simulator.
-- The rule for turning a host off is about the moment of asking. The request may arrive after the host
-  has been heard again.
+- The rule for turning a host off is about the moment of asking. A request that arrives before its
+  take-back still turns off a host that has been heard again, with the services that it already had.
 - That the chosen host has room when a service leaves its old one is only tested. Slots and zones are
   checked again when it's placed.
 
@@ -115,6 +123,11 @@ Hundreds of random storms of moves and faults check the first three of these.
 - That a running service isn't stopped for a move only to wait for someone else's stuck detach, and
   that none waits beside room that nobody else could use. Hundreds of random crowded clusters check
   both. That services which could trade places in a ring do so is tested on random plans.
+- That a service which has stopped for a move, alone or in a ring, isn't kept down by one that's started
+  meanwhile, in random crowded clusters. That it keeps its slots from one that goes down, and when it
+  gives them up, is tested by examples.
+- That a request is taken back, and that the host takes services again once the faults end, in random
+  outages. That a host which falls silent again is still turned off is tested by examples.
 - That the command prints that trace and those reports, and exits as the last report says.
 - The choice of hosts, reading a scenario, the simulated network, when an order is repeated, and when
   a run ends.
@@ -122,4 +135,5 @@ Hundreds of random storms of moves and faults check the first three of these.
 Lookups and arithmetic are checked at run time. That they never panic is only tested.
 
 Every simulated second is worked through, so a run's cost grows with its length. Failing over a zone
-with 10,000 services and 2,000 hosts, in 19 simulated minutes, takes about 10 seconds.
+with 10,000 services and 2,000 hosts, in 19 simulated minutes, takes about 10 seconds. On a lossy
+network, a service that can never be placed makes a run last the whole hour after its script.
