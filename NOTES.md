@@ -1,13 +1,10 @@
 # Notes
 
 ## Open questions
-- Should a swap or ring that has begun keep its room too, though its slots weren't free when its first
-  service stopped? Here it does, even for a member that's still running. Otherwise a latecomer could
-  keep the first one down for the length of someone else's detach.
-- Should a service that's stopped because its host is silent keep slots, as a mover does? Here it counts
-  as down, and keeps none.
-- What should power say to a take-back for a boot that's over? Here it says that the host is off, as it
-  does to a request, so that the take-back isn't repeated for ever.
+- Is a group's "listed order" that of the `service` lines, or of the names in its own line? Here it's the
+  `service` lines, both for who goes first and for the names in a reason.
+- What if a group can no longer spare a running member of a swap that has begun? Here it's held back, and
+  keeps no room on its new host. The service that has stopped for its slot stays down, and keeps its claim.
 
 ## Rules that must always hold
 1. No disk ever has two hosts that can write to it. No service ever runs on two hosts, even if it
@@ -26,6 +23,10 @@
 9. A request to turn a host off never ends a service that was placed there after the request was made,
    however messages are lost, repeated or delayed.
 10. Once the faults end, a host that's on and heard can be placed on again without a reboot.
+11. No move or drain stops a serving member of a group unless the scheduler counts on as many others as
+    the group needs, however messages are lost, repeated or delayed.
+12. Two members of a spread group never have placements on one host, or, if it's spread by zone, in one
+    zone.
 
 ## Other rules
 - A host is confirmed unable to write when the power service says that it's off, or the host itself
@@ -38,16 +39,29 @@
   to go. If it's running on a host that's up, it also waits until slots there are free, and aren't
   promised to a service that's down. One that goes down or is started later may still take them first.
 - Once it has stopped for free slots, they're its own. Another service goes elsewhere, or waits. They're
-  given up if it's no longer wanted there, or the host can no longer be placed on.
+  given up if it's no longer wanted there, or the host can no longer be placed on. A service that's
+  stopped because its host is silent counts as down, and keeps no slots.
 - Services on full hosts can swap, or move round in a ring. Some of them stop first to make room, but
   only once their hosts need no other detach to have room for all who wait for them. Until the ring is
   done, a service that's started or goes down later gets only the room that's left over on its hosts.
+  A ring keeps that room even for a member that's still running, unless its group holds it back.
 - A chain of moves over full hosts keeps its services up, so they go one at a time. About 290 fit in
   the hour after a script.
 - A service that's where it's wanted is never moved to make room for another.
 - Placing is greedy, so it may miss a tight arrangement, such as a trade of several services for one,
   but it leaves no ring waiting in which each fits in place of the next. Services that are down go
   first, and each gets the host that it fits most tightly, preferring one whose slots are free already.
+- A member of a group is serving if the scheduler has learned that it's running, hasn't told it to stop,
+  and takes that boot of its host to be up. The scheduler counts on it, unless it's wanted stopped or its
+  host may still be turned off.
+- A serving member that has to move is held back unless the scheduler counts on as many others as the
+  group needs. Of those that could stop in one second, the first listed go. `stop`, and leaving a silent
+  or dead host, are never held back. One that's held back keeps nothing but the place where it runs.
+- A swap or ring begins only if each group can spare all its members in it at once, and those then go
+  before the group's other moves. Otherwise they're held back, and can't count on each other.
+- A member of a spread group isn't placed, or stopped to move, where another has a placement that hasn't
+  ended, even if it's pinned there. One that has stopped for a move keeps its new host or zone from the
+  others, even if it has no disks.
 - Hosts send a heartbeat every 5s, and are silent after 30s without one. Time in which the scheduler
   hears from nobody doesn't count, after its first 5s. Attaching to a host that falls silent is
   abandoned.
@@ -61,7 +75,8 @@
   boot is known to be over, or a new request is made. Until then the host keeps its services, but
   nothing is placed on it or stopped to move there.
 - Power refuses a request that has been taken back, and carries out one that arrives first. No take-back
-  or confirmation counts against a later request.
+  or confirmation counts against a later request. To a take-back for a boot that's over, power says that
+  the host is off.
 - A host can't be named `network`, `WORLD` or `OPERATOR`. A zone, a disk or a service can.
 - `restart` does nothing to a node that's up. To reboot a host, crash it first.
 - A crashed attacher forgets everything. A crashed scheduler, storage service or power service keeps
