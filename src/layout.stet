@@ -1,8 +1,10 @@
-// What the operator lists: zones, hosts, services and their disks. It never changes during a run.
+// What the operator lists: zones, hosts, services, their disks and their groups. It never changes
+// during a run.
 
 pub type ZoneId = distinct Int
 pub type HostId = distinct Int
 pub type ServiceId = distinct Int
+pub type GroupId = distinct Int
 
 // A disk is known by its place in its service's list, so it can't belong to two services.
 pub data DiskId { service: ServiceId, index: Int }
@@ -12,12 +14,19 @@ pub data HostSpec { name: Text, zone: ZoneId, slots: Size }
 // A disk can attach only to a host in one of its zones.
 pub data DiskSpec { name: Text, zones: List<ZoneId> }
 
-pub data ServiceSpec { name: Text, disks: List<DiskSpec> }
+pub data ServiceSpec { name: Text, disks: List<DiskSpec>, group: GroupId? = none }
+
+// What no two members of a group may share.
+pub type Spread = host | zone
+
+// Replicas, of which `needs` have to be kept running.
+pub data GroupSpec { name: Text, needs: Size, spread: Spread? = none }
 
 pub data Layout {
   zones: Map<ZoneId, Text> = Map(),
   hosts: Map<HostId, HostSpec> = Map(),
   services: Map<ServiceId, ServiceSpec> = Map(),
+  groups: Map<GroupId, GroupSpec> = Map(),
 }
 
 // Whether each of the service's disks is available in this zone.

@@ -208,3 +208,12 @@ test "a host can't be named network" with scenarios {
       == CommandResult { exit_code: 2, stderr: "disks: line 2: the name network is taken\n" }
   })
 }
+
+test "a service can't be in two groups" with scenarios {
+  input = "zones z\nhost h1 in z slots 2\nservice a\nservice b\nservice c\n"
+    + "group pg needs 1 of a b\ngroup other needs 1 of b c\n"
+  with_tool(() => {
+    expect run_command("", input: input)
+      == CommandResult { exit_code: 2, stderr: "disks: line 7: b is already in pg\n" }
+  })
+}

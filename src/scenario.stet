@@ -1,6 +1,9 @@
 // Reads the operator's file: a layout, and a script of what happens when. README.md has the format.
 import time
-import ./layout { DiskId, DiskSpec, HostId, HostSpec, Layout, ServiceId, ServiceSpec, Wish, ZoneId }
+import ./layout {
+  DiskId, DiskSpec, GroupId, GroupSpec, HostId, HostSpec, Layout, ServiceId, ServiceSpec, Spread,
+  Wish, ZoneId,
+}
 import ./network { Percent, Span }
 import ./protocol { Node }
 import ./scheduler { Instruction }
@@ -36,7 +39,13 @@ pub fn parse(text: Str) -> Scenario {
 }
 
 // What a name stands for. A disk is spare until a service uses it.
-type Meaning = zone(ZoneId) | node(Node) | service(ServiceId) | spare_disk(DiskSpec) | disk(DiskId)
+type Meaning =
+  | zone(ZoneId)
+  | node(Node)
+  | service(ServiceId)
+  | spare_disk(DiskSpec)
+  | disk(DiskId)
+  | group(GroupId)
 
 type Reader {
   names: Map<Text, Meaning> = Map(),
@@ -62,6 +71,8 @@ fn Reader.read_line(edit self, words: [Str]) {
       @define(name, :spare_disk(DiskSpec { name, zones: words[3..].map(zone => @zone(zone)) }))
     ["service", name] => @add_service(name, [])
     ["service", name, "uses", _, ..] => @add_service(name, words[3..])
+    ["group", name, "needs", count, "of", _, ..] => @add_group(name, count, words[5..])
+    ["spread", name, "by", kind] if Spread.from_name(kind) is some(spread) => @spread(name, spread)
     ["at", moment, _, ..] => @add_cue(duration(moment), words[2..])
     else => @add_cue(0s, words)
   }
@@ -109,6 +120,31 @@ fn Reader.add_service(edit self, name: Str, disk_names: [Str]) {
   }
 }
 
+fn Reader.add_group(edit self, name: Str, count: Str, members: [Str]) {
+  needs = parse_size(count) else refuse("{count} isn't a number of members")
+  id = GroupId(@layout.groups.size)
+  @define(name, :group(id))
+  @layout.groups[id] = GroupSpec { name, needs }
+  for member in members {
+    service = @service(member)
+    if @layout.services[service].group is some(earlier) {
+      refuse("{member} is already in {@layout.groups[earlier].name}")
+    }
+
+    @layout.services[service].group = id
+  }
+
+  if needs >= members.size {
+    refuse("{name} has to need fewer than its {members.size.with_noun("member", "members")}")
+  }
+}
+
+fn Reader.spread(edit self, name: Str, spread: Spread) {
+  some(:group(id)) = @names.get(name) else refuse_name(name, "group")
+  if @layout.groups[id].spread is not none { refuse("{name} is already spread") }
+  @layout.groups[id].spread = spread
+}
+
 fn Reader.add_cue(edit self, at: Duration, words: [Str]) {
   @script.push(Cue { at, event: @event(words), wording: words.join(" ") })
 }
@@ -143,6 +179,8 @@ table usage(first_word: Str) -> Str? {
   "host"                                  => "expected host NAME in ZONE slots COUNT, with no time"
   "disk"                                  => "expected disk NAME in ZONE..., with no time"
   "service"                               => "expected service NAME uses DISK..., with no time"
+  "group"                                 => "expected group NAME needs COUNT of SERVICE..., with no time"
+  "spread"                                => "expected spread GROUP by host, or by zone, with no time"
   "at"                                    => "expected at TIME, and then one event"
   "run"                                   => "expected run SERVICE, and then on HOST, in ZONE or anywhere"
   "move"                                  => "expected move SERVICE to HOST"
@@ -158,9 +196,11 @@ table usage(first_word: Str) -> Str? {
   else                                    => none
 }
 
-fn Reader.want(self, name: Str, wish: Wish) -> Event {
+fn Reader.want(self, name: Str, wish: Wish) -> Event { :instruct(:want(@service(name), wish)) }
+
+fn Reader.service(self, name: Str) -> ServiceId {
   some(:service(id)) = @names.get(name) else refuse_name(name, "service")
-  :instruct(:want(id, wish))
+  id
 }
 
 fn Reader.zone(self, name: Str) -> ZoneId {

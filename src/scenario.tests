@@ -73,6 +73,54 @@ test mistake_in {
   "reboot h1"                                  => "reboot isn't a known kind of line"
 }
 
+const replicas = """
+  service a
+  service b
+  service c
+  service d
+  group pg needs 1 of b a
+  spread pg by zone
+
+  """
+
+test "it reads groups" {
+  layout = parse("{replicas}group solo needs 0 of d").layout
+  expect layout.groups.values()
+    == [GroupSpec { name: "pg", needs: 1, spread: :zone }, GroupSpec { name: "solo", needs: 0 }]
+  expect layout.services.map((_, service) => service.group)
+    == [GroupId(0), GroupId(0), none, GroupId(1)]
+}
+
+fn mistake_about_groups(line: Str) -> Text {
+  _ = parse(replicas + line) catch mistake {
+    expect mistake.line_number == 7
+    return mistake.reason
+  }
+
+  "none"
+}
+
+test mistake_about_groups {
+  "group q needs 1 of c d"       => "none"
+  "group pg needs 1 of c d"      => "the name pg is taken"
+  "group c needs 1 of c d"       => "the name c is taken"
+  "service pg"                   => "the name pg is taken"
+  "group q needs 1 of c e"       => "e isn't a service that's listed above"
+  "group q needs 1 of c pg"      => "pg isn't a service that's listed above"
+  "group q needs 1 of c c"       => "c is already in q"
+  "group q needs 1 of c a"       => "a is already in pg"
+  "group q needs 2 of c d"       => "q has to need fewer than its 2 members"
+  "group q needs -1 of c d"      => "-1 isn't a number of members"
+  "group q needs 0 of"           => "expected group NAME needs COUNT of SERVICE..., with no time"
+  "at 0s group q needs 1 of c d" => "expected group NAME needs COUNT of SERVICE..., with no time"
+  "spread pg by zone"            => "pg is already spread"
+  "spread pg by host"            => "pg is already spread"
+  "spread a by host"             => "a isn't a group that's listed above"
+  "spread pg by rack"            => "expected spread GROUP by host, or by zone, with no time"
+  "at 5s spread pg by host"      => "expected spread GROUP by host, or by zone, with no time"
+  "stop pg"                      => "pg isn't a service that's listed above"
+}
+
 test "a damaged file is read or refused, with no panic" (position: u16, byte: u8) {
   var bytes = copy "{listing}at 9s hold 5% up to 2m\nslow log 1s\nrun db on h1".bytes
   bytes[Int(position) % bytes.size] = byte
