@@ -46,6 +46,16 @@ pub fn Layout.allows(self, wish: Wish, host: HostId) -> Bool {
   }
 }
 
+// Each group's members, in the order that the services are listed.
+pub fn Layout.members(self) -> Map<GroupId, List<ServiceId>> {
+  var members = Map<GroupId, List<ServiceId>>()
+  for id, service in @services {
+    if service.group is some(group) { members.get_or_insert(group, []).push(id) }
+  }
+
+  members
+}
+
 pub fn Layout.host_name(self, host: HostId) -> Str { @hosts[host].name }
 
 pub fn Layout.service_name(self, service: ServiceId) -> Str { @services[service].name }

@@ -13,6 +13,7 @@ pub data Replay {
   beliefs: Beliefs = Beliefs {},
   timed_out: Set<Text> = Set(),
   script: List<Cue>,
+  had_enough: Map<Text, List<Bool>> = Map(),  // by group, at the end of each second
 }
 
 pub fn Replay.new(text: Str, seed: Int) -> Replay {
@@ -45,6 +46,10 @@ pub fn Replay.advance(edit self) -> List<Text> {
   @timed_out = post.timed_out
   expect @world.machines == real_machines(@run.cluster)
   @beliefs.compare(@world, @run.cluster.scheduler)
+  for name, group in @world.groups {
+    @had_enough.get_or_insert(name, []).push(@world.running_count(name) >= group.needs)
+  }
+
   lines
 }
 

@@ -1,7 +1,7 @@
 // Says where each service is and what it's waiting for. That's what the controllers believe. What
 // only the simulator can know about a wait, such as that a node is down, is in square brackets.
 import ./cluster { Cluster }
-import ./layout { DiskId, HostId, Layout, ServiceId, Wish }
+import ./layout { DiskId, GroupId, HostId, Layout, ServiceId, Wish }
 import ./narration { slot_count }
 import ./protocol { DiskOrder, Node, Placement }
 import ./scheduler { Assignment, Scheduler }
@@ -14,6 +14,7 @@ type Reporter {
   scheduler: read Scheduler,
   layout: read Layout,
   free_slots: Map<HostId, Int>,
+  members: Map<GroupId, List<ServiceId>>,
 }
   claim identical(@scheduler, @run.cluster.scheduler)
 
@@ -55,7 +56,13 @@ pub fn finds_a_wait(run: Simulation) -> Bool {
 
 fn Reporter.new(run: Simulation) -> Reporter {
   scheduler = run.cluster.scheduler
-  Reporter { run, scheduler, layout: scheduler.layout, free_slots: scheduler.free_slots() }
+  Reporter {
+    run,
+    scheduler,
+    layout: scheduler.layout,
+    free_slots: scheduler.free_slots(),
+    members: scheduler.layout.members(),
+  }
 }
 
 fn Reporter.report(self) -> Report {
@@ -77,6 +84,7 @@ fn Reporter.report(self) -> Report {
     }
   }
 
+  for group, running in @run.running_members() { lines.push(@group_line(group, running)) }
   for id, host in @layout.hosts {
     free = "{@free_slots[id]} of {slot_count(host.slots)} free"
     lines.push("{host.name} has {free}{@holders(id)}{@hidden([:host(id)])}")
@@ -108,6 +116,13 @@ fn Reporter.wish_words(self, wish: Wish) -> Text {
     :in_zone(zone) => "in {@layout.zones[zone]}"
     :on_host(host) => "on {@layout.host_name(host)}"
   }
+}
+
+fn Reporter.group_line(self, id: GroupId, running: Int) -> Text {
+  group = @layout.groups[id]
+  record = @run.time_short.get(id).map(time => "short for {time.seconds()}s in all")
+    else "never had enough"
+  "{group.name} has {running} of {@members[id].size} running and needs {group.needs}: {record}"
 }
 
 // The disks that hold a host's slots.

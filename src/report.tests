@@ -1,4 +1,5 @@
 import ./crowds { crowd, rush }
+import ./groupings { with_groups }
 import ./outages { outage }
 import ./replay { Replay }
 import ./report_audit { expect_true }
@@ -135,4 +136,14 @@ test "the reports that are checked give every kind of reason" {
     "promised to other",
   ]
   for phrase in phrases { expect reports.any(told => told.contains(phrase)) }
+}
+
+test "in a storm with groups, all that the report says is true" {
+  set_time_limit(120s)
+  reports = List
+    .filled_by(200, seed => seed)
+    .flat_map(seed => checked_reports(with_groups(storm(seed), seed), seed))
+  for phrase in ["never had enough", "short for 0s", "short for 10s"] {
+    expect reports.any(told => told.contains(phrase))
+  }
 }

@@ -17,6 +17,11 @@ pub fn expect_true(told: Report, replay: Replay) {
     at += 1 + waits.size
   }
 
+  for group in replay.world.groups.keys() {
+    expect lines[at] == group_line(replay, group)
+    at += 1
+  }
+
   expect lines[at..].map(line => Text(line)) == replay.world.hosts.map((host, listed) => {
     free = "{replay.beliefs.free_slots(replay.world, host)} of {slot_words(listed.slots)} free"
     "  {host} has {free}{holdings(replay, host)}{brackets(replay, [host])}"
@@ -30,6 +35,18 @@ pub fn expect_true(told: Report, replay: Replay) {
 
   expect lines[0] == "At {replay.run.now.seconds()}s, {count} waiting."
   expect told.is_settled == (waiting == 0)
+}
+
+fn group_line(replay: Replay, name: Str) -> Text {
+  group = replay.world.groups[name]
+  seconds = replay.had_enough[name]
+  record: Text = match seconds.find(true) {
+    some(first) => "short for {seconds[first..].count(had_enough => not had_enough)}s in all"
+    none => "never had enough"
+  }
+
+  count = "{replay.world.running_count(name)} of {group.members.size}"
+  "  {name} has {count} running and needs {group.needs}: {record}"
 }
 
 fn holdings(replay: Replay, host: Str) -> Text {

@@ -1,7 +1,7 @@
 // Drives a cluster through a scenario, a tick at a time. The same seed gives the same run.
 import random { Rng }
 import ./cluster { Cluster }
-import ./layout { DiskId }
+import ./layout { DiskId, GroupId }
 import ./network { Network, Span }
 import ./protocol { Message, Node, heartbeat_interval, tick }
 import ./report
@@ -22,6 +22,8 @@ const overtime = 1h
 pub type Simulation {
   pub readonly cluster: Cluster,
   pub readonly now: Duration = -tick,  // the time of the latest tick
+  // For each group that has had enough running, the ticks since then that ended with too few.
+  pub readonly time_short: Map<GroupId, Duration> = Map(),
   last_progress: Duration = 0s,
   network: Network,
   script: List<Cue>,
@@ -59,6 +61,22 @@ pub fn Simulation.trouble(self, node: Node) -> Trouble? {
   if @network.is_cut_off(node) { :cut_off } else { none }
 }
 
+// How many of each group's members are really running.
+pub fn Simulation.running_members(self) -> Map<GroupId, Int> {
+  layout = @cluster.scheduler.layout
+  var running = Map.of(layout.groups.keys(), group => (group, 0))
+  if running.is_empty() { return running }
+  for _, host in @cluster.hosts {
+    for service, workload in host.workloads {
+      if workload.is_running and layout.services[service].group is some(group) {
+        running[group] += 1
+      }
+    }
+  }
+
+  running
+}
+
 // Runs the next tick, and returns what happened in it.
 pub fn Simulation.advance(edit self) -> List<Step> {
   @now += tick
@@ -73,6 +91,7 @@ pub fn Simulation.advance(edit self) -> List<Step> {
   @run_nodes(edit steps)
   if @now == @now.round_down(heartbeat_interval) { @send_heartbeats() }
   @send_mail(edit steps)
+  @count_shortages()
   if steps.any(step => step.is_progress()) { @last_progress = @now }
   steps
 }
@@ -149,4 +168,14 @@ fn Simulation.send_mail(edit self, edit steps: List<Step>) {
   }
 
   @next_to_send = @cluster.mail.sent_count
+}
+
+fn Simulation.count_shortages(edit self) {
+  for group, running in @running_members() {
+    if running >= @cluster.scheduler.layout.groups[group].needs {
+      _ = @time_short.get_or_insert(group, 0s)
+    } else if edit @time_short.get(group) is some(time) {
+      time += tick
+    }
+  }
 }

@@ -46,11 +46,14 @@ pub fn real_machines(cluster: Cluster) -> Machines {
 
 pub data ListedHost { zone: Text, slots: Int }
 
+pub data ListedGroup { needs: Int, members: List<Text> = [] }
+
 pub data World {
   hosts: Map<Text, ListedHost> = Map(),
   disks: Map<Text, List<Text>> = Map(),  // by service
   zones: Map<Text, List<Text>> = Map(),  // by disk
-  wishes: Map<Text, Text> = Map(),       // by service, such as "on h1"
+  groups: Map<Text, ListedGroup> = Map(),
+  wishes: Map<Text, Text> = Map(),  // by service, such as "on h1"
   drained: Set<Text> = Set(),
   crashed: Set<Text> = Set(),  // the nodes other than hosts
   cut_off: Set<Text> = Set(),
@@ -63,7 +66,15 @@ pub fn World.new(layout: Layout) -> World {
     world.hosts[host.name] = ListedHost { zone: layout.zones[host.zone], slots: host.slots }
   }
 
+  for _, group in layout.groups {
+    world.groups[group.name] = ListedGroup { needs: group.needs }
+  }
+
   for _, service in layout.services {
+    if service.group is some(id) {
+      world.groups[layout.groups[id].name].members.push(service.name)
+    }
+
     world.wishes[service.name] = "stopped"
     world.disks[service.name] = service.disks.map(disk => disk.name)
     for disk in service.disks {
@@ -75,6 +86,10 @@ pub fn World.new(layout: Layout) -> World {
 }
 
 pub fn World.is_down(self, node: Str) -> Bool { @crashed.has(node) or @machines.off.has(node) }
+
+pub fn World.running_count(self, group: Str) -> Int {
+  @groups[group].members.count(member => @machines.running.has(member))
+}
 
 pub fn World.allows(self, service: Str, host: Str) -> Bool {
   wish = @wishes[service]
