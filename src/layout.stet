@@ -46,6 +46,29 @@ pub fn Layout.allows(self, wish: Wish, host: HostId) -> Bool {
   }
 }
 
+// How a service is kept apart from the other members of its group.
+pub data Spacing { group: GroupId, spread: Spread }
+
+// A host or a zone, in which this group may have only one member.
+pub type Area = host(GroupId, HostId) | zone(GroupId, ZoneId)
+
+pub fn Spacing.area(self, host: HostId, zone: ZoneId) -> Area {
+  match @spread {
+    :host => :host(@group, host)
+    :zone => :zone(@group, zone)
+  }
+}
+
+pub fn Layout.spacing(self, service: ServiceId) -> Spacing? {
+  group = try @services[service].group
+  Spacing { group, spread: try @groups[group].spread }
+}
+
+// The area that the service would take up on this host, if it's in a spread group.
+pub fn Layout.area(self, service: ServiceId, host: HostId) -> Area? {
+  (try @spacing(service)).area(host, @hosts[host].zone)
+}
+
 // Each group's members, in the order that the services are listed.
 pub fn Layout.members(self) -> Map<GroupId, List<ServiceId>> {
   var members = Map<GroupId, List<ServiceId>>()

@@ -213,6 +213,10 @@ test "the report says for how long a group was short" with scenarios {
   with_tool(() => expect_transcript("group-on-one-host", "--until 100s"))
 }
 
+test "a member waits until another's placement on its host has ended" with scenarios {
+  with_tool(() => expect_transcript("spread-by-host", "--until 55s"))
+}
+
 test "a service can't be in two groups" with scenarios {
   input = "zones z\nhost h1 in z slots 2\nservice a\nservice b\nservice c\n"
     + "group pg needs 1 of a b\ngroup other needs 1 of b c\n"

@@ -1,7 +1,7 @@
 // Chooses hosts for the services that need one. It only proposes: the scheduler checks each
 // placement again before it gives any order. It's greedy, so it may miss a tight arrangement.
 import graph
-import ./layout { HostId, ServiceId }
+import ./layout { Area, HostId, ServiceId, Spacing, ZoneId }
 
 pub data Request {
   service: ServiceId,
@@ -9,17 +9,23 @@ pub data Request {
   candidates: List<HostId>,
   current: HostId? = none,   // It stays here unless it gets one of its candidates.
   promised: HostId? = none,  // its host in the last plan, for which it may already have stopped
+  spacing: Spacing? = none,
 }
 
 pub data Room {
+  zone: ZoneId,
   free: Int,          // the slots that will be free once the services that are leaving have left
   clearing: Int = 0,  // how many of those are still held
 }
 
-type Plan { rooms: Map<HostId, Room>, destinations: Map<ServiceId, HostId> = Map() }
+type Plan {
+  rooms: Map<HostId, Room>,
+  destinations: Map<ServiceId, HostId> = Map(),
+  taken: Set<Area> = Set(),
+}
 
 // Returns a destination for each request that gets one. Together they fit, so no two moves can wait
-// for each other forever.
+// for each other forever, and no two of a spread group are in one area.
 pub fn plan(requests: [Request], take rooms: Map<HostId, Room>) -> Map<ServiceId, HostId> {
   // Services that are down come first, and then those that are hardest to place.
   queue = requests.sorted_by(
@@ -50,6 +56,7 @@ fn Plan.keep_promises(edit self, requests: [Request]) {
   for request in requests {
     promised = @destinations.get(request.service) else continue
     @rooms[promised].free += request.slots
+    if @area(request, promised) is some(area) { _ = @taken.swap_remove(area) }
     if not @assign(request) { panic("the promised host has room") }
   }
 }
@@ -101,7 +108,9 @@ fn largest_on_each_host(movers: [Request]) -> Map<HostId, Request> {
 // A candidate that would have room if its largest mover left.
 fn Plan.way_in(self, mover: Request, largest: Map<HostId, Request>) -> HostId? {
   mover.candidates.first_where(
-    host => largest.get(host) is some(other) and @rooms[host].free + other.slots >= mover.slots
+    host => largest.get(host) is some(other)
+      and @rooms[host].free + other.slots >= mover.slots
+      and @is_apart(mover, host)
   )
 }
 
@@ -128,7 +137,9 @@ fn Plan.move_together(edit self, take group: List<Request>) {
 // Prefers a host whose slots are free already, then the promised one, and then the tightest fit,
 // which leaves room for services with many disks. Returns false if no candidate has room.
 fn Plan.assign(edit self, request: Request) -> Bool {
-  roomy = request.candidates.filter(host => @rooms[host].free >= request.slots)
+  roomy = request.candidates.filter(
+    host => @rooms[host].free >= request.slots and @is_apart(request, host)
+  )
   best = roomy.min_by(host => {
     room = @rooms[host]
     (room.free - room.clearing < request.slots, request.promised != host, room.free)
@@ -136,7 +147,17 @@ fn Plan.assign(edit self, request: Request) -> Bool {
 
   @rooms[best].free -= request.slots
   @destinations[request.service] = best
+  if @area(request, best) is some(area) { @taken.add(area) }
   true
+}
+
+fn Plan.area(self, request: Request, host: HostId) -> Area? {
+  (try request.spacing).area(host, @rooms[host].zone)
+}
+
+fn Plan.is_apart(self, request: Request, host: HostId) -> Bool {
+  area = @area(request, host) else return true
+  not @taken.has(area)
 }
 
 // The slots that a service leaves behind can be promised, but they're held until it has gone.

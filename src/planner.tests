@@ -1,4 +1,5 @@
 import random
+import ./layout { GroupId, Spread }
 
 fn wants(
   service: Int,
@@ -16,11 +17,15 @@ fn wants(
   }
 }
 
-// Returns each request's destination.
+// Returns each request's destination. Each zone has two hosts.
 fn hosts_for(requests: [Request], free: [Int], clearing: [Int] = []) -> List<Int?> {
   var rooms = Map<HostId, Room>()
   for host, slots in free {
-    rooms[HostId(host)] = Room { free: slots, clearing: clearing.get(host) else 0 }
+    rooms[HostId(host)] = Room {
+      zone: ZoneId(host / 2),
+      free: slots,
+      clearing: clearing.get(host) else 0,
+    }
   }
 
   destinations = plan(requests, rooms)
@@ -62,6 +67,22 @@ test "promised slots aren't given to another service" {
 
 test "a promise of held slots is traded for free ones" {
   expect hosts_for([wants(0, 1, [0, 1], promised: 0)], [1, 1], clearing: [1]) == [1]
+}
+
+fn spread_by(spread: Spread, requests: [Request]) -> List<Request> {
+  requests.map(request => Request { ..request, spacing: Spacing { group: GroupId(0), spread } })
+}
+
+test "members of a spread group get different hosts, or zones" {
+  requests = List.filled_by(3, service => wants(service, 1, [0, 1, 2]))
+  expect hosts_for(spread_by(:host, requests), [3, 4, 5]) == [0, 1, 2]
+  expect hosts_for(spread_by(:zone, requests), [3, 4, 5]) == [0, 2, none]
+}
+
+test "a promised zone isn't given to another member, unless it's traded for free slots" {
+  requests = spread_by(:zone, [wants(0, 1, [0]), wants(1, 1, [1, 2], promised: 1)])
+  expect hosts_for(requests, [1, 1, 1]) == [none, 1]
+  expect hosts_for(requests, [1, 1, 1], clearing: [0, 1]) == [0, 2]
 }
 
 // Expects the plan to fit, and to leave out nobody who would fit too. Returns the requests that it

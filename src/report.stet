@@ -1,7 +1,7 @@
 // Says where each service is and what it's waiting for. That's what the controllers believe. What
 // only the simulator can know about a wait, such as that a node is down, is in square brackets.
 import ./cluster { Cluster }
-import ./layout { DiskId, GroupId, HostId, Layout, ServiceId, Wish }
+import ./layout { Area, DiskId, GroupId, HostId, Layout, ServiceId, Wish }
 import ./narration { slot_count }
 import ./protocol { DiskOrder, Node, Placement }
 import ./scheduler { Assignment, Scheduler }
@@ -15,6 +15,7 @@ type Reporter {
   layout: read Layout,
   free_slots: Map<HostId, Int>,
   members: Map<GroupId, List<ServiceId>>,
+  occupants: Map<Area, ServiceId>,
 }
   claim identical(@scheduler, @run.cluster.scheduler)
 
@@ -62,6 +63,7 @@ fn Reporter.new(run: Simulation) -> Reporter {
     layout: scheduler.layout,
     free_slots: scheduler.free_slots(),
     members: scheduler.layout.members(),
+    occupants: scheduler.occupants(scheduler.goals.plan),
   }
 }
 
@@ -266,6 +268,12 @@ fn Reporter.obstacle(self, service: ServiceId, id: HostId) -> Text {
   if @scheduler.goals.drained.has(id) { return "drained" }
   if not @scheduler.watch.is_up(id) { return @scheduler.watch.of(id).health.name }
   if @scheduler.watch.may_be_turned_off(id) { return "may still be turned off" }
+  if @layout.area(service, id) is some(area)
+      and @occupants.get(area) is some(other)
+      and other != service {
+    return "too close to {@layout.service_name(other)}"
+  }
+
   if @free_slots[id] < disks.size { return "{needed}, {@free_slots[id]} free" }
   "{needed}, and the free ones are promised to other services"
 }

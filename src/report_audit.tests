@@ -226,13 +226,32 @@ fn Subject.expect_obstacle(self, host: Str, words: [Str]) {
     [health] => expect beliefs.health.get(host) == health
     ["may", "still", "be", "turned", "off"] =>
       expect beliefs.shutdowns.has(host) and beliefs.could_stay(world, @name, host)
+    ["too", "close", "to", other] => {
+      expect beliefs.could_stay(world, @name, host) and not beliefs.shutdowns.has(host)
+      expect @crowders(host) == [other]
+    }
     [_, _, "needed", all, "in", "all"] =>
       expect all.to_int() == listed.slots and listed.slots < needed
-    [_, _, "needed", count, "free"] => expect count.to_int() == free and free < needed
+    [_, _, "needed", count, "free"] =>
+      expect count.to_int() == free and free < needed and @crowders(host) == []
     [_, _, "needed", "and", "the", "free", "ones", "are", "promised", ..] =>
-      expect free - @promised_slots(host) < needed <= free
+      expect free - @promised_slots(host) < needed <= free and @crowders(host) == []
     else => unknown(words)
   }
+}
+
+// The other members that are placed too close to this host, or are promised such a place.
+fn Subject.crowders(self, host: Str) -> List<Text> {
+  Replay { world, beliefs, .. } = @replay
+  controller = @replay.run.cluster.scheduler
+  promised = Map.of_pairs(controller.goals.plan.map((id, destination) => {
+    (controller.layout.services[id].name, controller.layout.hosts[destination].name)
+  }))
+
+  world.fellows(@name).filter(other => {
+    beliefs.neighbor(world, @name, host) == other
+      or (promised.get(other) is some(destination) and world.are_close(@name, host, destination))
+  })
 }
 
 // The slots that the plan keeps on this host for services that don't hold them yet.

@@ -3,10 +3,10 @@
 //
 // It saves each change before it sends anything, so a crash costs it only the messages that it
 // misses.
-part scheduler_placing, scheduler_reserving, scheduler_rules
+part scheduler_placing, scheduler_reserving, scheduler_rules, scheduler_spreading
 
 import ./departures { Choice, Move }
-import ./layout { HostId, Layout, ServiceId, Wish }
+import ./layout { Area, HostId, Layout, ServiceId, Wish }
 import ./planner { Request, Room }
 import ./protocol { DiskOrder, HostOrder, Message, Placement, PowerRequest }
 import ./retry { Retry }
@@ -237,6 +237,7 @@ fn Scheduler.place(edit self, service: ServiceId, edit steps: List<Step>) {
   free = @layout.hosts[host].slots - @held_slots(host)
   if not @can_attach(service, host, free) { return }
   if not @spares_reservations(service, host, free) { return }
+  if not @is_apart(service, host) { return }
 
   placement = Placement {
     service,

@@ -108,25 +108,33 @@ fn Scheduler.needs_host(self, service: ServiceId) -> Bool {
   not @may_stay_on(service, host)
 }
 
-fn Scheduler.request(self, service: ServiceId) -> Request? {
+fn Scheduler.request(self, service: ServiceId, occupants: Map<Area, ServiceId>) -> Request? {
   if not @needs_host(service) { return none }
 
   needs = @layout.services[service]
   wish = @wish(service)
-  candidates = @goals.open.keys()
+  spacing = @layout.spacing(service)
+  var candidates = @goals.open.keys()
     .filter(host => @layout.allows(wish, host) and needs.can_attach_in(@layout.hosts[host].zone))
+  if spacing is some(apart) {
+    candidates.retain(
+      host => (occupants.get(apart.area(host, @layout.hosts[host].zone)) else service) == service
+    )
+  }
+
   Request {
     service,
     slots: needs.disks.size,
     candidates,
     current: @active_host(service),
     promised: @goals.plan.get(service),
+    spacing,
   }
 }
 
 fn Scheduler.rooms(self) -> Map<HostId, Room> {
   var rooms = Map<HostId, Room>()
-  for id, host in @layout.hosts { rooms[id] = Room { free: host.slots } }
+  for id, host in @layout.hosts { rooms[id] = Room { zone: host.zone, free: host.slots } }
   for service, assignment in @assignments {
     host = assignment.placement.host
     slots = assignment.slots_on(host)
@@ -175,8 +183,8 @@ fn Scheduler.choose_departures(self) -> Choice {
 fn Scheduler.should_leave(self, assignment: Assignment) -> Bool {
   service = assignment.placement.service
   if @wish(service) == :stopped { return true }
-  @destination(service) is not none
-    and (not @is_serving(assignment) or @goals.may_stop.has(service))
+  host = @destination(service) else return false
+  (not @is_serving(assignment) or @goals.may_stop.has(service)) and @is_apart(service, host)
 }
 
 fn Scheduler.note_wait(edit self, service: ServiceId, edit steps: List<Step>) {

@@ -50,7 +50,18 @@ pub fn Beliefs.could_stay(self, world: World, service: Str, host: Str) -> Bool {
 
 // Whether this host would do for the service, if it had room.
 pub fn Beliefs.would_do(self, world: World, service: Str, host: Str) -> Bool {
-  @could_stay(world, service, host) and not @shutdowns.has(host)
+  @could_stay(world, service, host)
+    and not @shutdowns.has(host)
+    and @neighbor(world, service, host) is none
+}
+
+// Another member whose placement is too close to this host.
+pub fn Beliefs.neighbor(self, world: World, service: Str, host: Str) -> Text? {
+  world.fellows(service).first_where(other => {
+    @stays.get(other) is some(stay)
+      and stay.phase != "released"
+      and world.are_close(service, host, stay.host)
+  })
 }
 
 pub fn Beliefs.read(edit self, world: World, now: Duration, words: [Str]) {

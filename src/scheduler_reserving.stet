@@ -1,5 +1,6 @@
 // Keeps room for the services that have stopped for a move, until they're placed. One that stopped
-// for free slots owns them. A ring's slots aren't free yet, so its hosts hold back latecomers.
+// for free slots owns them, and its area too if it's in a spread group. A ring's slots aren't free
+// yet, so its hosts hold back latecomers.
 part of scheduler
 
 pub data Reservations {
@@ -23,11 +24,12 @@ fn Scheduler.drop_reservations(edit self) {
 // A service that owns slots goes there, and the planner places the rest.
 fn Scheduler.plan_around_owners(self) -> Map<ServiceId, HostId> {
   owners = @goals.reserved.owners
+  occupants = @occupants(owners)
   var rooms = @rooms(), requests = List<Request>()
   for service, needs in @layout.services {
     if owners.get(service) is some(host) {
       rooms[host].free -= needs.disks.size
-    } else if @request(service) is some(request) {
+    } else if @request(service, occupants) is some(request) {
       requests.push(request)
     }
   }
@@ -73,7 +75,9 @@ fn Scheduler.find_latecomers(self, plan: Map<ServiceId, HostId>) -> Set<ServiceI
 fn Scheduler.reserve(edit self, choice: Choice) {
   @goals.reserved.in_rings.add_all(choice.in_rings)
   for service in choice.leaving.difference(choice.in_rings) {
-    if @slots_needed(service) > 0 { @goals.reserved.owners[service] = @goals.plan[service] }
+    if @slots_needed(service) > 0 or @layout.spacing(service) is not none {
+      @goals.reserved.owners[service] = @goals.plan[service]
+    }
   }
 }
 

@@ -46,7 +46,7 @@ pub fn real_machines(cluster: Cluster) -> Machines {
 
 pub data ListedHost { zone: Text, slots: Int }
 
-pub data ListedGroup { needs: Int, members: List<Text> = [] }
+pub data ListedGroup { needs: Int, spread: Text, members: List<Text> = [] }
 
 pub data World {
   hosts: Map<Text, ListedHost> = Map(),
@@ -67,7 +67,10 @@ pub fn World.new(layout: Layout) -> World {
   }
 
   for _, group in layout.groups {
-    world.groups[group.name] = ListedGroup { needs: group.needs }
+    world.groups[group.name] = ListedGroup {
+      needs: group.needs,
+      spread: group.spread.map(spread => Text(spread.name)) else "",
+    }
   }
 
   for _, service in layout.services {
@@ -89,6 +92,25 @@ pub fn World.is_down(self, node: Str) -> Bool { @crashed.has(node) or @machines.
 
 pub fn World.running_count(self, group: Str) -> Int {
   @groups[group].members.count(member => @machines.running.has(member))
+}
+
+// The other members of the service's group, in listed order.
+pub fn World.fellows(self, service: Str) -> List<Text> {
+  group = @group_of(service) else return []
+  @groups[group].members.filter(member => member != service)
+}
+
+pub fn World.group_of(self, service: Str) -> Text? {
+  @groups.keys().first_where(group => @groups[group].members.has(service))
+}
+
+// Whether the service on one host would be too close to another member on the other.
+pub fn World.are_close(self, service: Str, host: Str, other: Str) -> Bool {
+  match @groups[@group_of(service) else return false].spread {
+    "host" => host == other
+    "zone" => @hosts[host].zone == @hosts[other].zone
+    else => false
+  }
 }
 
 pub fn World.allows(self, service: Str, host: Str) -> Bool {

@@ -1,0 +1,88 @@
+// Examples of how the members of a group are moved and kept apart.
+import ./replay { Replay }
+import ./report
+import ./report_audit { expect_true }
+
+// Runs a scenario, and audits its trace and its reports. The hosts are h0, h1 and so on, two to a
+// zone. Each service is one letter and has one disk of the same name in capitals. Semicolons
+// separate lines.
+fn play(slots: [Int], services: Str, script: Str, until: Duration) -> Replay {
+  var text = "zones z0 z1 z2\nstorage takes 3s to 3s\n"
+  for index, count in slots { text += "host h{index} in z{index / 2} slots {count}\n" }
+  for name in services.words() {
+    text += "disk {name.upper_ascii()} in z0 z1 z2\nservice {name} uses {name.upper_ascii()}\n"
+  }
+
+  var replay = Replay(text + script.replace(";", "\n"), 1)
+  while replay.run.now < until {
+    _ = replay.advance()
+    expect_true(report.of(replay.run), replay)
+  }
+
+  replay
+}
+
+// Where each service is running, or "-".
+fn Replay.places(self) -> Text {
+  @world.disks.map((service, _) => @world.machines.running.get(service) else "-").join(" ")
+}
+
+// What the report says below the service's own line.
+fn Replay.reason(self, service: Str) -> Text {
+  text = report.of(@run).text
+  (_, some(rest)) = text.cut_text("\n  {service} is ") else panic("it has no line")
+  below = rest.lines()[1..]
+  end = below.find_where(line => not line.starts_with("    ")) else below.size
+  below[..end].map(line => line.trim()).join(" / ")
+}
+
+const a_and_b = "group g needs 0 of a b;"
+
+test "members are packed together unless they're spread" {
+  (spread, places) =
+    each(("", "h0 h0"), ("spread g by host", "h0 h1"), ("spread g by zone", "h0 h2"))
+  script = "{a_and_b} {spread}; run a anywhere; run b anywhere"
+  expect play([2, 3, 4], "a b", script, 20s).places() == places
+}
+
+test "two that want each other's hosts both wait" {
+  script =
+    "{a_and_b} spread g by host; run a on h0; run b on h1; at 20s move a to h1; at 20s move b to h0"
+  end = play([2, 2], "a b", script, 2m)
+  expect end.places() == "h0 h1"
+  expect end.reason("a") == "waits for a suitable host / h1: too close to b"
+  expect end.reason("b") == "waits for a suitable host / h0: too close to a"
+}
+
+test "a member may move within its own zone" {
+  script = "{a_and_b} spread g by zone; run a on h0; run b on h2; at 20s move a to h1"
+  expect play([1, 1, 1], "a b", script, 1m).places() == "h1 h2"
+}
+
+test "a member that has stopped for a move keeps its new zone, even if it has no disks" {
+  mover = each("a", "e")
+  script = "service e; group g needs 0 of b {mover}; spread g by zone; run {mover} on h0;"
+    + "at 20s move {mover} to h2; at 21s run b on h3"
+  expect play([1, 1, 1, 1], "b a", script, 21s).reason("b")
+    == "waits for a suitable host / h3: too close to {mover}"
+  expect play([1, 1, 1, 1], "b a", script, 1m).places()
+    == if mover == "a" { "- h2 -" } else { "- - h2" }
+}
+
+test "a member that has stopped for a swap keeps its new zone" {
+  script = "{a_and_b} spread g by zone; run a on h0; run x on h2;"
+    + "at 20s move a to h2; at 20s move x to h0; at 21s run b on h3"
+  expect play([1, 1, 1, 1], "b a x", script, 2m).places() == "- h2 h0"
+}
+
+test "a member gives up its new zone if it's no longer wanted there" {
+  script = "{a_and_b} spread g by zone; run a on h0;"
+    + "at 20s move a to h2; at 21s run b on h3; at 22s move a to h1"
+  expect play([1, 1, 1, 1], "b a", script, 1m).places() == "h3 h1"
+}
+
+test "being too close is ranked after a drain, and before a lack of slots" {
+  script = "{a_and_b} spread g by zone; run a on h0; drain h1; run b in z0"
+  expect play([1, 1], "a b", script, 20s).reason("b")
+    == "waits for a suitable host / h0: too close to a / h1: drained"
+}
