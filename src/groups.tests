@@ -86,3 +86,74 @@ test "being too close is ranked after a drain, and before a lack of slots" {
   expect play([1, 1], "a b", script, 20s).reason("b")
     == "waits for a suitable host / h0: too close to a / h1: drained"
 }
+
+// All of these start on h0, which is drained at 20s.
+fn draining(services: Str) -> Text {
+  services.words().map(name => "run {name} on h0; at 20s run {name} anywhere;").join("")
+    + "at 20s drain h0;"
+}
+
+test "as many go at once as can be spared, in the order that the services are listed" {
+  (needs, places) = each((0, "- - -"), (1, "- - h0"), (2, "- h0 h0"))
+  script = "group g needs {needs} of c b a;" + draining("a b c")
+  expect play([3, 3], "a b c", script, 25s).places() == places
+  expect play([3, 3], "a b c", script, 2m).places() == "h1 h1 h1"
+}
+
+test "the first listed goes, though the planner would put a pinned one first" {
+  script = "group g needs 1 of a b;" + draining("a b") + "at 20s move b to h1"
+  expect play([2, 1, 2], "a b", script, 2m).places() == "h1 h0"
+}
+
+test "one that can't stop doesn't use up the turn, and is then held back" {
+  script = "group g needs 2 of a b c;" + draining("a b c") + "at 20s move a to h2"
+  expect play([3, 3, 0], "a b c", script, 20s).reason("a")
+    == "waits for g to spare it: can't count on b"
+  expect play([3, 3, 0], "a b c", script, 2m).places() == "h0 h1 h1"
+}
+
+test "one that can stop is found behind many that can't" {
+  names = "a b c d e f g h i j k l"
+  var script = "group all needs 11 of {names};" + draining(names)
+  for name in names.words().list()[..10] { script += "at 20s move {name} to h2;" }
+  expect play([12, 2, 0], names, script, 25s).places().ends_with("h0 - h0")
+}
+
+test "a member that's held back gives up its promised slots in that second" {
+  script = "group g needs 1 of a b; run s on h1; at 15s slow S 9m; at 15s stop s;"
+    + "run a on h0; run b on h0; at 20s move a to h1; at 21s run x on h1; at 30s move b to h2"
+  for (until, promised, other) in [(29s, "a", "x"), (30s, "x", "a")] {
+    end = play([2, 1, 1], "a b s x", script, until)
+    expect end.reason(promised).starts_with("waits for 1 slot on h1")
+    expect not end.reason(other).starts_with("waits for 1 slot")
+  }
+}
+
+test "a member that's held back keeps no zone from another" {
+  script =
+    "group g needs 1 of a b; spread g by zone; run a on h0; at 20s move a to h2; at 30s run b on h3"
+  expect play([1, 1, 1, 1], "a b", script, 2m).places() == "h0 h3"
+}
+
+test "a stop is never held back, and a member that's wanted stopped isn't counted on" {
+  script = "group g needs 1 of a b;" + draining("a b") + "at 20s stop b"
+  expect play([2, 2], "a b", script, 1m).places() == "h0 -"
+}
+
+test "a member that's held back leaves once its drained host is silent, or has rebooted" {
+  fault = each("at 30s cut h0", "at 30s crash h0; at 31s restart h0")
+  expect play([1, 1], "a b", "group g needs 1 of a b; {draining("a")} {fault}", 2m).places()
+    == "h1 -"
+}
+
+test "a member isn't counted on from the second that its host is known to have rebooted" {
+  script = "group g needs 1 of a b; run a on h0; run b on h1;"
+    + "at 22s crash h1; at 23s restart h1; at 26s move a to h2"
+  expect play([1, 1, 1], "a b", script, 26s).reason("a")
+    == "waits for g to spare it: can't count on b"
+}
+
+test "a crash that hasn't been noticed can leave a group short during a move" {
+  script = "group g needs 1 of a b; run a on h0; run b on h1; at 20s crash h1; at 21s move a to h2"
+  expect play([1, 1, 1], "a b", script, 25s).places() == "- -"
+}

@@ -217,6 +217,22 @@ test "a member waits until another's placement on its host has ended" with scena
   with_tool(() => expect_transcript("spread-by-host", "--until 55s"))
 }
 
+test "a drain moves a group's members one at a time" with scenarios {
+  with_tool(() => expect_transcript("rolling-drain", "--until 95s"))
+}
+
+test "a drain waits for a member that's failing over" with scenarios {
+  with_tool(() => expect_transcript("drain-during-failover", "--until 115s"))
+}
+
+test "a member that's held back keeps no slot" with scenarios {
+  with_tool(() => expect_transcript("held-keeps-no-slot", "--until 60s", exit_code: 1))
+}
+
+test "a member whose host may still be turned off isn't counted on" with scenarios {
+  with_tool(() => expect_transcript("host-may-go-off", "--until 120s"))
+}
+
 test "a service can't be in two groups" with scenarios {
   input = "zones z\nhost h1 in z slots 2\nservice a\nservice b\nservice c\n"
     + "group pg needs 1 of a b\ngroup other needs 1 of b c\n"

@@ -37,6 +37,8 @@ fn scheduler_words(layout: Layout, step: SchedulerStep) -> Text {
     :waits(service, :for_a_host) => "finds no suitable host for {layout.service_name(service)}"
     :waits(service, :for_slots(host)) =>
       "holds {layout.service_name(service)} back until slots on {layout.host_name(host)} are free"
+    :waits(service, :for_group(group)) =>
+      "holds {layout.service_name(service)} back until {layout.groups[group].name} can spare it"
     :host_silent(host) => "has had no heartbeat from {layout.host_name(host)} for {silence_limit}"
     :host_back(host) => "hears from {layout.host_name(host)} again"
     :host_rebooted(host) => "learns that {layout.host_name(host)} has rebooted"

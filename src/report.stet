@@ -153,6 +153,7 @@ fn Reporter.waits(self, service: ServiceId) -> List<Text> {
   match @scheduler.wait(service) {
     some(:for_slots(host)) => lines.push(@slot_wait(service, host))
     some(:for_a_host) => lines.append(@host_waits(service))
+    some(:for_group(group)) => lines = [@group_wait(service, group)]
     none => {}
   }
 
@@ -235,6 +236,11 @@ fn Reporter.slot_wait(self, service: ServiceId, host: HostId) -> Text {
   promised = if free >= needed { " but promised to other services" } else { "" }
   wait = "waits for {slot_count(needed)} on {@layout.host_name(host)}"
   "{wait}, which has {free} free{promised}{@holders(host)}"
+}
+
+fn Reporter.group_wait(self, service: ServiceId, group: GroupId) -> Text {
+  names = @scheduler.uncounted(service, @members[group]).map(other => @layout.service_name(other))
+  "waits for {@layout.groups[group].name} to spare it: can't count on {names.join(", ")}"
 }
 
 // Says what's wrong with each host that the wish allows.

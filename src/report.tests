@@ -143,7 +143,9 @@ test "in a storm with groups, all that the report says is true" {
   reports = List
     .filled_by(200, seed => seed)
     .flat_map(seed => checked_reports(with_groups(storm(seed), seed), seed))
-  for phrase in ["never had enough", "short for 0s", "short for 10s", "too close to"] {
+  for phrase in [
+    "never had enough", "short for 0s", "short for 10s", "too close to", "to spare it",
+  ] {
     expect reports.any(told => told.contains(phrase))
   }
 }

@@ -94,12 +94,22 @@ fn Subject.expect_entry(self, heading: Str, waits: [Str]) {
     return
   }
 
+  if world.group_of(@name) is some(group) and @replay.beliefs.waits.get(@name) == group {
+    expect waits == ["    waits for {group} to spare it: can't count on {@uncounted().join(", ")}"]
+    return
+  }
+
   replies = @awaited_replies().map(line => "    waits for {line}")
   expect waits.first_items(replies.size).map(line => Text(line)) == replies
 
   rest = waits[replies.size..]
   expect not waits.is_empty() and rest.is_empty() != @is_looking_for_a_host()
   if not rest.is_empty() { @expect_no_room(rest) }
+}
+
+fn Subject.uncounted(self) -> List<Text> {
+  Replay { world, beliefs, .. } = @replay
+  world.fellows(@name).filter(other => not beliefs.counts_on(world, other))
 }
 
 fn Subject.is_at_rest(self) -> Bool {

@@ -3,14 +3,16 @@
 //
 // It saves each change before it sends anything, so a crash costs it only the messages that it
 // misses.
-part scheduler_placing, scheduler_reserving, scheduler_rules, scheduler_spreading
+part scheduler_placing, scheduler_reserving, scheduler_rules, scheduler_sparing, scheduler_spreading
 
+import ./allowance { Allowance, Mover }
 import ./departures { Choice, Move }
-import ./layout { Area, HostId, Layout, ServiceId, Wish }
+import ./layout { Area, GroupId, HostId, Layout, ServiceId, Wish }
 import ./planner { Request, Room }
 import ./protocol { DiskOrder, HostOrder, Message, Placement, PowerRequest }
 import ./retry { Retry }
 import ./steps { Step }
+import ./turns { Turns }
 import ./watch { Watch }
 
 pub type Phase = attaching | starting | running | stopping | detaching | force_detaching | released

@@ -3,15 +3,17 @@
 part of scheduler
 
 // Why a service isn't on its way to where it's wanted.
-pub type Wait = for_a_host | for_slots(HostId)
+pub type Wait = for_a_host | for_slots(HostId) | for_group(GroupId)
 
 pub data Goals {
   wishes: Map<ServiceId, Wish> = Map(),
   drained: Set<HostId> = Set(),
   usable: Set<HostId> = Set(),  // the hosts that were up and not drained when the plan was made
   open: Set<HostId> = Set(),  // those of them that could be given a service
+  serving: Map<ServiceId, Bool> = Map(),  // what `serving_members` was then
   plan: Map<ServiceId, HostId> = Map(),  // where the services that need a new host will go
   may_stop: Set<ServiceId> = Set(),  // those of them that are serving, and may stop now
+  held: Set<ServiceId> = Set(),  // the members that have to move, and can't be spared
   reserved: Reservations = Reservations {},
   is_plan_stale: Bool = false,
   waits: Map<ServiceId, Wait> = Map(),
@@ -60,17 +62,36 @@ pub fn Scheduler.survey(edit self, edit steps: List<Step>) {
     if @is_open(host) { open.add(host) }
   }
 
-  if not @goals.is_plan_stale and usable == @goals.usable and open == @goals.open { return }
+  serving = @serving_members()
+  is_same = usable == @goals.usable and open == @goals.open and serving == @goals.serving
+  if is_same and not @goals.is_plan_stale { return }
   @goals.usable = usable
   @goals.open = open
-  @drop_reservations()
-  plan = @plan_around_owners()
-  @goals.reserved.latecomers = @find_latecomers(plan)
-  @goals.plan = plan
-  choice = @choose_departures()
-  @reserve(choice)
-  @goals.may_stop = choice.leaving
+  @goals.serving = serving
+  @goals.may_stop.clear()
+  loop {
+    @drop_reservations()
+    if @plan_in_turns() { break }
+  }
+
   @goals.is_plan_stale = false
+}
+
+// A plan, and who could stop for it if no group minded.
+data Draft { plan: Map<ServiceId, HostId>, latecomers: Set<ServiceId>, choice: Choice }
+
+fn Scheduler.draft(self, left_out: Set<ServiceId>) -> Draft {
+  plan = @plan_around_owners(left_out)
+  latecomers = @find_latecomers(plan)
+  Draft { choice: @choose_departures(plan, latecomers), plan, latecomers }
+}
+
+// If there's another draft in this tick, it takes those that are let go here to have stopped.
+fn Scheduler.adopt(edit self, draft: Draft, choice: Choice) {
+  @goals.plan = draft.plan
+  @goals.reserved.latecomers = draft.latecomers
+  @reserve(choice)
+  @goals.may_stop.add_all(choice.leaving)
 }
 
 fn Scheduler.is_usable(self, host: HostId) -> Bool {
@@ -126,11 +147,14 @@ fn Scheduler.request(self, service: ServiceId, occupants: Map<Area, ServiceId>) 
     service,
     slots: needs.disks.size,
     candidates,
-    current: @active_host(service),
+    current: if @is_sure_to_leave(service) { none } else { @active_host(service) },
     promised: @goals.plan.get(service),
     spacing,
   }
 }
+
+// Whether the slots that the service runs in can be promised, wherever it's planned to go.
+fn Scheduler.is_sure_to_leave(self, service: ServiceId) -> Bool { @goals.may_stop.has(service) }
 
 fn Scheduler.rooms(self) -> Map<HostId, Room> {
   var rooms = Map<HostId, Room>()
@@ -138,7 +162,8 @@ fn Scheduler.rooms(self) -> Map<HostId, Room> {
   for service, assignment in @assignments {
     host = assignment.placement.host
     slots = assignment.slots_on(host)
-    may_stay = assignment.is_active() and @wish(service) != :stopped
+    may_stay =
+      assignment.is_active() and @wish(service) != :stopped and not @is_sure_to_leave(service)
     if may_stay { rooms[host].free -= slots } else { rooms[host].clearing += slots }
   }
 
@@ -163,12 +188,17 @@ pub fn Scheduler.free_slots(self) -> Map<HostId, Int> {
 }
 
 // Services that aren't serving have the first call on free slots, and a ring's latecomers the last.
-fn Scheduler.choose_departures(self) -> Choice {
-  latecomers = @goals.reserved.latecomers
+fn Scheduler.choose_departures(
+  self,
+  plan: Map<ServiceId, HostId>,
+  latecomers: Set<ServiceId>,
+) -> Choice {
   var spare = @free_slots(), moves = List<Move>()
-  for service, to in @goals.plan {
+  for service, to in plan {
     slots = @slots_needed(service)
-    if @assignments.get(service) is some(assignment) and @is_serving(assignment) {
+    if @assignments.get(service) is some(assignment)
+        and @is_serving(assignment)
+        and not @goals.may_stop.has(service) {
       moves.push(Move { service, slots, from: assignment.placement.host, to })
     } else if not latecomers.has(service) {
       spare[to] -= slots
@@ -184,7 +214,9 @@ fn Scheduler.should_leave(self, assignment: Assignment) -> Bool {
   service = assignment.placement.service
   if @wish(service) == :stopped { return true }
   host = @destination(service) else return false
-  (not @is_serving(assignment) or @goals.may_stop.has(service)) and @is_apart(service, host)
+  (not @is_serving(assignment) or @goals.may_stop.has(service))
+    and @is_apart(service, host)
+    and @can_spare(assignment)
 }
 
 fn Scheduler.note_wait(edit self, service: ServiceId, edit steps: List<Step>) {
@@ -202,5 +234,6 @@ pub fn Scheduler.wait(self, service: ServiceId) -> Wait? {
     return none
   }
 
+  if @goals.held.has(service) { return :for_group(try @layout.services[service].group) }
   if @goals.plan.get(service) is some(host) { :for_slots(host) } else { :for_a_host }
 }

@@ -11,6 +11,7 @@ pub data Stay {
   host: Text,
   phase: Text,
   since: Duration,
+  has_lost_power: Bool = false,       // as the scheduler has learned
   has_asked_power_off: Bool = false,  // and not taken that back
 }
 
@@ -20,7 +21,7 @@ pub data Beliefs {
   stays: Map<Text, Stay> = Map(),  // by service
   health: Map<Text, Text> = Map(),  // by host, unless it's up
   shutdowns: Map<Text, Text> = Map(),  // by host, "asked" or "taken back" until that's settled
-  waits: Map<Text, Text> = Map(),  // by service, the host whose slots it waits for, or "any"
+  waits: Map<Text, Text> = Map(),  // by service, the host or the group that it waits for, or "any"
   last_heard: Map<Text, Duration> = Map(),  // by host. This is from the mail, and not the trace.
   orders: Map<Text, (Text, Text)> = Map(),  // by service or host, this tick's receiver and order
 }
@@ -64,6 +65,32 @@ pub fn Beliefs.neighbor(self, world: World, service: Str, host: Str) -> Text? {
   })
 }
 
+pub fn Beliefs.is_serving(self, service: Str) -> Bool {
+  @stays.get(service) is some(stay)
+    and stay.phase == "running"
+    and not @health.has(stay.host)
+    and not stay.has_lost_power
+}
+
+pub fn Beliefs.counts_on(self, world: World, service: Str) -> Bool {
+  @is_serving(service)
+    and world.wishes[service] != "stopped"
+    and not @shutdowns.has(@stays[service].host)
+}
+
+// Whether the service is a serving member that has to move, and too few others are counted on.
+pub fn Beliefs.is_needed(self, world: World, service: Str) -> Bool {
+  group = world.group_of(service) else return false
+  @has_to_move(world, service)
+    and world.fellows(service).count(other => @counts_on(world, other)) < world.groups[group].needs
+}
+
+fn Beliefs.has_to_move(self, world: World, service: Str) -> Bool {
+  @is_serving(service)
+    and world.wishes[service] != "stopped"
+    and not @could_stay(world, service, @stays[service].host)
+}
+
 pub fn Beliefs.read(edit self, world: World, now: Duration, words: [Str]) {
   match words {
     ["places", label, "on", host, "taking", count, slots] => {
@@ -81,6 +108,7 @@ pub fn Beliefs.read(edit self, world: World, now: Duration, words: [Str]) {
     }
     ["tells", host, "to", "stop", label] => {
       expect @has_reason_to_stop(world, service_of(label), host)
+      expect not @is_needed(world, service_of(label))
       @move_on(now, label, host, ["starting", "running"], "stopping")
     }
     ["orders", label, "detached", "from", host, "where", ..] => {
@@ -188,6 +216,10 @@ fn Beliefs.read_remark(edit self, world: World, now: Duration, words: [Str]) {
       expect @would_do(world, service, host)  // `compare` checks that it has no room.
       @waits[service] = host
     }
+    ["holds", service, "back", "until", group, "can", "spare", "it"] => {
+      expect world.group_of(service) == group and @has_to_move(world, service)
+      expect @waits.put(service, group) != group
+    }
     ["has", "had", "no", "heartbeat", "from", host, "for", "30s"] => {
       expect now >= (@last_heard.get(host) else 0s) + 30s
       expect @health.put(host, "silent") is none
@@ -201,15 +233,23 @@ fn Beliefs.read_remark(edit self, world: World, now: Duration, words: [Str]) {
     }
     ["learns", "that", host, "has", "rebooted"] => {
       expect world.machines.power_losses.has(host)
+      @end_boot(host)
       _ = @health.swap_remove(host)
       _ = @shutdowns.swap_remove(host)
     }
     ["learns", "that", host, "is", "off"] => {
       expect world.machines.power_losses.has(host)
+      @end_boot(host)
       @health[host] = "off"
       _ = @shutdowns.swap_remove(host)
     }
     else => unknown(words)
+  }
+}
+
+fn Beliefs.end_boot(edit self, host: Str) {
+  for _, edit stay in @stays {
+    if stay.host == host { stay.has_lost_power = true }
   }
 }
 
@@ -251,10 +291,18 @@ pub fn Beliefs.compare(edit self, world: World, real: Scheduler) {
       (placement.number, hosts[placement.host].name, assignment.phase.name.replace("_", "-"))
     })
 
+    if not world.is_down("scheduler") {
+      expect @is_needed(world, service.name) == (real.goals.waits.get(id) is some(:for_group(_)))
+    }
+
     // The end of a wait has no line of its own.
     match real.goals.waits.get(id) {
       none => _ = @waits.swap_remove(service.name)
       some(:for_a_host) => expect @waits.get(service.name) == "any"
+      some(:for_group(_)) => {
+        expect @waits.get(service.name) == world.group_of(service.name)
+        expect not real.goals.plan.has(id) and not real.goals.reserved.owners.has(id)
+      }
       some(:for_slots(host)) => {
         name = hosts[host].name
         expect @waits.get(service.name) == name

@@ -22,14 +22,14 @@ fn Scheduler.drop_reservations(edit self) {
 }
 
 // A service that owns slots goes there, and the planner places the rest.
-fn Scheduler.plan_around_owners(self) -> Map<ServiceId, HostId> {
+fn Scheduler.plan_around_owners(self, left_out: Set<ServiceId>) -> Map<ServiceId, HostId> {
   owners = @goals.reserved.owners
   occupants = @occupants(owners)
   var rooms = @rooms(), requests = List<Request>()
   for service, needs in @layout.services {
     if owners.get(service) is some(host) {
       rooms[host].free -= needs.disks.size
-    } else if @request(service, occupants) is some(request) {
+    } else if not left_out.has(service) and @request(service, occupants) is some(request) {
       requests.push(request)
     }
   }
