@@ -9,6 +9,7 @@ pub data Move { service: ServiceId, slots: Size, from: HostId, to: HostId }
 pub data Choice {
   leaving: Set<ServiceId>,   // the services that may stop now
   in_rings: Set<ServiceId>,  // all of the rings that begin now. Some have to stop later.
+  rings: List<List<Move>>,   // each ring, whether or not it can begin yet
 }
 
 // `spare` has each host's free slots, less those that are promised to services that aren't in
@@ -24,8 +25,18 @@ pub fn choose(moves: [Move], take spare: Map<HostId, Int>) -> Choice {
     }
   }
 
+  // Rings that share a host count as one.
+  var ring_of = Map<HostId, Int>()
+  edges = blocked.map(move => (move.from, move.to))
+  for ring, hosts in graph.strongly_connected_components(spare.keys(), edges) {
+    for host in hosts { ring_of[host] = ring }
+  }
+
+  circling = blocked.filter(move => ring_of[move.from] == ring_of[move.to])
+  short = short_rings(circling, blocked, ring_of, copy spare)
+
   // These may count on the slots of one that's still running, which then waits for their detaches.
-  in_rings = ready_rings(blocked, copy spare)
+  in_rings = circling.filter(move => not short.has(ring_of[move.to]))
   for move in in_rings { spare[move.from] += move.slots }
   for move in in_rings {
     if spare[move.to] < move.slots { continue }
@@ -34,22 +45,22 @@ pub fn choose(moves: [Move], take spare: Map<HostId, Int>) -> Choice {
     leaving.add(move.service)
   }
 
-  Choice { leaving, in_rings: Set.of(in_rings.map(move => move.service)) }
+  Choice {
+    leaving,
+    in_rings: Set.of(in_rings.map(move => move.service)),
+    rings: circling.group_by(move => ring_of[move.to]).values(),
+  }
 }
 
-// The moves in rings that need no slots but their own and spare ones. Rings that share a host count
-// as one, and each host needs room for all who wait for it, since any of them may get there first.
-fn ready_rings(blocked: [Move], take spare: Map<HostId, Int>) -> List<Move> {
-  edges = blocked.map(move => (move.from, move.to))
-  var ring_of = Map<HostId, Int>()
-  for ring, hosts in graph.strongly_connected_components(spare.keys(), edges) {
-    for host in hosts { ring_of[host] = ring }
-  }
-
-  in_rings = blocked.filter(move => ring_of[move.from] == ring_of[move.to])
-  for move in in_rings { spare[move.from] += move.slots }
+// The rings that need more slots than their own and spare ones. Each host needs room for all who
+// wait for it, since any of them may get there first.
+fn short_rings(
+  circling: [Move],
+  blocked: [Move],
+  ring_of: Map<HostId, Int>,
+  take spare: Map<HostId, Int>,
+) -> Set<Int> {
+  for move in circling { spare[move.from] += move.slots }
   for move in blocked { spare[move.to] -= move.slots }
-
-  short = Set.of(spare.filter_map((host, left) => if left < 0 { ring_of[host] } else { none }))
-  in_rings.filter(move => not short.has(ring_of[move.to]))
+  Set.of(spare.filter_map((host, left) => if left < 0 { ring_of[host] } else { none }))
 }

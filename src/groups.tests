@@ -157,3 +157,83 @@ test "a crash that hasn't been noticed can leave a group short during a move" {
   script = "group g needs 1 of a b; run a on h0; run b on h1; at 20s crash h1; at 21s move a to h2"
   expect play([1, 1, 1], "a b", script, 25s).places() == "- -"
 }
+
+// The first starts on one host and the second on the other. At 20s they're told to change places.
+fn swapping(first: Str, from: Str, second: Str, to: Str) -> Text {
+  "run {first} on {from}; run {second} on {to}; at 20s move {first} to {to}; at 20s move {second} to {from};"
+}
+
+test "two members swap only if both can be spared" {
+  script = "group g needs 1 of a b c;" + swapping("a", "h0", "b", "h1")
+  expect play([1, 1, 1], "a b c", script + "run c on h2", 2m).places() == "h1 h0 h2"
+
+  stuck = play([1, 1, 1], "a b c", script, 2m)
+  expect stuck.places() == "h0 h1 -"
+  expect stuck.reason("a") == "waits for g to spare it: can't count on b, c"
+}
+
+test "the members of a swap can't count on each other, even if the group can spare neither" {
+  script = "group g needs 2 of a b c;" + swapping("a", "h0", "b", "h1")
+  expect play([1, 1], "a b c", script, 1m).reason("b")
+    == "waits for g to spare it: can't count on a, c"
+}
+
+test "nobody stops for a ring unless each of its groups can spare it" {
+  script = "group g needs 1 of a b; group k needs 1 of c d; run b on h2; at 1m run d on h2;"
+    + swapping("a", "h0", "c", "h1")
+  waiting = play([1, 1, 2], "a b c d", script, 59s)
+  expect waiting.places() == "h0 h2 h1 -"
+  expect waiting.reason("a") == "waits for a suitable host / h1: 1 slot needed, 0 free"
+  expect waiting.reason("c") == "waits for k to spare it: can't count on d"
+  expect play([1, 1, 2], "a b c d", script, 2m).places() == "h1 h2 h0 h2"
+}
+
+test "a swap that can't be spared doesn't keep another member from moving" {
+  script =
+    "group g needs 2 of a b c; run c on h2; at 20s move c to h3;" + swapping("a", "h0", "b", "h1")
+  expect play([1, 1, 1, 1], "a b c", script, 2m).places() == "h0 h1 h3"
+}
+
+test "a swap goes before the group's other moves, even while its member is still running" {
+  script =
+    "group g needs 1 of a b; run a on h2; at 20s move a to h3;" + swapping("x", "h0", "b", "h1")
+  begun = play([1, 1, 1, 1], "x a b", script, 25s)
+  expect begun.places() == "- h2 h1"
+  expect begun.reason("a") == "waits for g to spare it: can't count on b"
+  expect play([1, 1, 1, 1], "x a b", script, 2m).places() == "h1 h3 h0"
+}
+
+test "a swap that's called off gives up its turn" {
+  script =
+    "group g needs 1 of a b; run a on h2; at 20s move a to h3; at 15s slow X 9m; at 25s drain h0;"
+      + swapping("x", "h0", "b", "h1")
+  expect play([1, 1, 1, 1], "x a b", script, 1m).places() == "- h3 h1"
+}
+
+test "swaps between the same two hosts go one at a time" {
+  script = "group g needs 2 of a b c;"
+    + swapping("a", "h0", "x", "h1")
+    + swapping("b", "h0", "y", "h1")
+    + swapping("c", "h0", "z", "h1")
+  services = "a b c x y z"
+  expect play([3, 3], services, script, 25s).reason("b")
+    == "waits for g to spare it: can't count on a"
+  expect play([3, 3], services, script, 3m).places() == "h1 h1 h1 h0 h0 h0"
+}
+
+test "a member swaps with an outsider if it can't with another member" {
+  script =
+    "group g needs 1 of a b; run x on h0; at 20s move x to h1;" + swapping("a", "h0", "b", "h1")
+  expect play([2, 1], "a b x", script, 2m).places() == "h0 h0 h1"
+}
+
+test "a member is held back in a swap that has begun, which then keeps its turn and its room" {
+  script = "group g needs 2 of a b c; run a on h2; run c on h2; at 22s stop c; at 23s move a to h3;"
+    + "at 24s run y on h1; at 1m run c on h2;"
+    + swapping("x", "h0", "b", "h1")
+  held = play([1, 1, 2, 1], "y x a b c", script, 59s)
+  expect held.places() == "- - h2 h1 -"
+  expect held.reason("b") == "waits for g to spare it: can't count on c"
+  expect play([1, 1, 2, 1], "y x a b c", script, 75s).places() == "- - h2 - h2"
+  expect play([1, 1, 2, 1], "y x a b c", script, 3m).places() == "- h1 h3 h0 h2"
+}

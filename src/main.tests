@@ -233,6 +233,10 @@ test "a member whose host may still be turned off isn't counted on" with scenari
   with_tool(() => expect_transcript("host-may-go-off", "--until 120s"))
 }
 
+test "a swap that its group can't spare doesn't begin" with scenarios {
+  with_tool(() => expect_transcript("swap-within-group", "--until 60s", exit_code: 1))
+}
+
 test "a service can't be in two groups" with scenarios {
   input = "zones z\nhost h1 in z slots 2\nservice a\nservice b\nservice c\n"
     + "group pg needs 1 of a b\ngroup other needs 1 of b c\n"

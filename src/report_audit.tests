@@ -95,7 +95,8 @@ fn Subject.expect_entry(self, heading: Str, waits: [Str]) {
   }
 
   if world.group_of(@name) is some(group) and @replay.beliefs.waits.get(@name) == group {
-    expect waits == ["    waits for {group} to spare it: can't count on {@uncounted().join(", ")}"]
+    [only] = waits else unknown(waits)
+    @expect_held(group, only)
     return
   }
 
@@ -107,9 +108,21 @@ fn Subject.expect_entry(self, heading: Str, waits: [Str]) {
   if not rest.is_empty() { @expect_no_room(rest) }
 }
 
-fn Subject.uncounted(self) -> List<Text> {
+// It names all that aren't counted on, any other that it names may be in a ring, and the rest are
+// too few.
+fn Subject.expect_held(self, group: Str, line: Str) {
   Replay { world, beliefs, .. } = @replay
-  world.fellows(@name).filter(other => not beliefs.counts_on(world, other))
+  fellows = world.fellows(@name)
+  named = fellows.filter(other => words_of(line).has(other))
+  expect line == "    waits for {group} to spare it: can't count on {named.join(", ")}"
+  expect fellows.size - named.size < world.groups[group].needs
+  for other in fellows {
+    if not beliefs.counts_on(world, other) {
+      expect named.has(other)
+    } else if named.has(other) {
+      expect beliefs.has_to_move(world, other) and not world.drained.has(beliefs.stays[other].host)
+    }
+  }
 }
 
 fn Subject.is_at_rest(self) -> Bool {

@@ -14,6 +14,7 @@ pub data Goals {
   plan: Map<ServiceId, HostId> = Map(),  // where the services that need a new host will go
   may_stop: Set<ServiceId> = Set(),  // those of them that are serving, and may stop now
   held: Set<ServiceId> = Set(),  // the members that have to move, and can't be spared
+  partners: List<Set<ServiceId>> = [],  // services that could only move together
   reserved: Reservations = Reservations {},
   is_plan_stale: Bool = false,
   waits: Map<ServiceId, Wait> = Map(),
@@ -87,11 +88,12 @@ fn Scheduler.draft(self, left_out: Set<ServiceId>) -> Draft {
 }
 
 // If there's another draft in this tick, it takes those that are let go here to have stopped.
-fn Scheduler.adopt(edit self, draft: Draft, choice: Choice) {
+fn Scheduler.adopt(edit self, draft: Draft, denied: Set<ServiceId>) {
   @goals.plan = draft.plan
   @goals.reserved.latecomers = draft.latecomers
-  @reserve(choice)
-  @goals.may_stop.add_all(choice.leaving)
+  leaving = draft.choice.leaving.difference(denied)
+  @reserve(leaving, draft.choice.in_rings.difference(denied))
+  @goals.may_stop.add_all(leaving)
 }
 
 fn Scheduler.is_usable(self, host: HostId) -> Bool {
@@ -153,8 +155,12 @@ fn Scheduler.request(self, service: ServiceId, occupants: Map<Area, ServiceId>) 
   }
 }
 
-// Whether the slots that the service runs in can be promised, wherever it's planned to go.
-fn Scheduler.is_sure_to_leave(self, service: ServiceId) -> Bool { @goals.may_stop.has(service) }
+// Whether the slots that the service runs in can be promised, though it has no host in the plan. A
+// ring that has begun keeps its claim on those of a member that's held back.
+fn Scheduler.is_sure_to_leave(self, service: ServiceId) -> Bool {
+  @goals.may_stop.has(service)
+    or (@goals.reserved.in_rings.has(service) and @goals.serving.has(service))
+}
 
 fn Scheduler.rooms(self) -> Map<HostId, Room> {
   var rooms = Map<HostId, Room>()

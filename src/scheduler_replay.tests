@@ -85,7 +85,7 @@ pub fn Beliefs.is_needed(self, world: World, service: Str) -> Bool {
     and world.fellows(service).count(other => @counts_on(world, other)) < world.groups[group].needs
 }
 
-fn Beliefs.has_to_move(self, world: World, service: Str) -> Bool {
+pub fn Beliefs.has_to_move(self, world: World, service: Str) -> Bool {
   @is_serving(service)
     and world.wishes[service] != "stopped"
     and not @could_stay(world, service, @stays[service].host)
@@ -291,8 +291,9 @@ pub fn Beliefs.compare(edit self, world: World, real: Scheduler) {
       (placement.number, hosts[placement.host].name, assignment.phase.name.replace("_", "-"))
     })
 
-    if not world.is_down("scheduler") {
-      expect @is_needed(world, service.name) == (real.goals.waits.get(id) is some(:for_group(_)))
+    // The report's audit checks the reason of one that's held back for a ring.
+    if not world.is_down("scheduler") and @is_needed(world, service.name) {
+      expect real.goals.waits.get(id) is some(:for_group(_))
     }
 
     // The end of a wait has no line of its own.

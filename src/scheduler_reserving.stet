@@ -13,12 +13,16 @@ pub data Reservations {
 fn Scheduler.drop_reservations(edit self) {
   var kept = copy @goals.reserved
   kept.owners.retain((service, _) => @destination(service) is not none)
-  kept.in_rings.retain(service => @destination(service) is not none)
+  kept.in_rings.retain(service => @destination(service) is not none or @is_still_held(service))
 
   // One that's still running is part of a ring only while another waits for its slots.
-  awaited = Set.of(kept.in_rings.map(service => @goals.plan[service]))
+  awaited = Set.of(kept.in_rings.filter_map(service => @goals.plan.get(service)))
   kept.in_rings.retain(service => @active_host(service).map(host => awaited.has(host)) else true)
   @goals.reserved = kept
+}
+
+fn Scheduler.is_still_held(self, service: ServiceId) -> Bool {
+  @goals.held.has(service) and @goals.serving.has(service) and @needs_host(service)
 }
 
 // A service that owns slots goes there, and the planner places the rest.
@@ -72,9 +76,9 @@ fn Scheduler.find_latecomers(self, plan: Map<ServiceId, HostId>) -> Set<ServiceI
   late
 }
 
-fn Scheduler.reserve(edit self, choice: Choice) {
-  @goals.reserved.in_rings.add_all(choice.in_rings)
-  for service in choice.leaving.difference(choice.in_rings) {
+fn Scheduler.reserve(edit self, leaving: Set<ServiceId>, in_rings: Set<ServiceId>) {
+  @goals.reserved.in_rings.add_all(in_rings)
+  for service in leaving.difference(in_rings) {
     if @slots_needed(service) > 0 or @layout.spacing(service) is not none {
       @goals.reserved.owners[service] = @goals.plan[service]
     }

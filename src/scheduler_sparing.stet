@@ -52,32 +52,70 @@ fn Scheduler.allowance(self) -> Allowance {
     if @goals.may_stop.has(service) { continue }
     group = @layout.services[service].group else panic("it's a member")
     if is_counted { surplus[group] += 1 }
-    if @needs_host(service) { movers[service] = Mover { group, is_counted } }
+    if @needs_host(service) {
+      movers[service] = Mover {
+        group,
+        is_counted,
+        is_in_ring: @goals.reserved.in_rings.has(service),
+      }
+    }
   }
 
   Allowance(movers, surplus)
 }
 
 // Makes a plan, lets go those that can be spared, and holds back those that then can't. Returns
-// false if it has to be called again, because the plan keeps room for a move that isn't to be made.
+// false if it has to be called again, because the plan allows for a move that isn't to be made.
 fn Scheduler.plan_in_turns(edit self) -> Bool {
-  var turns = Turns(@allowance())
+  allowance = @allowance()
+  likely_rings = @likely_rings(allowance)
+  var turns = Turns(allowance, likely_rings), is_final = true
   loop {
     draft = @draft(turns.left_out())
-    choice = turns.review(draft.choice) else continue
-    @adopt(draft, choice)
+    denied = turns.review(draft.choice) else continue
+    @adopt(draft, denied)
+    is_final = denied.is_empty()
     break
   }
 
   left = @allowance()
-  @goals.held = Set.of(left.movers.keys().filter(service => not left.can_spare(service)))
-  not @goals.held.any(service => @goals.plan.has(service))
+  refused = Set.of(turns.refused.flat_map(members => members.keys()))
+  @goals.held.clear()
+  for service, mover in left.movers {
+    is_planned = @goals.plan.has(service)
+    if not left.can_spare(service) {
+      @goals.held.add(service)
+      if is_planned { is_final = false }
+    } else if mover.is_in_ring and not is_planned {
+      // It can't finish its ring, so it mustn't keep its turn.
+      _ = @goals.reserved.in_rings.swap_remove(service)
+      is_final = false
+    } else if refused.has(service) and not is_planned {
+      @goals.held.add(service)
+    }
+  }
+
+  // Rings that only share a host may yet go one at a time.
+  whole_rings = likely_rings.filter(ring => Set.of(ring.map(move => move.from)).size == ring.size)
+  @goals.partners = turns.refused + whole_rings.map(ring => Set.of(ring.map(move => move.service)))
+  is_final
 }
 
-// The other members that keep this one held back.
+// The rings that there would be if nobody were held back. No ring goes through a host that's
+// drained.
+fn Scheduler.likely_rings(self, allowance: Allowance) -> List<List<Move>> {
+  is_possible = allowance.movers.any((service, _) => @is_open(@assignments[service].placement.host))
+  if is_possible { @draft(Set()).choice.rings } else { [] }
+}
+
+// The other members that keep this one held back: those that aren't counted on, those that would
+// stop with it, and those that go first.
 pub fn Scheduler.uncounted(self, service: ServiceId, members: [ServiceId]) -> List<ServiceId> {
+  in_rings = @goals.reserved.in_rings
+  partners = @goals.partners.filter(ring => ring.has(service))
   members.filter(other => {
-    other != service
-      and not (@assignments.get(other) is some(assignment) and @counts_on(assignment))
+    is_counted = @assignments.get(other) is some(assignment) and @counts_on(assignment)
+    goes_first = in_rings.has(other) and not in_rings.has(service) and not @goals.held.has(other)
+    other != service and (not is_counted or goes_first or partners.any(ring => ring.has(other)))
   })
 }
