@@ -1,7 +1,7 @@
 // The safety rules in the spec's words, checked against what's really mounted and attached. This
 // reads nothing that a controller believes.
 import ./cluster { Cluster }
-import ./layout { DiskId, ServiceId }
+import ./layout { DiskId, GroupId, ServiceId }
 
 pub fn expect_safe(cluster: Cluster) {
   layout = cluster.scheduler.layout
@@ -38,5 +38,31 @@ pub fn expect_safe(cluster: Cluster) {
     }
 
     expect used <= layout.hosts[id].slots
+  }
+
+  expect_spread(cluster)
+}
+
+// No host or zone has the disks or the processes of two members of a group that's spread by it.
+fn expect_spread(cluster: Cluster) {
+  layout = cluster.scheduler.layout
+  if layout.groups.is_empty() { return }
+
+  var found = Map<(GroupId, Int), ServiceId>()
+  for id, host in cluster.hosts {
+    for service, listed in layout.services {
+      group = listed.group else continue
+      place = match layout.groups[group].spread else continue {
+        :host => Int(id)
+        :zone => Int(layout.hosts[id].zone)
+      }
+
+      has_a_disk = cluster.storage.volumes.any(
+        (disk, volume) => disk.service == service and volume.attached_to.has(id)
+      )
+      if has_a_disk or host.is_running(service) {
+        expect found.put((group, place), service) is none
+      }
+    }
   }
 }

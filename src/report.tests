@@ -149,3 +149,10 @@ test "in a storm with groups, all that the report says is true" {
     expect reports.any(told => told.contains(phrase))
   }
 }
+
+test "in a crowd or an outage with groups, all that the report says is true" {
+  set_time_limit(120s)
+  for seed in 0..60 {
+    for text in [rush(seed), outage(seed)] { _ = checked_reports(with_groups(text, seed), seed) }
+  }
+}

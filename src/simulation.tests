@@ -1,5 +1,6 @@
 import ./audit { expect_safe }
 import ./crowds { crowd, rush }
+import ./groupings { with_groups }
 import ./layout { HostId, ServiceId, Wish }
 import ./outages { outage }
 import ./report
@@ -35,7 +36,30 @@ fn unused_slots(cluster: Cluster, host: HostId) -> Int {
   cluster.scheduler.layout.hosts[host].slots - used
 }
 
-// Each service is where it's wanted unless there's no room, and no other attachment is left over.
+// The hosts on which the other members of the service's group are running.
+fn fellows_hosts(cluster: Cluster, service: ServiceId) -> List<HostId> {
+  services = cluster.scheduler.layout.services
+  group = services[service].group else return []
+  services.keys()
+    .filter(other => other != service and services[other].group == group)
+    .flat_map(other => running_on(cluster, other))
+}
+
+// Whether the service's group is a reason not to go to this host, once all is at rest.
+fn is_barred(cluster: Cluster, service: ServiceId, host: HostId) -> Bool {
+  layout = cluster.scheduler.layout
+  group = layout.groups[layout.services[service].group else return false]
+  others = fellows_hosts(cluster, service)
+  if not running_on(cluster, service).is_empty() and others.size < group.needs { return true }
+  match group.spread {
+    some(:host) => others.has(host)
+    some(:zone) => others.any(other => layout.hosts[other].zone == layout.hosts[host].zone)
+    none => false
+  }
+}
+
+// Each service is where it's wanted unless there's no room or its group is in the way, and no other
+// attachment is left over.
 fn expect_settled(cluster: Cluster, given: Scenario) {
   for service, needs in given.layout.services {
     hosts = running_on(cluster, service)
@@ -50,12 +74,16 @@ fn expect_settled(cluster: Cluster, given: Scenario) {
     }
 
     if hosts.any(host => allowed.has(host)) { continue }
-    for host in allowed { expect unused_slots(cluster, host) < needs.disks.size }
+    for host in allowed {
+      expect unused_slots(cluster, host) < needs.disks.size or is_barred(cluster, service, host)
+    }
   }
 }
 
-fn weather(seed: Int) -> List<Step> {
-  given = scenario.parse(storm(seed))
+fn weather(seed: Int) -> List<Step> { weather_through(storm(seed), seed) }
+
+fn weather_through(text: Str, seed: Int) -> List<Step> {
+  given = scenario.parse(text)
   var simulation = Simulation(given, seed), history = List<Step>()
   while not simulation.is_over() {
     steps = simulation.advance()
@@ -452,4 +480,40 @@ test "a wait that can't end is seen through to the limit only while some message
   while not simulation.is_over() { _ = simulation.advance() }
   expect simulation.now == 1h or simulation.now < 6m
   expect (simulation.now == 1h) == is_seen_through
+}
+
+test "a storm with groups breaks no rule, and the cluster settles after it" (seed: u32) {
+  _ = weather_through(with_groups(storm(seed), seed), seed)
+}
+
+// The slow services are stopped at 1m, and no other stop or fault can take a member away.
+test "in a crowd, no move leaves a group short, or keeps a service down, and all that can move do" {
+  set_time_limit(120s)
+  for seed in 0..300 {
+    text = with_groups(rush(seed), seed)
+    expect_short_outages(text, seed)
+
+    var simulation = Simulation(scenario.parse(text), seed)
+    while simulation.now < 5m {
+      for step in simulation.advance() {
+        :host(_, :stopped(id)) = step else continue
+        layout = simulation.cluster.scheduler.layout
+        group = layout.services[id].group else continue
+        expect simulation.now < 2m
+          or fellows_hosts(simulation.cluster, id).size >= layout.groups[group].needs
+      }
+    }
+  }
+}
+
+test "a group that needs nobody, and isn't spread, changes no step" {
+  set_time_limit(120s)
+  for seed in 0..150 {
+    for text in [storm(seed), rush(seed)] {
+      names = scenario.parse(text).layout.services.map((_, service) => service.name)
+      var plain = Simulation(scenario.parse(text), seed)
+      var grouped = Simulation(scenario.parse("{text}group g needs 0 of {names.join(" ")}"), seed)
+      while plain.now < 6m { expect grouped.advance() == plain.advance() }
+    }
+  }
 }
