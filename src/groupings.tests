@@ -1,7 +1,8 @@
-// Puts most of a scenario's services into one or two random groups.
+// Makes random scenarios with groups.
 import random
 import ./scenario
 
+// Puts most of a scenario's services into one or two groups.
 pub fn with_groups(text: Str, seed: Int) -> Text {
   var rng = random.stream(seed, 2), lines = ""
   var members = List.filled(rng.between(1, 2), List<Text>())
@@ -22,4 +23,47 @@ pub fn with_groups(text: Str, seed: Int) -> Text {
   }
 
   "{text}{lines}"
+}
+
+// Services on full hosts are told to trade places, three times. While they do, some are stopped and
+// started, and hosts are drained or fail. The hosts are all back at 5m.
+pub fn reshuffle(seed: Int) -> Text {
+  var rng = random.new(seed), text = "zones z0 z1 z2\n", script = "", homes = List<Int>()
+  host_count = rng.between(2, 5)
+  for host in 0..host_count {
+    count = rng.between(1, 3)
+    text += "host h{host} in z{rng.below(3)} slots {count + rng.below(4) / 3}\n"
+    homes.grow_by(count, host)
+    script += "at 5m heal h{host}\nat 5m restart h{host}\nat 5m undrain h{host}\nat 7m restart h{host}\n"
+  }
+
+  rng.shuffle(edit homes)
+  for service in 0..homes.size {
+    text += if rng.below(8) == 0 {
+      "service s{service}\n"
+    } else {
+      "disk d{service} in z0 z1 z2\nservice s{service} uses d{service}\n"
+    }
+  }
+
+  for at in [0, 30, rng.between(31, 90), 180] {
+    for service, host in homes { script += "at {at}s run s{service} on h{host}\n" }
+    for _ in 0..rng.between(1, 3) { homes.swap(rng.below(homes.size), rng.below(homes.size)) }
+  }
+
+  for _ in 0..rng.below(10) {
+    (service, host) = (rng.below(homes.size), rng.below(host_count))
+    event: Text = match rng.below(8) {
+      0 | 1 => "stop s{service}"
+      2 | 3 => "run s{service} anywhere"
+      4 => "run s{service} in z{rng.below(3)}"
+      5 => "drain h{host}"
+      6 => "cut h{host}"
+      else => "crash h{host}"
+    }
+
+    script += "at {rng.between(30, 60) + 130 * rng.below(2)}s {event}\n"
+  }
+
+  with_groups(text + script, seed)
 }

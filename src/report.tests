@@ -1,5 +1,5 @@
 import ./crowds { crowd, rush }
-import ./groupings { with_groups }
+import ./groupings { reshuffle, with_groups }
 import ./outages { outage }
 import ./replay { Replay }
 import ./report_audit { expect_true }
@@ -155,4 +155,9 @@ test "in a crowd or an outage with groups, all that the report says is true" {
   for seed in 0..60 {
     for text in [rush(seed), outage(seed)] { _ = checked_reports(with_groups(text, seed), seed) }
   }
+}
+
+test "while groups trade places among faults, all that the report says is true" {
+  set_time_limit(120s)
+  for seed in 0..150 { _ = checked_reports(reshuffle(seed), seed) }
 }

@@ -1,6 +1,6 @@
 import ./audit { expect_safe }
 import ./crowds { crowd, rush }
-import ./groupings { with_groups }
+import ./groupings { reshuffle, with_groups }
 import ./layout { HostId, ServiceId, Wish }
 import ./outages { outage }
 import ./report
@@ -516,4 +516,8 @@ test "a group that needs nobody, and isn't spread, changes no step" {
       while plain.now < 6m { expect grouped.advance() == plain.advance() }
     }
   }
+}
+
+test "groups that trade places among faults break no rule, and settle" (seed: u32) {
+  _ = weather_through(reshuffle(seed), seed)
 }
