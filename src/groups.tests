@@ -188,6 +188,14 @@ test "nobody stops for a ring unless each of its groups can spare it" {
   expect play([1, 1, 2], "a b c d", script, 2m).places() == "h1 h2 h0 h2"
 }
 
+test "a ring holds back the members of each group that can't spare it" {
+  script = "group g needs 1 of a b; group k needs 1 of c d; run a on h0; run b on h1; run c on h2;"
+    + "at 20s move a to h1; at 20s move b to h2; at 20s move c to h0"
+  end = play([1, 1, 1], "a b c d", script, 1m)
+  expect end.reason("a") == "waits for g to spare it: can't count on b"
+  expect end.reason("c") == "waits for k to spare it: can't count on d"
+}
+
 test "a swap that can't be spared doesn't keep another member from moving" {
   script =
     "group g needs 2 of a b c; run c on h2; at 20s move c to h3;" + swapping("a", "h0", "b", "h1")

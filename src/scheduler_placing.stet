@@ -14,7 +14,7 @@ pub data Goals {
   plan: Map<ServiceId, HostId> = Map(),  // where the services that need a new host will go
   may_stop: Set<ServiceId> = Set(),  // those of them that are serving, and may stop now
   held: Set<ServiceId> = Set(),  // the members that have to move, and can't be spared
-  partners: List<Set<ServiceId>> = [],  // services that could only move together
+  partners: List<Set<ServiceId>> = [],  // members in one ring, who can't all be spared
   reserved: Reservations = Reservations {},
   is_plan_stale: Bool = false,
   waits: Map<ServiceId, Wait> = Map(),

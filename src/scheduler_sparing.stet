@@ -78,8 +78,19 @@ fn Scheduler.plan_in_turns(edit self) -> Bool {
     break
   }
 
+  // A likely ring counts too, unless it's several that share a host, which may go one at a time.
   left = @allowance()
-  refused = Set.of(turns.refused.flat_map(members => members.keys()))
+  unspared = likely_rings
+    .filter(ring => Set.of(ring.map(move => move.from)).size == ring.size)
+    .flat_map(ring => left.excess(ring.map(move => move.service)))
+  @goals.partners = (turns.refused + unspared).map(members => Set.of(members))
+  @hold_back(left) and is_final
+}
+
+// Returns false if the plan counted on a move that it holds back or calls off.
+fn Scheduler.hold_back(edit self, left: Allowance) -> Bool {
+  refused = Set.of(@goals.partners.flat_map(members => members.keys()))
+  var is_final = true
   @goals.held.clear()
   for service, mover in left.movers {
     is_planned = @goals.plan.has(service)
@@ -95,9 +106,6 @@ fn Scheduler.plan_in_turns(edit self) -> Bool {
     }
   }
 
-  // Rings that only share a host may yet go one at a time.
-  whole_rings = likely_rings.filter(ring => Set.of(ring.map(move => move.from)).size == ring.size)
-  @goals.partners = turns.refused + whole_rings.map(ring => Set.of(ring.map(move => move.service)))
   is_final
 }
 

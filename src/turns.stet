@@ -16,7 +16,7 @@ pub type Turns {
   called: Map<GroupId, Int> = Map(),
   set_aside: Set<ServiceId> = Set(),
   // For each ring that a group couldn't spare, its members in that ring.
-  pub readonly refused: List<Set<ServiceId>> = [],
+  pub readonly refused: List<List<ServiceId>> = [],
 }
 
 // Members of rings that have begun are called first, and then those of the likely ones.
@@ -69,7 +69,7 @@ pub fn Turns.review(edit self, choice: Choice) -> Set<ServiceId>? {
 
 // Only some are set aside, since the rest may then find a ring that can be spared.
 fn Turns.refuse(edit self, members: [ServiceId]) {
-  @refused.push(Set.of(members))
+  @refused.push(copy members)
   @set_aside.extend(members[..members.size.ceil_div(batch_ratio)])
 }
 
