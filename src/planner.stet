@@ -137,9 +137,8 @@ fn Plan.move_together(edit self, take group: List<Request>) {
 // Prefers a host whose slots are free already, then the promised one, and then the tightest fit,
 // which leaves room for services with many disks. Returns false if no candidate has room.
 fn Plan.assign(edit self, request: Request) -> Bool {
-  roomy = request.candidates.filter(
-    host => @rooms[host].free >= request.slots and @is_apart(request, host)
-  )
+  var roomy = request.candidates.filter(host => @rooms[host].free >= request.slots)
+  if request.spacing is not none { roomy.retain(host => @is_apart(request, host)) }
   best = roomy.min_by(host => {
     room = @rooms[host]
     (room.free - room.clearing < request.slots, request.promised != host, room.free)

@@ -14,6 +14,7 @@ fn Scheduler.is_apart(self, service: ServiceId, host: HostId) -> Bool {
 // The member that has a placement in each area, or that's going there.
 pub fn Scheduler.occupants(self, going: Map<ServiceId, HostId>) -> Map<Area, ServiceId> {
   var occupants = Map<Area, ServiceId>()
+  if @layout.groups.is_empty() { return occupants }
   for service, host in going {
     if @layout.area(service, host) is some(area) { occupants[area] = service }
   }
