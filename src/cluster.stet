@@ -10,7 +10,7 @@ import ./host { Host }
 import ./layout { DiskId, HostId, Layout, ServiceId }
 import ./power { Power }
 import ./protocol { Message, PowerRequest }
-import ./scheduler { Instruction, Scheduler }
+import ./scheduler { Instruction, Scheduler, are_too_close }
 import ./steps { Step }
 import ./storage { Storage }
 
@@ -43,6 +43,18 @@ pub type Cluster {
     every id, machine in @hosts {
       every other_id, other in @hosts {
         if machine.is_running(service) and other.is_running(service) { id == other_id }
+      }
+    }
+  }
+  // Two members of a spread group never run on one host, or in one zone if it's spread by zone.
+  claim every id, machine in @hosts {
+    every other_id, other in @hosts {
+      every service: ServiceId {
+        every fellow: ServiceId {
+          if machine.is_running(service) and other.is_running(fellow) {
+            not are_too_close(@scheduler.layout, service, id, fellow, other_id)
+          }
+        }
       }
     }
   }

@@ -75,6 +75,18 @@ pub type Scheduler {
       }
     }
   }
+  // No move or drain stops a serving member unless as many others are counted on as its group
+  // needs.
+  claim every method {
+    every service, assignment in old @assignments {
+      if not @keeps(service, assignment.placement) { (old self).may_lose(assignment) }
+    }
+  }
+  // Two members of a spread group never have placements on one host, or in one zone if it's spread
+  // by zone.
+  claim every service, assignment in @assignments {
+    assignment.phase == :released or @is_clear_of_others(service, assignment.placement.host)
+  }
   // A host's silence is counted only by `survey`, a second at a time.
   claim every method except [survey] {
     every id: HostId {
@@ -184,7 +196,7 @@ fn Scheduler.enter(edit self, placement: Placement, phase: Phase, edit steps: Li
   proved require if @assignments.get(placement.service) is some(current) {
     not is_coming_or_there(current.phase)
       or (current.placement == placement and is_coming_or_there(phase))
-      or @may_end(current)
+      or (@may_end(current) and @may_lose(current))
   }
 
   @assignments[placement.service] = Assignment { placement, phase, retry: Retry() }
@@ -235,6 +247,8 @@ fn Scheduler.interruption(self, assignment: Assignment) -> Phase? {
 }
 
 fn Scheduler.place(edit self, service: ServiceId, edit steps: List<Step>) {
+  proved require @assignments.get(service)?.phase is none | some(:released)
+
   host = @destination(service) else return
   free = @layout.hosts[host].slots - @held_slots(host)
   if not @can_attach(service, host, free) { return }

@@ -240,6 +240,6 @@ pub fn Scheduler.wait(self, service: ServiceId) -> Wait? {
     return none
   }
 
-  if @goals.held.has(service) { return :for_group(try @layout.services[service].group) }
+  if @goals.held.has(service) { return :for_group(@group_of(service)) }
   if @goals.plan.get(service) is some(host) { :for_slots(host) } else { :for_a_host }
 }

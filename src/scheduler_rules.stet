@@ -24,7 +24,65 @@ spec fn Scheduler.belongs_on(self, service: ServiceId, host: HostId) -> Bool {
 }
 
 spec fn Scheduler.welcomes(self, service: ServiceId, host: HostId) -> Bool {
-  @belongs_on(service, host) and @watch.of(host).shutdown is :safe
+  @belongs_on(service, host)
+    and @watch.of(host).shutdown is :safe
+    and @is_clear_of_others(service, host)
+}
+
+// Whether two services would be too close on these hosts.
+pub spec fn are_too_close(
+  given: Layout,
+  service: ServiceId,
+  host: HostId,
+  other: ServiceId,
+  other_host: HostId,
+) -> Bool {
+  group = given.services.get(service)?.group else return false
+  other != service
+    and given.services.get(other)?.group == group
+    and match given.groups.get(group)?.spread {
+      some(:host) => host == other_host
+      some(:zone) => given.hosts.get(host)?.zone == given.hosts.get(other_host)?.zone
+      none => false
+    }
+}
+
+spec fn Scheduler.is_clear_of_others(self, service: ServiceId, host: HostId) -> Bool {
+  every other, assignment in @assignments {
+    assignment.phase == :released
+      or not are_too_close(@layout, service, host, other, assignment.placement.host)
+  }
+}
+
+// The service is known to be running, hasn't been told to stop, and isn't wanted stopped, and that
+// boot of its host is taken to be up.
+spec fn Scheduler.is_wanted_and_serving(self, assignment: Assignment) -> Bool {
+  Placement { service, host, boot, .. } = assignment.placement
+  assignment.phase == :running
+    and @watch.of(host).health == :up
+    and @watch.of(host).boot <= boot
+    and @goals.wishes.get(service) is not none | some(:stopped)
+}
+
+spec fn Scheduler.stands_in_for(
+  self,
+  other: Assignment,
+  service: ServiceId,
+  group: GroupId,
+) -> Bool {
+  other.placement.service != service
+    and @layout.services.get(other.placement.service)?.group == group
+    and @is_wanted_and_serving(other)
+    and @watch.of(other.placement.host).shutdown is :safe
+}
+
+// The service's group doesn't stand in the way of its stop.
+spec fn Scheduler.may_lose(self, assignment: Assignment) -> Bool {
+  service = assignment.placement.service
+  group = @layout.services.get(service)?.group else return true
+  listed = @layout.groups.get(group) else return true
+  not @is_wanted_and_serving(assignment)
+    or @assignments.values().count(other => @stands_in_for(other, service, group)) >= listed.needs
 }
 
 spec fn is_coming_or_there(phase: Phase) -> Bool { phase is :attaching | :starting | :running }

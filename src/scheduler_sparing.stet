@@ -1,6 +1,10 @@
 // Holds back the moves that would leave a group with too few members running.
 part of scheduler
 
+fn Scheduler.group_of(self, member: ServiceId) -> GroupId {
+  @layout.services[member].group else panic("it's a member")
+}
+
 // Unlike other services, a member stops serving as soon as its host is known to have rebooted.
 fn Scheduler.is_serving_member(self, assignment: Assignment) -> Bool {
   @is_serving(assignment) and not @watch.has_ended(assignment.placement)
@@ -15,15 +19,19 @@ fn Scheduler.counts_on(self, assignment: Assignment) -> Bool {
 
 // Whether the service's group has enough others, or else doesn't have a say.
 fn Scheduler.can_spare(self, leaver: Assignment) -> Bool {
+  claim if result { @may_lose(leaver) }
+
   service = leaver.placement.service
   group = @layout.services[service].group else return true
   if not @is_serving_member(leaver) { return true }
 
   var others = 0
-  for other, assignment in @assignments {
-    if other != service and @layout.services[other].group == group and @counts_on(assignment) {
-      others += 1
-    }
+  for _, assignment in @assignments {
+    other = assignment.placement.service
+    is_counted =
+      other != service and @layout.services[other].group == group and @counts_on(assignment)
+    prove is_counted == @stands_in_for(assignment, service, group)
+    others += if is_counted { 1 } else { 0 }
   }
 
   others >= @layout.groups[group].needs
@@ -50,7 +58,7 @@ fn Scheduler.allowance(self) -> Allowance {
   var surplus = Map.of_pairs(@layout.groups.map((id, group) => (id, 0 - group.needs)))
   for service, is_counted in @goals.serving {
     if @goals.may_stop.has(service) { continue }
-    group = @layout.services[service].group else panic("it's a member")
+    group = @group_of(service)
     if is_counted { surplus[group] += 1 }
     if @needs_host(service) {
       movers[service] = Mover {

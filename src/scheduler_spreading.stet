@@ -3,6 +3,8 @@ part of scheduler
 
 // Whether no other member has a placement in the area that the service would take up on this host.
 fn Scheduler.is_apart(self, service: ServiceId, host: HostId) -> Bool {
+  claim result == @is_clear_of_others(service, host)
+
   area = @layout.area(service, host) else return true
   @assignments.all((other, assignment) => {
     other == service
