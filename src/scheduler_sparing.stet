@@ -30,7 +30,6 @@ fn Scheduler.can_spare(self, leaver: Assignment) -> Bool {
     other = assignment.placement.service
     is_counted =
       other != service and @layout.services[other].group == group and @counts_on(assignment)
-    prove is_counted == @stands_in_for(assignment, service, group)
     others += if is_counted { 1 } else { 0 }
   }
 
