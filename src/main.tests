@@ -74,6 +74,17 @@ test "services on full hosts swap" with scenarios {
   with_tool(() => expect_story("swap", [each("h2         starts db", "h1         starts mail")]))
 }
 
+test "a rolling upgrade never leaves its group short" with scenarios {
+  with_tool(() => expect_story("upgrade", [
+    "holds db2 back until pg can spare it",
+    "waits for pg to spare it: can't count on db1",
+    "learns that db1#2 is running on h4",
+    "tells h2 to stop db2#1",
+    "learns that h4 has rebooted",
+    "pg has 3 of 3 running and needs 2: short for 0s in all",
+  ]))
+}
+
 test "the seed decides the run" with scenarios {
   with_tool(() => {
     expect run_example("swap", "--seed 2") == run_example("swap", "--seed 2")
