@@ -49,7 +49,8 @@
   the hour after a script.
 - A service that's where it's wanted is never moved to make room for another.
 - Placing is greedy, so it may miss a tight arrangement, such as a trade of several services for one,
-  but it leaves no ring waiting in which each fits in place of the next. Services that are down go
+  but it leaves no ring waiting in which each fits in place of the next, unless groups are in the way.
+  Services that are down go
   first, and each gets the host that it fits most tightly, preferring one whose slots are free already.
 - A member of a group is serving if the scheduler has learned that it's running, hasn't told it to stop,
   and takes that boot of its host to be up. The scheduler counts on it, unless it's wanted stopped or its
@@ -58,7 +59,13 @@
   group needs. Of those that could stop in one second, the first listed go. `stop`, and leaving a silent
   or dead host, are never held back. One that's held back keeps nothing but the place where it runs.
 - A swap or ring begins only if each group can spare all its members in it at once, and those then go
-  before the group's other moves. Otherwise they're held back, and can't count on each other.
+  before the group's other moves, which can't count on them even while they still run. Otherwise they're
+  held back, and can't count on each other. Rings that share a host go one at a time if they have to, but
+  one that could be spared may be missed among those that can't.
+- A group's movers are tried in listed order, and after eight that can't stop, several at a time. Where
+  two that are tried together want the same room, the one that's harder to place gets it.
+- A member that's held back has no other reason in the report, even if its host has crashed unnoticed.
+  While the scheduler is down it waits for that, like any other service.
 - A member of a spread group isn't placed, or stopped to move, where another has a placement that hasn't
   ended, even if it's pinned there. One that has stopped for a move keeps its new host or zone from the
   others, even if it has no disks.

@@ -23,7 +23,7 @@ It exits with 0 if every service ends as it's wanted, 1 if one is waiting, and 2
 no file it reads standard input. The same scenario and seed always give the same run.
 
 ## Scenarios
-scenarios/ has six. List each thing before you name it. `#` begins a comment.
+scenarios/ has seven. List each thing before you name it. `#` begins a comment.
 
     zones east west
     host h1 in east slots 2
@@ -53,6 +53,41 @@ scenarios/ has six. List each thing before you name it. `#` begins a comment.
 **`stop` on a silent host turns that host off,** even if the service has no disks. That ends every
 other service there, and the host stays off until the script restarts it.
 
+## Groups of replicas
+These lines have no time. A service can be in one group, which has to need fewer than all its members.
+
+    group pg needs 2 of db1 db2 db3
+    spread pg by host          # optional, or by zone
+
+A member's move is *held back* unless the scheduler counts on as many others as the group needs. It
+counts on one that it knows to be running on a host that's up, unless it's wanted stopped or that host
+may still be turned off. `stop`, and leaving a silent or dead host, are never held back. Members of a
+spread group never share a host, or a zone, even if they're pinned there.
+
+scenarios/upgrade.txt is a rolling upgrade, which drains, reboots and undrains each host in turn:
+
+    at 30s drain h1
+    at 45s crash h1
+    at 46s restart h1
+    at 47s undrain h1
+    at 48s drain h2
+
+db1 is still moving when h2 is drained, so db2 stays until db1 is running again. The report begins:
+
+    At 50s, 2 services are waiting.
+      db1 is not running, and is wanted anywhere
+        waits for h4 to confirm the start
+      db2 is running on h2, and is wanted anywhere
+        waits for pg to spare it: can't count on db1
+      db3 is running on h3, as wanted
+      pg has 2 of 3 running and needs 2: short for 0s in all
+
+The group's line counts what's really running, and the seconds that have ended with too few since it
+first had enough. It doesn't affect the exit code.
+
+**A crash that the scheduler hasn't noticed can still leave a group short during a move.** It counts on
+a member until its host is found silent, which takes about 30s, or is heard to have rebooted.
+
 ## How it works
     host <--> scheduler <--> attacher <--> storage
                   ^
@@ -69,8 +104,10 @@ src/ has a module for each node, though the power service's switches are in clus
 joins the nodes and states the rules, and consistency.stet says why they hold. The rules for
 placing a service and turning a host off are in scheduler.stet, with their terms in
 scheduler_rules.stet. planner.stet chooses hosts, departures.stet says when a running service may
-stop for its move, and scheduler_reserving.stet keeps its slots for it. replay.tests reads a trace
-back, and report_audit.tests a report. test/transcripts/ has scenarios with their whole output.
+stop for its move, and scheduler_reserving.stet keeps its slots for it. For groups,
+scheduler_spreading.stet keeps members apart, and scheduler_sparing.stet holds them back, in the order
+that turns.stet gives. replay.tests reads a trace back, and report_audit.tests a report.
+test/transcripts/ has scenarios with their whole output.
 
 ## What's proved
 These hold for the nodes' real code, with any layout, any order of steps, crashes and operator's
@@ -89,6 +126,10 @@ wishes, and any loss, repetition or delay of messages:
 - A service is taken off its host only if the operator stops it, the host has lost power, or the
   host is drained, silent or no longer wanted. In those last three cases another host where it's
   wanted has been chosen first, unless it was still attaching to a silent one.
+- No move or drain stops a member that the scheduler takes to be running on a host that's up, unless it
+  counts on as many others as the group needs.
+- Two members of a spread group never have placements, or run, on one host, or in one zone if it's spread
+  by zone. A member is stopped to move only when no other has a placement in the way.
 - A host is taken to be silent only after more than 30 of the scheduler's ticks have been counted
   against it, one at a time. Each heartbeat from its current boot starts the count again.
 - The scheduler asks to turn a host off only while it's silent, and only if a stop that was first sent
@@ -109,6 +150,7 @@ wishes, and any loss, repetition or delay of messages:
   that are printed and the exit code. That a tick is one second is up to the simulator.
 - The rule for turning a host off is about the moment of asking. A request that arrives before its
   take-back still turns off a host that has been heard again, with the services that it already had.
+- The rule for a group's moves is about what the scheduler has heard, and not what's really running.
 - That the chosen host has room when a service leaves its old one is only tested. Slots and zones are
   checked again when it's placed.
 
@@ -128,6 +170,10 @@ Hundreds of random storms of moves and faults check the first three of these.
   gives them up, is tested by examples.
 - That a request is taken back, and that the host takes services again once the faults end, in random
   outages. That a host which falls silent again is still turned off is tested by examples.
+- That a member is held back only when it has to be, keeps no room meanwhile, and moves once it can, in
+  random storms, crowds and trades of places with groups. That with no faults a move never leaves a group
+  really short, in random crowds. Who goes first, which swaps and rings begin, and that a mover keeps its
+  new host or zone are tested by examples.
 - That the command prints that trace and those reports, and exits as the last report says.
 - The choice of hosts, reading a scenario, the simulated network, when an order is repeated, and when
   a run ends.
@@ -137,3 +183,5 @@ Lookups and arithmetic are checked at run time. That they never panic is only te
 Every simulated second is worked through, so a run's cost grows with its length. Failing over a zone
 with 10,000 services and 2,000 hosts, in 19 simulated minutes, takes about 10 seconds. On a lossy
 network, a service that can never be placed makes a run last the whole hour after its script.
+Draining a zone with as many services, in spread groups of three, takes about 10 seconds too. Members that
+trade places on full hosts cost far more: an hour of that for one group of 1,000 takes about 40 seconds.
