@@ -50,8 +50,8 @@
 - A service that's where it's wanted is never moved to make room for another.
 - Placing is greedy, so it may miss a tight arrangement, such as a trade of several services for one,
   but it leaves no ring waiting in which each fits in place of the next, unless groups are in the way.
-  Services that are down go
-  first, and each gets the host that it fits most tightly, preferring one whose slots are free already.
+  Services that are down go first, and each gets the host that it fits most tightly, preferring one
+  whose slots are free already.
 - A member of a group is serving if the scheduler has learned that it's running, hasn't told it to stop,
   and takes that boot of its host to be up. The scheduler counts on it, unless it's wanted stopped or its
   host may still be turned off.
@@ -62,7 +62,7 @@
   before the group's other moves, which can't count on them even while they still run. Otherwise they're
   held back, and can't count on each other. Rings that share a host go one at a time if they have to, but
   one that could be spared may be missed among those that can't.
-- A group's movers are tried in listed order, and after eight that can't stop, several at a time. Where
+- A group's movers are tried in listed order, and after four that can't stop, several at a time. Where
   two that are tried together want the same room, the one that's harder to place gets it.
 - A member that's held back has no other reason in the report, even if its host has crashed unnoticed.
   While the scheduler is down it waits for that, like any other service.
