@@ -1,10 +1,10 @@
 # Notes
 
 ## Open questions
-- Is a group's "listed order" that of the `service` lines, or of the names in its own line? Here it's the
-  `service` lines, both for who goes first and for the names in a reason.
-- What if a group can no longer spare a running member of a swap that has begun? Here it's held back, and
-  keeps no room on its new host. The service that has stopped for its slot stays down, and keeps its claim.
+- Should a drain's deadline override a group? The ticket takes every service off the host, but rule 11 lets
+  no drain stop a member that its group needs, and the ticket doesn't name groups. Here rule 11 wins: that
+  member is held back past the deadline until it can be spared, so the host may not be empty. `stop` still
+  takes it off.
 
 ## Rules that must always hold
 1. No disk ever has two hosts that can write to it. No service ever runs on two hosts, even if it
@@ -27,6 +27,8 @@
     the group needs, however messages are lost, repeated or delayed.
 12. Two members of a spread group never have placements on one host, or, if it's spread by zone, in one
     zone.
+13. A deadline takes no service off its host early, or after it has been cancelled or replaced, and none
+    off any other host.
 
 ## Other rules
 - A host is confirmed unable to write when the power service says that it's off, or the host itself
@@ -36,8 +38,16 @@
 - Two services may not share a disk, and a scenario that tries is refused.
 - `on HOST` and `move` pin a service. If that host fails, the service waits for it.
 - A service that's wanted stays where it is, even on a drained or silent host, until it has somewhere
-  to go. If it's running on a host that's up, it also waits until slots there are free, and aren't
-  promised to a service that's down. One that goes down or is started later may still take them first.
+  to go or the drain's deadline is reached. If it's running on a host that's up, it also waits until
+  slots there are free, and aren't promised to a service that's down. One that goes down or is started
+  later may still take them first.
+- Once a drain's deadline is reached, the services that are attaching, starting or running on the host are
+  taken off it, and their wishes stay. Each counts as down from that second, and keeps no slots, even if
+  some were free for it. One that had already stopped for a move keeps what it had.
+- `undrain` cancels a deadline, and a later `drain` replaces it with its own or with none, even in its own
+  second or after it has passed. Neither takes back a stop that has been ordered.
+- A scheduler that's down at a deadline reaches it when it restarts. Deadlines that are reached in one
+  second are printed in the order of the `host` lines, after what the scheduler learns from its messages.
 - Once it has stopped for free slots, they're its own. Another service goes elsewhere, or waits. They're
   given up if it's no longer wanted there, or the host can no longer be placed on. A service that's
   stopped because its host is silent counts as down, and keeps no slots.
@@ -58,12 +68,19 @@
 - A serving member that has to move is held back unless the scheduler counts on as many others as the
   group needs. Of those that could stop in one second, the first listed go. `stop`, and leaving a silent
   or dead host, are never held back. One that's held back keeps nothing but the place where it runs.
+- A group's listed order is that of the `service` lines, both for who goes first and for the names in a
+  reason.
+- Past a deadline, a serving member takes its turn like any other mover, but needs nowhere to go. While it's
+  down, its group has one fewer to spare.
 - A swap or ring begins only if each group can spare all its members in it at once, and those then go
   before the group's other moves, which can't count on them even while they still run. Otherwise they're
   held back, and can't count on each other. Rings that share a host go one at a time if they have to, but
   one that could be spared may be missed among those that can't.
+- If a group can no longer spare a running member of a swap that has begun, it's held back, and keeps no
+  room on its new host. The service that has stopped for its slot stays down, and keeps its claim.
 - A group's movers are tried in listed order, and after four that can't stop, several at a time. Where
-  two that are tried together want the same room, the one that's harder to place gets it.
+  two that are tried together want the same room, one that's past a deadline gets it, or else the one
+  that's harder to place.
 - A member that's held back has no other reason in the report, even if its host has crashed unnoticed.
   While the scheduler is down it waits for that, like any other service.
 - A member of a spread group isn't placed, or stopped to move, where another has a placement that hasn't
@@ -95,4 +112,5 @@
   that has restarted is still "off" until its heartbeat gets through.
 - Without `--until`, a run ends when the script is done, storage is idle, and nothing has changed for
   5 minutes plus three of the slowest trips so far. While the network loses from 1% to 99% of
-  messages, no service may be waiting either. At the latest, it ends an hour after the script.
+  messages, no service may be waiting either. At the latest, it ends an hour after the script. A deadline
+  that hasn't been cancelled or replaced counts as an event of the script, even if the scheduler is down.
