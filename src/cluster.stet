@@ -171,6 +171,10 @@ pub fn Cluster.new(take layout: Layout) -> Cluster {
 
 pub fn Cluster.instruct(edit self, instruction: Instruction) { @scheduler.instruct(instruction) }
 
+pub fn Cluster.reach_deadlines(edit self, now: Duration, edit steps: List<Step>) {
+  @scheduler.reach_deadlines(now, edit steps)
+}
+
 pub fn Cluster.survey(edit self, edit steps: List<Step>) { @scheduler.survey(edit steps) }
 
 pub fn Cluster.step_scheduler(

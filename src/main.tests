@@ -256,3 +256,13 @@ test "a service can't be in two groups" with scenarios {
       == CommandResult { exit_code: 2, stderr: "disks: line 7: b is already in pg\n" }
   })
 }
+
+test "a deadline has to be a time" with scenarios {
+  input = "zones east\nhost h1 in east slots 1\nat 20s drain h1 within soon\n"
+  with_tool(() => {
+    expect run_command("", input: input) == CommandResult {
+      exit_code: 2,
+      stderr: "disks: line 3: soon isn't a time in whole seconds, such as 90s or 2m\n",
+    }
+  })
+}

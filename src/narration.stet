@@ -34,6 +34,7 @@ fn scheduler_words(layout: Layout, step: SchedulerStep) -> Text {
       "asks to turn {host} off: {label(layout, placement)} may still be running"
     }
     :took_back(host) => "takes back its request to turn {layout.host_name(host)} off"
+    :reached_deadline(host) => "reaches the deadline for draining {layout.host_name(host)}"
     :waits(service, :for_a_host) => "finds no suitable host for {layout.service_name(service)}"
     :waits(service, :for_slots(host)) =>
       "holds {layout.service_name(service)} back until slots on {layout.host_name(host)} are free"

@@ -45,6 +45,7 @@ pub fn Replay.advance(edit self) -> List<Text> {
   post.compare(@run)
   @timed_out = post.timed_out
   expect @world.machines == real_machines(@run.cluster)
+  expect @world.is_down("scheduler") or @world.deadlines.all((_, deadline) => deadline > @run.now)
   @beliefs.compare(@world, @run.cluster.scheduler)
   for name, group in @world.groups {
     @had_enough.get_or_insert(name, []).push(@world.running_count(name) >= group.needs)
@@ -56,10 +57,12 @@ pub fn Replay.advance(edit self) -> List<Text> {
 fn Replay.read(edit self, actor: Str, words: [Str]) {
   expect not @world.is_down(actor)
   match actor {
-    "OPERATOR" => @world.read_operator(words)
+    "OPERATOR" => @world.read_operator(@run.now, words)
     "WORLD" => @world.read_fault(words)
     "power" => @world.read_power(words)
     "storage" => @world.read_storage(words)
+    "scheduler" if words is ["reaches", "the", "deadline", "for", "draining", host] =>
+      @world.read_deadline(@run.now, host)
     "scheduler" => @beliefs.read(@world, @run.now, words)
     "attacher" | "network" => {}
     else => @world.read_host(actor, words)

@@ -146,17 +146,19 @@ fn Reader.spread(edit self, name: Str, spread: Spread) {
 }
 
 fn Reader.add_cue(edit self, at: Duration, words: [Str]) {
-  @script.push(Cue { at, event: @event(words), wording: words.join(" ") })
+  @script.push(Cue { at, event: @event(at, words), wording: words.join(" ") })
 }
 
-fn Reader.event(self, words: [Str]) -> Event {
+fn Reader.event(self, at: Duration, words: [Str]) -> Event {
   match words {
     ["run", service, "anywhere"] => @want(service, :anywhere)
     ["run", service, "in", zone] => @want(service, :in_zone(@zone(zone)))
     ["run", service, "on", host] | ["move", service, "to", host] =>
       @want(service, :on_host(@host(host)))
     ["stop", service] => @want(service, :stopped)
-    ["drain", host] => :instruct(:drain(@host(host)))
+    ["drain", host] => :instruct(:drain(@host(host), none))
+    ["drain", host, "within", length] => :instruct(:drain(@host(host), at + duration(length)))
+    ["drain", _, "within", ..] => refuse("expected drain HOST within TIME")
     ["undrain", host] => :instruct(:undrain(@host(host)))
     ["explain"] => :explain
     ["crash", node] => :crash(@node(node))

@@ -26,21 +26,23 @@ test "cues are sorted by time, and ties stay as they were written" {
 fn event_of(line: Str) -> Event { parse(listing + line).script[0].event }
 
 test event_of {
-  "run db anywhere"        => :instruct(:want(db, :anywhere))
-  "run db in west"         => :instruct(:want(db, :in_zone(ZoneId(1))))
-  "move db to h1"          => :instruct(:want(db, :on_host(h1)))
-  "run db on h1"           => :instruct(:want(db, :on_host(h1)))
-  "stop db"                => :instruct(:want(db, :stopped))
-  "drain h1"               => :instruct(:drain(h1))
-  "undrain h1"             => :instruct(:undrain(h1))
-  "crash attacher"         => :crash(:attacher)
-  "lag h1 40s"             => :network(:lag(:host(h1), 40s))
-  "lose 10%"               => :network(:lose(10))
-  "network takes 1s to 3s" => :network(:delay(Span { shortest: 1s, longest: 3s }))
-  "repeat 100%"            => :network(:repeat(100))
-  "hold 5% up to 2m"       => :network(:hold(5, 2m))
-  "storage takes 0s to 9s" => :storage_takes(Span { shortest: 0s, longest: 9s })
-  "slow log 1h"            => :slow(db_log, 1h)
+  "run db anywhere"           => :instruct(:want(db, :anywhere))
+  "run db in west"            => :instruct(:want(db, :in_zone(ZoneId(1))))
+  "move db to h1"             => :instruct(:want(db, :on_host(h1)))
+  "run db on h1"              => :instruct(:want(db, :on_host(h1)))
+  "stop db"                   => :instruct(:want(db, :stopped))
+  "drain h1"                  => :instruct(:drain(h1, none))
+  "drain h1 within 0s"        => :instruct(:drain(h1, 0s))
+  "at 20s drain h1 within 2m" => :instruct(:drain(h1, 140s))
+  "undrain h1"                => :instruct(:undrain(h1))
+  "crash attacher"            => :crash(:attacher)
+  "lag h1 40s"                => :network(:lag(:host(h1), 40s))
+  "lose 10%"                  => :network(:lose(10))
+  "network takes 1s to 3s"    => :network(:delay(Span { shortest: 1s, longest: 3s }))
+  "repeat 100%"               => :network(:repeat(100))
+  "hold 5% up to 2m"          => :network(:hold(5, 2m))
+  "storage takes 0s to 9s"    => :storage_takes(Span { shortest: 0s, longest: 9s })
+  "slow log 1h"               => :slow(db_log, 1h)
 }
 
 fn mistake_in(line: Str) -> Text {
@@ -68,6 +70,11 @@ test mistake_in {
   "at 1.5s stop db"                            => "1.5s isn't a time in whole seconds, such as 90s or 2m"
   "at 5s"                                      => "expected at TIME, and then one event"
   "move db to storage"                         => "storage isn't a host that's listed above"
+  "drain h1 within soon"                       => "soon isn't a time in whole seconds, such as 90s or 2m"
+  "at 9s drain h1 within -5s"                  => "-5s isn't a time in whole seconds, such as 90s or 2m"
+  "drain h1 within"                            => "expected drain HOST within TIME"
+  "drain h1 h1"                                => "expected one host"
+  "undrain h1 within 5s"                       => "expected one host"
   "lose 101%"                                  => "101% isn't a share from 0% to 100%"
   "network takes 5s to 1s"                     => "5s is longer than 1s"
   "reboot h1"                                  => "reboot isn't a known kind of line"

@@ -3,7 +3,12 @@
 //
 // It saves each change before it sends anything, so a crash costs it only the messages that it
 // misses.
-part scheduler_placing, scheduler_reserving, scheduler_rules, scheduler_sparing, scheduler_spreading
+part scheduler_draining
+part scheduler_placing
+part scheduler_reserving
+part scheduler_rules
+part scheduler_sparing
+part scheduler_spreading
 
 import ./allowance { Allowance, Mover }
 import ./departures { Choice, Move }

@@ -92,7 +92,7 @@ test "an attach that was never confirmed holds its slots until the detach is" {
 
 test "a service with nowhere to go keeps running" {
   var scheduler = running_on_h1()
-  for host in [h1, h2] { scheduler.instruct(:drain(host)) }
+  for host in [h1, h2] { scheduler.instruct(:drain(host, none)) }
   expect scheduler.after([]) is none
   expect scheduler.wait(db) == Wait.for_a_host
 }
@@ -109,7 +109,9 @@ test "a plan that the operator has overtaken places nothing" {
   var scheduler = new_scheduler(), steps = List<Step>()
   scheduler.instruct(:want(db, :on_host(h1)))
   scheduler.survey(edit steps)
-  scheduler.instruct(each(Instruction.drain(h1), :want(db, :on_host(h2)), :want(db, :stopped)))
+  scheduler.instruct(
+    each(Instruction.drain(h1, none), :want(db, :on_host(h2)), :want(db, :stopped))
+  )
   expect scheduler.reconcile(db, 0s, edit steps) is none
   expect scheduler.assignments.is_empty()
 }
@@ -118,7 +120,7 @@ test "a plan that the operator has overtaken stops nothing" {
   var scheduler = running_on_h1(), steps = List<Step>()
   scheduler.instruct(:want(db, :on_host(h2)))
   scheduler.survey(edit steps)
-  scheduler.instruct(each(Instruction.drain(h2), :want(db, :anywhere)))
+  scheduler.instruct(each(Instruction.drain(h2, none), :want(db, :anywhere)))
   expect scheduler.reconcile(db, 0s, edit steps) is none
   expect scheduler.active_host(db) == h1
 }

@@ -8,6 +8,8 @@ pub type Wait = for_a_host | for_slots(HostId) | for_group(GroupId)
 pub data Goals {
   wishes: Map<ServiceId, Wish> = Map(),
   drained: Set<HostId> = Set(),
+  deadlines: Map<HostId, Duration> = Map(),  // those that haven't been cancelled or replaced
+  overdue: Set<HostId> = Set(),  // the hosts whose deadlines have been reached
   usable: Set<HostId> = Set(),  // the hosts that were up and not drained when the plan was made
   open: Set<HostId> = Set(),  // those of them that could be given a service
   serving: Map<ServiceId, Bool> = Map(),  // what `serving_members` was then
@@ -20,8 +22,8 @@ pub data Goals {
   waits: Map<ServiceId, Wait> = Map(),
 }
 
-// What the operator can ask for.
-pub type Instruction = want(ServiceId, Wish) | drain(HostId) | undrain(HostId)
+// What the operator can ask for. A deadline is a time since the start.
+pub type Instruction = want(ServiceId, Wish) | drain(HostId, deadline: Duration?) | undrain(HostId)
 
 pub fn Scheduler.instruct(edit self, instruction: Instruction) {
   claim every id: ServiceId {
@@ -32,15 +34,23 @@ pub fn Scheduler.instruct(edit self, instruction: Instruction) {
   }
 
   claim every id: HostId {
-    @goals.drained.has(id)
-      == (instruction == :drain(id)
-        or ((old @goals).drained.has(id) and instruction != :undrain(id)))
+    @goals.drained.has(id) == match instruction {
+      :drain(named, _) if named == id => true
+      :undrain(named) if named == id => false
+      else => (old @goals).drained.has(id)
+    }
   }
 
   match instruction {
     :want(service, wish) => @goals.wishes[service] = wish
-    :drain(host) => @goals.drained.add(host)
-    :undrain(host) => _ = @goals.drained.swap_remove(host)
+    :drain(host, deadline) => {
+      @goals.drained.add(host)
+      @goals.set_deadline(host, deadline)
+    }
+    :undrain(host) => {
+      _ = @goals.drained.swap_remove(host)
+      @goals.set_deadline(host, none)
+    }
   }
 
   @goals.is_plan_stale = true

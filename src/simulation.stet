@@ -133,6 +133,7 @@ fn Simulation.draw_work_time(edit self, message: Message) -> Duration {
 
 fn Simulation.run_nodes(edit self, edit steps: List<Step>) {
   if not @crashed.has(:scheduler) {
+    @cluster.reach_deadlines(@now, edit steps)
     @cluster.survey(edit steps)
     for host in @cluster.hosts.keys() { @cluster.step_take_back(host, @now, edit steps) }
     for service in @cluster.scheduler.layout.services.keys() {

@@ -12,7 +12,7 @@ fn allowed_hosts(given: Scenario, service: ServiceId) -> List<HostId>? {
   for cue in given.script {
     match cue.event {
       :instruct(:want(named, wanted)) if named == service => wish = wanted
-      :instruct(:drain(host)) => drained.push(host)
+      :instruct(:drain(host, _)) => drained.push(host)
       :instruct(:undrain(host)) => drained.retain(other => other != host)
       else => {}
     }

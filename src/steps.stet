@@ -19,6 +19,7 @@ pub type SchedulerStep =
   | timed_out(Placement, Phase)
   | asked_power_off(Placement)
   | took_back(HostId)
+  | reached_deadline(HostId)
   | waits(ServiceId, Wait)
   | host_silent(HostId)
   | host_back(HostId)

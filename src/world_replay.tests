@@ -1,5 +1,6 @@
 // Rebuilds the hosts and disks from the printed trace alone, as its reader would, and expects each
 // line to make sense after those before it. Everything is known by its name.
+import time
 import ./cluster { Cluster }
 import ./layout { Layout }
 
@@ -55,6 +56,8 @@ pub data World {
   groups: Map<Text, ListedGroup> = Map(),
   wishes: Map<Text, Text> = Map(),  // by service, such as "on h1"
   drained: Set<Text> = Set(),
+  deadlines: Map<Text, Duration> = Map(),  // by host, until the scheduler reaches it
+  overdue: Set<Text> = Set(),  // the hosts whose latest drain has had its deadline reached
   crashed: Set<Text> = Set(),  // the nodes other than hosts
   cut_off: Set<Text> = Set(),
   machines: Machines = Machines {},
@@ -124,16 +127,30 @@ pub fn World.suits(self, service: Str, host: Str) -> Bool {
   disks.size <= @hosts[host].slots and disks.all(disk => @zones[disk].has(@hosts[host].zone))
 }
 
-pub fn World.read_operator(edit self, words: [Str]) {
+pub fn World.read_operator(edit self, now: Duration, words: [Str]) {
+  if words is ["drain" | "undrain", host, ..] {
+    _ = @deadlines.swap_remove(host)
+    _ = @overdue.swap_remove(host)
+  }
+
   match words {
     ["run", service, "anywhere"] => @wishes[service] = "anywhere"
     ["run", service, "in", zone] => @wishes[service] = "in {zone}"
     ["run", service, "on", host] | ["move", service, "to", host] => @wishes[service] = "on {host}"
     ["stop", service] => @wishes[service] = "stopped"
     ["drain", host] => @drained.add(host)
+    ["drain", host, "within", length] => {
+      @drained.add(host)
+      @deadlines[host] = now + (time.parse_duration(length) else unknown(words))
+    }
     ["undrain", host] => _ = @drained.swap_remove(host)
     else => expect words == ["explain"]
   }
+}
+
+pub fn World.read_deadline(edit self, now: Duration, host: Str) {
+  expect @deadlines.swap_remove(host) is some(deadline) and deadline <= now
+  @overdue.add(host)
 }
 
 pub fn World.read_fault(edit self, words: [Str]) {

@@ -1,0 +1,20 @@
+// A drain's deadline, after which the host's services don't wait for somewhere to go.
+part of scheduler
+
+// Replaces the host's deadline, even if it has been reached.
+fn Goals.set_deadline(edit self, host: HostId, deadline: Duration?) {
+  _ = @overdue.swap_remove(host)
+  if deadline is some(time) { @deadlines[host] = time } else { _ = @deadlines.swap_remove(host) }
+}
+
+// Reaches each deadline that has come, including any that passed while the scheduler was down.
+pub fn Scheduler.reach_deadlines(edit self, now: Duration, edit steps: List<Step>) {
+  if @goals.deadlines.is_empty() { return }
+  for host, _ in @layout.hosts {
+    deadline = @goals.deadlines.get(host) else continue
+    if now < deadline or @goals.overdue.has(host) { continue }
+    @goals.overdue.add(host)
+    @goals.is_plan_stale = true
+    steps.push(:scheduler(:reached_deadline(host)))
+  }
+}
