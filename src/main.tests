@@ -266,3 +266,27 @@ test "a deadline has to be a time" with scenarios {
     }
   })
 }
+
+test "a pinned service is taken off at the deadline" with scenarios {
+  with_tool(() => expect_transcript("deadline-pinned", "--until 70s", exit_code: 1))
+}
+
+test "a service that's taken off at a deadline is placed once there's room" with scenarios {
+  with_tool(() => expect_transcript("deadline-no-room", "--until 80s"))
+}
+
+test "a deadline that's cancelled or replaced takes nothing off" with scenarios {
+  with_tool(() => expect_transcript("deadline-cancelled", "--until 60s", exit_code: 1))
+}
+
+test "a deadline abandons an attach, and the service comes back after undrain" with scenarios {
+  with_tool(() => expect_transcript("deadline-attaching", "--until 60s"))
+}
+
+test "a scheduler that was down reaches the deadline when it restarts" with scenarios {
+  with_tool(() => expect_transcript("deadline-scheduler-down", "--until 60s", exit_code: 1))
+}
+
+test "a host that's silent at its deadline is turned off" with scenarios {
+  with_tool(() => expect_transcript("deadline-silent-host", "--until 120s", exit_code: 1))
+}

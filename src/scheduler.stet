@@ -72,7 +72,7 @@ pub type Scheduler {
     }
   }
   // A service that's where it's wanted is left alone, and any other stays until it has somewhere
-  // to go.
+  // to go or its host's deadline has been reached.
   claim every method {
     every service, assignment in old @assignments {
       if is_coming_or_there(assignment.phase) and not @keeps(service, assignment.placement) {

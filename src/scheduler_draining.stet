@@ -18,3 +18,13 @@ pub fn Scheduler.reach_deadlines(edit self, now: Duration, edit steps: List<Step
     steps.push(:scheduler(:reached_deadline(host)))
   }
 }
+
+// Whether the service is still on a host whose deadline has been reached.
+fn Scheduler.is_overdue(self, service: ServiceId) -> Bool {
+  @active_host(service) is some(host) and @goals.overdue.has(host)
+}
+
+fn Scheduler.overdue_services(self) -> Set<ServiceId> {
+  if @goals.overdue.is_empty() { return Set() }
+  Set.of(@assignments.keys().filter(service => @is_overdue(service)))
+}

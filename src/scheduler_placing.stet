@@ -14,7 +14,7 @@ pub data Goals {
   open: Set<HostId> = Set(),  // those of them that could be given a service
   serving: Map<ServiceId, Bool> = Map(),  // what `serving_members` was then
   plan: Map<ServiceId, HostId> = Map(),  // where the services that need a new host will go
-  may_stop: Set<ServiceId> = Set(),  // those of them that are serving, and may stop now
+  may_stop: Set<ServiceId> = Set(),  // those that may stop now, though they're serving
   held: Set<ServiceId> = Set(),  // the members that have to move, and can't be spared
   partners: List<Set<ServiceId>> = [],  // members in one ring, who can't all be spared
   reserved: Reservations = Reservations {},
@@ -94,7 +94,9 @@ data Draft { plan: Map<ServiceId, HostId>, latecomers: Set<ServiceId>, choice: C
 fn Scheduler.draft(self, left_out: Set<ServiceId>) -> Draft {
   plan = @plan_around_owners(left_out)
   latecomers = @find_latecomers(plan)
-  Draft { choice: @choose_departures(plan, latecomers), plan, latecomers }
+  var choice = @choose_departures(plan, latecomers)
+  choice.leaving.add_all(@overdue_services().difference(left_out))
+  Draft { plan, latecomers, choice }
 }
 
 // If there's another draft in this tick, it takes those that are let go here to have stopped.
@@ -155,11 +157,12 @@ fn Scheduler.request(self, service: ServiceId, occupants: Map<Area, ServiceId>) 
     )
   }
 
+  counts_as_down = @is_sure_to_leave(service) or @is_overdue(service)
   Request {
     service,
     slots: needs.disks.size,
     candidates,
-    current: if @is_sure_to_leave(service) { none } else { @active_host(service) },
+    current: if counts_as_down { none } else { @active_host(service) },
     promised: @goals.plan.get(service),
     spacing,
   }
@@ -214,7 +217,8 @@ fn Scheduler.choose_departures(
     slots = @slots_needed(service)
     if @assignments.get(service) is some(assignment)
         and @is_serving(assignment)
-        and not @goals.may_stop.has(service) {
+        and not @goals.may_stop.has(service)
+        and not @is_overdue(service) {
       moves.push(Move { service, slots, from: assignment.placement.host, to })
     } else if not latecomers.has(service) {
       spare[to] -= slots
@@ -225,13 +229,13 @@ fn Scheduler.choose_departures(
   departures.choose(moves, spare)
 }
 
-// A wanted service leaves only if it has somewhere to go. If it's serving, it also waits its turn.
+// A wanted service leaves only if it has somewhere to go, or is past a deadline. If it's serving,
+// it also waits its turn.
 fn Scheduler.should_leave(self, assignment: Assignment) -> Bool {
   service = assignment.placement.service
   if @wish(service) == :stopped { return true }
-  host = @destination(service) else return false
   (not @is_serving(assignment) or @goals.may_stop.has(service))
-    and @is_apart(service, host)
+    and (@is_overdue(service) or (@destination(service) is some(host) and @is_apart(service, host)))
     and @can_spare(assignment)
 }
 

@@ -179,7 +179,7 @@ pub fn Beliefs.take_orders(edit self) -> List<(Text, Text)> {
 }
 
 fn Beliefs.has_reason_to_stop(self, world: World, service: Str, host: Str) -> Bool {
-  if world.wishes[service] == "stopped" { return true }
+  if world.wishes[service] == "stopped" or world.overdue.has(host) { return true }
   not @could_stay(world, service, host)
     and world.hosts.any((other, _) => @would_do(world, service, other))
 }
@@ -294,6 +294,14 @@ pub fn Beliefs.compare(edit self, world: World, real: Scheduler) {
     // The report's audit checks the reason of one that's held back for a ring.
     if not world.is_down("scheduler") and @is_needed(world, service.name) {
       expect real.goals.waits.get(id) is some(:for_group(_))
+    }
+
+    // Only its group can keep a service on a host past the deadline.
+    if not world.is_down("scheduler")
+        and @stays.get(service.name) is some(stay)
+        and stay.is_active()
+        and world.overdue.has(stay.host) {
+      expect @is_serving(service.name) and real.goals.waits.get(id) is some(:for_group(_))
     }
 
     // The end of a wait has no line of its own.

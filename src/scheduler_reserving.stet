@@ -79,6 +79,7 @@ fn Scheduler.find_latecomers(self, plan: Map<ServiceId, HostId>) -> Set<ServiceI
 fn Scheduler.reserve(edit self, leaving: Set<ServiceId>, in_rings: Set<ServiceId>) {
   @goals.reserved.in_rings.add_all(in_rings)
   for service in leaving.difference(in_rings) {
+    if @is_overdue(service) { continue }  // It waits like any service that's down.
     if @slots_needed(service) > 0 or @layout.spacing(service) is not none {
       @goals.reserved.owners[service] = @goals.plan[service]
     }
