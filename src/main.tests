@@ -290,3 +290,14 @@ test "a scheduler that was down reaches the deadline when it restarts" with scen
 test "a host that's silent at its deadline is turned off" with scenarios {
   with_tool(() => expect_transcript("deadline-silent-host", "--until 120s", exit_code: 1))
 }
+
+test "a run goes on to a deadline that's hours after its script" with scenarios {
+  with_tool(() => expect_transcript("deadline-far-off", "", exit_code: 1))
+}
+
+test "--until cuts a run short of its deadline" with scenarios {
+  with_tool(() => {
+    stdout = run_command("--until 1h", input: transcript_file("deadline-far-off.txt")).stdout
+    expect stdout.contains("within 2h\n\nAt 3600s, 1 service is waiting.\n  db is running on h1")
+  })
+}

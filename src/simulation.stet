@@ -47,10 +47,18 @@ pub fn Simulation.new(take scenario: Scenario, seed: Int) -> Simulation {
 
 pub fn Simulation.is_over(self) -> Bool {
   if @next_cue < @script.size { return false }
-  if @now >= (@script.last()?.at else 0s) + overtime { return true }
-  @now >= @last_progress + patience + @network.longest_trip * trips_between_changes
+  last_event = @last_event()
+  if @now >= last_event + overtime { return true }
+  @now >= max(@last_progress, last_event) + patience + @network.longest_trip * trips_between_changes
     and @cluster.storage.volumes.all((_, volume) => volume.busy_until is none)
     and not (@network.is_lossy() and report.finds_a_wait(self))
+}
+
+// A deadline that stands counts as an event of the script, whether or not the scheduler reaches it.
+fn Simulation.last_event(self) -> Duration {
+  var latest = @script.last()?.at else 0s
+  for _, deadline in @cluster.scheduler.goals.deadlines { latest = max(latest, deadline) }
+  latest
 }
 
 pub type Trouble = down | cut_off

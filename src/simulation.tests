@@ -126,6 +126,24 @@ test "a run ends five minutes after its last change" {
   expect 85m < simulation.now < 86m
 }
 
+fn end_of(script: Str) -> Duration {
+  var simulation = small_run(script.replace(";", "\n"), 0s)
+  while not simulation.is_over() { _ = simulation.advance() }
+  simulation.now
+}
+
+test "a run ends as if a deadline that stands were an event, and any other weren't there" {
+  weather = each("", "crash scheduler", "run s on h; slow d 9h", "run s on h; lose 50%")
+  (script, plain) = each(
+    ("drain h within 2h", "drain h; at 2h explain"),
+    ("drain h within 1m; at 2h explain", "drain h; at 2h explain"),
+    ("drain h within 2h; at 1m undrain h", "drain h; at 1m undrain h"),
+    ("drain h within 2h; at 1m drain h", "drain h; at 1m drain h"),
+    ("drain h within 2h; at 1m drain h within 9m", "drain h; at 10m explain"),
+  )
+  expect end_of("{weather};{script}") == end_of("{weather};{plain}")
+}
+
 test "a host is silent a full 30 seconds after its last heartbeat arrived" {
   // The last one is sent at 25s, and takes a second.
   expect small_run("at 30s cut h", 55s).cluster.scheduler.watch.is_up(HostId(0))
