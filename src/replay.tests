@@ -2,6 +2,8 @@
 // after every tick. So a step can't be left out or made up, or name the wrong thing.
 import ./mail_replay { Post }
 import ./narration
+import ./report
+import ./report_audit { expect_true }
 import ./scenario { Cue }
 import ./scheduler_replay { Beliefs }
 import ./simulation { Simulation }
@@ -67,4 +69,37 @@ fn Replay.read(edit self, actor: Str, words: [Str]) {
     "attacher" | "network" => {}
     else => @world.read_host(actor, words)
   }
+}
+
+// Runs a scenario, and audits its trace and its reports. The hosts are h0, h1 and so on, two to a
+// zone. Each service is one letter and has one disk of the same name in capitals. Semicolons
+// separate lines.
+pub fn play(slots: [Int], services: Str, script: Str, until: Duration) -> Replay {
+  var text = "zones z0 z1 z2\nstorage takes 3s to 3s\n"
+  for index, count in slots { text += "host h{index} in z{index / 2} slots {count}\n" }
+  for name in services.words() {
+    text += "disk {name.upper_ascii()} in z0 z1 z2\nservice {name} uses {name.upper_ascii()}\n"
+  }
+
+  var replay = Replay(text + script.replace(";", "\n"), 1)
+  while replay.run.now < until {
+    _ = replay.advance()
+    expect_true(report.of(replay.run), replay)
+  }
+
+  replay
+}
+
+// Where each service is running, or "-".
+pub fn Replay.places(self) -> Text {
+  @world.disks.map((service, _) => @world.machines.running.get(service) else "-").join(" ")
+}
+
+// What the report says below the service's own line.
+pub fn Replay.reason(self, service: Str) -> Text {
+  text = report.of(@run).text
+  (_, some(rest)) = text.cut_text("\n  {service} is ") else panic("it has no line")
+  below = rest.lines()[1..]
+  end = below.find_where(line => not line.starts_with("    ")) else below.size
+  below[..end].map(line => line.trim()).join(" / ")
 }
