@@ -1,5 +1,6 @@
 import ./crowds { crowd, rush }
 import ./groupings { reshuffle, with_groups }
+import ./maintenance { maintenance }
 import ./outages { outage }
 import ./replay { Replay }
 import ./report_audit { expect_true }
@@ -160,4 +161,9 @@ test "in a crowd or an outage with groups, all that the report says is true" {
 test "while groups trade places among faults, all that the report says is true" {
   set_time_limit(120s)
   for seed in 0..150 { _ = checked_reports(reshuffle(seed), seed) }
+}
+
+test "with deadlines, all that the trace and the report say is true" {
+  set_time_limit(120s)
+  for seed in 0..240 { _ = checked_reports(maintenance(seed), seed) }
 }

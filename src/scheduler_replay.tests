@@ -114,6 +114,11 @@ pub fn Beliefs.read(edit self, world: World, now: Duration, words: [Str]) {
     ["orders", label, "detached", "from", host, "where", ..] => {
       expect words[6..].join(" ") == "none of its disks is mounted"
       expect_idle(world, service_of(label))
+      stay = @stays[service_of(label)]
+      if stay.phase == "attaching" and not stay.has_lost_power and not @health.has(host) {
+        expect @has_reason_to_stop(world, service_of(label), host)
+      }
+
       @move_on(now, label, host, ["attaching", "stopping"], "detaching")
     }
     [

@@ -2,6 +2,7 @@ import ./audit { expect_safe }
 import ./crowds { crowd, rush }
 import ./groupings { reshuffle, with_groups }
 import ./layout { HostId, ServiceId, Wish }
+import ./maintenance { maintenance, with_deadlines }
 import ./outages { outage }
 import ./report
 import ./storms { storm }
@@ -538,4 +539,53 @@ test "a group that needs nobody, and isn't spread, changes no step" {
 
 test "groups that trade places among faults break no rule, and settle" (seed: u32) {
   _ = weather_through(reshuffle(seed), seed)
+}
+
+test "deadlines among faults break no rule, and the cluster settles after them" (seed: u32) {
+  _ = weather_through(with_deadlines(with_groups(storm(seed), seed), seed), seed)
+  _ = weather_through(with_deadlines(reshuffle(seed), seed), seed)
+}
+
+test "until a deadline is reached, its drain is an ordinary one" {
+  set_time_limit(120s)
+  for seed in 0..240 {
+    text = maintenance(seed)
+    ordinary = text.lines().map(line => line.cut_text(" within ").0).join("\n")
+    var timed = Simulation(scenario.parse(text), seed)
+    var plain = Simulation(scenario.parse(ordinary), seed)
+    while plain.now < 6m {
+      steps = timed.advance()
+      if steps.any(step => step is :scheduler(:reached_deadline(_))) { break }
+      expect steps.filter(step => step is not :cue(_))
+        == plain.advance().filter(step => step is not :cue(_))
+    }
+  }
+}
+
+// A group has no say in a `stop`, or over a member that hasn't been heard to run.
+test "in a crowd, no deadline leaves a group short" {
+  set_time_limit(120s)
+  var held_past_deadline = 0
+  for seed in 0..300 {
+    text = with_deadlines(with_groups(rush(seed), seed), seed)
+    var simulation = Simulation(scenario.parse(text), seed), serving = Set<ServiceId>()
+    while simulation.now < 6m {
+      for step in simulation.advance() {
+        if step is :scheduler(:entered(placement, :running)) { serving.add(placement.service) }
+        :host(_, :stopped(id)) = step else continue
+        layout = simulation.cluster.scheduler.layout
+        group = layout.services[id].group else continue
+        if serving.swap_remove(id) and simulation.cluster.scheduler.wish(id) != :stopped {
+          expect fellows_hosts(simulation.cluster, id).size >= layout.groups[group].needs
+        }
+      }
+    }
+
+    controller = simulation.cluster.scheduler
+    held_past_deadline += serving.count(
+      id => controller.active_host(id) is some(host) and controller.goals.overdue.has(host)
+    )
+  }
+
+  expect held_past_deadline >= 20
 }
