@@ -122,6 +122,7 @@ pub type Cluster {
   claim every method except [instruct] {
     identical(@scheduler.goals.wishes, old @scheduler.goals.wishes)
       and identical(@scheduler.goals.drained, old @scheduler.goals.drained)
+      and identical(@scheduler.goals.deadlines, old @scheduler.goals.deadlines)
   }
   // These are what the rules above follow from.
   claim is_sound_scheduler(@scheduler, @storage, @hosts)
@@ -190,6 +191,27 @@ pub fn Cluster.step_scheduler(
   }
 
   @mail.post(@scheduler.reconcile(service, now, edit steps))
+
+  // The scheduler never starts a service by itself, and forces a detach only once a boot has ended.
+  prove every id: HostId {
+    @scheduler.watch.of(id).boot == (old @scheduler).watch.of(id).boot
+  }
+
+  prove every id, assignment in @scheduler.assignments {
+    if assignment.phase is :starting | :running | :stopping {
+      (old @scheduler).assignments.get(id) is some(before)
+        and before.placement == assignment.placement
+        and before.phase is :starting | :running | :stopping
+    }
+  } by {
+    prove @scheduler.stage(id) == (assignment.placement, assignment.phase)
+  }
+
+  prove every id, assignment in @scheduler.assignments {
+    if assignment.phase == :force_detaching { @scheduler.watch.has_ended(assignment.placement) }
+  } by {
+    prove @scheduler.stage(id) == (assignment.placement, assignment.phase)
+  }
 }
 
 pub fn Cluster.step_take_back(edit self, host: HostId, now: Duration, edit steps: List<Step>) {

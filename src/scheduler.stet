@@ -118,6 +118,14 @@ pub type Scheduler {
     identical(@goals.wishes, old @goals.wishes) and identical(@goals.drained, old @goals.drained)
   }
   claim every method { identical(@layout, old @layout) }
+  // Only the operator sets a deadline, and only `reach_deadlines` finds that one has come.
+  claim every method except [instruct] { identical(@goals.deadlines, old @goals.deadlines) }
+  claim every method except [instruct, reach_deadlines] {
+    identical(@goals.overdue, old @goals.overdue)
+  }
+  // A host is overdue only while it has a deadline, and has one only while it's drained.
+  claim every host in @goals.overdue { @goals.deadlines.has(host) }
+  claim every host, _ in @goals.deadlines { @goals.drained.has(host) }
 
 pub spec fn slots_held(assignments: Map<ServiceId, Assignment>, host: HostId) -> Int {
   assignments.values().sum(assignment => assignment.slots_on(host))
@@ -220,6 +228,8 @@ pub fn Scheduler.reconcile(
     @stage(other) == (old self).stage(other)
       or is_decided((old self).stage(other), @stage(other), @watch)
   }
+
+  claim every id: HostId { @watch.of(id).boot == (old @watch).of(id).boot }
 
   claim if result is some(message) { @may_send(message) }
   claim if result is some(:power_off(request)) { (old self).may_turn_off(service, request, now) }

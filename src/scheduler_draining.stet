@@ -7,8 +7,16 @@ fn Goals.set_deadline(edit self, host: HostId, deadline: Duration?) {
   if deadline is some(time) { @deadlines[host] = time } else { _ = @deadlines.swap_remove(host) }
 }
 
+spec fn Scheduler.is_deadline_due(self, host: HostId, now: Duration) -> Bool {
+  @layout.hosts.has(host) and @goals.deadlines.get(host) is some(deadline) and deadline <= now
+}
+
 // Reaches each deadline that has come, including any that passed while the scheduler was down.
 pub fn Scheduler.reach_deadlines(edit self, now: Duration, edit steps: List<Step>) {
+  claim every id: HostId {
+    @goals.overdue.has(id) == ((old @goals).overdue.has(id) or @is_deadline_due(id, now))
+  }
+
   if @goals.deadlines.is_empty() { return }
   for host, _ in @layout.hosts {
     deadline = @goals.deadlines.get(host) else continue

@@ -41,6 +41,17 @@ pub fn Scheduler.instruct(edit self, instruction: Instruction) {
     }
   }
 
+  // A drain or an undrain does away with the host's last deadline, even if it has been reached.
+  claim every id: HostId {
+    match instruction {
+      :drain(named, deadline) if named == id =>
+        @goals.deadlines.get(id) == deadline and not @goals.overdue.has(id)
+      :undrain(named) if named == id => not @goals.deadlines.has(id) and not @goals.overdue.has(id)
+      else => @goals.deadlines.get(id) == (old @goals).deadlines.get(id)
+        and @goals.overdue.has(id) == (old @goals).overdue.has(id)
+    }
+  }
+
   match instruction {
     :want(service, wish) => @goals.wishes[service] = wish
     :drain(host, deadline) => {

@@ -98,8 +98,7 @@ spec fn Scheduler.may_end(self, assignment: Assignment) -> Bool {
   @goals.wishes.get(service) is none | some(:stopped)
     or @watch.of(host).boot > boot
     or (assignment.phase == :attaching and @watch.of(host).health != :up)
-    or (not @belongs_on(service, host) and has_somewhere_to_go)
-    or @goals.overdue.has(host)
+    or (not @belongs_on(service, host) and (has_somewhere_to_go or @goals.overdue.has(host)))
 }
 
 pub spec fn announces(message: Message, host: HostId, boot: Int) -> Bool {
