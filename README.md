@@ -41,6 +41,7 @@ scenarios/ has seven. List each thing before you name it. `#` begins a comment.
 | `move SERVICE to HOST` | The same as `run SERVICE on HOST` |
 | `stop SERVICE` | Stops it and detaches its disks. Every service begins stopped |
 | `drain HOST`, `undrain HOST` | Moves services off a host, and keeps others away |
+| `drain HOST within 2m` | The same, until that deadline. Then its services are taken off even with nowhere to go |
 | `explain` | Prints the report at the end of that second |
 | `crash NODE`, `restart NODE` | A NODE is a host, `scheduler`, `attacher`, `storage` or `power` |
 | `cut NODE`, `heal NODE` | Cuts it off from the network, though it keeps working |
@@ -52,6 +53,19 @@ scenarios/ has seven. List each thing before you name it. `#` begins a comment.
 
 **`stop` on a silent host turns that host off,** even if the service has no disks. That ends every
 other service there, and the host stays off until the script restarts it.
+
+## A deadline for a drain
+    at 20s drain h1 within 2m
+
+This is an ordinary drain until 140s, when the scheduler `reaches the deadline for draining h1`, or until
+it restarts if it's down then. The services that are still there are taken off the host, and if it's silent
+it's turned off, as for a `stop`. Their wishes don't change, so each waits like any service that's down,
+and may come back after `undrain`. That cancels the deadline, and a later `drain` replaces it with its own
+or with none. Without `--until`, a run goes on past the last deadline that stands.
+
+**A deadline doesn't override a group, so the host may not be empty after it.** A member that its group
+can't spare is held back, as in any drain, and the report says so. It's taken off once it can be spared,
+or when you `stop` it.
 
 ## Groups of replicas
 These lines have no time. A service can be in one group, which has to need fewer than all its members.
@@ -104,10 +118,10 @@ src/ has a module for each node, though the power service's switches are in clus
 joins the nodes and states the rules, and consistency.stet says why they hold. The rules for
 placing a service and turning a host off are in scheduler.stet, with their terms in
 scheduler_rules.stet. planner.stet chooses hosts, departures.stet says when a running service may
-stop for its move, and scheduler_reserving.stet keeps its slots for it. For groups,
-scheduler_spreading.stet keeps members apart, and scheduler_sparing.stet holds them back, in the order
-that turns.stet gives. replay.tests reads a trace back, and report_audit.tests a report.
-test/transcripts/ has scenarios with their whole output.
+stop for its move, and scheduler_reserving.stet keeps its slots for it. scheduler_draining.stet has a
+drain's deadline. For groups, scheduler_spreading.stet keeps members apart, and scheduler_sparing.stet
+holds them back, in the order that turns.stet gives. replay.tests reads a trace back, and
+report_audit.tests a report. test/transcripts/ has scenarios with their whole output.
 
 ## What's proved
 These hold for the nodes' real code, with any layout, any order of steps, crashes and operator's
@@ -125,11 +139,14 @@ wishes, and any loss, repetition or delay of messages:
 - A running service has all its disks attached to its host and mounted there.
 - A service is taken off its host only if the operator stops it, the host has lost power, or the
   host is drained, silent or no longer wanted. In those last three cases another host where it's
-  wanted has been chosen first, unless it was still attaching to a silent one.
-- No move or drain stops a member that the scheduler takes to be running on a host that's up, unless it
-  counts on as many others as the group needs.
+  wanted has been chosen first, unless it was still attaching to a silent one, or its own host's deadline
+  has been reached.
+- A deadline is never reached before its time. Once it's cancelled or replaced it takes nothing more off
+  the host, even if it had been reached.
+- No move or drain, even past its deadline, stops a member that the scheduler takes to be running on a
+  host that's up, unless it counts on as many others as the group needs.
 - Two members of a spread group never have placements, or run, on one host, or in one zone if it's spread
-  by zone. A member is stopped to move only when no other has a placement in the way.
+  by zone. Short of a deadline, a member is stopped to move only when no other has a placement in the way.
 - A host is taken to be silent only after more than 30 of the scheduler's ticks have been counted
   against it, one at a time. Each heartbeat from its current boot starts the count again.
 - The scheduler asks to turn a host off only while it's silent, and only if a stop that was first sent
@@ -146,8 +163,8 @@ wishes, and any loss, repetition or delay of messages:
   keep their state through a crash, and a host keeps a count of its boots.
 - They say what never happens. A cluster that did nothing, or a report that always found a wait, would
   meet them.
-- They begin at the layout and the wishes as the scheduler is given them, and end before the words
-  that are printed and the exit code. That a tick is one second is up to the simulator.
+- They begin at the layout, the wishes and the deadlines as the scheduler is given them, and end before the
+  words that are printed and the exit code. The time, and that a tick is one second, are up to the simulator.
 - The rule for turning a host off is about the moment of asking. A request that arrives before its
   take-back still turns off a host that has been heard again, with the services that it already had.
 - The rule for a group's moves is about what the scheduler has heard, and not what's really running.
@@ -174,6 +191,9 @@ Hundreds of random storms of moves and faults check the first three of these.
   random storms, crowds and trades of places with groups. That with no faults a move never leaves a group
   really short, in random crowds. Who goes first, which swaps and rings begin, and that a mover keeps its
   new host or zone are tested by examples.
+- That a deadline is announced once and on time, that it then leaves only members that are held back, and
+  that until then its drain is an ordinary one, in random storms, crowds, outages and trades of places.
+  Which members go first, and that a service then waits like one that's down, are tested by examples.
 - That the command prints that trace and those reports, and exits as the last report says.
 - The choice of hosts, reading a scenario, the simulated network, when an order is repeated, and when
   a run ends.
