@@ -125,51 +125,65 @@ report_audit.tests a report. test/transcripts/ has scenarios with their whole ou
 
 ## What's proved
 These hold for the nodes' real code, with any layout, any order of steps, crashes and operator's
-wishes, and any loss, repetition or delay of messages:
+wishes, and any loss, repetition or delay of messages.
+
+Disks and slots:
 - No disk is ever mounted on two hosts. No service ever runs on two hosts, even if it has no disks.
 - While a host has a disk mounted, the disk is attached there, and no detach of it has begun.
-- A forced detach begins only when the host's boot that the placement names is really over. A boot
-  ends only by a loss of power, which leaves nothing mounted.
+- A service is placed for one boot of its host. Its disks are detached by force only once that boot has
+  really ended, by a loss of power that leaves nothing mounted.
 - No host has more disks attached, attaching or detaching than it has slots.
+- A running service has all its disks attached to its host and mounted there.
+
+Placing and moving:
 - A service is placed only on a host that has slots for all its disks, in a zone that they all reach.
-  Placements that aren't confirmed as attached, or as detached, count against those slots.
+  An attach or a detach that isn't confirmed yet counts against those slots.
 - A service is placed only where the operator wants it at that moment, and never on a host that's
   drained, or that the scheduler takes to be silent or off.
-- A request to turn a host off never ends a service that was placed there after the request was sent.
-- A running service has all its disks attached to its host and mounted there.
-- A service is taken off its host only if the operator stops it, the host has lost power, or the
-  host is drained, silent or no longer wanted. In those last three cases another host where it's
-  wanted has been chosen first, unless it was still attaching to a silent one, or its own host's deadline
-  has been reached.
-- A deadline is never reached before its time. Once it's cancelled or replaced it takes nothing more off
-  the host, even if it had been reached.
+- The scheduler takes a service off its host only for one of these reasons:
+  - The operator has stopped it, or the host has lost power.
+  - The host is silent, and the service was still attaching.
+  - The host is drained, silent or no longer wanted, and another where it's wanted has been chosen.
+  - That host's deadline has been reached.
+- A deadline is never reached early. Once it's cancelled or replaced it causes no new stop, even if it
+  had been reached. A stop that was already ordered still goes ahead.
+
+Groups:
 - No move or drain, even past its deadline, stops a member that the scheduler takes to be running on a
   host that's up, unless it counts on as many others as the group needs.
-- Two members of a spread group never have placements, or run, on one host, or in one zone if it's spread
-  by zone. Short of a deadline, a member is stopped to move only when no other has a placement in the way.
-- A host is taken to be silent only after more than 30 of the scheduler's ticks have been counted
-  against it, one at a time. Each heartbeat from its current boot starts the count again.
-- The scheduler asks to turn a host off only while it's silent, and only if a stop that was first sent
-  to it at least 15s before is still unconfirmed. A host loses power only by a crash, or by such a
-  request for its current boot whose take-back hasn't reached power.
-- After a crash, or more than 15 of its ticks with no message, the scheduler asks to turn no host off
-  until it has counted 15 more from the next message that it hears.
-- The report finds nothing to wait for only if a service is really as wanted. A wanted one is then
-  running on a host that its wish allows, and that isn't drained. A stopped one isn't running, and has
-  no disk mounted, attached, attaching or detaching.
+- Two members of a spread group are never placed or running on one host, or in one zone if it's spread
+  by zone. Short of a deadline, a member is stopped to move only when no other is in the way.
+
+Turning a host off:
+- A host is taken to be silent only after more than 30s without a heartbeat.
+- The scheduler asks to turn a host off only while it's silent, and has left a stop unconfirmed for at
+  least 15s.
+- After a crash, or more than 15s with no message, the scheduler asks to turn no host off until 15s after
+  the next message that it hears.
+- A host loses power only by a crash or by such a request. A request does nothing once the host has
+  rebooted, or its take-back has reached power.
+- A request never ends a service that was placed there after the request was sent.
+
+The report:
+- It finds nothing to wait for only if a service is really as wanted. A wanted one is then running on a
+  host that its wish allows, and that isn't drained. A stopped one isn't running, and has no disk
+  mounted, attached, attaching or detaching.
 
 ### Where the proofs stop
+- **Turning a host off ends every service on it, whatever their groups need.** Any unconfirmed stop on a
+  silent host can lead to that, even one from a deadline that has since been cancelled. A request that
+  arrives before its take-back still turns off a host that has been heard again.
+- A group is protected only as far as the scheduler has heard. It may count on a member that has crashed,
+  or stop one that's really running, if its host is silent or its start isn't confirmed yet.
+- That the chosen host has room when a service leaves its old one, and that the room is kept for it, is
+  only tested. Slots and zones are checked again when it's placed, so a service may stop and then stay down.
+- The proofs say what never happens. A cluster that did nothing, a deadline that took nothing off, or a
+  report that always found a wait, would meet them.
+- They don't cover reading the scenario, which is what refuses a disk that two services share and works
+  out a deadline's time. Nor do they cover the printed words or the exit code. Times are as the simulator
+  counts them.
 - They rest on how the world is modeled: messages aren't forged, the scheduler, storage and power
   keep their state through a crash, and a host keeps a count of its boots.
-- They say what never happens. A cluster that did nothing, or a report that always found a wait, would
-  meet them.
-- They begin at the layout, the wishes and the deadlines as the scheduler is given them, and end before the
-  words that are printed and the exit code. The time, and that a tick is one second, are up to the simulator.
-- The rule for turning a host off is about the moment of asking. A request that arrives before its
-  take-back still turns off a host that has been heard again, with the services that it already had.
-- The rule for a group's moves is about what the scheduler has heard, and not what's really running.
-- That the chosen host has room when a service leaves its old one is only tested. Slots and zones are
-  checked again when it's placed.
 
 ## What's only tested
 Hundreds of random storms of moves and faults check the first three of these.
