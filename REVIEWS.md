@@ -102,3 +102,85 @@ These are as README.md or NOTES.md describes them, but could hurt. The first fou
 6. **A `stop` in the middle of a swap can leave it stuck for good.** If two members swap, one has stopped, and a third
    is then stopped, the group may not spare the second until the first is running, which needs the second's slot.
 7. **Groups make a large swap slow.** 10,000 services that trade two full zones take 8s, and 2m28s in groups of three.
+
+## 2027-01-09, a second look: outages, and who gets scarce room
+Two more bugs. No run panicked or hung. I didn't retry the ones above, and the code hasn't changed since.
+
+What I tried:
+- 100,000 random scenarios with crashes, cuts and lags of every node, and lost, repeated and held messages. Where the
+  faults were healed, a script read the last report for services left waiting beside room, or for an answer. Where
+  they weren't, most runs were repeated with a later `--until`, to see whether they had ended too soon. Only 19 of
+  those changed. I read ten, and in each `hold` was still delaying messages at random.
+- 250,000 trades of places on full hosts, during which services start, another host fails, or the scheduler, attacher
+  or storage restarts. A script looked for movers that stayed down and groups left short.
+- Clusters of 10,000 services with storage or the attacher down, with lost messages, or with half the hosts crashed.
+- Huge lags and storage times, trips of 0s, CRLF, a link or a folder as the file, and output to a full disk.
+
+### Bug 1. A service that's down loses the only slot to one that's still running, and stays down for good
+    zones z
+    host h1 in z slots 1
+    host h2 in z slots 1
+    disk A in z
+    disk B in z
+    disk C in z
+    service a uses A
+    service b uses B
+    service c uses C
+    run a anywhere
+    run b anywhere
+    at 30s slow B 5m
+    at 30s stop b
+    at 30s drain h1
+    at 40s run c anywhere
+
+**The right answer:** c gets h2 when b's detach ends, and a keeps running on h1, so both are up. NOTES.md says that
+"services that are down go first", and that slots are a mover's own only "once it has stopped for" them. When h2's
+slot comes free at 345s, a hasn't been told to stop, and c has been waiting for five minutes.
+
+**What it did:** at 40s it `finds no suitable host for c`, and at 345s it stops a and moves it to h2. The run ends with:
+
+    a is running on h2, as wanted
+    b is not running, as wanted
+    c is not running, and is wanted anywhere
+      waits for a suitable host
+        h1: drained
+        h2: 1 slot needed, 0 free
+
+With `40s` changed to `30s`, c gets h2 and a stays up. c also loses if it was running on a third host and a deadline
+took it off at 40s, though NOTES.md says that it then "counts as down". NOTES.md's "may still take them first" is the
+only hint that the service which is down might not win.
+
+### Bug 2. A storage outage in a large cluster takes minutes, if services wait for slots during it
+    awk 'BEGIN { print "zones z\nat 1m crash storage\nat 50m restart storage"
+      for (h = 0; h < 1000; h++) print "host h" h " in z slots 5"
+      for (s = 0; s < 10000; s++) print "disk d" s " in z\nservice s" s " uses d" s
+      for (s = 0; s < 5000; s++) print "run s" s " anywhere\nat 1m stop s" s "\nat 1m run s" s + 5000 " anywhere" }'
+
+**The right answer:** seconds. This replaces 5,000 services with 5,000 others, and nothing changes while storage is
+down. With `at 1m run` changed to `at 50m run`, the run is as long, prints as many lines, and takes 7s.
+
+**What it did:** it took 2m21s. An outage of 10 minutes, of storage or of the attacher, takes about 30s. Unlike the
+slow run above, this one has no drain, deadline or group.
+
+### For the owner to decide
+These follow NOTES.md, but could hurt. Both add their events to this:
+
+    zones z
+    host h1 in z slots 1
+    host h2 in z slots 1
+    host h3 in z slots 1
+    disk A in z
+    disk B in z
+    disk C in z
+    service a uses A
+    service b uses B
+    service c uses C
+
+1. **A service on a dead host doesn't count as down, so a healthy one can take its only way out.** At 0s, `drain h3`,
+   `run a anywhere` and `run c anywhere`. At 30s, `drain h1` and `crash h2`. At 2m, `undrain h3`. h2 has been silent
+   since 56s, yet h3 goes to a, which was running well on h1, because it's listed first. c stays down for good.
+2. **Another member's crash during a swap can leave a service down for good, even after the fault ends.** Add
+   `group g needs 1 of a b c`, `run a on h1`, `run b on h2` and `run c anywhere`. At 30s, `slow A 1m`, `crash h3`,
+   `move a to h2` and `move b to h1`. At 10m, `restart h3`. a stops, and b is then held back and keeps no room, so c
+   fails over into the slot that b needed. a never runs again, and h3 ends empty. With no group, all three end as
+   wanted. About 75 of the 250,000 trades left a mover down after a member was held back.
