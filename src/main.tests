@@ -301,3 +301,15 @@ test "--until cuts a run short of its deadline" with scenarios {
     expect stdout.contains("within 2h\n\nAt 3600s, 1 service is waiting.\n  db is running on h1")
   })
 }
+
+test "a service that's started takes the slot that a running one is waiting for" with scenarios {
+  with_tool(() => expect_transcript("started-takes-slot", "--until 90s", exit_code: 1))
+}
+
+test "a service that's taken off takes the slot that a running one is waiting for" with scenarios {
+  with_tool(() => expect_transcript("taken-off-takes-slot", "--until 90s", exit_code: 1))
+}
+
+test "a running service keeps its slot if its move makes room for one that's down" with scenarios {
+  with_tool(() => expect_transcript("move-makes-room", "--until 100s"))
+}

@@ -1,0 +1,79 @@
+    0s  WORLD      storage takes 3s to 3s
+    0s  OPERATOR   run a anywhere
+    0s  OPERATOR   run b anywhere
+    0s  OPERATOR   run c anywhere
+    0s  scheduler  places a#1 on h1, taking 1 slot
+    0s  scheduler  places b#1 on h2, taking 1 slot
+    0s  scheduler  places c#1 on h3, taking 1 slot
+    1s  attacher   sends attach(A, h1)
+    1s  attacher   sends attach(B, h2)
+    1s  attacher   sends attach(C, h3)
+    2s  storage    begins attach(A, h1)
+    2s  storage    begins attach(B, h2)
+    2s  storage    begins attach(C, h3)
+    5s  storage    finishes attach(A, h1)
+    5s  storage    finishes attach(B, h2)
+    5s  storage    finishes attach(C, h3)
+    6s  attacher   confirms attach(A, h1)
+    6s  attacher   confirms attach(B, h2)
+    6s  attacher   confirms attach(C, h3)
+    7s  scheduler  tells h1 to run a#1: all its disks are attached
+    7s  scheduler  tells h2 to run b#1: all its disks are attached
+    7s  scheduler  tells h3 to run c#1: all its disks are attached
+    8s  h1         mounts A
+    8s  h2         mounts B
+    8s  h3         mounts C
+    9s  h1         starts a
+    9s  h2         starts b
+    9s  h3         starts c
+   10s  scheduler  learns that a#1 is running on h1
+   10s  scheduler  learns that b#1 is running on h2
+   10s  scheduler  learns that c#1 is running on h3
+   30s  WORLD      slow B 20s
+   30s  OPERATOR   stop b
+   30s  OPERATOR   drain h1
+   30s  scheduler  holds a back until slots on h2 are free
+   30s  scheduler  tells h2 to stop b#1
+   31s  h2         stops b
+   32s  h2         unmounts B
+   33s  scheduler  orders b#1 detached from h2, where none of its disks is mounted
+   34s  attacher   sends detach(B, h2)
+   35s  storage    begins detach(B, h2)
+   40s  OPERATOR   drain h3 within 0s
+   40s  scheduler  reaches the deadline for draining h3
+   40s  scheduler  finds no suitable host for a
+   40s  scheduler  tells h3 to stop c#1
+   41s  h3         stops c
+   42s  h3         unmounts C
+   43s  scheduler  orders c#1 detached from h3, where none of its disks is mounted
+   44s  attacher   sends detach(C, h3)
+   45s  storage    begins detach(C, h3)
+   48s  scheduler  asks again: b#1 is still detaching
+   48s  storage    finishes detach(C, h3)
+   49s  attacher   confirms detach(C, h3)
+   49s  attacher   times out on detach(B, h2): outcome unknown, sends it again
+   50s  scheduler  ends c#1, freeing 1 slot on h3
+   50s  scheduler  holds c back until slots on h2 are free
+   58s  storage    finishes detach(B, h2)
+   59s  attacher   confirms detach(B, h2), which had timed out
+   60s  scheduler  ends b#1, freeing 1 slot on h2
+   60s  scheduler  places c#2 on h2, taking 1 slot
+   61s  attacher   sends attach(C, h2)
+   62s  storage    begins attach(C, h2)
+   65s  storage    finishes attach(C, h2)
+   66s  attacher   confirms attach(C, h2)
+   67s  scheduler  tells h2 to run c#2: all its disks are attached
+   68s  h2         mounts C
+   69s  h2         starts c
+   70s  scheduler  learns that c#2 is running on h2
+
+At 90s, 1 service is waiting.
+  a is running on h1, and is wanted anywhere
+    waits for a suitable host
+      h1, h3: drained
+      h2: 1 slot needed, 0 free
+  b is not running, as wanted
+  c is running on h2, as wanted
+  h1 has 0 of 1 slot free, and holds A
+  h2 has 0 of 1 slot free, and holds C
+  h3 has 1 of 1 slot free
