@@ -5,6 +5,7 @@ import ./outages { outage }
 import ./replay { Replay }
 import ./report_audit { expect_true }
 import ./scenario
+import ./shortages { shortage }
 import ./storms { storm }
 
 const listing = """
@@ -166,4 +167,9 @@ test "while groups trade places among faults, all that the report says is true" 
 test "with deadlines, all that the trace and the report say is true" {
   set_time_limit(120s)
   for seed in 0..240 { _ = checked_reports(maintenance(seed), seed) }
+}
+
+test "when room is short, all that the trace and the report say is true" {
+  set_time_limit(120s)
+  for seed in 0..200 { _ = checked_reports(shortage(seed), seed) }
 }

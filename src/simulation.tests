@@ -5,6 +5,8 @@ import ./layout { HostId, ServiceId, Wish }
 import ./maintenance { maintenance, with_deadlines }
 import ./outages { outage }
 import ./report
+import ./room_audit { expect_fair_shares }
+import ./shortages { shortage }
 import ./storms { storm }
 
 // The hosts that the script's last words allow for a service, or none if it's to be stopped.
@@ -588,4 +590,14 @@ test "in a crowd, no deadline leaves a group short" {
   }
 
   expect held_past_deadline >= 20
+}
+
+test "when room is short, none goes to a healthy service that would fit one with nowhere to go" {
+  set_time_limit(120s)
+  for seed in 0..4000 { expect_fair_shares(shortage(seed), seed, 3m) }
+}
+
+test "among faults too, no room goes to a healthy service that would fit one with nowhere to go" {
+  set_time_limit(120s)
+  for seed in 0..600 { expect_fair_shares(maintenance(seed), seed, 6m) }
 }
