@@ -1,10 +1,9 @@
 # Notes
 
 ## Open questions
-- Should a drain's deadline override a group? The ticket takes every service off the host, but rule 11 lets
-  no drain stop a member that its group needs, and the ticket doesn't name groups. Here rule 11 wins: that
-  member is held back past the deadline until it can be spared, so the host may not be empty. `stop` still
-  takes it off.
+- Should a running service give way even if its move would make room for a third one that's down? Rule 14 has
+  no exception for that, so here it does, and the third may be left with no host. The third gets the room
+  itself if it fits there.
 
 ## Rules that must always hold
 1. No disk ever has two hosts that can write to it. No service ever runs on two hosts, even if it
@@ -29,6 +28,8 @@
     zone.
 13. A deadline takes no service off its host early, or after it has been cancelled or replaced, and none
     off any other host.
+14. Except to finish a ring, no healthy service is stopped to take room that would fit one which is down,
+    and has nowhere to go.
 
 ## Other rules
 - A host is confirmed unable to write when the power service says that it's off, or the host itself
@@ -39,8 +40,10 @@
 - `on HOST` and `move` pin a service. If that host fails, the service waits for it.
 - A service that's wanted stays where it is, even on a drained or silent host, until it has somewhere
   to go or the drain's deadline is reached. If it's running on a host that's up, it also waits until
-  slots there are free, and aren't promised to a service that's down. One that goes down or is started
-  later may still take them first.
+  slots there are free, and aren't promised to a service that's down.
+- A service that's down, and would otherwise have nowhere to go, takes the slots or the zone that running
+  ones are only waiting for, in that same second. They go elsewhere, or wait for a suitable host. It takes
+  nothing if their moves make room for it, or if the room would come only from their swap.
 - Once a drain's deadline is reached, the services that are attaching, starting or running on the host are
   taken off it, and their wishes stay. Each counts as down from that second, and keeps no slots, even if
   some were free for it. One that had already stopped for a move keeps what it had.
@@ -71,7 +74,7 @@
 - A group's listed order is that of the `service` lines, both for who goes first and for the names in a
   reason.
 - Past a deadline, a serving member takes its turn like any other mover, but needs nowhere to go. While it's
-  down, its group has one fewer to spare.
+  down, its group has one fewer to spare. A deadline never overrides a group.
 - A swap or ring begins only if each group can spare all its members in it at once, and those then go
   before the group's other moves, which can't count on them even while they still run. Otherwise they're
   held back, and can't count on each other. Rings that share a host go one at a time if they have to, but

@@ -86,9 +86,10 @@ test "one that can stop is found behind many that can't" {
 
 test "a member that's held back gives up its promised slots in that second" {
   script = "group g needs 1 of a b; run s on h1; at 15s slow S 9m; at 15s stop s;"
-    + "run a on h0; run b on h0; at 20s move a to h1; at 21s run x on h1; at 30s move b to h2"
+    + "run a on h0; run b on h0; run x on h0;"
+    + "at 20s move a to h1; at 21s move x to h1; at 30s move b to h2"
   for (until, promised, other) in [(29s, "a", "x"), (30s, "x", "a")] {
-    end = play([2, 1, 1], "a b s x", script, until)
+    end = play([3, 1, 1], "a b s x", script, until)
     expect end.reason(promised).starts_with("waits for 1 slot on h1")
     expect not end.reason(other).starts_with("waits for 1 slot")
   }

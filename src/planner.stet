@@ -1,7 +1,12 @@
 // Chooses hosts for the services that need one. It only proposes: the scheduler checks each
 // placement again before it gives any order. It's greedy, so it may miss a tight arrangement.
+part planner_yielding
+
 import graph
 import ./layout { Area, HostId, ServiceId, Spacing, ZoneId }
+
+// How badly a service needs a host, with the worst first.
+pub type Need = down | healthy
 
 pub data Request {
   service: ServiceId,
@@ -10,6 +15,8 @@ pub data Request {
   current: HostId? = none,   // It stays here unless it gets one of its candidates.
   promised: HostId? = none,  // its host in the last plan, for which it may already have stopped
   spacing: Spacing? = none,
+  need: Need,
+  is_in_ring: Bool = false,  // Its ring has begun, so it yields to nobody.
 }
 
 pub data Room {
@@ -21,7 +28,10 @@ pub data Room {
 type Plan {
   rooms: Map<HostId, Room>,
   destinations: Map<ServiceId, HostId> = Map(),
-  taken: Set<Area> = Set(),
+  arrivals: Map<HostId, List<Request>> = Map(),  // by destination
+  taken: Map<Area, Request> = Map(),
+  // A service insists on each host only once, or several could take from each other forever.
+  insisted: Set<(ServiceId, HostId)> = Set(),
 }
 
 // Returns a destination for each request that gets one. Together they fit, so no two moves can wait
@@ -34,15 +44,23 @@ pub fn plan(requests: [Request], take rooms: Map<HostId, Room>) -> Map<ServiceId
   var draft = Plan { rooms }
   draft.keep_promises(queue)
   loop {
-    planned = draft.destinations.size
-    for request in draft.unplanned(queue) { draft.move_alone(request) }
-    if draft.destinations.size > planned { continue }
+    draft.fill(queue)
+    if not draft.make_way(queue) { return draft.destinations }
+  }
+}
+
+// Gives out the room that's left, and the room that those moves leave.
+fn Plan.fill(edit self, requests: [Request]) {
+  loop {
+    planned = @destinations.size
+    for request in @unplanned(requests) { @move_alone(request) }
+    if @destinations.size > planned { continue }
 
     // Moving them all finds trades of several for one, but a bystander can spoil it.
-    movers = possible_rings(draft.unplanned(queue))
-    draft.move_together(movers)
-    if draft.destinations.size == planned { draft.move_together(draft.simple_rings(movers)) }
-    if draft.destinations.size == planned { return draft.destinations }
+    movers = possible_rings(@unplanned(requests))
+    @move_together(movers)
+    if @destinations.size == planned { @move_together(@simple_rings(movers)) }
+    if @destinations.size == planned { return }
   }
 }
 
@@ -55,8 +73,7 @@ fn Plan.keep_promises(edit self, requests: [Request]) {
   @move_together(requests.filter_map(request => only_as_promised(request)))
   for request in requests {
     promised = @destinations.get(request.service) else continue
-    @rooms[promised].free += request.slots
-    if @area(request, promised) is some(area) { _ = @taken.swap_remove(area) }
+    @release(request, promised)
     if not @assign(request) { panic("the promised host has room") }
   }
 }
@@ -134,20 +151,30 @@ fn Plan.move_together(edit self, take group: List<Request>) {
   }
 }
 
-// Prefers a host whose slots are free already, then the promised one, and then the tightest fit,
-// which leaves room for services with many disks. Returns false if no candidate has room.
+// Returns false if no candidate has room.
 fn Plan.assign(edit self, request: Request) -> Bool {
   var roomy = request.candidates.filter(host => @rooms[host].free >= request.slots)
   if request.spacing is not none { roomy.retain(host => @is_apart(request, host)) }
-  best = roomy.min_by(host => {
-    room = @rooms[host]
-    (room.free - room.clearing < request.slots, request.promised != host, room.free)
-  }) else return false
+  best = roomy.min_by(host => @rooms[host].rank(request, host)) else return false
 
   @rooms[best].free -= request.slots
   @destinations[request.service] = best
-  if @area(request, best) is some(area) { @taken.add(area) }
+  @arrivals.get_or_insert(best, []).push(request)
+  if @area(request, best) is some(area) { @taken[area] = request }
   true
+}
+
+// Prefers a host whose slots are free already, then the promised one, and then the tightest fit,
+// which leaves room for services with many disks.
+fn Room.rank(self, request: Request, host: HostId) -> (Bool, Bool, Int) {
+  (@free - @clearing < request.slots, request.promised != host, @free)
+}
+
+// Gives up the room that the request has on this host.
+fn Plan.release(edit self, request: Request, host: HostId) {
+  @rooms[host].free += request.slots
+  @arrivals[host].retain(other => other.service != request.service)
+  if @area(request, host) is some(area) { _ = @taken.swap_remove(area) }
 }
 
 fn Plan.area(self, request: Request, host: HostId) -> Area? {

@@ -14,6 +14,7 @@ fn wants(
     candidates: candidates.map(host => HostId(host)),
     current: on.map(host => HostId(host)),
     promised: promised.map(host => HostId(host)),
+    need: if on is none { :down } else { :healthy },
   }
 }
 

@@ -13,7 +13,7 @@ part scheduler_spreading
 import ./allowance { Allowance, Mover }
 import ./departures { Choice, Move }
 import ./layout { Area, GroupId, HostId, Layout, ServiceId, Wish }
-import ./planner { Request, Room }
+import ./planner { Need, Request, Room }
 import ./protocol { DiskOrder, HostOrder, Message, Placement, PowerRequest }
 import ./retry { Retry }
 import ./steps { Step }

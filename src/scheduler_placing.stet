@@ -10,8 +10,8 @@ pub data Goals {
   drained: Set<HostId> = Set(),
   deadlines: Map<HostId, Duration> = Map(),  // those that haven't been cancelled or replaced
   overdue: Set<HostId> = Set(),  // the hosts whose deadlines have been reached
-  usable: Set<HostId> = Set(),  // the hosts that were up and not drained when the plan was made
-  open: Set<HostId> = Set(),  // those of them that could be given a service
+  boots: Map<HostId, Int> = Map(),  // the boot of each host that was up when the plan was made
+  open: Set<HostId> = Set(),  // the hosts that could be given a service then
   serving: Map<ServiceId, Bool> = Map(),  // what `serving_members` was then
   plan: Map<ServiceId, HostId> = Map(),  // where the services that need a new host will go
   may_stop: Set<ServiceId> = Set(),  // those that may stop now, though they're serving
@@ -77,26 +77,64 @@ pub fn Scheduler.survey(edit self, edit steps: List<Step>) {
   claim @watch.since_any_message == (old @watch).since_any_message + 1s
 
   @watch.pass_tick()
-  var usable = Set<HostId>(), open = Set<HostId>()
+  var boots = Map<HostId, Int>(), open = Set<HostId>()
   for host, _ in @layout.hosts {
     @watch.count_silence(host, edit steps)
-    if @is_usable(host) { usable.add(host) }
+    if @watch.is_up(host) { boots[host] = @watch.of(host).boot }
     if @is_open(host) { open.add(host) }
   }
 
   serving = @serving_members()
-  is_same = usable == @goals.usable and open == @goals.open and serving == @goals.serving
+  is_same = boots == @goals.boots and open == @goals.open and serving == @goals.serving
   if is_same and not @goals.is_plan_stale { return }
-  @goals.usable = usable
+  @goals.boots = boots
   @goals.open = open
   @goals.serving = serving
   @goals.may_stop.clear()
+  @replan()
+  @goals.is_plan_stale = false
+}
+
+fn Scheduler.replan(edit self) {
+  begun = copy @goals.reserved.in_rings
+  var rescued = Set<ServiceId>(), is_first = true
   loop {
     @drop_reservations()
-    if @plan_in_turns() { break }
+    if @plan_in_turns() and (is_first or not @reconsider(begun, edit rescued)) { return }
+    is_first = false
+  }
+}
+
+// A second draft can leave a service in need with no host, by holding back the move that was to
+// make room for it. If it would fit in the room of those that the first let go, it gets that room,
+// and who may stop is decided afresh. That's done once for each. Returns false if nothing changes.
+fn Scheduler.reconsider(edit self, begun: Set<ServiceId>, edit rescued: Set<ServiceId>) -> Bool {
+  stranded = @layout.services.keys().filter(service => {
+    @needs_host(service)
+      and @need(service) != :healthy
+      and not @goals.plan.has(service)
+      and not @goals.held.has(service)
+      and not rescued.has(service)
+  })
+
+  if stranded.is_empty() or @goals.may_stop.is_empty() { return false }
+
+  reserved = copy @goals.reserved
+  let_go = replace(edit @goals.may_stop, Set())
+  @goals.reserved.owners.retain((service, _) => not let_go.has(service))
+  @goals.reserved.in_rings.retain_all(begun)
+  draft = @draft(@goals.held)
+  found = stranded.filter(service => draft.plan.has(service))
+  if found.is_empty() {
+    @goals.reserved = reserved
+    @goals.may_stop = let_go
+    return false
   }
 
-  @goals.is_plan_stale = false
+  rescued.extend(found)
+  @goals.plan = draft.plan
+  @goals.reserved.latecomers = draft.latecomers
+  true
 }
 
 // A plan, and who could stop for it if no group minded.
@@ -176,7 +214,19 @@ fn Scheduler.request(self, service: ServiceId, occupants: Map<Area, ServiceId>) 
     current: if counts_as_down { none } else { @active_host(service) },
     promised: @goals.plan.get(service),
     spacing,
+    need: @need(service),
+    is_in_ring: @goals.reserved.in_rings.has(service),
   }
+}
+
+// One that's about to be taken off its host counts as down. So does a group's member in a ring that
+// has begun, since one that's down is waiting for it.
+fn Scheduler.need(self, service: ServiceId) -> Need {
+  assignment = @assignments.get(service) else return :down
+  is_down = not assignment.is_active()
+    or @watch.has_ended(assignment.placement)
+    or (assignment.phase == :attaching and not @watch.is_up(assignment.placement.host))
+  if is_down or @is_sure_to_leave(service) or @is_overdue(service) { :down } else { :healthy }
 }
 
 // Whether the slots that the service runs in can be promised, though it has no host in the plan. A
