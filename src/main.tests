@@ -313,3 +313,19 @@ test "a service that's taken off takes the slot that a running one is waiting fo
 test "a running service keeps its slot if its move makes room for one that's down" with scenarios {
   with_tool(() => expect_transcript("move-makes-room", "--until 100s"))
 }
+
+test "a service on a silent host gets the only slot before a running one" with scenarios {
+  with_tool(() => expect_transcript("silent-takes-slot", "--until 170s", exit_code: 1))
+}
+
+test "a service on a silent host takes the slot that a running one is waiting for" with scenarios {
+  with_tool(() => expect_transcript("silent-takes-awaited-slot", "--until 130s", exit_code: 1))
+}
+
+test "a service that has stopped for a slot keeps it from one on a silent host" with scenarios {
+  with_tool(() => expect_transcript("mover-keeps-slot-from-silent", "--until 100s", exit_code: 1))
+}
+
+test "a service that's down goes before one on a silent host" with scenarios {
+  with_tool(() => expect_transcript("down-before-silent", "--until 140s", exit_code: 1))
+}

@@ -1,0 +1,18 @@
+zones z
+storage takes 3s to 3s
+host h1 in z slots 1
+host h2 in z slots 1
+host h3 in z slots 1
+disk A in z
+disk B in z
+disk C in z
+service a uses A
+service b uses B
+service c uses C
+run a anywhere
+run b anywhere
+run c anywhere
+at 30s slow B 1m
+at 30s stop b
+at 30s drain h1
+at 30s crash h3
