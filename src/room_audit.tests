@@ -2,7 +2,7 @@
 // chosen, and calls nothing that chooses them.
 import ./layout { HostId, ServiceId }
 import ./scenario
-import ./scheduler { Scheduler }
+import ./scheduler { Assignment, Scheduler }
 import ./simulation { Simulation }
 
 // The scheduler, before and after a second.
@@ -19,13 +19,13 @@ pub fn expect_fair_shares(text: Str, seed: Int, until: Duration) {
   }
 }
 
-// A service that's down is without a host only if it would be even if no healthy one were moved.
+// A service in need is without a host only if it would be even if none that comes after it moved.
 fn Second.passed_over(self) -> Text? {
   layout = @controller.layout
   for service, needs in layout.services {
-    if not @is_down(service) or @controller.goals.plan.has(service) { continue }
+    if @rank(service) == healthy or @controller.goals.plan.has(service) { continue }
     for host, listed in layout.hosts {
-      if @would_do(service, host) and @room(host) >= needs.disks.size {
+      if @would_do(service, host) and @room(service, host) >= needs.disks.size {
         return "{needs.name} would fit on {listed.name}"
       }
     }
@@ -42,25 +42,30 @@ fn Second.home(self, service: ServiceId) -> HostId? {
   if @controller.goals.overdue.has(host) { none } else { host }
 }
 
+// A service that's down goes first, then one on a silent host, and then a healthy one.
+const down = 0
+const on_silent_host = 1
+const healthy = 2
+
 // One that's lost in a reboot, on a host that would still do, looks for another from the next
 // second.
-fn Second.is_down(self, service: ServiceId) -> Bool {
-  host = @home(service) else return true
-  @controller.watch.has_ended(@controller.assignments[service].placement)
-    and not @is_welcome(service, host)
+fn Second.rank(self, service: ServiceId) -> Int {
+  host = @home(service) else return down
+  Assignment { placement, phase, .. } = @controller.assignments[service]
+  if @is_welcome(service, host) { return healthy }
+  if @controller.watch.has_ended(placement) { return down }
+  if @controller.watch.is_up(host) { return healthy }
+  if phase == :detaching { down } else { on_silent_host }
 }
 
-fn Second.is_healthy(self, service: ServiceId) -> Bool {
-  @home(service) is some(host) and @controller.watch.is_up(host) and not @is_down(service)
-}
-
-// Those that are going somewhere, and needn't give way.
-fn Second.rightful_moves(self) -> Map<ServiceId, HostId> {
+// Those that are going somewhere, and needn't give way to this service.
+fn Second.moves_before(self, service: ServiceId) -> Map<ServiceId, HostId> {
   var moves = copy @controller.goals.plan
-  moves.retain(
-    (service, host) => @home(service) != host
-      and (@before.goals.reserved.in_rings.has(service) or not @is_healthy(service))
-  )
+  moves.retain((other, host) => {
+    @home(other) != host
+      and (@before.goals.reserved.in_rings.has(other) or @rank(other) <= @rank(service))
+  })
+
   moves
 }
 
@@ -84,17 +89,17 @@ fn Second.would_do(self, service: ServiceId, host: HostId) -> Bool {
       (other, assignment.placement.host)
     }
   )
-  (placed + @rightful_moves().map((other, to) => (other, to))).all(
+  (placed + @moves_before(service).map((other, to) => (other, to))).all(
     ((other, at)) => other == service or layout.area(other, at) != area
   )
 }
 
-// The slots that the host would come to have if no healthy service moved, except to finish a ring.
-fn Second.room(self, host: HostId) -> Int {
-  moves = @rightful_moves()
+// The slots that the host would come to have if only those moved that go before this service.
+fn Second.room(self, service: ServiceId, host: HostId) -> Int {
+  moves = @moves_before(service)
   var room: Int = @controller.layout.hosts[host].slots
-  for service, needs in @controller.layout.services {
-    if @home(service) == host or moves.get(service) == host { room -= needs.disks.size }
+  for other, needs in @controller.layout.services {
+    if @home(other) == host or moves.get(other) == host { room -= needs.disks.size }
   }
 
   room

@@ -1,5 +1,5 @@
 // Makes random scenarios with more services than room. Slots are slow to clear, so running services
-// are waiting for them while others are started or taken off at a deadline.
+// are waiting for them while others are started, are taken off at a deadline or lose their hosts.
 import random { Rng }
 import ./groupings { with_groups }
 
@@ -29,10 +29,12 @@ pub fn shortage(seed: Int) -> Text {
   for host, count in slots {
     text += "host h{host} in z{host % 2} slots {count}\n"
     at = rng.between(25, 70)
-    script += match rng.below(10) {
+    script += match rng.below(12) {
       0 | 1 => "at {at}s drain h{host}\n"
       2 => "at {at}s drain h{host} within {rng.below(20)}s\n"
       3 => "at 20s drain h{host}\nat {at + 20}s undrain h{host}\n"
+      4 => "at {at - 10}s cut h{host}\n"
+      5 => "at {at - 5}s drain h{host}\nat {at}s crash h{host}\nat {at + rng.below(60)}s restart h{host}\n"
       else => ""
     }
   }
