@@ -2,8 +2,8 @@
 
 ## Open questions
 - Should a running service give way even if its move would make room for a third one that's down? Rule 14 has
-  no exception for that, so here it does, and the third may be left with no host. The third gets the room
-  itself if it fits there.
+  no exception for that, so here it does, even to a service on a silent host. The third gets the room itself
+  if it fits there, and may otherwise be left with no host.
 
 ## Rules that must always hold
 1. No disk ever has two hosts that can write to it. No service ever runs on two hosts, even if it
@@ -29,7 +29,7 @@
 13. A deadline takes no service off its host early, or after it has been cancelled or replaced, and none
     off any other host.
 14. Except to finish a ring, no healthy service is stopped to take room that would fit one which is down,
-    and has nowhere to go.
+    or on a silent host, and has nowhere to go.
 
 ## Other rules
 - A host is confirmed unable to write when the power service says that it's off, or the host itself
@@ -44,6 +44,8 @@
 - A service that's down, and would otherwise have nowhere to go, takes the slots or the zone that running
   ones are only waiting for, in that same second. They go elsewhere, or wait for a suitable host. It takes
   nothing if their moves make room for it, or if the room would come only from their swap.
+- A service on a silent host takes room in the same way, but after those that are known to be down. Those
+  include one whose host has rebooted or is off, and one that was still attaching to a silent host.
 - Once a drain's deadline is reached, the services that are attaching, starting or running on the host are
   taken off it, and their wishes stay. Each counts as down from that second, and keeps no slots, even if
   some were free for it. One that had already stopped for a move keeps what it had.

@@ -6,7 +6,7 @@ import graph
 import ./layout { Area, HostId, ServiceId, Spacing, ZoneId }
 
 // How badly a service needs a host, with the worst first.
-pub type Need = down | healthy
+pub type Need = down | on_silent_host | healthy
 
 pub data Request {
   service: ServiceId,
@@ -19,6 +19,8 @@ pub data Request {
   is_in_ring: Bool = false,  // Its ring has begun, so it yields to nobody.
 }
 
+fn Request.only_to(self, host: HostId) -> Request { Request { ..self, candidates: [host] } }
+
 pub data Room {
   zone: ZoneId,
   free: Int,          // the slots that will be free once the services that are leaving have left
@@ -30,8 +32,8 @@ type Plan {
   destinations: Map<ServiceId, HostId> = Map(),
   arrivals: Map<HostId, List<Request>> = Map(),  // by destination
   taken: Map<Area, Request> = Map(),
-  // A service insists on each host only once, or several could take from each other forever.
-  insisted: Set<(ServiceId, HostId)> = Set(),
+  insisted: Set<(ServiceId, HostId)> = Set(),  // the hosts that each service has insisted on
+  barred: Set<(ServiceId, HostId)> = Set(),    // those that each may not be given again
 }
 
 // Returns a destination for each request that gets one. Together they fit, so no two moves can wait
@@ -45,8 +47,16 @@ pub fn plan(requests: [Request], take rooms: Map<HostId, Room>) -> Map<ServiceId
   draft.keep_promises(queue)
   loop {
     draft.fill(queue)
-    if not draft.make_way(queue) { return draft.destinations }
+    if not draft.make_way(queue) { break }
   }
+
+  // Those that were barred from a host may have what nobody in need could use.
+  if not draft.barred.is_empty() {
+    draft.barred.clear()
+    draft.fill(queue)
+  }
+
+  draft.destinations
 }
 
 // Gives out the room that's left, and the room that those moves leave.
@@ -80,7 +90,7 @@ fn Plan.keep_promises(edit self, requests: [Request]) {
 
 fn only_as_promised(request: Request) -> Request? {
   host = try request.promised
-  if request.candidates.has(host) { Request { ..request, candidates: [host] } } else { none }
+  if request.candidates.has(host) { request.only_to(host) } else { none }
 }
 
 // The services that are on a host which one of the others could use.
@@ -109,7 +119,7 @@ fn Plan.simple_rings(self, take movers: List<Request>) -> List<Request> {
 
   graph.strongly_connected_components(next.keys(), next.map((from, to) => (from, to)))
     .filter(hosts => hosts.size > 1)
-    .flat_map(hosts => hosts.map(host => Request { ..largest[host], candidates: [next[host]] }))
+    .flat_map(hosts => hosts.map(host => largest[host].only_to(next[host])))
 }
 
 fn largest_on_each_host(movers: [Request]) -> Map<HostId, Request> {
@@ -155,6 +165,10 @@ fn Plan.move_together(edit self, take group: List<Request>) {
 fn Plan.assign(edit self, request: Request) -> Bool {
   var roomy = request.candidates.filter(host => @rooms[host].free >= request.slots)
   if request.spacing is not none { roomy.retain(host => @is_apart(request, host)) }
+  if not @barred.is_empty() {
+    roomy.retain(host => not @barred.has((request.service, host)))
+  }
+
   best = roomy.min_by(host => @rooms[host].rank(request, host)) else return false
 
   @rooms[best].free -= request.slots

@@ -150,3 +150,52 @@ test "a plan for full hosts fits, and leaves no ring waiting" {
     expect not waiting.any(first => closes_ring([first], waiting, left))
   }
 }
+
+test "a plan is made even if services could take room from each other in a circle" {
+  movers = List.filled_by(3, host => wants(host, 1, [(host + 1) % 3], on: host))
+  down = List.filled_by(3, host => wants(3 + host, 2, [host]))
+  (waiting, _) = checked_plan(movers + down, [1, 1, 1])
+  expect waiting.count(request => request.need == :down) == 2
+}
+
+// Expects the plan to fit, and to leave out no service in need for the sake of one that needs less.
+fn expect_neediest_first(requests: [Request], free: [Int]) {
+  destinations = hosts_for(requests, free)
+  for request in checked_plan(requests, free).0 {
+    if request.need == :healthy { continue }
+    var room = copy free
+    for index, other in requests {
+      if destinations[index] is some(host) and Int(other.need) <= Int(request.need) {
+        room[host] -= other.slots
+      }
+    }
+
+    expect request.candidates.all(host => room[Int(host)] < request.slots)
+  }
+}
+
+test "a healthy service doesn't get the room that two in need keep taking from each other" {
+  requests = [
+    wants(0, 1, [0], on: 2),
+    wants(1, 2, [2, 0], on: 1, promised: 0),
+    Request { ..wants(2, 1, [2, 0], on: 3), need: :on_silent_host },
+    wants(3, 1, [1, 2], on: 0, promised: 2),
+    wants(4, 2, [2, 1, 0], promised: 0),
+  ]
+  expect_neediest_first(requests, [1, 0, 1, 0])
+}
+
+// Host 4 is silent.
+test "a plan gives no service room that would fit one which needs it more, and has none" {
+  for seed in 0..20000 {
+    var rng = random.new(seed)
+    requests = List.filled_by(rng.between(2, 8), service => {
+      on = [none, some(4), some(rng.below(4)), some(rng.below(4))][rng.below(4)]
+      candidates = List.filled_by(rng.between(1, 3), _ => rng.below(4)).filter(host => on != host)
+      request = wants(service, rng.between(1, 2), candidates, on, rng.below(5))
+      if on == 4 { Request { ..request, need: :on_silent_host } } else { request }
+    })
+
+    expect_neediest_first(requests, List.filled_by(5, _ => rng.below(3)))
+  }
+}

@@ -12,7 +12,9 @@ type Upset {
 fn Plan.make_way(edit self, requests: [Request]) -> Bool {
   if @arrivals.all((_, others) => others.all(other => not other.yields_to(:down))) { return false }
 
-  stranded = @unplanned(requests).filter(request => request.need != :healthy)
+  stranded = @unplanned(requests)
+    .filter(request => request.need != :healthy)
+    .sorted_by(request => Int(request.need))
   for insists in [false, true] {
     var has_changed = false
     for request in stranded {
@@ -41,9 +43,18 @@ fn Plan.take_room(edit self, request: Request, insists: Bool) -> Bool {
   options.sort_by(option => option.0)
   for (_, host) in options {
     upset = @upset(request, host, insists) else continue
-    if insists and not @insisted.add((request.service, host)) { continue }
-    for other in upset.withdrawn { @withdraw(other) }
-    @resettle(request, upset.withdrawn)
+
+    // Services can take room from each other in a circle, which ends if the healthy ones stay out.
+    is_circling = insists and not @insisted.add((request.service, host))
+    for other in upset.withdrawn {
+      if is_circling and other.need == :healthy {
+        @barred.add((other.service, @destinations[other.service]))
+      }
+
+      @withdraw(other)
+    }
+
+    @resettle(request.only_to(host), upset.withdrawn)
     return true
   }
 

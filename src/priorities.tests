@@ -69,3 +69,35 @@ test "a member isn't stopped for room if that holds back the move that another w
     .starts_with("waits for 1 slot on h2")
   expect play([1, 1, 1, 0, 1], "a b x y", script, 3m).places() == "h0 h2 - - h1"
 }
+
+// c's host is found silent at 46s.
+const c_is_cut_off = "run c on h2; at 15s run c anywhere; at 20s cut h2;"
+
+test "a service on a silent host takes no room if a running one's move makes some" {
+  expect play([1, 1, 1], "a c x", a_waits + c_is_cut_off, 3m).places() == "h1 h0 -"
+}
+
+test "a service takes room from the second that its host is silent, even if it's drained" {
+  script = "{a_waits} {c_is_cut_off} at 21s drain h0; at 21s drain h2"
+  expect play([1, 1, 1], "a c x", script, 45s).reason("a").starts_with("waits for 1 slot on h1")
+  expect play([1, 1, 1], "a c x", script, 46s).reason("a").starts_with("waits for a suitable host")
+  expect play([1, 1, 1], "a c x", script, 3m).places() == "h0 h1 -"
+}
+
+test "a service that's down goes before one on a silent host, in room that a move leaves too" {
+  script = "run a on h0; {c_is_cut_off} drain h1; at 15s run d on h0;"
+    + "at 50s undrain h1; at 50s move a to h1; at 50s move c to h0"
+  expect play([1, 1, 1], "a c d", script, 3m).places() == "h1 h2 h0"
+}
+
+test "a swap that has begun keeps its room from a service that's down or on a silent host" {
+  script = "run a on h0; run b on h1; at 15s slow A 1m; at 20s move a to h1; at 20s move b to h0;"
+    + each(c_is_cut_off, "at 30s run c anywhere")
+  expect play([1, 1, 1], "a b c", script + "; at 15s drain h2", 4m).places().starts_with("h1 h0 ")
+}
+
+test "a running service gives way, though the one that it made room for then can't use what's left" {
+  script = "disk P in z0; disk Q in z0; service large uses P Q; {a_waits} {c_is_cut_off}"
+    + "at 25s run large on h0"
+  expect play([2, 1, 1], "a c x", script, 46s).reason("a").starts_with("waits for a suitable host")
+}

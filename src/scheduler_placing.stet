@@ -223,10 +223,10 @@ fn Scheduler.request(self, service: ServiceId, occupants: Map<Area, ServiceId>) 
 // has begun, since one that's down is waiting for it.
 fn Scheduler.need(self, service: ServiceId) -> Need {
   assignment = @assignments.get(service) else return :down
-  is_down = not assignment.is_active()
-    or @watch.has_ended(assignment.placement)
-    or (assignment.phase == :attaching and not @watch.is_up(assignment.placement.host))
-  if is_down or @is_sure_to_leave(service) or @is_overdue(service) { :down } else { :healthy }
+  is_down = not assignment.is_active() or @watch.has_ended(assignment.placement)
+  if is_down or @is_sure_to_leave(service) or @is_overdue(service) { return :down }
+  if @watch.is_up(assignment.placement.host) { return :healthy }
+  if assignment.phase == :attaching { :down } else { :on_silent_host }
 }
 
 // Whether the slots that the service runs in can be promised, though it has no host in the plan. A
