@@ -329,3 +329,13 @@ test "a service that has stopped for a slot keeps it from one on a silent host" 
 test "a service that's down goes before one on a silent host" with scenarios {
   with_tool(() => expect_transcript("down-before-silent", "--until 140s", exit_code: 1))
 }
+
+test "a member keeps its turn in a swap when its group can spare one more" with scenarios {
+  with_tool(() => {
+    expect_transcript("swap-keeps-turn", "--until 39s", exit_code: 1)
+    stdout = run_command("", input: transcript_file("swap-keeps-turn.txt")).stdout
+    expect not stdout.contains("holds b back until pg")
+    expect stdout.contains("43s  scheduler  tells h3 to stop b#1")
+    expect stdout.contains("a is running on h3, as wanted\n  b is running on h2, as wanted")
+  })
+}
