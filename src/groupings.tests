@@ -67,3 +67,40 @@ pub fn reshuffle(seed: Int) -> Text {
 
   with_groups(text + script, seed)
 }
+
+// Services on full hosts are each told to move once, within a few seconds of each other. Meanwhile
+// more members start, so their groups can spare more. Nothing fails, and no move is called off.
+// Only the services whose names begin with "slow" are stopped, and they're in no group.
+pub fn scramble(seed: Int) -> Text {
+  var rng = random.new(seed), text = "zones z0 z1\n", script = ""
+  var slots = List.filled_by(rng.between(2, 4), _ => rng.below(5) / 4)
+  var members = List.filled(rng.between(1, 2), List<Text>())
+  for service in 0..rng.between(5, 12) {
+    is_slow = rng.below(12) == 0
+    name = "{if is_slow { "slow" } else { "s" }}{service}"
+    disks = List.filled_by(1 + rng.below(5) / 4, index => "{name}-d{index}")
+    for disk in disks { text += "disk {disk} in z0 z1\n" }
+    text += "service {name} uses {disks.join(" ")}\n"
+
+    host = rng.below(slots.size)
+    slots[host] += disks.size
+    if not is_slow and rng.below(4) > 0 { members[rng.below(members.size)].push(name) }
+    if is_slow {
+      script += "run {name} on h{host}\nat 20s slow {disks[0]} 9m\n"
+        + "at {rng.between(30, 50)}s stop {name}\n"
+    } else if rng.below(5) == 0 {
+      script += "at {rng.between(25, 35)}s run {name} on h{host}\n"
+    } else {
+      wish = if rng.below(6) == 0 { "in z{rng.below(2)}" } else { "on h{rng.below(slots.size)}" }
+      script += "run {name} on h{host}\nat {rng.between(30, 45)}s run {name} {wish}\n"
+    }
+  }
+
+  for host, count in slots { text += "host h{host} in z{host % 2} slots {count}\n" }
+  for index, names in members {
+    if names.is_empty() { continue }
+    text += "group g{index} needs {max(names.size - rng.between(1, 3), 0)} of {names.join(" ")}\n"
+  }
+
+  text + script
+}

@@ -1,5 +1,5 @@
 import ./crowds { crowd, rush }
-import ./groupings { reshuffle, with_groups }
+import ./groupings { reshuffle, scramble, with_groups }
 import ./maintenance { maintenance }
 import ./outages { outage }
 import ./replay { Replay }
@@ -172,4 +172,9 @@ test "with deadlines, all that the trace and the report say is true" {
 test "when room is short, all that the trace and the report say is true" {
   set_time_limit(120s)
   for seed in 0..200 { _ = checked_reports(shortage(seed), seed) }
+}
+
+test "while swaps overlap, all that the trace and the report say is true" {
+  set_time_limit(120s)
+  for seed in 0..150 { _ = checked_reports(scramble(seed), seed) }
 }

@@ -15,7 +15,9 @@ pub fn expect_fair_shares(text: Str, seed: Int, until: Duration) {
     before = copy run.cluster.scheduler
     if run.advance().is_empty() or run.trouble(:scheduler) is some(:down) { continue }
     second = Second { before, controller: run.cluster.scheduler }
-    expect second.passed_over().map(fault => "with seed {seed}, at {run.now}: {fault}") is none
+    expect (second.passed_over() else second.robbed()).map(
+      fault => "with seed {seed}, at {run.now}: {fault}"
+    ) is none
   }
 }
 
@@ -28,6 +30,36 @@ fn Second.passed_over(self) -> Text? {
       if @would_do(service, host) and @room(service, host) >= needs.disks.size {
         return "{needs.name} would fit on {listed.name}"
       }
+    }
+  }
+
+  none
+}
+
+// A service that has stopped for a ring doesn't lose its host while healthy ones get the slots that
+// the ring leaves there.
+fn Second.robbed(self) -> Text? {
+  Scheduler { layout, goals, .. } = @controller
+  in_rings = @before.goals.reserved.in_rings
+  for service in in_rings {
+    host = @before.goals.plan.get(service) else continue
+    if @home(service) is not none or goals.plan.has(service) { continue }
+    if not @would_do(service, host) { continue }
+
+    var room: Int = layout.hosts[host].slots
+    for other, needs in layout.services {
+      destination = goals.plan.get(other)
+      takes_room = if @home(other) == host {
+        not in_rings.has(other) or (destination else host) == host
+      } else {
+        destination == host and @rank(other) != healthy
+      }
+
+      if takes_room { room -= needs.disks.size }
+    }
+
+    if room >= layout.services[service].disks.size {
+      return "{layout.service_name(service)} has lost {layout.host_name(host)}"
     }
   }
 
@@ -103,4 +135,28 @@ fn Second.room(self, service: ServiceId, host: HostId) -> Int {
   }
 
   room
+}
+
+// For a scenario in which no group loses a member, and no move is called off. Expects each service
+// in a ring that has begun to have a host until it's placed, unless nobody waits for it any more.
+pub fn expect_rings_to_finish(text: Str, seed: Int, until: Duration) {
+  var run = Simulation(scenario.parse(text), seed)
+  while run.now < until {
+    begun = copy run.cluster.scheduler.goals.reserved.in_rings
+    _ = run.advance()
+
+    controller = run.cluster.scheduler
+    awaited = begun.filter_map(service => controller.goals.plan.get(service))
+    for service in begun {
+      needs_room = match controller.active_host(service) {
+        some(host) => controller.wait(service) is not none and awaited.has(host)
+        none => true
+      }
+
+      has_lost = needs_room and not controller.goals.plan.has(service)
+      fault =
+        "with seed {seed}, at {run.now}: {controller.layout.service_name(service)} has no host"
+      expect (if has_lost { fault } else { "" }) == ""
+    }
+  }
 }

@@ -1,11 +1,11 @@
 import ./audit { expect_safe }
 import ./crowds { crowd, rush }
-import ./groupings { reshuffle, with_groups }
+import ./groupings { reshuffle, scramble, with_groups }
 import ./layout { HostId, ServiceId, Wish }
 import ./maintenance { maintenance, with_deadlines }
 import ./outages { outage }
 import ./report
-import ./room_audit { expect_fair_shares }
+import ./room_audit { expect_fair_shares, expect_rings_to_finish }
 import ./shortages { shortage }
 import ./storms { storm }
 
@@ -600,4 +600,15 @@ test "when room is short, none goes to a healthy service that would fit one with
 test "among faults too, no room goes to a healthy service that would fit one with nowhere to go" {
   set_time_limit(120s)
   for seed in 0..600 { expect_fair_shares(maintenance(seed), seed, 6m) }
+}
+
+test "a ring that has begun keeps its turn and its room, whatever other moves become possible" {
+  set_time_limit(120s)
+  for seed in 0..5000 { expect_rings_to_finish(scramble(seed), seed, 3m) }
+}
+
+test "however other moves become possible, a service that has stopped for a swap soon runs again" {
+  set_time_limit(120s)
+  for seed in 0..1000 { expect_short_outages(scramble(seed), seed) }
+  for seed in [14757, 15824] { expect_short_outages(scramble(seed), seed) }  // A ring stops twice.
 }
