@@ -30,6 +30,7 @@
     off any other host.
 14. Except to finish a ring, no healthy service is stopped to take room that would fit one which is down,
     or on a silent host, and has nowhere to go.
+15. A service that has stopped for a swap never loses its slots to one that's still running.
 
 ## Other rules
 - A host is confirmed unable to write when the power service says that it's off, or the host itself
@@ -58,8 +59,10 @@
   stopped because its host is silent counts as down, and keeps no slots.
 - Services on full hosts can swap, or move round in a ring. Some of them stop first to make room, but
   only once their hosts need no other detach to have room for all who wait for them. Until the ring is
-  done, a service that's started or goes down later gets only the room that's left over on its hosts.
-  A ring keeps that room even for a member that's still running, unless its group holds it back.
+  done, a service that's started, goes down or has to move later gets only the room that's left over on its
+  hosts. A ring keeps that room even for a member that's still running, unless its group holds it back.
+- If a ring can't be finished, its running members join no other ring that would leave a stopped one without
+  a host. That lasts until the stopped one is placed, or can no longer go to the host that it stopped for.
 - A chain of moves over full hosts keeps its services up, so they go one at a time. About 290 fit in
   the hour after a script.
 - A service that's where it's wanted is never moved to make room for another.
@@ -81,8 +84,11 @@
   before the group's other moves, which can't count on them even while they still run. Otherwise they're
   held back, and can't count on each other. Rings that share a host go one at a time if they have to, but
   one that could be spared may be missed among those that can't.
+- While its group can spare it, a running member of a swap or ring that has begun keeps its turn and its room,
+  whatever other moves become possible.
 - If a group can no longer spare a running member of a swap that has begun, it's held back, and keeps no
-  room on its new host. The service that has stopped for its slot stays down, and keeps its claim.
+  room on its new host. The service that has stopped for its slot stays down, and keeps its claim. Once the
+  member can be spared again, it takes room that healthy services are only waiting for.
 - A group's movers are tried in listed order, and after four that can't stop, several at a time. Where
   two that are tried together want the same room, one that's past a deadline gets it, or else the one
   that's harder to place.

@@ -4,7 +4,13 @@
 import graph
 import ./layout { HostId, ServiceId }
 
-pub data Move { service: ServiceId, slots: Size, from: HostId, to: HostId }
+pub data Move {
+  service: ServiceId,
+  slots: Size,
+  from: HostId,
+  to: HostId,
+  is_late: Bool = false,  // A ring that has begun needs the slots that are free there.
+}
 
 pub data Choice {
   leaving: Set<ServiceId>,   // the services that may stop now
@@ -14,10 +20,19 @@ pub data Choice {
 
 // `spare` has each host's free slots, less those that are promised to services that aren't in
 // `moves`, so it may be negative.
-pub fn choose(moves: [Move], take spare: Map<HostId, Int>) -> Choice {
+pub fn choose(moves: [Move], spare: Map<HostId, Int>) -> Choice {
+  choice = choose_among(moves, copy spare)
+  if not moves.any(move => move.is_late) { return choice }
+
+  // A ring may have to stop more of its members to finish, and latecomers mustn't hold that up.
+  early = choose_among(moves.filter(move => not move.is_late), copy spare)
+  if choice.leaving.has_all(early.leaving) { choice } else { early }
+}
+
+fn choose_among(moves: [Move], take spare: Map<HostId, Int>) -> Choice {
   var leaving = Set<ServiceId>(), blocked = List<Move>()
   for move in moves {
-    if move.slots == 0 or spare[move.to] >= move.slots {
+    if move.slots == 0 or (spare[move.to] >= move.slots and not move.is_late) {
       spare[move.to] -= move.slots
       leaving.add(move.service)
     } else {

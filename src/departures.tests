@@ -30,3 +30,8 @@ test "a swap waits while it needs the slot of a detach too" {
 test "a service that waits for a ring's slot doesn't stop with it" {
   expect leaving([(1, 2, 0), (2, 0, 1), (1, 1, 0)], [0, 1, 0]) == [1]
 }
+
+test "a latecomer doesn't stop for a free slot that a ring needs" {
+  late = Move { service: ServiceId(0), slots: 1, from: HostId(0), to: HostId(1), is_late: true }
+  expect choose([late], Map.of_pairs([(HostId(0), 0), (HostId(1), 1)])).leaving.is_empty()
+}

@@ -211,3 +211,28 @@ test "a member is held back in a swap that has begun, which then keeps its turn 
   expect play([1, 1, 2, 1], "y x a b c", script, 75s).places() == "- - h2 - h2"
   expect play([1, 1, 2, 1], "y x a b c", script, 3m).places() == "- h1 h3 h0 h2"
 }
+
+// a stops at 20s to swap with b, and its detach takes a minute.
+const a_has_stopped = "at 15s slow A 1m;" + swapping("a", "h0", "b", "h1")
+
+test "a swap's slot doesn't go to a running service in a later swap, until its claim is given up" {
+  script = "{a_has_stopped} run c on h2; at 25s move b to h2; at 25s move c to h1;"
+  expect play([1, 1, 1], "a b c", script, 3m).places() == "- h1 h2"
+  expect play([1, 1, 1], "a b c", script + "at 3m move b to h0", 5m).places() == "h1 h0 h2"
+  expect play([1, 1, 1], "a b c", script + "at 3m move a to h0", 5m).places() == "h0 h2 h1"
+}
+
+test "a swap that's called off doesn't hold up another on its host" {
+  script = "{a_has_stopped} at 25s move b to h1; run c on h1; run d on h2;"
+    + "at 30s move c to h2; at 30s move d to h1"
+  expect play([1, 2, 1], "a b c d", script, 3m).places() == "- h1 h2 h1"
+}
+
+test "a member that can be spared again takes back its room from one that's only waiting for it" {
+  script = "group g needs 1 of b c; {a_has_stopped} run c on h2; run e on h3;"
+    + "at 22s stop c; at 25s move e to h0; at 30s run c on h2"
+  expect play([1, 1, 1, 1], "a b c e", script, 29s)
+    .reason("e")
+    .starts_with("waits for 1 slot on h0")
+  expect play([1, 1, 1, 1], "a b c e", script, 4m).places() == "h1 h0 h2 h3"
+}

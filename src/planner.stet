@@ -6,7 +6,11 @@ import graph
 import ./layout { Area, HostId, ServiceId, Spacing, ZoneId }
 
 // How badly a service needs a host, with the worst first.
-pub type Need = down | on_silent_host | healthy
+pub type Need =
+  | down
+  | on_silent_host
+  | awaited  // It's running, but a ring that has begun is waiting for its slots.
+  | healthy
 
 pub data Request {
   service: ServiceId,
@@ -16,6 +20,7 @@ pub data Request {
   promised: HostId? = none,  // its host in the last plan, for which it may already have stopped
   spacing: Spacing? = none,
   need: Need,
+  may_circle: Bool = true,   // whether it may be part of a new ring
   is_in_ring: Bool = false,  // Its ring has begun, so it yields to nobody.
 }
 
@@ -78,11 +83,17 @@ fn Plan.unplanned(self, requests: [Request]) -> List<Request> {
   requests.filter(request => not @destinations.has(request.service))
 }
 
-// Gives each service the host that it was promised, or else one that it needn't wait for.
+// Gives each service the host that it was promised, or else one that it needn't wait for. If
+// there's no longer room for all, the rings that have begun keep theirs, and their stopped members
+// come first.
 fn Plan.keep_promises(edit self, requests: [Request]) {
-  @move_together(requests.filter_map(request => only_as_promised(request)))
+  var claims = requests.filter_map(request => only_as_promised(request))
+  claims.sort_by(request => if request.is_in_ring { (false, Int(request.need)) } else { (true, 0) })
+  @move_together(claims)
+
+  kept = replace(edit @destinations, Map())
   for request in requests {
-    promised = @destinations.get(request.service) else continue
+    promised = kept.get(request.service) else continue
     @release(request, promised)
     if not @assign(request) { panic("the promised host has room") }
   }
@@ -95,7 +106,7 @@ fn only_as_promised(request: Request) -> Request? {
 
 // The services that are on a host which one of the others could use.
 fn possible_rings(requests: [Request]) -> List<Request> {
-  movers = requests.filter(request => request.current is not none)
+  movers = requests.filter(request => request.current is not none and request.may_circle)
   wanted = Set.of(movers.flat_map(mover => mover.candidates))
   movers.filter(mover => mover.current is some(host) and wanted.has(host))
 }

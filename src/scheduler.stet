@@ -280,6 +280,7 @@ fn Scheduler.place(edit self, service: ServiceId, edit steps: List<Step>) {
 
   @enter(placement, :attaching, edit steps)
   _ = @goals.reserved.owners.swap_remove(service)
+  _ = @goals.reserved.claims.swap_remove(service)
 }
 
 // Whether all of the service's disks could attach to this host now.

@@ -96,11 +96,11 @@ pub fn Scheduler.survey(edit self, edit steps: List<Step>) {
 }
 
 fn Scheduler.replan(edit self) {
-  begun = copy @goals.reserved.in_rings
+  earlier = copy @goals.reserved
   var rescued = Set<ServiceId>(), is_first = true
   loop {
     @drop_reservations()
-    if @plan_in_turns() and (is_first or not @reconsider(begun, edit rescued)) { return }
+    if @plan_in_turns() and (is_first or not @reconsider(earlier, edit rescued)) { return }
     is_first = false
   }
 }
@@ -108,7 +108,7 @@ fn Scheduler.replan(edit self) {
 // A second draft can leave a service in need with no host, by holding back the move that was to
 // make room for it. If it would fit in the room of those that the first let go, it gets that room,
 // and who may stop is decided afresh. That's done once for each. Returns false if nothing changes.
-fn Scheduler.reconsider(edit self, begun: Set<ServiceId>, edit rescued: Set<ServiceId>) -> Bool {
+fn Scheduler.reconsider(edit self, earlier: Reservations, edit rescued: Set<ServiceId>) -> Bool {
   stranded = @layout.services.keys().filter(service => {
     @needs_host(service)
       and @need(service) != :healthy
@@ -119,10 +119,9 @@ fn Scheduler.reconsider(edit self, begun: Set<ServiceId>, edit rescued: Set<Serv
 
   if stranded.is_empty() or @goals.may_stop.is_empty() { return false }
 
-  reserved = copy @goals.reserved
+  reserved = replace(edit @goals.reserved, earlier)
   let_go = replace(edit @goals.may_stop, Set())
-  @goals.reserved.owners.retain((service, _) => not let_go.has(service))
-  @goals.reserved.in_rings.retain_all(begun)
+  @drop_reservations()
   draft = @draft(@goals.held)
   found = stranded.filter(service => draft.plan.has(service))
   if found.is_empty() {
@@ -219,14 +218,16 @@ fn Scheduler.request(self, service: ServiceId, occupants: Map<Area, ServiceId>) 
   }
 }
 
-// One that's about to be taken off its host counts as down. So does a group's member in a ring that
-// has begun, since one that's down is waiting for it.
+// One that's about to be taken off its host counts as down.
 fn Scheduler.need(self, service: ServiceId) -> Need {
   assignment = @assignments.get(service) else return :down
   is_down = not assignment.is_active() or @watch.has_ended(assignment.placement)
-  if is_down or @is_sure_to_leave(service) or @is_overdue(service) { return :down }
-  if @watch.is_up(assignment.placement.host) { return :healthy }
-  if assignment.phase == :attaching { :down } else { :on_silent_host }
+  if is_down or @goals.may_stop.has(service) or @is_overdue(service) { return :down }
+  if not @watch.is_up(assignment.placement.host) {
+    return if assignment.phase == :attaching { :down } else { :on_silent_host }
+  }
+
+  if @goals.reserved.in_rings.has(service) { :awaited } else { :healthy }
 }
 
 // Whether the slots that the service runs in can be promised, though it has no host in the plan. A
@@ -280,13 +281,19 @@ fn Scheduler.choose_departures(
         and @is_serving(assignment)
         and not @goals.may_stop.has(service)
         and not @is_overdue(service) {
-      moves.push(Move { service, slots, from: assignment.placement.host, to })
+      moves.push(Move {
+        service,
+        slots,
+        from: assignment.placement.host,
+        to,
+        is_late: latecomers.has(service),
+      })
     } else if not latecomers.has(service) {
       spare[to] -= slots
     }
   }
 
-  moves.sort_by(move => latecomers.has(move.service))
+  moves.sort_by(move => move.is_late)
   departures.choose(moves, spare)
 }
 

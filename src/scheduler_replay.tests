@@ -260,7 +260,7 @@ fn Beliefs.end_boot(edit self, host: Str) {
 
 // The slots on this host that a running service has to leave for others, which the plan sends there
 // and which have left their old hosts. A service that isn't running leaves only those that movers
-// own, unless it has come late to a ring's host. Then it leaves those of all the others.
+// own. One that has come late to a ring's host leaves those of all the others.
 pub fn Beliefs.awaited_slots(self, real: Scheduler, service: ServiceId, host: Str) -> Int {
   is_running = @stays.get(real.layout.services[service].name)?.phase == "running"
   reserved = real.goals.reserved
@@ -268,11 +268,8 @@ pub fn Beliefs.awaited_slots(self, real: Scheduler, service: ServiceId, host: St
   for id, destination in real.goals.plan {
     other = real.layout.services[id]
     has_a_host = @stays.get(other.name) is some(stay) and stay.is_active()
-    is_ahead = if is_running {
-      not has_a_host
-    } else {
-      reserved.owners.has(id) or reserved.latecomers.has(service)
-    }
+    is_ahead = reserved.latecomers.has(service)
+      or if is_running { not has_a_host } else { reserved.owners.has(id) }
 
     if real.layout.hosts[destination].name == host and id != service and is_ahead {
       slots += other.disks.size

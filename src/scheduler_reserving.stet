@@ -7,6 +7,9 @@ pub data Reservations {
   owners: Map<ServiceId, HostId> = Map(),
   in_rings: Set<ServiceId> = Set(),  // the members of rings that have begun, even if still running
   latecomers: Set<ServiceId> = Set(),  // those that the plan sends where a ring needs the room
+  // These outlast a ring that can't be finished.
+  claims: Map<ServiceId, HostId> = Map(),  // the hosts that its members have stopped for
+  debtors: Set<ServiceId> = Set(),  // its members that are still running on those hosts
 }
 
 // Drops the reservations of services that have been placed, or can't go where they were planned to.
@@ -18,6 +21,10 @@ fn Scheduler.drop_reservations(edit self) {
   // One that's still running is part of a ring only while another waits for its slots.
   awaited = Set.of(kept.in_rings.filter_map(service => @goals.plan.get(service)))
   kept.in_rings.retain(service => @active_host(service).map(host => awaited.has(host)) else true)
+
+  kept.claims.retain((service, host) => @needs_host(service) and @may_go_to(service, host))
+  claimed = Set.of(kept.claims.values())
+  kept.debtors.retain(service => @active_host(service) is some(host) and claimed.has(host))
   @goals.reserved = kept
 }
 
@@ -38,15 +45,43 @@ fn Scheduler.plan_around_owners(self, left_out: Set<ServiceId>) -> Map<ServiceId
     }
   }
 
-  var plan = planner.plan(requests, rooms)
+  var plan = @plan_for_claims(requests, rooms)
   for service, host in owners { plan[service] = host }
   plan
+}
+
+// A new ring gives its members' slots to each other. So a debtor may join one only if those who
+// have stopped for its slots still get hosts.
+fn Scheduler.plan_for_claims(
+  self,
+  take requests: List<Request>,
+  rooms: Map<HostId, Room>,
+) -> Map<ServiceId, HostId> {
+  Reservations { claims, debtors, .. } = @goals.reserved
+  loop {
+    plan = planner.plan(requests, copy rooms)
+    unmet =
+      Set.of(claims.filter_map((service, host) => if plan.has(service) { none } else { host }))
+    if unmet.is_empty() { return plan }
+
+    var is_final = true
+    for edit request in requests {
+      is_owed = debtors.has(request.service) and request.current is some(host) and unmet.has(host)
+      if is_owed and request.may_circle and plan.has(request.service) {
+        request.may_circle = false
+        request.promised = none
+        is_final = false
+      }
+    }
+
+    if is_final { return plan }
+  }
 }
 
 // When a ring begins, its hosts have room for all who wait for them, with no detach but its own.
 // Returns the services that a new plan adds to those hosts, and that would spoil that.
 fn Scheduler.find_latecomers(self, plan: Map<ServiceId, HostId>) -> Set<ServiceId> {
-  Reservations { owners, in_rings, latecomers } = @goals.reserved
+  Reservations { owners, in_rings, latecomers, .. } = @goals.reserved
   ring_hosts = Set.of(in_rings.filter_map(service => plan.get(service)))
   var room = @free_slots(), added = List<ServiceId>(), late = Set<ServiceId>()
   for service in in_rings {
@@ -78,6 +113,11 @@ fn Scheduler.find_latecomers(self, plan: Map<ServiceId, HostId>) -> Set<ServiceI
 
 fn Scheduler.reserve(edit self, leaving: Set<ServiceId>, in_rings: Set<ServiceId>) {
   @goals.reserved.in_rings.add_all(in_rings)
+  @goals.reserved.debtors.add_all(in_rings.difference(leaving))
+  for service in in_rings.intersection(leaving) {
+    @goals.reserved.claims[service] = @goals.plan[service]
+  }
+
   for service in leaving.difference(in_rings) {
     if @is_overdue(service) { continue }  // It waits like any service that's down.
     if @slots_needed(service) > 0 or @layout.spacing(service) is not none {

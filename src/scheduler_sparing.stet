@@ -80,8 +80,8 @@ fn Scheduler.plan_in_turns(edit self) -> Bool {
   loop {
     draft = @draft(turns.left_out())
     denied = turns.review(draft.choice) else continue
+    is_final = denied.is_empty() or denied.union(@goals.may_stop).has_all(draft.choice.leaving)
     @adopt(draft, denied)
-    is_final = denied.is_empty()
     break
   }
 

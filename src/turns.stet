@@ -47,7 +47,9 @@ pub fn Turns.left_out(self) -> Set<ServiceId> { Set.of(@line).union(@set_aside) 
 // or none if it needs a new plan.
 pub fn Turns.review(edit self, choice: Choice) -> Set<ServiceId>? {
   rings = in_order(choice.rings)
-  refused = rings.flat_map(ring => @allowance.excess(ring))
+  refused = rings
+    .flat_map(ring => @allowance.excess(ring))
+    .filter(members => not @newcomers(members).is_empty())
   if not refused.is_empty() {
     for members in refused { @refuse(members) }
     return none
@@ -70,7 +72,13 @@ pub fn Turns.review(edit self, choice: Choice) -> Set<ServiceId>? {
 // Only some are set aside, since the rest may then find a ring that can be spared.
 fn Turns.refuse(edit self, members: [ServiceId]) {
   @refused.push(copy members)
-  @set_aside.extend(members[..members.size.ceil_div(batch_ratio)])
+  newcomers = @newcomers(members)
+  @set_aside.extend(newcomers[..newcomers.size.ceil_div(batch_ratio)])
+}
+
+// A member of a ring that has begun keeps its turn, so only the others can be set aside.
+fn Turns.newcomers(self, members: [ServiceId]) -> List<ServiceId> {
+  members.filter(service => not @allowance.movers[service].is_in_ring)
 }
 
 // Calls as many as the allowance has left. Returns false if there are none to call.
