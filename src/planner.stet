@@ -3,6 +3,7 @@
 part planner_yielding
 
 import graph
+import ./candidates { Candidates }
 import ./layout { Area, HostId, ServiceId, Spacing, ZoneId }
 
 // How badly a service needs a host, with the worst first.
@@ -15,7 +16,7 @@ pub type Need =
 pub data Request {
   service: ServiceId,
   slots: Size,
-  candidates: List<HostId>,
+  candidates: Candidates,
   current: HostId? = none,   // It stays here unless it gets one of its candidates.
   promised: HostId? = none,  // its host in the last plan, for which it may already have stopped
   spacing: Spacing? = none,
@@ -24,7 +25,9 @@ pub data Request {
   is_in_ring: Bool = false,  // Its ring has begun, so it yields to nobody.
 }
 
-fn Request.only_to(self, host: HostId) -> Request { Request { ..self, candidates: [host] } }
+fn Request.only_to(self, host: HostId) -> Request {
+  Request { ..self, candidates: Candidates.of([host]) }
+}
 
 pub data Room {
   zone: ZoneId,
@@ -32,11 +35,15 @@ pub data Room {
   clearing: Int = 0,  // how many of those are still held
 }
 
+// This many slots, which have to be free already unless it can wait.
+data Fit { slots: Size, can_wait: Bool }
+
 type Plan {
   rooms: Map<HostId, Room>,
   destinations: Map<ServiceId, HostId> = Map(),
   arrivals: Map<HostId, List<Request>> = Map(),  // by destination
   taken: Map<Area, Request> = Map(),
+  lacking: Set<(Int, Fit)> = Set(),            // pools, and what none of their hosts has room for
   insisted: Set<(ServiceId, HostId)> = Set(),  // the hosts that each service has insisted on
   barred: Set<(ServiceId, HostId)> = Set(),    // those that each may not be given again
 }
@@ -46,7 +53,7 @@ type Plan {
 pub fn plan(requests: [Request], take rooms: Map<HostId, Room>) -> Map<ServiceId, HostId> {
   // Services that are down come first, and then those that are hardest to place.
   queue = requests.sorted_by(
-    request => (request.current is not none, request.candidates.size, -request.slots)
+    request => (request.current is not none, request.candidates.count(), -request.slots)
   )
   var draft = Plan { rooms }
   draft.keep_promises(queue)
@@ -107,7 +114,7 @@ fn only_as_promised(request: Request) -> Request? {
 // The services that are on a host which one of the others could use.
 fn possible_rings(requests: [Request]) -> List<Request> {
   movers = requests.filter(request => request.current is not none and request.may_circle)
-  wanted = Set.of(movers.flat_map(mover => mover.candidates))
+  wanted = candidates.union(movers.map(mover => mover.candidates))
   movers.filter(mover => mover.current is some(host) and wanted.has(host))
 }
 
@@ -145,11 +152,15 @@ fn largest_on_each_host(movers: [Request]) -> Map<HostId, Request> {
 
 // A candidate that would have room if its largest mover left.
 fn Plan.way_in(self, mover: Request, largest: Map<HostId, Request>) -> HostId? {
-  mover.candidates.first_where(
-    host => largest.get(host) is some(other)
-      and @rooms[host].free + other.slots >= mover.slots
-      and @is_apart(mover, host)
-  )
+  for host in mover.candidates.pool.hosts {
+    if largest.get(host) is some(other)
+        and @rooms[host].free + other.slots >= mover.slots
+        and @may_have(mover, host) {
+      return host
+    }
+  }
+
+  none
 }
 
 fn Plan.move_alone(edit self, request: Request) {
@@ -172,16 +183,11 @@ fn Plan.move_together(edit self, take group: List<Request>) {
   }
 }
 
-// Returns false if no candidate has room.
+// Prefers a host whose slots are free already, then the promised one, and then the tightest fit,
+// which leaves room for services with many disks. Returns false if no candidate has room.
 fn Plan.assign(edit self, request: Request) -> Bool {
-  var roomy = request.candidates.filter(host => @rooms[host].free >= request.slots)
-  if request.spacing is not none { roomy.retain(host => @is_apart(request, host)) }
-  if not @barred.is_empty() {
-    roomy.retain(host => not @barred.has((request.service, host)))
-  }
-
-  best = roomy.min_by(host => @rooms[host].rank(request, host)) else return false
-
+  best =
+    @best_host(request, can_wait: false) else @best_host(request, can_wait: true) else return false
   @rooms[best].free -= request.slots
   @destinations[request.service] = best
   @arrivals.get_or_insert(best, []).push(request)
@@ -189,15 +195,41 @@ fn Plan.assign(edit self, request: Request) -> Bool {
   true
 }
 
-// Prefers a host whose slots are free already, then the promised one, and then the tightest fit,
-// which leaves room for services with many disks.
-fn Room.rank(self, request: Request, host: HostId) -> (Bool, Bool, Int) {
-  (@free - @clearing < request.slots, request.promised != host, @free)
+fn Plan.best_host(edit self, request: Request, can_wait: Bool) -> HostId? {
+  size = Fit { slots: request.slots, can_wait }
+  if request.promised is some(host) and @may_have(request, host) and @rooms[host].has(size) {
+    return host
+  }
+
+  pool = request.candidates.pool
+  if pool.number is some(number) and @lacking.has((number, size)) { return none }
+  var roomy = pool.hosts.filter_map(host => if @rooms[host].has(size) { host } else { none })
+  if roomy.is_empty() and pool.number is some(number) { @lacking.add((number, size)) }
+  roomy.retain(host => @may_have(request, host))
+  roomy.min_by(host => @rooms[host].free)
+}
+
+fn Room.has(self, fit: Fit) -> Bool {
+  @free - (if fit.can_wait { 0 } else { @clearing }) >= fit.slots
+}
+
+fn Plan.may_have(self, request: Request, host: HostId) -> Bool {
+  request.candidates.has(host)
+    and @is_apart(request, host)
+    and not @barred.has((request.service, host))
+}
+
+// All room is added here, so that `lacking` stays true.
+fn Plan.add_room(edit self, host: HostId, slots: Size, clearing: Size) {
+  edit room = @rooms[host]
+  room.free += slots
+  room.clearing += clearing
+  @lacking.retain(((_, fit)) => not room.has(fit))
 }
 
 // Gives up the room that the request has on this host.
 fn Plan.release(edit self, request: Request, host: HostId) {
-  @rooms[host].free += request.slots
+  @add_room(host, request.slots, clearing: 0)
   @arrivals[host].retain(other => other.service != request.service)
   if @area(request, host) is some(area) { _ = @taken.swap_remove(area) }
 }
@@ -213,7 +245,5 @@ fn Plan.is_apart(self, request: Request, host: HostId) -> Bool {
 
 // The slots that a service leaves behind can be promised, but they're held until it has gone.
 fn Plan.vacate(edit self, request: Request) {
-  edit room = @rooms[request.current else return]
-  room.free += request.slots
-  room.clearing += request.slots
+  if request.current is some(host) { @add_room(host, request.slots, clearing: request.slots) }
 }

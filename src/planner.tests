@@ -1,4 +1,5 @@
 import random
+import ./candidates { Pool }
 import ./layout { GroupId, Spread }
 
 fn wants(
@@ -11,7 +12,7 @@ fn wants(
   Request {
     service: ServiceId(service),
     slots,
-    candidates: candidates.map(host => HostId(host)),
+    candidates: Candidates.of(candidates.map(host => HostId(host))),
     current: on.map(host => HostId(host)),
     promised: promised.map(host => HostId(host)),
     need: if on is none { :down } else { :healthy },
@@ -104,7 +105,7 @@ fn checked_plan(requests: [Request], free: [Int]) -> (List<Request>, List<Int>) 
 
   expect left.all(slots => slots >= 0)
   for request in waiting {
-    expect request.candidates.all(host => left[Int(host)] < request.slots)
+    expect request.candidates.pool.hosts.all(host => left[Int(host)] < request.slots)
   }
 
   (waiting, left)
@@ -170,7 +171,7 @@ fn expect_neediest_first(requests: [Request], free: [Int]) {
       }
     }
 
-    expect request.candidates.all(host => room[Int(host)] < request.slots)
+    expect request.candidates.pool.hosts.all(host => room[Int(host)] < request.slots)
   }
 }
 
@@ -197,5 +198,37 @@ test "a plan gives no service room that would fit one which needs it more, and h
     })
 
     expect_neediest_first(requests, List.filled_by(5, _ => rng.below(3)))
+  }
+}
+
+test "sharing pools changes no plan" {
+  for seed in 0..5000 {
+    var rng = random.new(seed)
+    pools = List.filled_by(2, number => {
+      hosts = Set.of(List.filled_by(4, _ => HostId(rng.below(5))))
+      Frozen.of(Pool { number, hosts })
+    })
+
+    var sharing = List<Request>(), apart = List<Request>()
+    for service in 0..rng.between(2, 10) {
+      pool = pools[rng.below(2)]
+      on = [none, some(5), some(rng.below(5)), some(rng.below(5))][rng.below(4)]
+      var request = wants(service, rng.between(1, 2), [], on, rng.below(8))
+      if on == 5 { request.need = :on_silent_host }
+
+      var excluded = Set<HostId>()
+      if rng.below(3) == 0 or (request.current is some(host) and pool.hosts.has(host)) {
+        request.spacing = Spacing { group: GroupId(rng.below(2)), spread: :host }
+        excluded = pool.hosts.filter(host => request.current == host or rng.below(4) == 0)
+      }
+
+      sharing.push(Request { ..request, candidates: Candidates { pool, excluded } })
+      own = Candidates.of(pool.hosts.difference(excluded).keys())
+      apart.push(Request { ..request, candidates: own })
+    }
+
+    free = List.filled_by(6, _ => rng.below(3))
+    clearing = free.map(slots => rng.below(slots + 1))
+    expect hosts_for(sharing, free, clearing) == hosts_for(apart, free, clearing)
   }
 }

@@ -16,9 +16,19 @@ fn Plan.make_way(edit self, requests: [Request]) -> Bool {
     .filter(request => request.need != :healthy)
     .sorted_by(request => Int(request.need))
   for insists in [false, true] {
-    var has_changed = false
+    var has_changed = false, failed = Set<(Int, Size, Need)>()
     for request in stranded {
-      if @take_room(request, insists) { has_changed = true }
+      // Where one has failed, the next that's like it would too.
+      kind = request.candidates.pool.number.map(pool => (pool, request.slots, request.need))
+      if kind is some(known) and failed.has(known) { continue }
+
+      hosts = @contested_hosts(request)
+      if @take_room(request, hosts, insists) {
+        has_changed = true
+        failed.clear()
+      } else if kind is some(known) and (hosts.is_empty() or request.spacing is none) {
+        failed.add(known)
+      }
     }
 
     if has_changed { return true }
@@ -29,19 +39,31 @@ fn Plan.make_way(edit self, requests: [Request]) -> Bool {
 
 fn Request.yields_to(self, need: Need) -> Bool { not @is_in_ring and Int(@need) > Int(need) }
 
-// Hosts are ranked as they would be if those who have to yield weren't going there.
-fn Plan.take_room(edit self, request: Request, insists: Bool) -> Bool {
-  var options = request.candidates.filter_map(host => {
-    var room = copy @rooms[host]
-    for other in @arrivals.get(host) else [] {
-      if other.yields_to(request.need) { room.free += other.slots }
-    }
+// The hosts in the request's pool that would have room if those who have to yield weren't going
+// there, in the order that `assign` would then prefer them.
+fn Plan.contested_hosts(self, request: Request) -> List<HostId> {
+  var options = request.candidates.pool.hosts.filter_map(host => {
+    Room { free, clearing, .. } = @rooms[host]
+    room = free + (@arrivals.get(host) else []).sum(other => if other.yields_to(request.need) {
+      other.slots
+    } else {
+      0
+    })
 
-    if room.free < request.slots { none } else { (room.rank(request, host), host) }
+    if room < request.slots {
+      none
+    } else {
+      (host, (room - clearing < request.slots, request.promised != host, room))
+    }
   })
 
-  options.sort_by(option => option.0)
-  for (_, host) in options {
+  options.sort_by(option => option.1)
+  options.map(option => option.0)
+}
+
+fn Plan.take_room(edit self, request: Request, hosts: [HostId], insists: Bool) -> Bool {
+  for host in hosts {
+    if not request.candidates.has(host) { continue }
     upset = @upset(request, host, insists) else continue
 
     // Services can take room from each other in a circle, which ends if the healthy ones stay out.

@@ -5,14 +5,16 @@
 // misses.
 part scheduler_draining
 part scheduler_placing
+part scheduler_pooling
 part scheduler_reserving
 part scheduler_rules
 part scheduler_sparing
 part scheduler_spreading
 
 import ./allowance { Allowance, Mover }
+import ./candidates { Candidates, Pool }
 import ./departures { Choice, Move }
-import ./layout { Area, GroupId, HostId, Layout, ServiceId, Wish }
+import ./layout { Area, GroupId, HostId, Layout, ServiceId, Wish, ZoneId }
 import ./planner { Need, Request, Room }
 import ./protocol { DiskOrder, HostOrder, Message, Placement, PowerRequest }
 import ./retry { Retry }

@@ -191,28 +191,15 @@ fn Scheduler.needs_host(self, service: ServiceId) -> Bool {
   not @may_stay_on(service, host)
 }
 
-fn Scheduler.request(self, service: ServiceId, occupants: Map<Area, ServiceId>) -> Request? {
-  if not @needs_host(service) { return none }
-
-  needs = @layout.services[service]
-  wish = @wish(service)
-  spacing = @layout.spacing(service)
-  var candidates = @goals.open.keys()
-    .filter(host => @layout.allows(wish, host) and needs.can_attach_in(@layout.hosts[host].zone))
-  if spacing is some(apart) {
-    candidates.retain(
-      host => (occupants.get(apart.area(host, @layout.hosts[host].zone)) else service) == service
-    )
-  }
-
+fn Scheduler.request(self, service: ServiceId, take candidates: Candidates) -> Request {
   counts_as_down = @is_sure_to_leave(service) or @is_overdue(service)
   Request {
     service,
-    slots: needs.disks.size,
+    slots: @slots_needed(service),
     candidates,
     current: if counts_as_down { none } else { @active_host(service) },
     promised: @goals.plan.get(service),
-    spacing,
+    spacing: @layout.spacing(service),
     need: @need(service),
     is_in_ring: @goals.reserved.in_rings.has(service),
   }

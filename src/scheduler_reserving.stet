@@ -35,13 +35,12 @@ fn Scheduler.is_still_held(self, service: ServiceId) -> Bool {
 // A service that owns slots goes there, and the planner places the rest.
 fn Scheduler.plan_around_owners(self, left_out: Set<ServiceId>) -> Map<ServiceId, HostId> {
   owners = @goals.reserved.owners
-  occupants = @occupants(owners)
-  var rooms = @rooms(), requests = List<Request>()
+  var rooms = @rooms(), requests = List<Request>(), pools = Pools(@occupants(owners))
   for service, needs in @layout.services {
     if owners.get(service) is some(host) {
       rooms[host].free -= needs.disks.size
-    } else if not left_out.has(service) and @request(service, occupants) is some(request) {
-      requests.push(request)
+    } else if not left_out.has(service) and @needs_host(service) {
+      requests.push(@request(service, @candidates(service, edit pools)))
     }
   }
 
