@@ -58,7 +58,9 @@ pub type Scheduler {
   pub readonly assignments: Map<ServiceId, Assignment> = Map(),
   pub readonly watch: Watch = Watch(),
   pub readonly goals: Goals = Goals {},
+  held: Map<HostId, Int> = Map(),  // how many of each host's slots the assignments hold
 }
+  claim every id: HostId { (@held.get(id) else 0) == slots_held(@assignments, id) }
   // No host's slots are overbooked, counting every placement that hasn't been released.
   claim every id, host in @layout.hosts { slots_held(@assignments, id) <= host.slots }
   // A placement covers all of its service's disks, and each of them can attach to its host.
@@ -214,7 +216,12 @@ fn Scheduler.enter(edit self, placement: Placement, phase: Phase, edit steps: Li
       or (@may_end(current) and @may_lose(current))
   }
 
-  @assignments[placement.service] = Assignment { placement, phase, retry: Retry() }
+  assignment = Assignment { placement, phase, retry: Retry() }
+  if @assignments.put(placement.service, assignment) is some(last) {
+    @held.get_or_insert(last.placement.host, 0) -= last.slots_on(last.placement.host)
+  }
+
+  @held.get_or_insert(placement.host, 0) += assignment.slots_on(placement.host)
   @goals.is_plan_stale = true
   steps.push(:scheduler(:entered(placement, phase)))
 }
@@ -281,8 +288,7 @@ fn Scheduler.place(edit self, service: ServiceId, edit steps: List<Step>) {
   }
 
   @enter(placement, :attaching, edit steps)
-  _ = @goals.reserved.owners.swap_remove(service)
-  _ = @goals.reserved.claims.swap_remove(service)
+  @use_reservation(service)
 }
 
 // Whether all of the service's disks could attach to this host now.
@@ -294,9 +300,7 @@ fn Scheduler.can_attach(self, service: ServiceId, host: HostId, free: Int) -> Bo
 fn Scheduler.held_slots(self, host: HostId) -> Int {
   claim result == slots_held(@assignments, host)
 
-  var held = 0
-  for _, assignment in @assignments { held += assignment.slots_on(host) }
-  held
+  @held.get(host) else 0
 }
 
 fn Scheduler.due_order(

@@ -92,6 +92,7 @@ pub fn Scheduler.survey(edit self, edit steps: List<Step>) {
   @goals.serving = serving
   @goals.may_stop.clear()
   @replan()
+  @count_owned_slots()
   @goals.is_plan_stale = false
 }
 
@@ -246,12 +247,7 @@ fn Scheduler.slots_needed(self, service: ServiceId) -> Size { @layout.services[s
 
 pub fn Scheduler.free_slots(self) -> Map<HostId, Int> {
   var free = Map<HostId, Int>()
-  for id, host in @layout.hosts { free[id] = host.slots }
-  for _, assignment in @assignments {
-    host = assignment.placement.host
-    free[host] -= assignment.slots_on(host)
-  }
-
+  for id, host in @layout.hosts { free[id] = host.slots - @held_slots(id) }
   free
 }
 

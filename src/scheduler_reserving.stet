@@ -5,6 +5,7 @@ part of scheduler
 
 pub data Reservations {
   owners: Map<ServiceId, HostId> = Map(),
+  owned_slots: Map<HostId, Int> = Map(),  // how many they have on each host, once a plan is final
   in_rings: Set<ServiceId> = Set(),  // the members of rings that have begun, even if still running
   latecomers: Set<ServiceId> = Set(),  // those that the plan sends where a ring needs the room
   // These outlast a ring that can't be finished.
@@ -128,14 +129,22 @@ fn Scheduler.reserve(edit self, leaving: Set<ServiceId>, in_rings: Set<ServiceId
 // Whether the service can be placed on a host with this many free slots, and take none that's kept
 // for another.
 fn Scheduler.spares_reservations(self, service: ServiceId, host: HostId, free: Int) -> Bool {
-  Reservations { owners, latecomers, .. } = @goals.reserved
+  Reservations { owners, owned_slots, latecomers, .. } = @goals.reserved
   if owners.has(service) or @slots_needed(service) == 0 { return true }
   if latecomers.has(service) { return false }
 
-  var left = free
-  for owner, kept_on in owners {
-    if kept_on == host { left -= @slots_needed(owner) }
-  }
+  @slots_needed(service) <= free - (owned_slots.get(host) else 0)
+}
 
-  @slots_needed(service) <= left
+fn Scheduler.count_owned_slots(edit self) {
+  var owned = Map<HostId, Int>()
+  for owner, host in @goals.reserved.owners { owned.get_or_insert(host, 0) += @slots_needed(owner) }
+  @goals.reserved.owned_slots = owned
+}
+
+// A service that has been placed needs nothing kept for it.
+fn Scheduler.use_reservation(edit self, service: ServiceId) {
+  _ = @goals.reserved.claims.swap_remove(service)
+  host = @goals.reserved.owners.swap_remove(service) else return
+  @goals.reserved.owned_slots[host] -= @slots_needed(service)
 }

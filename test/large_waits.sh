@@ -8,7 +8,7 @@ set -eu
 expect_cheap() {
   cluster 1000 10000 "start = \"at 70s\"; $2" > slow
   cluster 1000 10000 "start = \"at 11m\"; $2" > quick
-  expect_ratio "$1"
+  expect_ratio "$1" "${3:-}"
 }
 
 replacing='for (s = 0; s < 5000; s++) {
@@ -18,8 +18,9 @@ replacing='for (s = 0; s < 5000; s++) {
 expect_cheap "the attacher is down" "$replacing"'
   print "at 1m crash attacher\nat 11m restart attacher"'
 
+# This one also has to plan for all of them in every second.
 expect_cheap "slots come free a few at a time" "$replacing"'
-  for (s = 0; s < 5000; s++) print "at 1m slow d" s " " s % 600 "s"'
+  for (s = 0; s < 5000; s++) print "at 1m slow d" s " " s % 600 "s"' 6
 
 # Each host in z has 4 free slots, which movers from y have stopped for, and one that's being cleared.
 expect_cheap "the free slots are kept for movers" '

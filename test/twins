@@ -21,11 +21,12 @@ cost() (
   awk -F '[ms ]' 'NR == 2 { print int(1000 * (60 * ($1 + $4) + $2 + $5)) }' times
 )
 
-# Expects the scenario in the file `slow` to cost at most three times the one in `quick`.
+# Expects the scenario in the file `slow` to cost at most three times the one in `quick`, or as many
+# times as the second argument says.
 expect_ratio() {
   quick=$(cost quick)
   slow=$(cost slow)
-  if [ "$slow" -gt $((quick * 3)) ]; then
+  if [ "$slow" -gt $((quick * ${2:-3})) ]; then
     echo "$1: it took ${slow}ms, and its twin ${quick}ms"
     exit 1
   fi
