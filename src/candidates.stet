@@ -3,7 +3,7 @@
 import ./layout { HostId }
 
 pub data Pool {
-  number: Int?,  // It's none if the pool isn't shared.
+  number: Int?,  // It's none if nothing about the pool is worth remembering.
   hosts: Set<HostId>,
 }
 

@@ -33,6 +33,7 @@ pub data Room {
   zone: ZoneId,
   free: Int,          // the slots that will be free once the services that are leaving have left
   clearing: Int = 0,  // how many of those are still held
+  vacated: Int = 0,   // how many of those are held by services that this plan moves
 }
 
 // This many slots, which have to be free already unless it can wait.
@@ -41,7 +42,7 @@ data Fit { slots: Size, can_wait: Bool }
 type Plan {
   rooms: Map<HostId, Room>,
   destinations: Map<ServiceId, HostId> = Map(),
-  arrivals: Map<HostId, List<Request>> = Map(),  // by destination
+  arrivals: Map<HostId, List<Request>> = Map(),  // by destination, and only during `make_way`
   taken: Map<Area, Request> = Map(),
   lacking: Set<(Int, Fit)> = Set(),            // pools, and what none of their hosts has room for
   insisted: Set<(ServiceId, HostId)> = Set(),  // the hosts that each service has insisted on
@@ -190,7 +191,6 @@ fn Plan.assign(edit self, request: Request) -> Bool {
     @best_host(request, can_wait: false) else @best_host(request, can_wait: true) else return false
   @rooms[best].free -= request.slots
   @destinations[request.service] = best
-  @arrivals.get_or_insert(best, []).push(request)
   if @area(request, best) is some(area) { @taken[area] = request }
   true
 }
@@ -220,17 +220,20 @@ fn Plan.may_have(self, request: Request, host: HostId) -> Bool {
 }
 
 // All room is added here, so that `lacking` stays true.
-fn Plan.add_room(edit self, host: HostId, slots: Size, clearing: Size) {
+fn Plan.change_room(edit self, host: HostId, slots: Int, is_vacated: Bool) {
   edit room = @rooms[host]
   room.free += slots
-  room.clearing += clearing
+  if is_vacated {
+    room.clearing += slots
+    room.vacated += slots
+  }
+
   @lacking.retain(((_, fit)) => not room.has(fit))
 }
 
 // Gives up the room that the request has on this host.
 fn Plan.release(edit self, request: Request, host: HostId) {
-  @add_room(host, request.slots, clearing: 0)
-  @arrivals[host].retain(other => other.service != request.service)
+  @change_room(host, request.slots, is_vacated: false)
   if @area(request, host) is some(area) { _ = @taken.swap_remove(area) }
 }
 
@@ -245,5 +248,5 @@ fn Plan.is_apart(self, request: Request, host: HostId) -> Bool {
 
 // The slots that a service leaves behind can be promised, but they're held until it has gone.
 fn Plan.vacate(edit self, request: Request) {
-  if request.current is some(host) { @add_room(host, request.slots, clearing: request.slots) }
+  if request.current is some(host) { @change_room(host, request.slots, is_vacated: true) }
 }

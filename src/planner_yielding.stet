@@ -3,80 +3,92 @@ part of planner
 
 // What it would take to send one more service to a host.
 type Upset {
-  withdrawn: List<Request> = [],    // the services that would lose their destinations
-  gains: Map<HostId, Int> = Map(),  // what that would do to each host's free slots
+  withdrawn: Map<ServiceId, Request> = Map(),  // the services that would lose their destinations
+  gains: Map<HostId, Int> = Map(),             // what that would do to each host's free slots
 }
 
 // Returns false if nobody could be given room. A move may be making room for another service in
 // need, and a request only *insists* on withdrawing such a move as a last resort.
 fn Plan.make_way(edit self, requests: [Request]) -> Bool {
-  if @arrivals.all((_, others) => others.all(other => not other.yields_to(:down))) { return false }
+  if not requests.any(other => other.yields_to(:down) and @destinations.has(other.service)) {
+    return false
+  }
 
   stranded = @unplanned(requests)
     .filter(request => request.need != :healthy)
     .sorted_by(request => Int(request.need))
-  for insists in [false, true] {
-    var has_changed = false, failed = Set<(Int, Size, Need)>()
-    for request in stranded {
-      // Where one has failed, the next that's like it would too.
-      kind = request.candidates.pool.number.map(pool => (pool, request.slots, request.need))
-      if kind is some(known) and failed.has(known) { continue }
+  if stranded.is_empty() { return false }
 
-      hosts = @contested_hosts(request)
-      if @take_room(request, hosts, insists) {
-        has_changed = true
-        failed.clear()
-      } else if kind is some(known) and (hosts.is_empty() or request.spacing is none) {
-        failed.add(known)
-      }
+  for request in requests { @note_arrival(request) }
+  has_changed = @find_room(stranded, insists: false) or @find_room(stranded, insists: true)
+  @arrivals.clear()
+  has_changed
+}
+
+fn Plan.note_arrival(edit self, request: Request) {
+  if @destinations.get(request.service) is some(host) {
+    @arrivals.get_or_insert(host, []).push(request)
+  }
+}
+
+// Returns false if it changes nothing.
+fn Plan.find_room(edit self, stranded: [Request], insists: Bool) -> Bool {
+  var has_changed = false, failed = Set<(Int, Size, Need)>()
+  for request in stranded {
+    // Where one has failed, the next that's like it would too.
+    kind = request.candidates.pool.number.map(pool => (pool, request.slots, request.need))
+    if kind is some(known) and failed.has(known) { continue }
+
+    hosts = @contested_hosts(request)
+    if @take_room(request, hosts, insists) {
+      has_changed = true
+      failed.clear()
+    } else if kind is some(known) and (hosts.is_empty() or request.spacing is none) {
+      failed.add(known)
     }
-
-    if has_changed { return true }
   }
 
-  false
+  has_changed
 }
 
 fn Request.yields_to(self, need: Need) -> Bool { not @is_in_ring and Int(@need) > Int(need) }
 
 // The hosts in the request's pool that would have room if those who have to yield weren't going
-// there, in the order that `assign` would then prefer them.
+// there. Slots that are free come first, then those that need no other move, and then the tightest
+// fit.
 fn Plan.contested_hosts(self, request: Request) -> List<HostId> {
-  var options = request.candidates.pool.hosts.filter_map(host => {
-    Room { free, clearing, .. } = @rooms[host]
-    room = free + (@arrivals.get(host) else []).sum(other => if other.yields_to(request.need) {
-      other.slots
-    } else {
-      0
-    })
-
-    if room < request.slots {
-      none
-    } else {
-      (host, (room - clearing < request.slots, request.promised != host, room))
+  var options = List<(HostId, (Bool, Bool, Int))>()
+  for host in request.candidates.pool.hosts {
+    Room { free, clearing, vacated, .. } = @rooms[host]
+    var left = free - request.slots
+    for other in @arrivals.get(host) else [] {
+      if other.yields_to(request.need) { left += other.slots }
     }
-  })
+
+    if left >= 0 {
+      options.push((host, (left < clearing, left < vacated, left)))
+    }
+  }
 
   options.sort_by(option => option.1)
   options.map(option => option.0)
 }
 
+// Takes room on the first of these hosts that can be had, or returns false.
 fn Plan.take_room(edit self, request: Request, hosts: [HostId], insists: Bool) -> Bool {
   for host in hosts {
     if not request.candidates.has(host) { continue }
     upset = @upset(request, host, insists) else continue
 
     // Services can take room from each other in a circle, which ends if the healthy ones stay out.
-    is_circling = insists and not @insisted.add((request.service, host))
-    for other in upset.withdrawn {
-      if is_circling and other.need == :healthy {
-        @barred.add((other.service, @destinations[other.service]))
+    if insists and not @insisted.add((request.service, host)) {
+      for service, other in upset.withdrawn {
+        if other.need == :healthy { @barred.add((service, @destinations[service])) }
       }
-
-      @withdraw(other)
     }
 
-    @resettle(request.only_to(host), upset.withdrawn)
+    @withdraw(upset.withdrawn)
+    @resettle(request.only_to(host), upset.withdrawn.values())
     return true
   }
 
@@ -94,7 +106,9 @@ fn Plan.resettle(edit self, newcomer: Request, withdrawn: [Request]) {
   }
 
   for mover in movers {
-    if not @destinations.has(mover.service) { @move_alone(mover) }
+    if @destinations.has(mover.service) { continue }
+    @move_alone(mover)
+    @note_arrival(mover)
   }
 }
 
@@ -120,9 +134,10 @@ fn Plan.upset(self, request: Request, host: HostId, insists: Bool) -> Upset? {
 fn Plan.widen(self, take upset: Upset, first: Request, need: Need, insists: Bool) -> Upset? {
   var next = upset.withdrawn.size
   upset.add(first, @destinations[first.service])
-  while upset.withdrawn.get(next) is some(mover) {
+  while next < upset.withdrawn.size {
+    left = upset.withdrawn.value_at(next).current
     next += 1
-    host = mover.current else continue
+    host = left else continue
     while @free_after(upset, host) < 0 {
       follower = try @arrivals[host]
         .filter(other => upset.would_gain_by(other) and (insists or other.yields_to(need)))
@@ -140,21 +155,23 @@ fn Plan.free_after(self, upset: Upset, host: HostId) -> Int {
 }
 
 fn Upset.would_gain_by(self, request: Request) -> Bool {
-  request.slots > 0 and not @withdrawn.any(other => other.service == request.service)
+  request.slots > 0 and not @withdrawn.has(request.service)
 }
 
 fn Upset.add(edit self, request: Request, destination: HostId) {
-  @withdrawn.push(request)
+  @withdrawn[request.service] = request
   @gains.get_or_insert(destination, 0) += request.slots
   if request.current is some(host) { @gains.get_or_insert(host, 0) -= request.slots }
 }
 
-// The others keep their order, which decides who's first to stop for free slots.
-fn Plan.withdraw(edit self, request: Request) {
-  @release(request, @destinations[request.service])
-  @destinations.retain((service, _) => service != request.service)
+fn Plan.withdraw(edit self, movers: Map<ServiceId, Request>) {
+  for service, request in movers {
+    destination = @destinations[service]
+    @release(request, destination)
+    @arrivals[destination].retain(other => other.service != service)
+    if request.current is some(host) { @change_room(host, -request.slots, is_vacated: true) }
+  }
 
-  edit room = @rooms[request.current else return]
-  room.free -= request.slots
-  room.clearing -= request.slots
+  // The others keep their order, which decides who's first to stop for free slots.
+  @destinations.retain((service, _) => not movers.has(service))
 }

@@ -45,7 +45,8 @@ fn Scheduler.candidates(self, service: ServiceId, edit pools: Pools) -> Candidat
     taken_zones: taken_zones.sorted_by(zone => Int(zone)),
   }
 
-  number = pools.by_reach.size
+  // A pinned service's one host is quicker to look at than to remember.
+  number = if reach.wish is :on_host(_) { none } else { some(pools.by_reach.size) }
   pool = pools.by_reach.get_or_insert_by(reach, () => Frozen.of(Pool {
     number,
     hosts: @hosts_in(reach),

@@ -80,6 +80,8 @@ fn Scheduler.plan_in_turns(edit self) -> Bool {
   loop {
     draft = @draft(turns.left_out())
     denied = turns.review(draft.choice) else continue
+
+    // If this draft lets nobody else go, the next would deny just the same services.
     is_final = denied.is_empty() or denied.union(@goals.may_stop).has_all(draft.choice.leaving)
     @adopt(draft, denied)
     break

@@ -46,6 +46,7 @@ pub fn Turns.left_out(self) -> Set<ServiceId> { Set.of(@line).union(@set_aside) 
 // Takes in who could stop by the latest plan. Returns those of them that have to wait for others,
 // or none if it needs a new plan.
 pub fn Turns.review(edit self, choice: Choice) -> Set<ServiceId>? {
+  // A ring with no newcomer to set aside is denied below, until its group can spare it.
   rings = in_order(choice.rings)
   refused = rings
     .flat_map(ring => @allowance.excess(ring))

@@ -31,3 +31,16 @@ expect_cheap "the free slots are kept for movers" '
     print "run m" s " in y\nat 1m run m" s " on h" int(s / 4)
   }
   for (h = 0; h < 1000; h++) print start " run s" h + 1000 " on h" h'
+
+# A chain of 1,000 moves waits for one slot. Two services are then started, and the chain gives way.
+# In the twin they were started first.
+chain() {
+  cluster 0 1003 'for (h = 0; h <= 1000; h++) print "host h" h " in z slots 1\nrun s" h " on h" h
+    for (h = 0; h < 1000; h++) print "at 30s move s" h " to h" h + 1
+    print "at 20s slow d1000 5m\nat 30s stop s1000"
+    print "at '"$1"' run s1001 anywhere\nat '"$1"' run s1002 anywhere"'
+}
+
+chain 40s > slow
+chain 30s > quick
+expect_ratio "a chain gives way"
