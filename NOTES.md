@@ -4,6 +4,9 @@
 - Should a running service give way even if its move would make room for a third one that's down? Rule 14 has
   no exception for that, so here it does, even to a service on a silent host. The third gets the room itself
   if it fits there, and may otherwise be left with no host.
+- Should rule 15 hold once a swap can't be finished, as when the operator sends its running member elsewhere?
+  Here it does, so that member joins no new swap that would give its slots away. All of them may then wait until
+  the operator moves or stops the service that's down.
 
 ## Rules that must always hold
 1. No disk ever has two hosts that can write to it. No service ever runs on two hosts, even if it
@@ -69,7 +72,7 @@
 - Placing is greedy, so it may miss a tight arrangement, such as a trade of several services for one,
   but it leaves no ring waiting in which each fits in place of the next, unless groups are in the way.
   Services that are down go first, and each gets the host that it fits most tightly, preferring one
-  whose slots are free already.
+  whose slots are free already. For rule 14, a service fits in the room that the moves already chosen leave.
 - A member of a group is serving if the scheduler has learned that it's running, hasn't told it to stop,
   and takes that boot of its host to be up. The scheduler counts on it, unless it's wanted stopped or its
   host may still be turned off.

@@ -54,6 +54,13 @@ scenarios/ has seven. List each thing before you name it. `#` begins a comment.
 **`stop` on a silent host turns that host off,** even if the service has no disks. That ends every
 other service there, and the host stays off until the script restarts it.
 
+## When room is short
+A service that's down, and would otherwise have nowhere to go, takes room that a running service is only
+waiting for, whichever began waiting first. The running one goes elsewhere, or waits for a suitable host. A
+service on a silent host does the same, after those that are known to be down. If the running service's move
+makes room for the other, both get a host. A service that has stopped for free slots keeps them, and a swap
+or ring that has begun keeps its room.
+
 ## A deadline for a drain
     at 20s drain h1 within 2m
 
@@ -102,6 +109,18 @@ first had enough. It doesn't affect the exit code.
 **A crash that the scheduler hasn't noticed can still leave a group short during a move.** It counts on
 a member until its host is found silent, which takes about 30s, or is heard to have rebooted.
 
+## Limits
+- **A deadline can strand members that had somewhere to go.** If the first listed is taken off with nowhere
+  to go, its group may then hold the others back beside an empty host.
+- **A cancelled deadline can still get its host turned off.** A stop that it has ordered isn't taken back, and
+  may time out on a silent host.
+- **On a silent host, a deadline takes a whole group,** even if its members are really running.
+- **A member that's still starting is never held back,** even if it's really running and the reply is on its way.
+- **Losing another member in the middle of a swap can leave a service down for good.** After a `stop` or a crash,
+  the group may not spare the swap's second member. That keeps no room, so another service may take it.
+- **Groups make a large swap slow.** 10,000 services that trade two full zones take a second or two, and about
+  20 seconds in groups of three.
+
 ## How it works
     host <--> scheduler <--> attacher <--> storage
                   ^
@@ -117,11 +136,12 @@ heard again, the scheduler takes the request back, and places nothing there unti
 src/ has a module for each node, though the power service's switches are in cluster.stet. That file
 joins the nodes and states the rules, and consistency.stet says why they hold. The rules for
 placing a service and turning a host off are in scheduler.stet, with their terms in
-scheduler_rules.stet. planner.stet chooses hosts, departures.stet says when a running service may
-stop for its move, and scheduler_reserving.stet keeps its slots for it. scheduler_draining.stet has a
+scheduler_rules.stet. scheduler_pooling.stet lists the hosts that would do, planner.stet chooses among them,
+and planner_yielding.stet takes room back for a service in need. departures.stet says when a running service
+may stop for its move, and scheduler_reserving.stet keeps its slots for it. scheduler_draining.stet has a
 drain's deadline. For groups, scheduler_spreading.stet keeps members apart, and scheduler_sparing.stet
-holds them back, in the order that turns.stet gives. replay.tests reads a trace back, and
-report_audit.tests a report. test/transcripts/ has scenarios with their whole output.
+holds them back, in the order that turns.stet gives. replay.tests reads a trace back, report_audit.tests a
+report, and room_audit.tests checks who gets room. test/transcripts/ has scenarios with their whole output.
 
 ## What's proved
 These hold for the nodes' real code, with any layout, any order of steps, crashes and operator's
@@ -199,6 +219,11 @@ Hundreds of random storms of moves and faults check the first three of these.
 - That a service which has stopped for a move, alone or in a ring, isn't kept down by one that's started
   meanwhile, in random crowded clusters. That it keeps its slots from one that goes down, and when it
   gives them up, is tested by examples.
+- That no healthy service gets room that would fit one which is down or on a silent host, and has nowhere to go,
+  in each second of random shortages, storms, crowds and outages. Which running service gives way, and that
+  none does needlessly, are tested by examples.
+- That a service which has stopped for a swap doesn't lose its slots to a healthy one, in the same runs. That a
+  ring keeps its turn and its room while other moves become possible, in random full clusters with no faults.
 - That a request is taken back, and that the host takes services again once the faults end, in random
   outages. That a host which falls silent again is still turned off is tested by examples.
 - That a member is held back only when it has to be, keeps no room meanwhile, and moves once it can, in
@@ -215,7 +240,8 @@ Hundreds of random storms of moves and faults check the first three of these.
 Lookups and arithmetic are checked at run time. That they never panic is only tested.
 
 Every simulated second is worked through, so a run's cost grows with its length. Failing over a zone
-with 10,000 services and 2,000 hosts, in 19 simulated minutes, takes about 10 seconds. On a lossy
+with 10,000 services and 2,000 hosts, in 19 simulated minutes, takes about 3 seconds. On a lossy
 network, a service that can never be placed makes a run last the whole hour after its script.
-Draining a zone with as many services, in spread groups of three, takes about 10 seconds too. Members that
-trade places on full hosts cost far more: an hour of that for one group of 1,000 takes about 40 seconds.
+Draining a zone with as many services, in spread groups of three, takes about 5 seconds. Draining half of a
+full cluster of that size, a host at a time over 50 minutes, takes about 10. Scripts check that such a drain, and
+a long outage in which thousands wait for slots, cost at most three times as much as making the changes at once.

@@ -1,4 +1,6 @@
 # Reviews
+All four bugs below have been fixed, and so has the second review's first point for the owner. README.md gives the
+other points as limits.
 
 ## 2027-01-09, after deadlines were added
 Two bugs, and neither is in the deadline's own rules. No run panicked or hung.
