@@ -72,7 +72,10 @@
 - Placing is greedy, so it may miss a tight arrangement, such as a trade of several services for one,
   but it leaves no ring waiting in which each fits in place of the next, unless groups are in the way.
   Services that are down go first, and each gets the host that it fits most tightly, preferring one
-  whose slots are free already. For rule 14, a service fits in the room that the moves already chosen leave.
+  whose slots are free already.
+- Rule 14 is about room that's free, being cleared, or left by a move that has been chosen. No other moves are
+  sought to make room. If services in need could only take room from each other in a circle, a healthy one may
+  have a slot that would otherwise stay unused.
 - A member of a group is serving if the scheduler has learned that it's running, hasn't told it to stop,
   and takes that boot of its host to be up. The scheduler counts on it, unless it's wanted stopped or its
   host may still be turned off.
