@@ -1,15 +1,72 @@
 # Disks That Follow Services
 
-Simulated controllers move services between hosts together with their network disks, while storage
-is slow, messages go missing or arrive late, and nodes crash. The command prints every step, and
-then says what each stuck service is waiting for.
+This program simulates a cluster in which services move between hosts together with their network disks. Storage
+can be slow, messages can go missing or arrive late, and any machine can crash, yet no disk may ever get two
+writers. You write a scenario that lists the cluster and says what happens to it. The program prints every step
+that the cluster takes, and then explains what each stuck service is waiting for.
+
+## A first run
+The scenario in scenarios/first.txt starts a database on one host, and moves it to another after 20 seconds. Each
+host has one *slot*, so it can have one disk attached.
+
+    zones east
+    host h1 in east slots 1
+    host h2 in east slots 1
+    disk data in east
+    service db uses data
+
+    run db on h1
+    at 20s move db to h2
+
+Build the program, and give it that file:
 
     stet build
-    tmp/main scenarios/move.txt
-    tmp/main scenarios/swap.txt --seed 7
-    tmp/main scenarios/uncertain.txt --until 45s
+    tmp/main scenarios/first.txt
 
-The last of those ends like this. Square brackets hold what only the simulator can know about a wait.
+It prints a *trace* with a line for each step, and then a *report* of how things stand at the end:
+
+        0s  OPERATOR   run db on h1
+        0s  scheduler  places db#1 on h1, taking 1 slot
+        1s  attacher   sends attach(data, h1)
+        2s  storage    begins attach(data, h1)
+        6s  storage    finishes attach(data, h1)
+        7s  attacher   confirms attach(data, h1)
+        8s  scheduler  tells h1 to run db#1: all its disks are attached
+        9s  h1         mounts data
+       10s  h1         starts db
+       11s  scheduler  learns that db#1 is running on h1
+       20s  OPERATOR   move db to h2
+       20s  scheduler  tells h1 to stop db#1
+       21s  h1         stops db
+       22s  h1         unmounts data
+       23s  scheduler  orders db#1 detached from h1, where none of its disks is mounted
+       24s  attacher   sends detach(data, h1)
+       25s  storage    begins detach(data, h1)
+       32s  storage    finishes detach(data, h1)
+       33s  attacher   confirms detach(data, h1)
+       34s  scheduler  ends db#1, freeing 1 slot on h1
+       34s  scheduler  places db#2 on h2, taking 1 slot
+       35s  attacher   sends attach(data, h2)
+       36s  storage    begins attach(data, h2)
+       44s  storage    finishes attach(data, h2)
+       45s  attacher   confirms attach(data, h2)
+       46s  scheduler  tells h2 to run db#2: all its disks are attached
+       47s  h2         mounts data
+       48s  h2         starts db
+       49s  scheduler  learns that db#2 is running on h2
+
+    At 352s, no service is waiting.
+      db is running on h2, as wanted
+      h1 has 1 of 1 slot free
+      h2 has 0 of 1 slot free, and holds data
+
+The program exits with 0 if every service ends as it's wanted, with 1 if one is still waiting, and with 2 for bad
+input. If you name no file, it reads standard input. A run ends once the cluster has been quiet for about five
+minutes, or at the time that you give with `--until`. `--seed 7` chooses other random delays and losses, and the
+same scenario and seed always give the same run.
+
+When a service is stuck, the report says why. `tmp/main scenarios/uncertain.txt --until 45s` ends like this, with
+square brackets around what only the simulator can know:
 
     At 45s, 2 services are waiting.
       db is running on h1, and is wanted on h2
@@ -19,11 +76,26 @@ The last of those ends like this. Square brackets hold what only the simulator c
       h1 has 0 of 1 slot free, and holds data
       h2 has 0 of 1 slot free, and holds pages (detaching)
 
-It exits with 0 if every service ends as it's wanted, 1 if one is waiting, and 2 for bad input. With
-no file it reads standard input. The same scenario and seed always give the same run.
+## How it works
+    host <--> scheduler <--> attacher <--> storage
+                  ^
+                  +--> power, which can turn a host off
 
-## Scenarios
-scenarios/ has seven. List each thing before you name it. `#` begins a comment.
+Each of these is a *node*, and knows only what its messages tell it. The *scheduler* decides where services run, and
+the *attacher* has the storage service attach and detach their disks.
+
+The scheduler gives a service one numbered *placement* at a time, such as `db#2`. A placement goes through attaching,
+starting, running, stopping and detaching, and holds its slots until the last detach is confirmed. Every order names
+its placement, and is repeated until it's answered. Each node keeps only the newest order, so a late one does nothing.
+
+A host is *silent* once the scheduler has had no heartbeat from it for 30 seconds. It may be dead, or it may be cut
+off and still writing. So if a silent host doesn't confirm a stop, the scheduler asks to have it turned off, and waits
+for that before it forces a detach. If the host is heard again, the scheduler takes the request back, and places
+nothing there until power has answered.
+
+## Writing a scenario
+A scenario lists the zones, hosts, disks and services, and then gives the events. List each thing before you name it.
+Two services may not share a disk, and `#` begins a comment. The folder scenarios/ has eight examples.
 
     zones east west
     host h1 in east slots 2
@@ -37,7 +109,7 @@ scenarios/ has seven. List each thing before you name it. `#` begins a comment.
 
 | Event | What it does |
 |-|-|
-| `run SERVICE anywhere`, or `in ZONE`, or `on HOST` | Says where a service is wanted |
+| `run SERVICE anywhere`, or `in ZONE`, or `on HOST` | Says where a service is wanted. `on HOST` *pins* it, so it waits for that host if it fails |
 | `move SERVICE to HOST` | The same as `run SERVICE on HOST` |
 | `stop SERVICE` | Stops it and detaches its disks. Every service begins stopped |
 | `drain HOST`, `undrain HOST` | Moves services off a host, and keeps others away |
@@ -54,38 +126,25 @@ scenarios/ has seven. List each thing before you name it. `#` begins a comment.
 **`stop` on a silent host turns that host off,** even if the service has no disks. That ends every
 other service there, and the host stays off until the script restarts it.
 
-## When room is short
-A service that's down, and would otherwise have nowhere to go, takes room that a running service is only
-waiting for, whichever began waiting first. The running one goes elsewhere, or waits for a suitable host. A
-service on a silent host does the same, after those that are known to be down. If the running service's move
-makes room for the other, both get a host. A service that has stopped for free slots keeps them, and a swap
-or ring that has begun keeps its room.
+### Swaps and rings
+A running service normally stops for a move only when its new host has free slots for it. Services on full hosts can
+still *swap*, or move round in a *ring* in which each takes the place of the next. Some of them then stop first, to
+make room for the others.
 
-## A deadline for a drain
-    at 20s drain h1 within 2m
-
-This is an ordinary drain until 140s, when the scheduler `reaches the deadline for draining h1`, or until
-it restarts if it's down then. The services that are still there are taken off the host, and if it's silent
-it's turned off, as for a `stop`. Their wishes don't change, so each waits like any service that's down,
-and may come back after `undrain`. That cancels the deadline, and a later `drain` replaces it with its own
-or with none. Without `--until`, a run goes on past the last deadline that stands.
-
-**A deadline doesn't override a group, so the host may not be empty after it.** A member that its group
-can't spare is held back, as in any drain, and the report says so. It's taken off once it can be spared,
-or when you `stop` it.
-
-## Groups of replicas
-These lines have no time. A service can be in one group, which has to need fewer than all its members.
+### Groups of replicas
+A *group* says how many of its members have to be kept running. These lines have no time. A service can be in one
+group, which has to need fewer than all its members.
 
     group pg needs 2 of db1 db2 db3
     spread pg by host          # optional, or by zone
 
-A member's move is *held back* unless the scheduler counts on as many others as the group needs. It
-counts on one that it knows to be running on a host that's up, unless it's wanted stopped or that host
-may still be turned off. `stop`, and leaving a silent or dead host, are never held back. Members of a
-spread group never share a host, or a zone, even if they're pinned there.
+A member is *serving* if the scheduler has learned that it's running, hasn't told it to stop, and takes its host to be
+up and not to have rebooted. The scheduler *counts on* a serving member unless it's wanted stopped or its host may
+still be turned off. A serving member's move is *held back* unless the scheduler counts on as many others as the group
+needs. Neither a `stop` nor a move off a silent or dead host is ever held back. Members of a spread group never share
+a host, or a zone, even if they're pinned there.
 
-scenarios/upgrade.txt is a rolling upgrade, which drains, reboots and undrains each host in turn:
+The scenario in scenarios/upgrade.txt is a rolling upgrade, which drains, reboots and undrains each host in turn:
 
     at 30s drain h1
     at 45s crash h1
@@ -109,6 +168,25 @@ first had enough. It doesn't affect the exit code.
 **A crash that the scheduler hasn't noticed can still leave a group short during a move.** It counts on
 a member until its host is found silent, which takes about 30s, or is heard to have rebooted.
 
+### When room is short
+A service that's down, and would otherwise have nowhere to go, takes room that a running service is only waiting for,
+whichever began waiting first. The running one goes elsewhere, or waits for a suitable host. A service on a silent
+host does the same, after those that are known to be down. If the running service's move makes room for the other,
+both get a host. A service that has stopped for free slots keeps them, and a swap or ring that has begun keeps its room.
+
+### A deadline for a drain
+    at 20s drain h1 within 2m
+
+This is an ordinary drain until 140s, when the scheduler `reaches the deadline for draining h1`, or until
+it restarts if it's down then. The services that are still there are taken off the host, and if it's silent
+it's turned off, as for a `stop`. Their wishes don't change, so each waits like any service that's down,
+and may come back after `undrain`. That cancels the deadline, and a later `drain` replaces it with its own
+or with none. Without `--until`, a run goes on past the last deadline that stands.
+
+**A deadline doesn't override a group, so the host may not be empty after it.** A member that its group
+can't spare is held back, as in any drain, and the report says so. It's taken off once it can be spared,
+or when you `stop` it.
+
 ## Limits
 - **A deadline can strand members that had somewhere to go.** If the first listed is taken off with nowhere
   to go, its group may then hold the others back beside an empty host.
@@ -118,34 +196,22 @@ a member until its host is found silent, which takes about 30s, or is heard to h
 - **A member that's still starting is never held back,** even if it's really running and the reply is on its way.
 - **Losing another member in the middle of a swap can leave a service down for good.** After a `stop` or a crash,
   the group may not spare the swap's second member. That keeps no room, so another service may take it.
+- **A swap that's called off can leave all its services waiting.** If one has stopped and you send the other elsewhere,
+  that one joins no new swap that would give its slots to a running service. They may all wait until you move or stop
+  the service that's down.
+- **A running service gives way even if its move would have made room for a third one that's down.** It does so even
+  for a service on a silent host. The third gets the room itself if it fits there, and may otherwise be left with no host.
 - **Groups make a large swap slow.** 10,000 services that trade two full zones take a second or two, and about
   20 seconds in groups of three.
 
-## How it works
-    host <--> scheduler <--> attacher <--> storage
-                  ^
-                  +--> power, which can turn a host off
-
-The scheduler gives a service one numbered *placement* at a time, such as `db#2`. It goes through
-attaching, starting, running, stopping and detaching, and holds its slots until the last detach is
-confirmed. Every order names its placement, and is repeated until it's answered. Each node
-keeps only the newest order, so a late one does nothing. If a silent host doesn't confirm a stop,
-the scheduler asks to have it turned off, and waits for that before it forces a detach. If the host is
-heard again, the scheduler takes the request back, and places nothing there until power has answered.
-
-src/ has a module for each node, though the power service's switches are in cluster.stet. That file
-joins the nodes and states the rules, and consistency.stet says why they hold. The rules for
-placing a service and turning a host off are in scheduler.stet, with their terms in
-scheduler_rules.stet. scheduler_pooling.stet lists the hosts that would do, planner.stet chooses among them,
-and planner_yielding.stet takes room back for a service in need. departures.stet says when a running service
-may stop for its move, and scheduler_reserving.stet keeps its slots for it. scheduler_draining.stet has a
-drain's deadline. For groups, scheduler_spreading.stet keeps members apart, and scheduler_sparing.stet
-holds them back, in the order that turns.stet gives. replay.tests reads a trace back, report_audit.tests a
-report, and room_audit.tests checks who gets room. test/transcripts/ has scenarios with their whole output.
+Every simulated second is worked through, so a run's cost grows with its length. With 10,000 services and 2,000 hosts,
+failing over a zone in 19 simulated minutes takes about 3 seconds, and draining a zone in spread groups of three takes
+about 5. Draining half of a full cluster of that size, a host at a time over 50 minutes, takes about 10. On a lossy
+network, a service that can never be placed makes a run last the whole hour after its script.
 
 ## What's proved
-These hold for the nodes' real code, with any layout, any order of steps, crashes and operator's
-wishes, and any loss, repetition or delay of messages.
+`stet prove` proves these rules of the nodes' real code. They hold for any cluster, whatever the operator asks for, in
+any order of steps and crashes, and however messages are lost, repeated or delayed.
 
 Disks and slots:
 - No disk is ever mounted on two hosts. No service ever runs on two hosts, even if it has no disks.
@@ -206,42 +272,51 @@ The report:
   keep their state through a crash, and a host keeps a count of its boots.
 
 ## What's only tested
-Hundreds of random storms of moves and faults check the first three of these.
-- That services do get where they're wanted once the faults end, if a suitable host has room.
-- The trace. A test reads its lines, rebuilds the disks, the hosts and the scheduler's record from
-  them, and compares those with the cluster after every tick. It also matches each printed order,
-  refusal and confirmation with the real messages.
-- The report. At each tick in which something happens, and at the end, every line has to be true: where
-  each service is, each reason for a wait, each count of slots, and each fact in brackets.
-- That a running service isn't stopped for a move only to wait for someone else's stuck detach, and
-  that none waits beside room that nobody else could use. Hundreds of random crowded clusters check
-  both. That services which could trade places in a ring do so is tested on random plans.
-- That a service which has stopped for a move, alone or in a ring, isn't kept down by one that's started
-  meanwhile, in random crowded clusters. That it keeps its slots from one that goes down, and when it
-  gives them up, is tested by examples.
-- That no healthy service gets room that would fit one which is down or on a silent host, and has nowhere to go,
-  in each second of random shortages, storms, crowds and outages. Which running service gives way, and that
-  none does needlessly, are tested by examples.
-- That a service which has stopped for a swap doesn't lose its slots to a healthy one, in the same runs. That a
-  ring keeps its turn and its room while other moves become possible, in random full clusters with no faults.
-- That a request is taken back, and that the host takes services again once the faults end, in random
-  outages. That a host which falls silent again is still turned off is tested by examples.
-- That a member is held back only when it has to be, keeps no room meanwhile, and moves once it can, in
-  random storms, crowds and trades of places with groups. That with no faults a move never leaves a group
-  really short, in random crowds. Who goes first, which swaps and rings begin, and that a mover keeps its
-  new host or zone are tested by examples.
-- That a deadline is announced once and on time, that it then leaves only members that are held back, and
-  that until then its drain is an ordinary one, in random storms, crowds, outages and trades of places.
-  Which members go first, and that a service then waits like one that's down, are tested by examples.
-- That the command prints that trace and those reports, and exits as the last report says.
-- The choice of hosts, reading a scenario, the simulated network, when an order is repeated, and when
-  a run ends.
+`stet test --scripts` runs the tests. Some are examples that were written by hand. Others run hundreds or thousands of
+random scenarios, which are of five kinds:
+- A *storm* is five minutes of moves and faults of every kind, after which everything is repaired.
+- A *crowd* has nearly full hosts, on which services are told to move while some detaches take half an hour.
+- An *outage* cuts hosts off again and again, while the power service is slow or away.
+- A *shortage* has more services than room.
+- A *trade* tells services on full hosts to change places.
 
-Lookups and arithmetic are checked at run time. That they never panic is only tested.
+Groups and deadlines are added to these at random. The tests check the following:
+- Once a storm's faults end, services get to where they're wanted, if a suitable host has room.
+- The trace is true. In every kind of scenario, a test rebuilds the disks, the hosts and the scheduler's record from the
+  trace's lines, and compares them with the cluster after every second. It also matches each printed order, refusal and
+  confirmation with the real messages.
+- The report is true in those runs, at the end and in each second in which something happens. That covers where each
+  service is, each reason for a wait, each count of slots, and each fact in brackets.
+- In crowds, a running service isn't stopped for a move only to wait for someone else's stuck detach, and none waits
+  beside room that nobody else could use. Random plans check that services which could move round in a ring do so.
+- In crowds, a service that has stopped for a move, alone or in a ring, isn't kept down by one that's started meanwhile.
+  Only examples check that it keeps its slots from one that goes down, and when it gives them up.
+- In each second of shortages, storms, crowds and outages, no healthy service gets room that would fit one which is down
+  or on a silent host, and has nowhere to go. Only examples check which one gives way, and that none does needlessly.
+- In the same runs, a service that has stopped for a swap doesn't lose its slots to a healthy one. In trades with no
+  faults, a ring keeps its turn and its room while other moves become possible.
+- In outages, a request to turn a host off is taken back, and the host takes services again once the faults end. Only
+  examples check that a host which falls silent again is still turned off.
+- In storms, crowds and trades, a member is held back only when it has to be, keeps no room meanwhile, and moves once it
+  can. In crowds, which have no faults, a move never leaves a group really short. Only examples check who goes first,
+  which swaps and rings begin, and that a member which has stopped keeps its new host or zone.
+- In storms, crowds, outages and trades, a deadline is announced once and on time, and then leaves only members that
+  are held back. Until then its drain is an ordinary one. Only examples check which members go first, and that a
+  service then waits like one that's down.
+- The command prints that trace and those reports, and exits as the last report says.
+- A long drain, and a long outage of storage in which thousands wait for slots, each cost at most three times as much as
+  making the same changes at once.
 
-Every simulated second is worked through, so a run's cost grows with its length. Failing over a zone
-with 10,000 services and 2,000 hosts, in 19 simulated minutes, takes about 3 seconds. On a lossy
-network, a service that can never be placed makes a run last the whole hour after its script.
-Draining a zone with as many services, in spread groups of three, takes about 5 seconds. Draining half of a
-full cluster of that size, a host at a time over 50 minutes, takes about 10. Scripts check that such a drain, and
-a long outage in which thousands wait for slots, cost at most three times as much as making the changes at once.
+The choice of hosts, the reading of a scenario, the simulated network, the repeating of orders and the end of a run are
+also only tested. Lookups and arithmetic are checked at run time, and only tests show that they never panic.
+
+## The files
+src/ has a module for each node, though the power service's switches are in cluster.stet. That file
+joins the nodes and states the rules, and consistency.stet says why they hold. The rules for
+placing a service and turning a host off are in scheduler.stet, with their terms in
+scheduler_rules.stet. scheduler_pooling.stet lists the hosts that would do, planner.stet chooses among them,
+and planner_yielding.stet takes room back for a service in need. departures.stet says when a running service
+may stop for its move, and scheduler_reserving.stet keeps its slots for it. scheduler_draining.stet has a
+drain's deadline. For groups, scheduler_spreading.stet keeps members apart, and scheduler_sparing.stet
+holds them back, in the order that turns.stet gives. replay.tests reads a trace back, report_audit.tests a
+report, and room_audit.tests checks who gets room. test/transcripts/ has scenarios with their whole output.

@@ -7,10 +7,13 @@ const examples = embed "../scenarios/"
 
 fn with_tool(scene: fn()) { scenarios.run(main, autostart: false, scene) }
 
+fn file_in(folder: [(Str, [u8])], name: Str) -> Text {
+  (_, contents) = folder.first_where(((file, _)) => file == name) else panic("no such file")
+  contents.utf8_lossy()
+}
+
 fn run_example(name: Str, options: Str = "") -> CommandResult {
-  (_, input) =
-    examples.first_where(((file, _)) => file == "{name}.txt") else panic("no such example")
-  run_command(options, input: input)
+  run_command(options, input: file_in(examples, "{name}.txt"))
 }
 
 // Expects the example to end well, and to print these phrases in this order.
@@ -22,6 +25,21 @@ fn expect_story(name: Str, phrases: [Str]) {
     (_, some(after)) = rest.cut_text(phrase) else panic("{phrase} isn't in {rest}")
     rest = after
   }
+}
+
+const readme: [u8] = embed "../README.md"
+
+fn as_shown(text: Str) -> Text {
+  text.lines().map(line => if line.is_empty() { "" } else { "    {line}" }).join("\n")
+}
+
+test "the first run in README.md goes as it's shown" with scenarios {
+  with_tool(() => {
+    outcome = run_example("first")
+    expect outcome.exit_code == 0
+    expect readme.contains(as_shown(file_in(examples, "first.txt")))
+    expect readme.contains(as_shown(outcome.stdout))
+  })
 }
 
 test "a move goes in order, though its commands time out" with scenarios {
@@ -174,10 +192,7 @@ test "the command prints all of a storm, and its exit code follows the report" w
 // Each scenario there has a file with all that the command prints for it.
 const transcripts = embed "../test/transcripts/"
 
-fn transcript_file(name: Str) -> Text {
-  (_, contents) = transcripts.first_where(((file, _)) => file == name) else panic("no such file")
-  contents.utf8_lossy()
-}
+fn transcript_file(name: Str) -> Text { file_in(transcripts, name) }
 
 fn expect_transcript(name: Str, options: Str, exit_code: u8 = 0) {
   expect run_command(options, input: transcript_file("{name}.txt"))
