@@ -189,42 +189,52 @@ test "the command prints all of a storm, and its exit code follows the report" w
   })
 }
 
-// Each scenario there has a file with all that the command prints for it.
+// Each scenario there begins by saying what it shows, and has a file with all that the command
+// prints.
 const transcripts = embed "../test/transcripts/"
 
-fn transcript_file(name: Str) -> Text { file_in(transcripts, name) }
+// Expects the command to print the transcript, and returns its exit code.
+fn exit_code_of_transcript(name: Str, options: Str) -> Int {
+  var exit_code = 0
+  with_tool(() => {
+    outcome = run_command(options, input: file_in(transcripts, "{name}.txt"))
+    expect outcome.stdout == file_in(transcripts, "{name}.out") and outcome.stderr == ""
+    exit_code = outcome.exit_code
+  })
 
-fn expect_transcript(name: Str, options: Str, exit_code: u8 = 0) {
-  expect run_command(options, input: transcript_file("{name}.txt"))
-    == CommandResult { exit_code, stdout: transcript_file("{name}.out") }
+  exit_code
 }
 
-test "a host is kept empty while a request to turn it off may still arrive" with scenarios {
-  with_tool(() => expect_transcript("request-wins", "--until 200s"))
-}
-
-test "a request that has been taken back is refused" with scenarios {
-  with_tool(() => expect_transcript("take-back-wins", "--until 200s"))
-}
-
-test "a take-back is repeated until power answers, and the host's services stay" with scenarios {
-  with_tool(() => expect_transcript("power-is-down", "--until 140s"))
-}
-
-test "a restarted scheduler spares a host that healed while it was down" with scenarios {
-  with_tool(() => expect_transcript("restart-hears-host", "--until 150s"))
-}
-
-test "a restarted scheduler turns off a host that stays silent" with scenarios {
-  with_tool(() => expect_transcript("restart-host-stays-silent", "--until 3m"))
-}
-
-test "a service that has stopped for a free slot gets it" with scenarios {
-  with_tool(() => expect_transcript("mover-keeps-slot", "--until 55s", exit_code: 1))
-}
-
-test "a run on a lossy network goes on until its service has started" with scenarios {
-  with_tool(() => expect_transcript("lossy", ""))
+test exit_code_of_transcript with scenarios {
+  "deadline-attaching", "--until 60s"            => 0
+  "deadline-cancelled", "--until 60s"            => 1
+  "deadline-far-off", ""                         => 1
+  "deadline-no-room", "--until 80s"              => 0
+  "deadline-pinned", "--until 70s"               => 1
+  "deadline-scheduler-down", "--until 60s"       => 1
+  "deadline-silent-host", "--until 120s"         => 1
+  "down-before-silent", "--until 140s"           => 1
+  "drain-during-failover", "--until 115s"        => 0
+  "group-on-one-host", "--until 100s"            => 0
+  "held-keeps-no-slot", "--until 60s"            => 1
+  "host-may-go-off", "--until 120s"              => 0
+  "lossy", ""                                    => 0
+  "move-makes-room", "--until 100s"              => 0
+  "mover-keeps-slot", "--until 55s"              => 1
+  "mover-keeps-slot-from-silent", "--until 100s" => 1
+  "power-is-down", "--until 140s"                => 0
+  "request-wins", "--until 200s"                 => 0
+  "restart-hears-host", "--until 150s"           => 0
+  "restart-host-stays-silent", "--until 3m"      => 0
+  "rolling-drain", "--until 95s"                 => 0
+  "silent-takes-awaited-slot", "--until 130s"    => 1
+  "silent-takes-slot", "--until 170s"            => 1
+  "spread-by-host", "--until 55s"                => 0
+  "started-takes-slot", "--until 90s"            => 1
+  "swap-keeps-turn", "--until 39s"               => 1
+  "swap-within-group", "--until 60s"             => 1
+  "take-back-wins", "--until 200s"               => 0
+  "taken-off-takes-slot", "--until 90s"          => 1
 }
 
 test "a host can't be named network" with scenarios {
@@ -233,34 +243,6 @@ test "a host can't be named network" with scenarios {
     expect run_command("", input: input)
       == CommandResult { exit_code: 2, stderr: "disks: line 2: the name network is taken\n" }
   })
-}
-
-test "the report says for how long a group was short" with scenarios {
-  with_tool(() => expect_transcript("group-on-one-host", "--until 100s"))
-}
-
-test "a member waits until another's placement on its host has ended" with scenarios {
-  with_tool(() => expect_transcript("spread-by-host", "--until 55s"))
-}
-
-test "a drain moves a group's members one at a time" with scenarios {
-  with_tool(() => expect_transcript("rolling-drain", "--until 95s"))
-}
-
-test "a drain waits for a member that's failing over" with scenarios {
-  with_tool(() => expect_transcript("drain-during-failover", "--until 115s"))
-}
-
-test "a member that's held back keeps no slot" with scenarios {
-  with_tool(() => expect_transcript("held-keeps-no-slot", "--until 60s", exit_code: 1))
-}
-
-test "a member whose host may still be turned off isn't counted on" with scenarios {
-  with_tool(() => expect_transcript("host-may-go-off", "--until 120s"))
-}
-
-test "a swap that its group can't spare doesn't begin" with scenarios {
-  with_tool(() => expect_transcript("swap-within-group", "--until 60s", exit_code: 1))
 }
 
 test "a service can't be in two groups" with scenarios {
@@ -282,73 +264,16 @@ test "a deadline has to be a time" with scenarios {
   })
 }
 
-test "a pinned service is taken off at the deadline" with scenarios {
-  with_tool(() => expect_transcript("deadline-pinned", "--until 70s", exit_code: 1))
-}
-
-test "a service that's taken off at a deadline is placed once there's room" with scenarios {
-  with_tool(() => expect_transcript("deadline-no-room", "--until 80s"))
-}
-
-test "a deadline that's cancelled or replaced takes nothing off" with scenarios {
-  with_tool(() => expect_transcript("deadline-cancelled", "--until 60s", exit_code: 1))
-}
-
-test "a deadline abandons an attach, and the service comes back after undrain" with scenarios {
-  with_tool(() => expect_transcript("deadline-attaching", "--until 60s"))
-}
-
-test "a scheduler that was down reaches the deadline when it restarts" with scenarios {
-  with_tool(() => expect_transcript("deadline-scheduler-down", "--until 60s", exit_code: 1))
-}
-
-test "a host that's silent at its deadline is turned off" with scenarios {
-  with_tool(() => expect_transcript("deadline-silent-host", "--until 120s", exit_code: 1))
-}
-
-test "a run goes on to a deadline that's hours after its script" with scenarios {
-  with_tool(() => expect_transcript("deadline-far-off", "", exit_code: 1))
-}
-
 test "--until cuts a run short of its deadline" with scenarios {
   with_tool(() => {
-    stdout = run_command("--until 1h", input: transcript_file("deadline-far-off.txt")).stdout
+    stdout = run_command("--until 1h", input: file_in(transcripts, "deadline-far-off.txt")).stdout
     expect stdout.contains("within 2h\n\nAt 3600s, 1 service is waiting.\n  db is running on h1")
   })
 }
 
-test "a service that's started takes the slot that a running one is waiting for" with scenarios {
-  with_tool(() => expect_transcript("started-takes-slot", "--until 90s", exit_code: 1))
-}
-
-test "a service that's taken off takes the slot that a running one is waiting for" with scenarios {
-  with_tool(() => expect_transcript("taken-off-takes-slot", "--until 90s", exit_code: 1))
-}
-
-test "a running service keeps its slot if its move makes room for one that's down" with scenarios {
-  with_tool(() => expect_transcript("move-makes-room", "--until 100s"))
-}
-
-test "a service on a silent host gets the only slot before a running one" with scenarios {
-  with_tool(() => expect_transcript("silent-takes-slot", "--until 170s", exit_code: 1))
-}
-
-test "a service on a silent host takes the slot that a running one is waiting for" with scenarios {
-  with_tool(() => expect_transcript("silent-takes-awaited-slot", "--until 130s", exit_code: 1))
-}
-
-test "a service that has stopped for a slot keeps it from one on a silent host" with scenarios {
-  with_tool(() => expect_transcript("mover-keeps-slot-from-silent", "--until 100s", exit_code: 1))
-}
-
-test "a service that's down goes before one on a silent host" with scenarios {
-  with_tool(() => expect_transcript("down-before-silent", "--until 140s", exit_code: 1))
-}
-
-test "a member keeps its turn in a swap when its group can spare one more" with scenarios {
+test "a swap whose member has kept its turn is finished" with scenarios {
   with_tool(() => {
-    expect_transcript("swap-keeps-turn", "--until 39s", exit_code: 1)
-    stdout = run_command("", input: transcript_file("swap-keeps-turn.txt")).stdout
+    stdout = run_command("", input: file_in(transcripts, "swap-keeps-turn.txt")).stdout
     expect not stdout.contains("holds b back until pg")
     expect stdout.contains("43s  scheduler  tells h3 to stop b#1")
     expect stdout.contains("a is running on h3, as wanted\n  b is running on h2, as wanted")

@@ -1,3 +1,4 @@
+# A deadline abandons an attach, and the service comes back after undrain.
 zones east
 storage takes 3s to 3s
 host h1 in east slots 1

@@ -1,3 +1,4 @@
+# A deadline that's cancelled or replaced takes nothing off.
 zones east
 storage takes 3s to 3s
 host h1 in east slots 0

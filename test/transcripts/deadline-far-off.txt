@@ -1,3 +1,4 @@
+# A run goes on to a deadline that's hours after its script.
 zones east
 storage takes 3s to 3s
 host h1 in east slots 1

@@ -1,3 +1,4 @@
+# A service that's taken off at a deadline is placed once there's room.
 zones east
 storage takes 3s to 3s
 host h1 in east slots 1

@@ -1,3 +1,4 @@
+# A pinned service is taken off at the deadline.
 zones east
 storage takes 3s to 3s
 host h1 in east slots 2

@@ -1,3 +1,4 @@
+# A scheduler that was down reaches the deadline when it restarts.
 zones east
 storage takes 3s to 3s
 host h1 in east slots 1

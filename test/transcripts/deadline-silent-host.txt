@@ -1,3 +1,4 @@
+# A host that's silent at its deadline is turned off.
 zones east
 storage takes 3s to 3s
 host h1 in east slots 1

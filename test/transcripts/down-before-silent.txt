@@ -1,3 +1,4 @@
+# A service that's down goes before one on a silent host.
 zones z
 storage takes 3s to 3s
 host h1 in z slots 1

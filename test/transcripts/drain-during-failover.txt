@@ -1,3 +1,4 @@
+# A drain waits for a member that's failing over.
 zones a b c
 host a1 in a slots 3
 host a2 in a slots 3

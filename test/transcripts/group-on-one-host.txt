@@ -1,3 +1,4 @@
+# The report says for how long a group was short.
 zones z
 host h1 in z slots 2
 host h2 in z slots 3

@@ -1,3 +1,4 @@
+# A member that's held back keeps no slot.
 zones z
 host h1 in z slots 2
 host h2 in z slots 1

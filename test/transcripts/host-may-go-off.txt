@@ -1,3 +1,4 @@
+# A member whose host may still be turned off isn't counted on.
 zones z
 host h1 in z slots 2
 host h2 in z slots 2

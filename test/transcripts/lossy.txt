@@ -1,3 +1,4 @@
+# A run on a lossy network goes on until its service has started.
 zones z
 host h1 in z slots 1
 disk data in z

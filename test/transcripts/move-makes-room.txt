@@ -1,3 +1,4 @@
+# A running service keeps its slot if its move makes room for one that's down.
 zones z
 storage takes 3s to 3s
 host h1 in z slots 1

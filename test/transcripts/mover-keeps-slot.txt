@@ -1,3 +1,4 @@
+# A service that has stopped for a free slot gets it.
 zones z
 host h1 in z slots 1
 host h2 in z slots 2

@@ -1,3 +1,4 @@
+# A take-back is repeated until power answers, and the host's services stay.
 zones z
 host h1 in z slots 2
 host h2 in z slots 2

@@ -1,3 +1,4 @@
+# A host is kept empty while a request to turn it off may still arrive.
 zones z
 host h1 in z slots 2
 host h2 in z slots 2

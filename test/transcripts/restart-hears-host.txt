@@ -1,3 +1,4 @@
+# A restarted scheduler spares a host that healed while it was down.
 zones z
 host h1 in z slots 2
 host h2 in z slots 2

@@ -1,3 +1,4 @@
+# A restarted scheduler turns off a host that stays silent.
 zones z
 host h1 in z slots 2
 host h2 in z slots 2

@@ -1,3 +1,4 @@
+# A drain moves a group's members one at a time.
 zones z
 host h1 in z slots 3
 host h2 in z slots 4

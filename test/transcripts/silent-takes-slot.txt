@@ -1,3 +1,4 @@
+# A service on a silent host gets the only slot before a running one.
 zones z
 storage takes 3s to 3s
 host h1 in z slots 1

@@ -1,3 +1,4 @@
+# A member waits until another's placement on its host has ended.
 zones z
 host h1 in z slots 4
 host h2 in z slots 4

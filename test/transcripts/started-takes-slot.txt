@@ -1,3 +1,4 @@
+# A service that's started takes the slot that a running one is waiting for.
 zones z
 storage takes 3s to 3s
 host h1 in z slots 1

@@ -1,3 +1,4 @@
+# A member keeps its turn in a swap when its group can spare one more.
 zones z
 storage takes 3s to 3s
 host h1 in z slots 2

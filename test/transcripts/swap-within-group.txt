@@ -1,3 +1,4 @@
+# A swap that its group can't spare doesn't begin.
 zones z
 host h1 in z slots 1
 host h2 in z slots 1

@@ -1,3 +1,4 @@
+# A request that has been taken back is refused.
 zones z
 host h1 in z slots 2
 host h2 in z slots 2
