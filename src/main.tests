@@ -206,6 +206,7 @@ fn exit_code_of_transcript(name: Str, options: Str) -> Int {
 }
 
 test exit_code_of_transcript with scenarios {
+  "attacher-forgets", "--until 80s"              => 0
   "deadline-attaching", "--until 60s"            => 0
   "deadline-cancelled", "--until 60s"            => 1
   "deadline-far-off", ""                         => 1
@@ -215,26 +216,33 @@ test exit_code_of_transcript with scenarios {
   "deadline-silent-host", "--until 120s"         => 1
   "down-before-silent", "--until 140s"           => 1
   "drain-during-failover", "--until 115s"        => 0
+  "gives-way-despite-third", "--until 70s"       => 1
   "group-on-one-host", "--until 100s"            => 0
   "held-keeps-no-slot", "--until 60s"            => 1
   "host-may-go-off", "--until 120s"              => 0
   "lossy", ""                                    => 0
+  "member-takes-zone", "--until 60s"             => 1
   "move-makes-room", "--until 100s"              => 0
   "mover-keeps-slot", "--until 55s"              => 1
   "mover-keeps-slot-from-silent", "--until 100s" => 1
+  "no-host-suits", ""                            => 0
   "power-is-down", "--until 140s"                => 0
+  "quick-reboot", "--until 60s"                  => 0
   "request-wins", "--until 200s"                 => 0
   "restart-hears-host", "--until 150s"           => 0
   "restart-host-stays-silent", "--until 3m"      => 0
+  "ring-keeps-room", "--until 70s"               => 1
   "rolling-drain", "--until 95s"                 => 0
   "silent-takes-awaited-slot", "--until 130s"    => 1
   "silent-takes-slot", "--until 170s"            => 1
   "spread-by-host", "--until 55s"                => 0
   "started-takes-slot", "--until 90s"            => 1
+  "swap-called-off", "--until 90s"               => 0
   "swap-keeps-turn", "--until 39s"               => 1
   "swap-within-group", "--until 60s"             => 1
   "take-back-wins", "--until 200s"               => 0
   "taken-off-takes-slot", "--until 90s"          => 1
+  "two-give-way", "--until 70s"                  => 1
 }
 
 test "a host can't be named network" with scenarios {

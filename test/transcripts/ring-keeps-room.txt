@@ -1,0 +1,22 @@
+# A ring of three keeps its room from a service that's started after it has begun.
+zones z
+storage takes 3s to 3s
+host h1 in z slots 1
+host h2 in z slots 1
+host h3 in z slots 1
+disk D in z
+service d uses D
+disk A in z
+service a uses A
+disk B in z
+service b uses B
+disk C in z
+service c uses C
+run a on h1
+run b on h2
+run c on h3
+at 20s move a to h2
+at 20s move b to h3
+at 20s move c to h1
+at 22s run d anywhere
+at 25s explain
