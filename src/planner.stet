@@ -6,12 +6,14 @@ import graph
 import ./candidates { Candidates }
 import ./layout { Area, HostId, ServiceId, Spacing, ZoneId }
 
-// How badly a service needs a host, with the worst first.
-pub type Need =
-  | down
-  | on_silent_host
-  | awaited  // It's running, but a ring that has begun is waiting for its slots.
-  | healthy
+// How badly a service needs a host. One that's `awaited` is running, but a ring that has begun is
+// waiting for its slots.
+pub table Need   | urgency: Int {
+  down           | 3
+  on_silent_host | 2
+  awaited        | 1
+  healthy        | 0
+}
 
 pub data Request {
   service: ServiceId,
@@ -27,6 +29,20 @@ pub data Request {
 
 fn Request.only_to(self, host: HostId) -> Request {
   Request { ..self, candidates: Candidates.of([host]) }
+}
+
+fn neediest_first(requests: [Request]) -> List<Request> {
+  requests.sorted_by(request => -request.need.urgency)
+}
+
+// Requests are served in this order: those with no host to stay on, and then those that are hardest
+// to place.
+data QueuePlace { has_host: Bool, choices: Int, minus_slots: Int }
+
+QueuePlace is Ordered
+
+fn Request.queue_place(self) -> QueuePlace {
+  QueuePlace { has_host: @current is not none, choices: @candidates.count(), minus_slots: -@slots }
 }
 
 pub data Room {
@@ -52,10 +68,7 @@ type Plan {
 // Returns a destination for each request that gets one. Together they fit, so no two moves can wait
 // for each other forever, and no two of a spread group are in one area.
 pub fn plan(requests: [Request], take rooms: Map<HostId, Room>) -> Map<ServiceId, HostId> {
-  // Services that are down come first, and then those that are hardest to place.
-  queue = requests.sorted_by(
-    request => (request.current is not none, request.candidates.count(), -request.slots)
-  )
+  queue = requests.sorted_by(request => request.queue_place())
   var draft = Plan { rooms }
   draft.keep_promises(queue)
   loop {
@@ -95,9 +108,9 @@ fn Plan.unplanned(self, requests: [Request]) -> List<Request> {
 // there's no longer room for all, the rings that have begun keep theirs, and their stopped members
 // come first.
 fn Plan.keep_promises(edit self, requests: [Request]) {
-  var claims = requests.filter_map(request => only_as_promised(request))
-  claims.sort_by(request => if request.is_in_ring { (false, Int(request.need)) } else { (true, 0) })
-  @move_together(claims)
+  promises = requests.filter_map(request => only_as_promised(request))
+  to_rings = neediest_first(promises.filter(request => request.is_in_ring))
+  @move_together(to_rings + promises.filter(request => not request.is_in_ring))
 
   kept = replace(edit @destinations, Map())
   for request in requests {

@@ -166,7 +166,7 @@ fn expect_neediest_first(requests: [Request], free: [Int]) {
     if request.need == :healthy { continue }
     var room = copy free
     for index, other in requests {
-      if destinations[index] is some(host) and Int(other.need) <= Int(request.need) {
+      if destinations[index] is some(host) and other.need.urgency >= request.need.urgency {
         room[host] -= other.slots
       }
     }

@@ -14,9 +14,7 @@ fn Plan.make_way(edit self, requests: [Request]) -> Bool {
     return false
   }
 
-  stranded = @unplanned(requests)
-    .filter(request => request.need != :healthy)
-    .sorted_by(request => Int(request.need))
+  stranded = neediest_first(@unplanned(requests).filter(request => request.need != :healthy))
   if stranded.is_empty() { return false }
 
   for request in requests { @note_arrival(request) }
@@ -31,12 +29,20 @@ fn Plan.note_arrival(edit self, request: Request) {
   }
 }
 
+// What decides which hosts a request could take room on.
+data Kind { pool: Int, slots: Size, need: Need }
+
 // Returns false if it changes nothing.
 fn Plan.find_room(edit self, stranded: [Request], insists: Bool) -> Bool {
-  var has_changed = false, failed = Set<(Int, Size, Need)>()
+  var has_changed = false, failed = Set<Kind>()
   for request in stranded {
     // Where one has failed, the next that's like it would too.
-    kind = request.candidates.pool.number.map(pool => (pool, request.slots, request.need))
+    kind = request.candidates.pool.number.map(pool => Kind {
+      pool,
+      slots: request.slots,
+      need: request.need,
+    })
+
     if kind is some(known) and failed.has(known) { continue }
 
     hosts = @contested_hosts(request)
@@ -51,13 +57,18 @@ fn Plan.find_room(edit self, stranded: [Request], insists: Bool) -> Bool {
   has_changed
 }
 
-fn Request.yields_to(self, need: Need) -> Bool { not @is_in_ring and Int(@need) > Int(need) }
+fn Request.yields_to(self, need: Need) -> Bool { not @is_in_ring and @need.urgency < need.urgency }
+
+// What's wrong with a host's room. Slots that are free are best, then those that need no other
+// move, and then the tightest fit.
+data Drawbacks { has_to_wait: Bool, needs_another_move: Bool, slots_left_over: Int }
+
+Drawbacks is Ordered
 
 // The hosts in the request's pool that would have room if those who have to yield weren't going
-// there. Slots that are free come first, then those that need no other move, and then the tightest
-// fit.
+// there, with the best first.
 fn Plan.contested_hosts(self, request: Request) -> List<HostId> {
-  var options = List<(HostId, (Bool, Bool, Int))>()
+  var options = List<(HostId, Drawbacks)>()
   for host in request.candidates.pool.hosts {
     Room { free, clearing, vacated, .. } = @rooms[host]
     var left = free - request.slots
@@ -65,13 +76,21 @@ fn Plan.contested_hosts(self, request: Request) -> List<HostId> {
       if other.yields_to(request.need) { left += other.slots }
     }
 
-    if left >= 0 {
-      options.push((host, (left < clearing, left < vacated, left)))
-    }
+    if left < 0 { continue }
+    options.push(
+      (
+        host,
+        Drawbacks {
+          has_to_wait: left < clearing,
+          needs_another_move: left < vacated,
+          slots_left_over: left,
+        },
+      )
+    )
   }
 
-  options.sort_by(option => option.1)
-  options.map(option => option.0)
+  options.sort_by(((_, drawbacks)) => drawbacks)
+  options.map(((host, _)) => host)
 }
 
 // Takes room on the first of these hosts that can be had, or returns false.
@@ -130,6 +149,11 @@ fn Plan.upset(self, request: Request, host: HostId, insists: Bool) -> Upset? {
   if @free_after(upset, host) >= request.slots { upset } else { none }
 }
 
+// How firmly a service holds on to its destination. The weakest grip is the first to lose it.
+data Grip { is_in_ring: Bool, urgency: Int }
+
+Grip is Ordered
+
 // Withdraws one more move, and then those that were counting on the slots that it would have left.
 fn Plan.widen(self, take upset: Upset, first: Request, need: Need, insists: Bool) -> Upset? {
   var next = upset.withdrawn.size
@@ -142,7 +166,7 @@ fn Plan.widen(self, take upset: Upset, first: Request, need: Need, insists: Bool
       follower = try @arrivals[host]
         .filter(other => upset.would_gain_by(other) and (insists or other.yields_to(need)))
         .reversed()
-        .min_by(other => (other.is_in_ring, -Int(other.need)))
+        .min_by(other => Grip { is_in_ring: other.is_in_ring, urgency: other.need.urgency })
       upset.add(follower, host)
     }
   }
