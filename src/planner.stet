@@ -5,6 +5,7 @@ part planner_yielding
 import graph
 import ./candidates { Candidates }
 import ./layout { Area, HostId, ServiceId, Spacing, ZoneId }
+import ./standoffs { Standoffs }
 
 // How badly a service needs a host. One that's `awaited` is running, but a ring that has begun is
 // waiting for its slots.
@@ -58,11 +59,9 @@ data Fit { slots: Size, can_wait: Bool }
 type Plan {
   rooms: Map<HostId, Room>,
   destinations: Map<ServiceId, HostId> = Map(),
-  arrivals: Map<HostId, List<Request>> = Map(),  // by destination, and only during `make_way`
   taken: Map<Area, Request> = Map(),
-  lacking: Set<(Int, Fit)> = Set(),            // pools, and what none of their hosts has room for
-  insisted: Set<(ServiceId, HostId)> = Set(),  // the hosts that each service has insisted on
-  barred: Set<(ServiceId, HostId)> = Set(),    // those that each may not be given again
+  lacking: Set<(Int, Fit)> = Set(),  // pools, and what none of their hosts has room for
+  standoffs: Standoffs = Standoffs(),
 }
 
 // Returns a destination for each request that gets one. Together they fit, so no two moves can wait
@@ -71,21 +70,11 @@ pub fn plan(requests: [Request], take rooms: Map<HostId, Room>) -> Map<ServiceId
   queue = requests.sorted_by(request => request.queue_place())
   var draft = Plan { rooms }
   draft.keep_promises(queue)
-  loop {
-    draft.fill(queue)
-    if not draft.make_way(queue) { break }
-  }
-
-  // Those that were barred from a host may have what nobody in need could use.
-  if not draft.barred.is_empty() {
-    draft.barred.clear()
-    draft.fill(queue)
-  }
-
-  draft.destinations
+  draft.fill(queue)
+  give_way(draft, queue).destinations
 }
 
-// Gives out the room that's left, and the room that those moves leave.
+// Gives out the room that's left, and the room that those moves leave, until no more can be placed.
 fn Plan.fill(edit self, requests: [Request]) {
   loop {
     planned = @destinations.size
@@ -229,7 +218,7 @@ fn Room.has(self, fit: Fit) -> Bool {
 fn Plan.may_have(self, request: Request, host: HostId) -> Bool {
   request.candidates.has(host)
     and @is_apart(request, host)
-    and not @barred.has((request.service, host))
+    and not @standoffs.bars(request.service, host)
 }
 
 // All room is added here, so that `lacking` stays true.
