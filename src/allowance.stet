@@ -4,8 +4,8 @@ import ./layout { GroupId, ServiceId }
 // A serving member that has to move.
 pub data Mover {
   group: GroupId,
-  is_counted: Bool,  // One that isn't counted on costs its group nothing.
-  is_in_ring: Bool,  // Its ring has begun, so it goes before the group's other moves.
+  is_counted_on: Bool,  // One that isn't counted on costs its group nothing.
+  is_in_ring: Bool,     // Its ring has begun, so it goes before the group's other moves.
 }
 
 pub type Allowance {
@@ -20,7 +20,7 @@ pub fn Allowance.new(
 ) -> Allowance {
   var owed = Map.of(surplus.keys(), group => (group, 0))
   for _, mover in movers {
-    if mover.is_counted and mover.is_in_ring { owed[mover.group] += 1 }
+    if mover.is_counted_on and mover.is_in_ring { owed[mover.group] += 1 }
   }
 
   Allowance { movers, surplus, owed }
@@ -40,7 +40,7 @@ pub fn Allowance.excess(self, services: [ServiceId]) -> List<List<ServiceId>> {
 
 // The surplus that a group needs for these members to stop.
 fn Allowance.cost(self, group: GroupId, members: [ServiceId]) -> Int {
-  counted = members.map(member => @movers[member]).filter(mover => mover.is_counted)
+  counted = members.map(member => @movers[member]).filter(mover => mover.is_counted_on)
   others = counted.count(mover => not mover.is_in_ring)
   if others == 0 { counted.size } else { @owed[group] + others }
 }
@@ -52,7 +52,7 @@ pub fn Allowance.spend(edit self, services: [ServiceId]) -> Bool {
   if not @excess(services).is_empty() { return false }
   for service in services {
     mover = @movers.get(service) else continue
-    if not mover.is_counted { continue }
+    if not mover.is_counted_on { continue }
     @surplus[mover.group] -= 1
     if mover.is_in_ring { @owed[mover.group] -= 1 }
   }

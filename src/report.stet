@@ -63,7 +63,7 @@ fn Reporter.new(run: Simulation) -> Reporter {
     layout: scheduler.layout,
     free_slots: scheduler.free_slots(),
     members: scheduler.layout.members(),
-    occupants: scheduler.occupants(scheduler.goals.plan),
+    occupants: scheduler.occupants(scheduler.decided.plan),
   }
 }
 

@@ -267,7 +267,7 @@ fn Subject.expect_obstacle(self, host: Str, words: [Str]) {
 fn Subject.crowders(self, host: Str) -> List<Text> {
   Replay { world, beliefs, .. } = @replay
   controller = @replay.run.cluster.scheduler
-  promised = Map.of_pairs(controller.goals.plan.map((id, destination) => {
+  promised = Map.of_pairs(controller.decided.plan.map((id, destination) => {
     (controller.layout.services[id].name, controller.layout.hosts[destination].name)
   }))
 
@@ -281,7 +281,7 @@ fn Subject.crowders(self, host: Str) -> List<Text> {
 fn Subject.promised_slots(self, host: Str) -> Int {
   controller = @replay.run.cluster.scheduler
   var promised = 0
-  for id, destination in controller.goals.plan {
+  for id, destination in controller.decided.plan {
     service = controller.layout.services[id]
     has_come = @replay.beliefs.stays.get(service.name) is some(stay)
       and stay.host == host

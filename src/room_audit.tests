@@ -25,7 +25,7 @@ pub fn expect_fair_shares(text: Str, seed: Int, until: Duration) {
 fn Second.passed_over(self) -> Text? {
   layout = @controller.layout
   for service, needs in layout.services {
-    if @rank(service) == healthy or @controller.goals.plan.has(service) { continue }
+    if @rank(service) == healthy or @controller.decided.plan.has(service) { continue }
     for host, listed in layout.hosts {
       if @would_do(service, host) and @room(service, host) >= needs.disks.size {
         return "{needs.name} would fit on {listed.name}"
@@ -39,16 +39,16 @@ fn Second.passed_over(self) -> Text? {
 // A service that has stopped for a ring doesn't lose its host while healthy ones get the slots that
 // the ring leaves there.
 fn Second.robbed(self) -> Text? {
-  Scheduler { layout, goals, .. } = @controller
-  in_rings = @before.goals.reserved.in_rings
+  Scheduler { layout, decided, .. } = @controller
+  in_rings = @before.decided.reserved.in_rings
   for service in in_rings {
-    host = @before.goals.plan.get(service) else continue
-    if @home(service) is not none or goals.plan.has(service) { continue }
+    host = @before.decided.plan.get(service) else continue
+    if @home(service) is not none or decided.plan.has(service) { continue }
     if not @would_do(service, host) { continue }
 
     var room: Int = layout.hosts[host].slots
     for other, needs in layout.services {
-      destination = goals.plan.get(other)
+      destination = decided.plan.get(other)
       takes_room = if @home(other) == host {
         not in_rings.has(other) or (destination else host) == host
       } else {
@@ -92,10 +92,10 @@ fn Second.rank(self, service: ServiceId) -> Int {
 
 // Those that are going somewhere, and needn't give way to this service.
 fn Second.moves_before(self, service: ServiceId) -> Map<ServiceId, HostId> {
-  var moves = copy @controller.goals.plan
+  var moves = copy @controller.decided.plan
   moves.retain((other, host) => {
     @home(other) != host
-      and (@before.goals.reserved.in_rings.has(other) or @rank(other) <= @rank(service))
+      and (@before.decided.reserved.in_rings.has(other) or @rank(other) <= @rank(service))
   })
 
   moves
@@ -142,18 +142,18 @@ fn Second.room(self, service: ServiceId, host: HostId) -> Int {
 pub fn expect_rings_to_finish(text: Str, seed: Int, until: Duration) {
   var run = Simulation(scenario.parse(text), seed)
   while run.now < until {
-    begun = copy run.cluster.scheduler.goals.reserved.in_rings
+    begun = copy run.cluster.scheduler.decided.reserved.in_rings
     _ = run.advance()
 
     controller = run.cluster.scheduler
-    awaited = begun.filter_map(service => controller.goals.plan.get(service))
+    awaited = begun.filter_map(service => controller.decided.plan.get(service))
     for service in begun {
       needs_room = match controller.active_host(service) {
         some(host) => controller.wait(service) is not none and awaited.has(host)
         none => true
       }
 
-      has_lost = needs_room and not controller.goals.plan.has(service)
+      has_lost = needs_room and not controller.decided.plan.has(service)
       fault =
         "with seed {seed}, at {run.now}: {controller.layout.service_name(service)} has no host"
       expect (if has_lost { fault } else { "" }) == ""

@@ -3,13 +3,17 @@
 //
 // It saves each change before it sends anything, so a crash costs it only the messages that it
 // misses.
+part scheduler_drafting
 part scheduler_draining
+part scheduler_goals
 part scheduler_placing
+part scheduler_planning
 part scheduler_pooling
 part scheduler_reserving
 part scheduler_rules
 part scheduler_sparing
 part scheduler_spreading
+part scheduler_waiting
 
 import ./allowance { Allowance, Mover }
 import ./candidates { Candidates, Pool }
@@ -58,9 +62,15 @@ pub type Scheduler {
   pub readonly assignments: Map<ServiceId, Assignment> = Map(),
   pub readonly watch: Watch = Watch(),
   pub readonly goals: Goals = Goals {},
-  held: Map<HostId, Int> = Map(),  // how many of each host's slots the assignments hold
+  pub readonly decided: Decisions = Decisions {},    // by the last plan
+  pub readonly waits: Map<ServiceId, Wait> = Map(),  // as the trace last gave them
+  outlook: Outlook = Outlook {},                     // when the last plan was made
+  is_plan_stale: Bool = false,                       // A goal or a phase has changed since.
+  held_slot_counts: Map<HostId, Int> = Map(),        // how many slots the assignments hold
 }
-  claim every id: HostId { (@held.get(id) else 0) == slots_held(@assignments, id) }
+  claim every id: HostId {
+    (@held_slot_counts.get(id) else 0) == slots_held(@assignments, id)
+  }
   // No host's slots are overbooked, counting every placement that hasn't been released.
   claim every id, host in @layout.hosts { slots_held(@assignments, id) <= host.slots }
   // A placement covers all of its service's disks, and each of them can attach to its host.
@@ -218,11 +228,11 @@ fn Scheduler.enter(edit self, placement: Placement, phase: Phase, edit steps: Li
 
   assignment = Assignment { placement, phase, retry: Retry() }
   if @assignments.put(placement.service, assignment) is some(last) {
-    @held.get_or_insert(last.placement.host, 0) -= last.slots_on(last.placement.host)
+    @held_slot_counts.get_or_insert(last.placement.host, 0) -= last.slots_on(last.placement.host)
   }
 
-  @held.get_or_insert(placement.host, 0) += assignment.slots_on(placement.host)
-  @goals.is_plan_stale = true
+  @held_slot_counts.get_or_insert(placement.host, 0) += assignment.slots_on(placement.host)
+  @is_plan_stale = true
   steps.push(:scheduler(:entered(placement, phase)))
 }
 
@@ -300,7 +310,7 @@ fn Scheduler.can_attach(self, service: ServiceId, host: HostId, free: Int) -> Bo
 fn Scheduler.held_slots(self, host: HostId) -> Int {
   claim result == slots_held(@assignments, host)
 
-  @held.get(host) else 0
+  @held_slot_counts.get(host) else 0
 }
 
 fn Scheduler.due_order(

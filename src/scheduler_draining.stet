@@ -22,7 +22,7 @@ pub fn Scheduler.reach_deadlines(edit self, now: Duration, edit steps: List<Step
     deadline = @goals.deadlines.get(host) else continue
     if now < deadline or @goals.overdue.has(host) { continue }
     @goals.overdue.add(host)
-    @goals.is_plan_stale = true
+    @is_plan_stale = true
     steps.push(:scheduler(:reached_deadline(host)))
   }
 }

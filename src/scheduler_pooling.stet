@@ -56,10 +56,10 @@ fn Scheduler.candidates(self, service: ServiceId, edit pools: Pools) -> Candidat
 }
 
 fn Scheduler.hosts_in(self, reach: Reach) -> Set<HostId> {
-  hosts: List<HostId> = if reach.wish is :on_host(pinned) { [pinned] } else { @goals.open.keys() }
+  hosts: List<HostId> = if reach.wish is :on_host(pinned) { [pinned] } else { @outlook.open.keys() }
   Set.of(hosts.filter(host => {
     zone = @layout.hosts[host].zone
-    @goals.open.has(host)
+    @outlook.open.has(host)
       and @layout.allows(reach.wish, host)
       and (reach.zones.map(zones => zones.has(zone)) else true)
       and not reach.taken_zones.has(zone)

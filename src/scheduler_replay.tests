@@ -263,9 +263,9 @@ fn Beliefs.end_boot(edit self, host: Str) {
 // own. One that has come late to a ring's host leaves those of all the others.
 pub fn Beliefs.awaited_slots(self, real: Scheduler, service: ServiceId, host: Str) -> Int {
   is_running = @stays.get(real.layout.services[service].name)?.phase == "running"
-  reserved = real.goals.reserved
+  reserved = real.decided.reserved
   var slots = 0
-  for id, destination in real.goals.plan {
+  for id, destination in real.decided.plan {
     other = real.layout.services[id]
     has_a_host = @stays.get(other.name) is some(stay) and stay.is_active()
     is_ahead = reserved.latecomers.has(service)
@@ -295,7 +295,7 @@ pub fn Beliefs.compare(edit self, world: World, real: Scheduler) {
 
     // The report's audit checks the reason of one that's held back for a ring.
     if not world.is_down("scheduler") and @is_needed(world, service.name) {
-      expect real.goals.waits.get(id) is some(:for_group(_))
+      expect real.waits.get(id) is some(:for_group(_))
     }
 
     // Only its group can keep a service on a host past the deadline.
@@ -303,16 +303,16 @@ pub fn Beliefs.compare(edit self, world: World, real: Scheduler) {
         and @stays.get(service.name) is some(stay)
         and stay.is_active()
         and world.overdue.has(stay.host) {
-      expect @is_serving(service.name) and real.goals.waits.get(id) is some(:for_group(_))
+      expect @is_serving(service.name) and real.waits.get(id) is some(:for_group(_))
     }
 
     // The end of a wait has no line of its own.
-    match real.goals.waits.get(id) {
+    match real.waits.get(id) {
       none => _ = @waits.swap_remove(service.name)
       some(:for_a_host) => expect @waits.get(service.name) == "any"
       some(:for_group(_)) => {
         expect @waits.get(service.name) == world.group_of(service.name)
-        expect not real.goals.plan.has(id) and not real.goals.reserved.owners.has(id)
+        expect not real.decided.plan.has(id) and not real.decided.reserved.owners.has(id)
       }
       some(:for_slots(host)) => {
         name = hosts[host].name

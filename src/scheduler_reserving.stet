@@ -15,27 +15,27 @@ pub data Reservations {
 
 // Drops the reservations of services that have been placed, or can't go where they were planned to.
 fn Scheduler.drop_reservations(edit self) {
-  var kept = copy @goals.reserved
+  var kept = copy @decided.reserved
   kept.owners.retain((service, _) => @destination(service) is not none)
   kept.in_rings.retain(service => @destination(service) is not none or @is_still_held(service))
 
   // One that's still running is part of a ring only while another waits for its slots.
-  awaited = Set.of(kept.in_rings.filter_map(service => @goals.plan.get(service)))
+  awaited = Set.of(kept.in_rings.filter_map(service => @decided.plan.get(service)))
   kept.in_rings.retain(service => @active_host(service).map(host => awaited.has(host)) else true)
 
   kept.claims.retain((service, host) => @needs_host(service) and @may_go_to(service, host))
   claimed = Set.of(kept.claims.values())
   kept.debtors.retain(service => @active_host(service) is some(host) and claimed.has(host))
-  @goals.reserved = kept
+  @decided.reserved = kept
 }
 
 fn Scheduler.is_still_held(self, service: ServiceId) -> Bool {
-  @goals.held.has(service) and @goals.serving.has(service) and @needs_host(service)
+  @decided.held_back.has(service) and @outlook.members.has(service) and @needs_host(service)
 }
 
 // A service that owns slots goes there, and the planner places the rest.
 fn Scheduler.plan_around_owners(self, left_out: Set<ServiceId>) -> Map<ServiceId, HostId> {
-  owners = @goals.reserved.owners
+  owners = @decided.reserved.owners
   var rooms = @rooms(), requests = List<Request>(), pools = Pools(@occupants(owners))
   for service, needs in @layout.services {
     if owners.get(service) is some(host) {
@@ -57,7 +57,7 @@ fn Scheduler.plan_for_claims(
   take requests: List<Request>,
   rooms: Map<HostId, Room>,
 ) -> Map<ServiceId, HostId> {
-  Reservations { claims, debtors, .. } = @goals.reserved
+  Reservations { claims, debtors, .. } = @decided.reserved
   loop {
     plan = planner.plan(requests, copy rooms)
     unmet =
@@ -81,7 +81,7 @@ fn Scheduler.plan_for_claims(
 // When a ring begins, its hosts have room for all who wait for them, with no detach but its own.
 // Returns the services that a new plan adds to those hosts, and that would spoil that.
 fn Scheduler.find_latecomers(self, plan: Map<ServiceId, HostId>) -> Set<ServiceId> {
-  Reservations { owners, in_rings, latecomers, .. } = @goals.reserved
+  Reservations { owners, in_rings, latecomers, .. } = @decided.reserved
   ring_hosts = Set.of(in_rings.filter_map(service => plan.get(service)))
   var room = @free_slots(), added = List<ServiceId>(), late = Set<ServiceId>()
   for service in in_rings {
@@ -91,7 +91,7 @@ fn Scheduler.find_latecomers(self, plan: Map<ServiceId, HostId>) -> Set<ServiceI
 
   for service, host in plan {
     if not ring_hosts.has(host) { continue }
-    was_waiting = @goals.plan.get(service) == host and not latecomers.has(service)
+    was_waiting = @decided.plan.get(service) == host and not latecomers.has(service)
     if was_waiting or in_rings.has(service) or owners.has(service) {
       room[host] -= @slots_needed(service)
     } else {
@@ -112,16 +112,16 @@ fn Scheduler.find_latecomers(self, plan: Map<ServiceId, HostId>) -> Set<ServiceI
 }
 
 fn Scheduler.reserve(edit self, leaving: Set<ServiceId>, in_rings: Set<ServiceId>) {
-  @goals.reserved.in_rings.add_all(in_rings)
-  @goals.reserved.debtors.add_all(in_rings.difference(leaving))
+  @decided.reserved.in_rings.add_all(in_rings)
+  @decided.reserved.debtors.add_all(in_rings.difference(leaving))
   for service in in_rings.intersection(leaving) {
-    @goals.reserved.claims[service] = @goals.plan[service]
+    @decided.reserved.claims[service] = @decided.plan[service]
   }
 
   for service in leaving.difference(in_rings) {
     if @is_overdue(service) { continue }  // It waits like any service that's down.
     if @slots_needed(service) > 0 or @layout.spacing(service) is not none {
-      @goals.reserved.owners[service] = @goals.plan[service]
+      @decided.reserved.owners[service] = @decided.plan[service]
     }
   }
 }
@@ -129,7 +129,7 @@ fn Scheduler.reserve(edit self, leaving: Set<ServiceId>, in_rings: Set<ServiceId
 // Whether the service can be placed on a host with this many free slots, and take none that's kept
 // for another.
 fn Scheduler.spares_reservations(self, service: ServiceId, host: HostId, free: Int) -> Bool {
-  Reservations { owners, owned_slots, latecomers, .. } = @goals.reserved
+  Reservations { owners, owned_slots, latecomers, .. } = @decided.reserved
   if owners.has(service) or @slots_needed(service) == 0 { return true }
   if latecomers.has(service) { return false }
 
@@ -138,13 +138,16 @@ fn Scheduler.spares_reservations(self, service: ServiceId, host: HostId, free: I
 
 fn Scheduler.count_owned_slots(edit self) {
   var owned = Map<HostId, Int>()
-  for owner, host in @goals.reserved.owners { owned.get_or_insert(host, 0) += @slots_needed(owner) }
-  @goals.reserved.owned_slots = owned
+  for owner, host in @decided.reserved.owners {
+    owned.get_or_insert(host, 0) += @slots_needed(owner)
+  }
+
+  @decided.reserved.owned_slots = owned
 }
 
 // A service that has been placed needs nothing kept for it.
 fn Scheduler.use_reservation(edit self, service: ServiceId) {
-  _ = @goals.reserved.claims.swap_remove(service)
-  host = @goals.reserved.owners.swap_remove(service) else return
-  @goals.reserved.owned_slots[host] -= @slots_needed(service)
+  _ = @decided.reserved.claims.swap_remove(service)
+  host = @decided.reserved.owners.swap_remove(service) else return
+  @decided.reserved.owned_slots[host] -= @slots_needed(service)
 }

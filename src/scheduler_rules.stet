@@ -94,7 +94,7 @@ spec fn Scheduler.keeps(self, service: ServiceId, placement: Placement) -> Bool 
 // The only reasons to take a service off its host.
 spec fn Scheduler.may_end(self, assignment: Assignment) -> Bool {
   Placement { service, host, boot, .. } = assignment.placement
-  has_somewhere_to_go = @goals.plan.get(service) is some(next) and @welcomes(service, next)
+  has_somewhere_to_go = @decided.plan.get(service) is some(next) and @welcomes(service, next)
   @goals.wishes.get(service) is none | some(:stopped)
     or @watch.of(host).boot > boot
     or (assignment.phase == :attaching and @watch.of(host).health != :up)

@@ -36,15 +36,16 @@ fn Scheduler.can_spare(self, leaver: Assignment) -> Bool {
   others >= @layout.groups[group].needs
 }
 
-// The serving members of all groups, in listed order, and whether each is counted on.
-fn Scheduler.serving_members(self) -> Map<ServiceId, Bool> {
-  var serving = Map<ServiceId, Bool>()
+data Member { group: GroupId, is_counted_on: Bool }
+
+fn Scheduler.serving_members(self) -> Map<ServiceId, Member> {
+  var serving = Map<ServiceId, Member>()
   if @layout.groups.is_empty() { return serving }
   for service, listed in @layout.services {
-    if listed.group is not none
+    if listed.group is some(group)
         and @assignments.get(service) is some(assignment)
         and @is_serving_member(assignment) {
-      serving[service] = @counts_on(assignment)
+      serving[service] = Member { group, is_counted_on: @counts_on(assignment) }
     }
   }
 
@@ -55,15 +56,15 @@ fn Scheduler.serving_members(self) -> Map<ServiceId, Bool> {
 fn Scheduler.allowance(self) -> Allowance {
   var movers = Map<ServiceId, Mover>()
   var surplus = Map.of_pairs(@layout.groups.map((id, group) => (id, 0 - group.needs)))
-  for service, is_counted in @goals.serving {
-    if @goals.may_stop.has(service) { continue }
-    group = @group_of(service)
-    if is_counted { surplus[group] += 1 }
+  for service, member in @outlook.members {
+    if @decided.may_stop.has(service) { continue }
+    Member { group, is_counted_on } = member
+    if is_counted_on { surplus[group] += 1 }
     if @needs_host(service) {
       movers[service] = Mover {
         group,
-        is_counted,
-        is_in_ring: @goals.reserved.in_rings.has(service),
+        is_counted_on,
+        is_in_ring: @decided.reserved.in_rings.has(service),
       }
     }
   }
@@ -82,7 +83,7 @@ fn Scheduler.plan_in_turns(edit self) -> Bool {
     denied = turns.review(draft.choice) else continue
 
     // If this draft lets nobody else go, the next would deny just the same services.
-    is_final = denied.is_empty() or denied.union(@goals.may_stop).has_all(draft.choice.leaving)
+    is_final = denied.is_empty() or denied.union(@decided.may_stop).has_all(draft.choice.leaving)
     @adopt(draft, denied)
     break
   }
@@ -92,26 +93,26 @@ fn Scheduler.plan_in_turns(edit self) -> Bool {
   unspared = likely_rings
     .filter(ring => Set.of(ring.map(move => move.from)).size == ring.size)
     .flat_map(ring => left.excess(ring.map(move => move.service)))
-  @goals.partners = (turns.refused + unspared).map(members => Set.of(members))
+  @decided.partners = (turns.refused + unspared).map(members => Set.of(members))
   @hold_back(left) and is_final
 }
 
 // Returns false if the plan counted on a move that it holds back or calls off.
 fn Scheduler.hold_back(edit self, left: Allowance) -> Bool {
-  refused = Set.of(@goals.partners.flat_map(members => members.keys()))
+  refused = Set.of(@decided.partners.flat_map(members => members.keys()))
   var is_final = true
-  @goals.held.clear()
+  @decided.held_back.clear()
   for service, mover in left.movers {
-    is_planned = @goals.plan.has(service)
+    is_planned = @decided.plan.has(service)
     if not left.can_spare(service) {
-      @goals.held.add(service)
+      @decided.held_back.add(service)
       if is_planned { is_final = false }
     } else if mover.is_in_ring and not is_planned {
       // It can't finish its ring, so it mustn't keep its turn.
-      _ = @goals.reserved.in_rings.swap_remove(service)
+      _ = @decided.reserved.in_rings.swap_remove(service)
       is_final = false
     } else if refused.has(service) and not is_planned {
-      @goals.held.add(service)
+      @decided.held_back.add(service)
     }
   }
 
@@ -128,11 +129,12 @@ fn Scheduler.likely_rings(self, allowance: Allowance) -> List<List<Move>> {
 // The other members that keep this one held back: those that aren't counted on, those that would
 // stop with it, and those that go first.
 pub fn Scheduler.uncounted(self, service: ServiceId, members: [ServiceId]) -> List<ServiceId> {
-  in_rings = @goals.reserved.in_rings
-  partners = @goals.partners.filter(ring => ring.has(service))
+  in_rings = @decided.reserved.in_rings
+  partners = @decided.partners.filter(ring => ring.has(service))
   members.filter(other => {
     is_counted = @assignments.get(other) is some(assignment) and @counts_on(assignment)
-    goes_first = in_rings.has(other) and not in_rings.has(service) and not @goals.held.has(other)
+    goes_first =
+      in_rings.has(other) and not in_rings.has(service) and not @decided.held_back.has(other)
     other != service and (not is_counted or goes_first or partners.any(ring => ring.has(other)))
   })
 }
