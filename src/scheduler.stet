@@ -19,6 +19,7 @@ import ./allowance { Allowance, Mover }
 import ./candidates { Candidates, Pool }
 import ./departures { Choice, Move }
 import ./layout { Area, GroupId, HostId, Layout, ServiceId, Wish, ZoneId }
+import ./owners { Owners, Stake }
 import ./planner { Need, Request, Room }
 import ./protocol { DiskOrder, HostOrder, Message, Placement, PowerRequest }
 import ./retry { Retry }

@@ -32,7 +32,6 @@ pub fn Scheduler.survey(edit self, edit steps: List<Step>) {
   @outlook = outlook
   @decided.may_stop.clear()
   @replan()
-  @count_owned_slots()
   @is_plan_stale = false
 }
 

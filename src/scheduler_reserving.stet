@@ -1,31 +1,36 @@
-// Keeps room for the services that have stopped for a move, until they're placed. One that stopped
-// for free slots owns them, and its area too if it's in a spread group. A ring's slots aren't free
-// yet, so its hosts hold back latecomers.
+// Keeps room for the services that have stopped for a move, until they're placed.
+//
+// One that stopped for free slots is their *owner*, and has its area too if it's in a spread group.
+//
+// A ring's slots aren't free yet, so nobody can own them. Instead its members yield to nobody, and
+// its hosts hold back *latecomers*, which a later plan has sent where the ring needs the room.
+//
+// A member that has stopped for a ring is a *creditor* of the host that it stopped for, and a
+// member that's still running there is a *debtor*. They stay so even if the ring can't be finished,
+// to keep a debtor from giving its slots away in another ring.
 part of scheduler
 
 pub data Reservations {
-  owners: Map<ServiceId, HostId> = Map(),
-  owned_slots: Map<HostId, Int> = Map(),  // how many they have on each host, once a plan is final
+  owners: Owners = Owners(),
   in_rings: Set<ServiceId> = Set(),  // the members of rings that have begun, even if still running
-  latecomers: Set<ServiceId> = Set(),  // those that the plan sends where a ring needs the room
-  // These outlast a ring that can't be finished.
-  claims: Map<ServiceId, HostId> = Map(),  // the hosts that its members have stopped for
-  debtors: Set<ServiceId> = Set(),  // its members that are still running on those hosts
+  latecomers: Set<ServiceId> = Set(),
+  creditors: Map<ServiceId, HostId> = Map(),
+  debtors: Set<ServiceId> = Set(),
 }
 
 // Drops the reservations of services that have been placed, or can't go where they were planned to.
 fn Scheduler.drop_reservations(edit self) {
   var kept = copy @decided.reserved
-  kept.owners.retain((service, _) => @destination(service) is not none)
+  kept.owners = kept.owners.filter(service => @destination(service) is not none)
   kept.in_rings.retain(service => @destination(service) is not none or @is_still_held(service))
 
   // One that's still running is part of a ring only while another waits for its slots.
   awaited = Set.of(kept.in_rings.filter_map(service => @decided.plan.get(service)))
   kept.in_rings.retain(service => @active_host(service).map(host => awaited.has(host)) else true)
 
-  kept.claims.retain((service, host) => @needs_host(service) and @may_go_to(service, host))
-  claimed = Set.of(kept.claims.values())
-  kept.debtors.retain(service => @active_host(service) is some(host) and claimed.has(host))
+  kept.creditors.retain((service, host) => @needs_host(service) and @may_go_to(service, host))
+  owed = Set.of(kept.creditors.values())
+  kept.debtors.retain(service => @active_host(service) is some(host) and owed.has(host))
   @decided.reserved = kept
 }
 
@@ -35,7 +40,7 @@ fn Scheduler.is_still_held(self, service: ServiceId) -> Bool {
 
 // A service that owns slots goes there, and the planner places the rest.
 fn Scheduler.plan_around_owners(self, left_out: Set<ServiceId>) -> Map<ServiceId, HostId> {
-  owners = @decided.reserved.owners
+  owners = @decided.reserved.owners.hosts()
   var rooms = @rooms(), requests = List<Request>(), pools = Pools(@occupants(owners))
   for service, needs in @layout.services {
     if owners.get(service) is some(host) {
@@ -45,23 +50,23 @@ fn Scheduler.plan_around_owners(self, left_out: Set<ServiceId>) -> Map<ServiceId
     }
   }
 
-  var plan = @plan_for_claims(requests, rooms)
+  var plan = @plan_minding_debts(requests, rooms)
   for service, host in owners { plan[service] = host }
   plan
 }
 
 // A new ring gives its members' slots to each other. So a debtor may join one only if those who
 // have stopped for its slots still get hosts.
-fn Scheduler.plan_for_claims(
+fn Scheduler.plan_minding_debts(
   self,
   take requests: List<Request>,
   rooms: Map<HostId, Room>,
 ) -> Map<ServiceId, HostId> {
-  Reservations { claims, debtors, .. } = @decided.reserved
+  Reservations { creditors, debtors, .. } = @decided.reserved
   loop {
     plan = planner.plan(requests, copy rooms)
     unmet =
-      Set.of(claims.filter_map((service, host) => if plan.has(service) { none } else { host }))
+      Set.of(creditors.filter_map((service, host) => if plan.has(service) { none } else { host }))
     if unmet.is_empty() { return plan }
 
     var is_final = true
@@ -115,13 +120,14 @@ fn Scheduler.reserve(edit self, leaving: Set<ServiceId>, in_rings: Set<ServiceId
   @decided.reserved.in_rings.add_all(in_rings)
   @decided.reserved.debtors.add_all(in_rings.difference(leaving))
   for service in in_rings.intersection(leaving) {
-    @decided.reserved.claims[service] = @decided.plan[service]
+    @decided.reserved.creditors[service] = @decided.plan[service]
   }
 
   for service in leaving.difference(in_rings) {
     if @is_overdue(service) { continue }  // It waits like any service that's down.
-    if @slots_needed(service) > 0 or @layout.spacing(service) is not none {
-      @decided.reserved.owners[service] = @decided.plan[service]
+    slots = @slots_needed(service)
+    if slots > 0 or @layout.spacing(service) is not none {
+      @decided.reserved.owners.put(service, Stake { host: @decided.plan[service], slots })
     }
   }
 }
@@ -129,25 +135,15 @@ fn Scheduler.reserve(edit self, leaving: Set<ServiceId>, in_rings: Set<ServiceId
 // Whether the service can be placed on a host with this many free slots, and take none that's kept
 // for another.
 fn Scheduler.spares_reservations(self, service: ServiceId, host: HostId, free: Int) -> Bool {
-  Reservations { owners, owned_slots, latecomers, .. } = @decided.reserved
+  Reservations { owners, latecomers, .. } = @decided.reserved
   if owners.has(service) or @slots_needed(service) == 0 { return true }
   if latecomers.has(service) { return false }
 
-  @slots_needed(service) <= free - (owned_slots.get(host) else 0)
-}
-
-fn Scheduler.count_owned_slots(edit self) {
-  var owned = Map<HostId, Int>()
-  for owner, host in @decided.reserved.owners {
-    owned.get_or_insert(host, 0) += @slots_needed(owner)
-  }
-
-  @decided.reserved.owned_slots = owned
+  @slots_needed(service) <= free - owners.slots_on(host)
 }
 
 // A service that has been placed needs nothing kept for it.
 fn Scheduler.use_reservation(edit self, service: ServiceId) {
-  _ = @decided.reserved.claims.swap_remove(service)
-  host = @decided.reserved.owners.swap_remove(service) else return
-  @decided.reserved.owned_slots[host] -= @slots_needed(service)
+  _ = @decided.reserved.creditors.swap_remove(service)
+  @decided.reserved.owners.remove(service)
 }
