@@ -21,7 +21,12 @@ fn Scheduler.may_go_to(self, service: ServiceId, host: HostId) -> Bool {
 // The plan's host for this service. It's checked again, since the plan may be out of date.
 fn Scheduler.destination(self, service: ServiceId) -> HostId? {
   host = try @decided.plan.get(service)
-  if @needs_host(service) and @may_go_to(service, host) { host } else { none }
+  if @still_seeks(service, host) { host } else { none }
+}
+
+// Whether a host that was chosen for the service is still of use to it.
+fn Scheduler.still_seeks(self, service: ServiceId, host: HostId) -> Bool {
+  @needs_host(service) and @may_go_to(service, host)
 }
 
 pub fn Scheduler.active_host(self, service: ServiceId) -> HostId? {

@@ -53,14 +53,14 @@ fn Scheduler.serving_members(self) -> Map<ServiceId, Member> {
 }
 
 // What the groups can spare, once those that have been let go have stopped.
-fn Scheduler.allowance(self) -> Allowance {
+fn Planning.allowance(self) -> Allowance {
   var movers = Map<ServiceId, Mover>()
-  var surplus = Map.of_pairs(@layout.groups.map((id, group) => (id, 0 - group.needs)))
-  for service, member in @outlook.members {
+  var surplus = Map.of_pairs(@scheduler.layout.groups.map((id, group) => (id, 0 - group.needs)))
+  for service, member in @scheduler.outlook.members {
     if @decided.may_stop.has(service) { continue }
     Member { group, is_counted_on } = member
     if is_counted_on { surplus[group] += 1 }
-    if @needs_host(service) {
+    if @scheduler.needs_host(service) {
       movers[service] = Mover {
         group,
         is_counted_on,
@@ -72,58 +72,43 @@ fn Scheduler.allowance(self) -> Allowance {
   Allowance(movers, surplus)
 }
 
-// Makes a plan, lets go those that can be spared, and holds back those that then can't. Returns
-// false if it has to be called again, because the plan allows for a move that isn't to be made.
-fn Scheduler.plan_in_turns(edit self) -> Bool {
-  allowance = @allowance()
-  likely_rings = @likely_rings(allowance)
-  var turns = Turns(allowance, likely_rings), is_final = true
-  loop {
-    draft = @draft(turns.left_out())
-    denied = turns.review(draft.choice) else continue
-
-    // If this draft lets nobody else go, the next would deny just the same services.
-    is_final = denied.is_empty() or denied.union(@decided.may_stop).has_all(draft.choice.leaving)
-    @adopt(draft, denied)
-    break
-  }
-
-  // A likely ring counts too, unless it's several that share a host, which may go one at a time.
-  left = @allowance()
-  unspared = likely_rings
-    .filter(ring => Set.of(ring.map(move => move.from)).size == ring.size)
-    .flat_map(ring => left.excess(ring.map(move => move.service)))
-  @decided.partners = (turns.refused + unspared).map(members => Set.of(members))
-  @hold_back(left) and is_final
-}
-
-// Returns false if the plan counted on a move that it holds back or calls off.
-fn Scheduler.hold_back(edit self, left: Allowance) -> Bool {
+// Holds back the movers that can't be spared. That unsettles a plan which counted on their moves.
+fn Planning.hold_back(edit self, left: Allowance) -> Outcome {
   refused = Set.of(@decided.partners.flat_map(members => members.keys()))
-  var is_final = true
+  var outcome = Outcome.settled
   @decided.held_back.clear()
   for service, mover in left.movers {
     is_planned = @decided.plan.has(service)
     if not left.can_spare(service) {
       @decided.held_back.add(service)
-      if is_planned { is_final = false }
+      if is_planned { outcome = :unsettled }
     } else if mover.is_in_ring and not is_planned {
       // It can't finish its ring, so it mustn't keep its turn.
       _ = @decided.reserved.in_rings.swap_remove(service)
-      is_final = false
+      outcome = :unsettled
     } else if refused.has(service) and not is_planned {
       @decided.held_back.add(service)
     }
   }
 
-  is_final
+  outcome
 }
 
 // The rings that there would be if nobody were held back. No ring goes through a host that's
 // drained.
-fn Scheduler.likely_rings(self, allowance: Allowance) -> List<List<Move>> {
-  is_possible = allowance.movers.any((service, _) => @is_open(@assignments[service].placement.host))
+fn Planning.likely_rings(self, allowance: Allowance) -> List<List<Move>> {
+  is_possible = allowance.movers.any(
+    (service, _) => @scheduler.is_open(@scheduler.assignments[service].placement.host)
+  )
   if is_possible { @draft(Set()).choice.rings } else { [] }
+}
+
+// The members that their groups can't spare all at once, in each of these rings. Rings that share a
+// host come as one, and are left out, since they may go one at a time.
+fn unspared_partners(rings: [List<Move>], left: Allowance) -> List<List<ServiceId>> {
+  rings
+    .filter(ring => Set.of(ring.map(move => move.from)).size == ring.size)
+    .flat_map(ring => left.excess(ring.map(move => move.service)))
 }
 
 // The other members that keep this one held back: those that aren't counted on, those that would

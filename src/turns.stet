@@ -43,9 +43,11 @@ fn in_order(rings: [List<Move>]) -> List<List<ServiceId>> {
 // The movers that the next plan has to leave where they are.
 pub fn Turns.left_out(self) -> Set<ServiceId> { Set.of(@line).union(@set_aside) }
 
-// Takes in who could stop by the latest plan. Returns those of them that have to wait for others,
-// or none if it needs a new plan.
-pub fn Turns.review(edit self, choice: Choice) -> Set<ServiceId>? {
+// A plan that's accepted may still have services that could stop, but have to wait for others.
+pub type Review = accepted(denied: Set<ServiceId>) | needs_new_plan
+
+// Takes in who could stop by the latest plan.
+pub fn Turns.review(edit self, choice: Choice) -> Review {
   // A ring with no newcomer to set aside is denied below, until its group can spare it.
   rings = in_order(choice.rings)
   refused = rings
@@ -53,7 +55,7 @@ pub fn Turns.review(edit self, choice: Choice) -> Set<ServiceId>? {
     .filter(members => not @newcomers(members).is_empty())
   if not refused.is_empty() {
     for members in refused { @refuse(members) }
-    return none
+    return :needs_new_plan
   }
 
   alone = @allowance.movers.keys()
@@ -67,7 +69,7 @@ pub fn Turns.review(edit self, choice: Choice) -> Set<ServiceId>? {
     if not left.spend([service]) { denied.add(service) }
   }
 
-  if @call_more(left) { none } else { denied }
+  if @call_more(left) { :needs_new_plan } else { :accepted(denied) }
 }
 
 // Only some are set aside, since the rest may then find a ring that can be spared.
