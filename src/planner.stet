@@ -5,45 +5,43 @@ part planner_yielding
 import graph
 import ./candidates { Candidates }
 import ./layout { Area, HostId, ServiceId, Spacing, ZoneId }
+import ./standing { Need, Standing }
 import ./standoffs { Standoffs }
-
-// How badly a service needs a host. One that's `awaited` is running, but a ring that has begun is
-// waiting for its slots.
-pub table Need   | urgency: Int {
-  down           | 3
-  on_silent_host | 2
-  awaited        | 1
-  healthy        | 0
-}
 
 pub data Request {
   service: ServiceId,
   slots: Size,
+  standing: Standing,
   candidates: Candidates,
-  current: HostId? = none,   // It stays here unless it gets one of its candidates.
   promised: HostId? = none,  // its host in the last plan, for which it may already have stopped
   spacing: Spacing? = none,
-  need: Need,
-  may_circle: Bool = true,   // whether it may be part of a new ring
-  is_in_ring: Bool = false,  // Its ring has begun, so it yields to nobody.
+  may_circle: Bool = true,  // whether it may be part of a new ring
 }
+
+fn Request.need(self) -> Need { @standing.need() }
+
+pub fn Request.kept_host(self) -> HostId? { @standing.kept_host() }
 
 fn Request.only_to(self, host: HostId) -> Request {
   Request { ..self, candidates: Candidates.of([host]) }
 }
 
 fn neediest_first(requests: [Request]) -> List<Request> {
-  requests.sorted_by(request => -request.need.urgency)
+  requests.sorted_by(request => -request.need().urgency)
 }
 
 // Requests are served in this order: those with no host to stay on, and then those that are hardest
 // to place.
-data QueuePlace { has_host: Bool, choices: Int, minus_slots: Int }
+data QueuePlace { keeps_a_host: Bool, choices: Int, minus_slots: Int }
 
 QueuePlace is Ordered
 
 fn Request.queue_place(self) -> QueuePlace {
-  QueuePlace { has_host: @current is not none, choices: @candidates.count(), minus_slots: -@slots }
+  QueuePlace {
+    keeps_a_host: @kept_host() is not none,
+    choices: @candidates.count(),
+    minus_slots: -@slots,
+  }
 }
 
 pub data Room {
@@ -98,8 +96,8 @@ fn Plan.unplanned(self, requests: [Request]) -> List<Request> {
 // come first.
 fn Plan.keep_promises(edit self, requests: [Request]) {
   promises = requests.filter_map(request => only_as_promised(request))
-  to_rings = neediest_first(promises.filter(request => request.is_in_ring))
-  @move_together(to_rings + promises.filter(request => not request.is_in_ring))
+  to_rings = neediest_first(promises.filter(request => request.standing.is_in_ring))
+  @move_together(to_rings + promises.filter(request => not request.standing.is_in_ring))
 
   kept = replace(edit @destinations, Map())
   for request in requests {
@@ -116,9 +114,9 @@ fn only_as_promised(request: Request) -> Request? {
 
 // The services that are on a host which one of the others could use.
 fn possible_rings(requests: [Request]) -> List<Request> {
-  movers = requests.filter(request => request.current is not none and request.may_circle)
+  movers = requests.filter(request => request.kept_host() is not none and request.may_circle)
   wanted = candidates.union(movers.map(mover => mover.candidates))
-  movers.filter(mover => mover.current is some(host) and wanted.has(host))
+  movers.filter(mover => mover.kept_host() is some(host) and wanted.has(host))
 }
 
 // Rings in which each service fits in place of the next, with that host as its only candidate. If
@@ -146,7 +144,7 @@ fn Plan.simple_rings(self, take movers: List<Request>) -> List<Request> {
 fn largest_on_each_host(movers: [Request]) -> Map<HostId, Request> {
   var largest = Map<HostId, Request>()
   for mover in movers {
-    host = mover.current else panic("a mover has a host")
+    host = mover.kept_host() else panic("a mover has a host")
     if mover.slots > (largest.get(host)?.slots else -1) { largest[host] = mover }
   }
 
@@ -250,5 +248,5 @@ fn Plan.is_apart(self, request: Request, host: HostId) -> Bool {
 
 // The slots that a service leaves behind can be promised, but they're held until it has gone.
 fn Plan.vacate(edit self, request: Request) {
-  if request.current is some(host) { @change_room(host, request.slots, is_vacated: true) }
+  if request.kept_host() is some(host) { @change_room(host, request.slots, is_vacated: true) }
 }

@@ -13,10 +13,16 @@ fn wants(
     service: ServiceId(service),
     slots,
     candidates: Candidates.of(candidates.map(host => HostId(host))),
-    current: on.map(host => HostId(host)),
+    standing: Standing {
+      footing: if on is some(host) { :serving(HostId(host)) } else { :off_host },
+    },
     promised: promised.map(host => HostId(host)),
-    need: if on is none { :down } else { :healthy },
   }
+}
+
+fn on_silent_host(request: Request) -> Request {
+  host = request.kept_host() else panic("it's on a host")
+  Request { ..request, standing: Standing { footing: :on_silent_host(host) } }
 }
 
 // Returns each request's destination. Each zone has two hosts.
@@ -100,7 +106,7 @@ fn checked_plan(requests: [Request], free: [Int]) -> (List<Request>, List<Int>) 
 
     expect request.candidates.has(HostId(host))
     left[host] -= request.slots
-    if request.current is some(origin) { left[Int(origin)] += request.slots }
+    if request.kept_host() is some(origin) { left[Int(origin)] += request.slots }
   }
 
   expect left.all(slots => slots >= 0)
@@ -131,10 +137,11 @@ test "a plan fits, and leaves nobody out who would fit too" (
 fn closes_ring(path: [Request], waiting: [Request], left: [Int]) -> Bool {
   last = path[path.size - 1]
   waiting.any(next => {
-    host = next.current else return false
+    host = next.kept_host() else return false
     if not last.candidates.has(host) or left[Int(host)] + next.slots < last.slots { return false }
     next == path[0]
-      or (not path.any(step => step.current == host) and closes_ring(path + [next], waiting, left))
+      or (not path.any(step => step.kept_host() == host)
+        and closes_ring(path + [next], waiting, left))
   })
 }
 
@@ -156,17 +163,17 @@ test "a plan is made even if services could take room from each other in a circl
   movers = List.filled_by(3, host => wants(host, 1, [(host + 1) % 3], on: host))
   down = List.filled_by(3, host => wants(3 + host, 2, [host]))
   (waiting, _) = checked_plan(movers + down, [1, 1, 1])
-  expect waiting.count(request => request.need == :down) == 2
+  expect waiting.count(request => request.need() == :down) == 2
 }
 
 // Expects the plan to fit, and to leave out no service in need for the sake of one that needs less.
 fn expect_neediest_first(requests: [Request], free: [Int]) {
   destinations = hosts_for(requests, free)
   for request in checked_plan(requests, free).0 {
-    if request.need == :healthy { continue }
+    if request.need() == :healthy { continue }
     var room = copy free
     for index, other in requests {
-      if destinations[index] is some(host) and other.need.urgency >= request.need.urgency {
+      if destinations[index] is some(host) and other.need().urgency >= request.need().urgency {
         room[host] -= other.slots
       }
     }
@@ -179,7 +186,7 @@ test "a healthy service doesn't get the room that two in need keep taking from e
   requests = [
     wants(0, 1, [0], on: 2),
     wants(1, 2, [2, 0], on: 1, promised: 0),
-    Request { ..wants(2, 1, [2, 0], on: 3), need: :on_silent_host },
+    on_silent_host(wants(2, 1, [2, 0], on: 3)),
     wants(3, 1, [1, 2], on: 0, promised: 2),
     wants(4, 2, [2, 1, 0], promised: 0),
   ]
@@ -194,7 +201,7 @@ test "a plan gives no service room that would fit one which needs it more, and h
       on = [none, some(4), some(rng.below(4)), some(rng.below(4))][rng.below(4)]
       candidates = List.filled_by(rng.between(1, 3), _ => rng.below(4)).filter(host => on != host)
       request = wants(service, rng.between(1, 2), candidates, on, rng.below(5))
-      if on == 4 { Request { ..request, need: :on_silent_host } } else { request }
+      if on == 4 { on_silent_host(request) } else { request }
     })
 
     expect_neediest_first(requests, List.filled_by(5, _ => rng.below(3)))
@@ -214,12 +221,12 @@ test "sharing pools changes no plan" {
       pool = pools[rng.below(2)]
       on = [none, some(5), some(rng.below(5)), some(rng.below(5))][rng.below(4)]
       var request = wants(service, rng.between(1, 2), [], on, rng.below(8))
-      if on == 5 { request.need = :on_silent_host }
+      if on == 5 { request = on_silent_host(request) }
 
       var excluded = Set<HostId>()
-      if rng.below(3) == 0 or (request.current is some(host) and pool.hosts.has(host)) {
+      if rng.below(3) == 0 or (request.kept_host() is some(host) and pool.hosts.has(host)) {
         request.spacing = Spacing { group: GroupId(rng.below(2)), spread: :host }
-        excluded = pool.hosts.filter(host => request.current == host or rng.below(4) == 0)
+        excluded = pool.hosts.filter(host => request.kept_host() == host or rng.below(4) == 0)
       }
 
       sharing.push(Request { ..request, candidates: Candidates { pool, excluded } })

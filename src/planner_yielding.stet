@@ -27,7 +27,9 @@ fn give_way(take draft: Plan, queue: [Request]) -> Plan {
   draft
 }
 
-fn Request.yields_to(self, need: Need) -> Bool { not @is_in_ring and @need.urgency < need.urgency }
+fn Request.yields_to(self, need: Need) -> Bool {
+  not @standing.is_in_ring and @need().urgency < need.urgency
+}
 
 // The services in need that have no destination, unless there's nobody to take room from.
 fn Plan.stranded(self, requests: [Request]) -> List<Request> {
@@ -35,7 +37,7 @@ fn Plan.stranded(self, requests: [Request]) -> List<Request> {
     return []
   }
 
-  neediest_first(@unplanned(requests).filter(request => request.need != :healthy))
+  neediest_first(@unplanned(requests).filter(request => request.need() != :healthy))
 }
 
 // A move that has to yield may be making room for a service that doesn't. A service that only asks
@@ -47,7 +49,7 @@ data Bid { request: read Request, manner: Manner }
 
 // Whether the bid may cost this service the slots that a withdrawn move would have left it.
 fn Bid.may_displace(self, follower: Request) -> Bool {
-  @manner == :insists or follower.yields_to(@request.need)
+  @manner == :insists or follower.yields_to(@request.need())
 }
 
 // A plan while room is being taken in it, with the requests that it sends to each host.
@@ -68,13 +70,16 @@ fn Pass.note_arrival(edit self, request: Request) {
 // What decides which hosts a request could take room on.
 data Kind { pool: Int, slots: Size, need: Need }
 
+fn Request.kind(self) -> Kind? {
+  Kind { pool: try @candidates.pool.number, slots: @slots, need: @need() }
+}
+
 // Returns whether it found room for any of them.
 fn Pass.find_room(edit self, stranded: [Request], manner: Manner) -> Bool {
   var has_found = false, failed = Set<Kind>()
   for request in stranded {
     // Where one has failed, the next that's like it would too.
-    Request { slots, need, .. } = request
-    kind = request.candidates.pool.number.map(pool => Kind { pool, slots, need })
+    kind = request.kind()
     if kind is some(known) and failed.has(known) { continue }
 
     bid = Bid { request, manner }
@@ -105,7 +110,7 @@ fn Pass.contested_hosts(self, request: Request) -> List<HostId> {
     Room { free, clearing, vacated, .. } = @plan.rooms[host]
     var left = free - request.slots
     for other in @arrivals.get(host) else [] {
-      if other.yields_to(request.need) { left += other.slots }
+      if other.yields_to(request.need()) { left += other.slots }
     }
 
     if left < 0 { continue }
@@ -146,13 +151,13 @@ fn Pass.upset(self, bid: Bid, host: HostId) -> Upset? {
   request = bid.request
   var upset = Upset { host }
   if @plan.area(request, host) is some(area) and @plan.taken.get(area) is some(rival) {
-    if not rival.yields_to(request.need) { return none }
+    if not rival.yields_to(request.need()) { return none }
     upset = try @widen(upset, rival, bid)
   }
 
   for other in reverse (@arrivals.get(host) else []) {
     if @free_after(upset, host) >= request.slots { break }
-    if not other.yields_to(request.need) or not upset.would_gain_by(other) { continue }
+    if not other.yields_to(request.need()) or not upset.would_gain_by(other) { continue }
     if @widen(copy upset, other, bid) is some(wider) { upset = wider }
   }
 
@@ -164,19 +169,23 @@ data Grip { is_in_ring: Bool, urgency: Int }
 
 Grip is Ordered
 
+fn Request.grip(self) -> Grip {
+  Grip { is_in_ring: @standing.is_in_ring, urgency: @need().urgency }
+}
+
 // Withdraws one more move, and then those that were counting on the slots that it would have left.
 fn Pass.widen(self, take upset: Upset, first: Request, bid: Bid) -> Upset? {
   var next = upset.withdrawn.size
   upset.add(first, @plan.destinations[first.service])
   while next < upset.withdrawn.size {
-    left = upset.withdrawn.value_at(next).current
+    left = upset.withdrawn.value_at(next).kept_host()
     next += 1
     host = left else continue
     while @free_after(upset, host) < 0 {
       follower = try @arrivals[host]
         .filter(other => upset.would_gain_by(other) and bid.may_displace(other))
         .reversed()
-        .min_by(other => Grip { is_in_ring: other.is_in_ring, urgency: other.need.urgency })
+        .min_by(other => other.grip())
       upset.add(follower, host)
     }
   }
@@ -195,14 +204,14 @@ fn Upset.would_gain_by(self, request: Request) -> Bool {
 fn Upset.add(edit self, request: Request, destination: HostId) {
   @withdrawn[request.service] = request
   @gains.get_or_insert(destination, 0) += request.slots
-  if request.current is some(host) { @gains.get_or_insert(host, 0) -= request.slots }
+  if request.kept_host() is some(host) { @gains.get_or_insert(host, 0) -= request.slots }
 }
 
 fn Pass.take_room(edit self, bid: Bid, upset: Upset) {
   withdrawn = upset.withdrawn.values()
   if bid.manner == :insists {
     losers = withdrawn
-      .filter(other => other.need == :healthy)
+      .filter(other => other.need() == :healthy)
       .map(other => (other.service, @plan.destinations[other.service]))
     @plan.standoffs.note(bid.request.service, upset.host, losers)
   }
@@ -216,7 +225,9 @@ fn Pass.withdraw(edit self, movers: Map<ServiceId, Request>) {
     destination = @plan.destinations[service]
     @plan.release(request, destination)
     @arrivals[destination].retain(other => other.service != service)
-    if request.current is some(host) { @plan.change_room(host, -request.slots, is_vacated: true) }
+    if request.kept_host() is some(host) {
+      @plan.change_room(host, -request.slots, is_vacated: true)
+    }
   }
 
   // The others keep their order, which decides who's first to stop for free slots.
@@ -225,7 +236,7 @@ fn Pass.withdraw(edit self, movers: Map<ServiceId, Request>) {
 
 // The newcomer goes first, unless that leaves out one who's as much in need and had a host before.
 fn Pass.resettle(edit self, newcomer: Request, withdrawn: [Request]) {
-  peers = withdrawn.filter(other => not other.yields_to(newcomer.need))
+  peers = withdrawn.filter(other => not other.yields_to(newcomer.need()))
   var movers = [newcomer] + withdrawn
   if not peers.is_empty() {
     var trial = copy @plan

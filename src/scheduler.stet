@@ -20,9 +20,10 @@ import ./candidates { Candidates, Pool }
 import ./departures { Choice, Move }
 import ./layout { Area, GroupId, HostId, Layout, ServiceId, Wish, ZoneId }
 import ./owners { Owners, Stake }
-import ./planner { Need, Request, Room }
+import ./planner { Request, Room }
 import ./protocol { DiskOrder, HostOrder, Message, Placement, PowerRequest }
 import ./retry { Retry }
+import ./standing { Footing, Standing }
 import ./steps { Step }
 import ./turns { Turns }
 import ./watch { Watch }

@@ -50,36 +50,42 @@ fn Planning.plan_minding_debts(
 }
 
 fn Planning.request(self, service: ServiceId, take candidates: Candidates) -> Request {
-  counts_as_down = @is_sure_to_leave(service) or @scheduler.is_overdue(service)
   Request {
     service,
     slots: @scheduler.slots_needed(service),
+    standing: @standing(service),
     candidates,
-    current: if counts_as_down { none } else { @scheduler.active_host(service) },
     promised: @decided.plan.get(service),
     spacing: @scheduler.layout.spacing(service),
-    need: @need(service),
-    is_in_ring: @decided.reserved.in_rings.has(service),
   }
 }
 
-// One that's about to be taken off its host counts as down.
-fn Planning.need(self, service: ServiceId) -> Need {
-  assignment = @scheduler.assignments.get(service) else return :down
-  is_down = not assignment.is_active() or @scheduler.watch.has_ended(assignment.placement)
-  if is_down or @decided.may_stop.has(service) or @scheduler.is_overdue(service) { return :down }
-  if not @scheduler.watch.is_up(assignment.placement.host) {
-    return if assignment.phase == :attaching { :down } else { :on_silent_host }
-  }
-
-  if @decided.reserved.in_rings.has(service) { :awaited } else { :healthy }
+fn Planning.standing(self, service: ServiceId) -> Standing {
+  Standing { footing: @footing(service), is_in_ring: @decided.reserved.in_rings.has(service) }
 }
 
-// Whether the slots that the service runs in can be promised, though it has no host in the plan. A
-// ring that has begun keeps its claim on those of a member that's held back.
-fn Planning.is_sure_to_leave(self, service: ServiceId) -> Bool {
-  @decided.may_stop.has(service)
-    or (@decided.reserved.in_rings.has(service) and @scheduler.outlook.members.has(service))
+fn Planning.footing(self, service: ServiceId) -> Footing {
+  Scheduler { assignments, goals, outlook, watch, .. } = @scheduler
+  assignment = assignments.get(service) else return :off_host
+  Assignment { placement, phase, .. } = assignment
+  host = placement.host
+  is_leaving = not assignment.is_active()
+    or @scheduler.wish(service) == :stopped
+    or @decided.may_stop.has(service)
+    or goals.overdue.has(host)
+  if is_leaving { return :off_host }
+
+  is_up = watch.is_up(host)
+  if watch.has_ended(placement) {
+    return if is_up and phase == :running { :rebooted(host) } else { :lost(host) }
+  }
+
+  if not is_up {
+    return if phase == :attaching { :lost(host) } else { :on_silent_host(host) }
+  }
+
+  if phase != :running { return :starting(host) }
+  if outlook.members.has(service) { :serving_member(host) } else { :serving(host) }
 }
 
 fn Planning.rooms(self) -> Map<HostId, Room> {
@@ -88,16 +94,15 @@ fn Planning.rooms(self) -> Map<HostId, Room> {
   for service, assignment in @scheduler.assignments {
     host = assignment.placement.host
     slots = assignment.slots_on(host)
-    may_stay = assignment.is_active()
-      and @scheduler.wish(service) != :stopped
-      and not @is_sure_to_leave(service)
-    if may_stay { rooms[host].free -= slots } else { rooms[host].clearing += slots }
+    is_kept = @standing(service).kept_host() is not none
+    if is_kept { rooms[host].free -= slots } else { rooms[host].clearing += slots }
   }
 
   rooms
 }
 
-// Services that aren't serving have the first call on free slots, and a ring's latecomers the last.
+// Services that don't wait to leave have the first call on free slots, and a ring's latecomers the
+// last.
 fn Planning.choose_departures(
   self,
   plan: Map<ServiceId, HostId>,
@@ -106,18 +111,10 @@ fn Planning.choose_departures(
   var spare = @scheduler.free_slots(), moves = List<Move>()
   for service, to in plan {
     slots = @scheduler.slots_needed(service)
-    if @scheduler.assignments.get(service) is some(assignment)
-        and @scheduler.is_serving(assignment)
-        and not @decided.may_stop.has(service)
-        and not @scheduler.is_overdue(service) {
-      moves.push(Move {
-        service,
-        slots,
-        from: assignment.placement.host,
-        to,
-        is_late: latecomers.has(service),
-      })
-    } else if not latecomers.has(service) {
+    is_late = latecomers.has(service)
+    if @standing(service).waits_to_leave() is some(from) {
+      moves.push(Move { service, slots, from, to, is_late })
+    } else if not is_late {
       spare[to] -= slots
     }
   }

@@ -42,7 +42,9 @@ fn Scheduler.needs_host(self, service: ServiceId) -> Bool {
 }
 
 fn Scheduler.is_serving(self, assignment: Assignment) -> Bool {
-  assignment.phase == :running and @watch.is_up(assignment.placement.host)
+  assignment.phase == :running
+    and @watch.is_up(assignment.placement.host)
+    and not @watch.has_ended(assignment.placement)
 }
 
 fn Scheduler.slots_needed(self, service: ServiceId) -> Size { @layout.services[service].disks.size }

@@ -148,7 +148,7 @@ fn Planning.find_rescue(self, already_rescued: Set<ServiceId>) -> Rescue? {
 
 fn Planning.is_stranded(self, service: ServiceId) -> Bool {
   @scheduler.needs_host(service)
-    and @need(service) != :healthy
+    and @standing(service).need() != :healthy
     and not @decided.plan.has(service)
     and not @decided.held_back.has(service)
 }

@@ -59,7 +59,7 @@ fn Reservations.defaulters(
 
   Set.of(requests.filter_map(request => {
     service = request.service
-    owes = @debtors.has(service) and request.current is some(host) and unpaid.has(host)
+    owes = @debtors.has(service) and request.kept_host() is some(host) and unpaid.has(host)
     if owes and request.may_circle and plan.has(service) { service } else { none }
   }))
 }

@@ -5,16 +5,9 @@ fn Scheduler.group_of(self, member: ServiceId) -> GroupId {
   @layout.services[member].group else panic("it's a member")
 }
 
-// Unlike other services, a member stops serving as soon as its host is known to have rebooted.
-fn Scheduler.is_serving_member(self, assignment: Assignment) -> Bool {
-  @is_serving(assignment) and not @watch.has_ended(assignment.placement)
-}
-
 fn Scheduler.counts_on(self, assignment: Assignment) -> Bool {
   Placement { service, host, .. } = assignment.placement
-  @is_serving_member(assignment)
-    and @wish(service) != :stopped
-    and not @watch.may_be_turned_off(host)
+  @is_serving(assignment) and @wish(service) != :stopped and not @watch.may_be_turned_off(host)
 }
 
 // Whether the service's group has enough others, or else doesn't have a say.
@@ -23,7 +16,7 @@ fn Scheduler.can_spare(self, leaver: Assignment) -> Bool {
 
   service = leaver.placement.service
   group = @layout.services[service].group else return true
-  if not @is_serving_member(leaver) { return true }
+  if not @is_serving(leaver) { return true }
 
   var others = 0
   for _, assignment in @assignments {
@@ -44,7 +37,7 @@ fn Scheduler.serving_members(self) -> Map<ServiceId, Member> {
   for service, listed in @layout.services {
     if listed.group is some(group)
         and @assignments.get(service) is some(assignment)
-        and @is_serving_member(assignment) {
+        and @is_serving(assignment) {
       serving[service] = Member { group, is_counted_on: @counts_on(assignment) }
     }
   }
