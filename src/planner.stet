@@ -26,10 +26,6 @@ fn Request.only_to(self, host: HostId) -> Request {
   Request { ..self, candidates: Candidates.of([host]) }
 }
 
-fn neediest_first(requests: [Request]) -> List<Request> {
-  requests.sorted_by(request => -request.need().urgency)
-}
-
 // Requests are served in this order: those with no host to stay on, and then those that are hardest
 // to place.
 data QueuePlace { keeps_a_host: Bool, choices: Int, minus_slots: Int }
@@ -95,9 +91,9 @@ fn Plan.unplanned(self, requests: [Request]) -> List<Request> {
 // there's no longer room for all, the rings that have begun keep theirs, and their stopped members
 // come first.
 fn Plan.keep_promises(edit self, requests: [Request]) {
-  promises = requests.filter_map(request => only_as_promised(request))
-  to_rings = neediest_first(promises.filter(request => request.standing.is_in_ring))
-  @move_together(to_rings + promises.filter(request => not request.standing.is_in_ring))
+  var promises = requests.filter_map(request => only_as_promised(request))
+  promises.sort_with((first, second) => first.has_firmer_promise_than(second))
+  @move_together(promises)
 
   kept = replace(edit @destinations, Map())
   for request in requests {
@@ -105,6 +101,10 @@ fn Plan.keep_promises(edit self, requests: [Request]) {
     @release(request, promised)
     if not @assign(request) { panic("the promised host has room") }
   }
+}
+
+fn Request.has_firmer_promise_than(self, other: Request) -> Bool {
+  @standing.is_in_ring and (not other.standing.is_in_ring or @need().urgency > other.need().urgency)
 }
 
 fn only_as_promised(request: Request) -> Request? {

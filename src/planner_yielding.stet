@@ -31,13 +31,15 @@ fn Request.yields_to(self, need: Need) -> Bool {
   not @standing.is_in_ring and @need().urgency < need.urgency
 }
 
-// The services in need that have no destination, unless there's nobody to take room from.
+// The services in need that have no destination, neediest first, unless nobody has room to give up.
 fn Plan.stranded(self, requests: [Request]) -> List<Request> {
   if not requests.any(other => other.yields_to(:down) and @destinations.has(other.service)) {
     return []
   }
 
-  neediest_first(@unplanned(requests).filter(request => request.need() != :healthy))
+  @unplanned(requests)
+    .filter(request => request.need() != :healthy)
+    .sorted_by(request => -request.need().urgency)
 }
 
 // A move that has to yield may be making room for a service that doesn't. A service that only asks

@@ -271,12 +271,11 @@ pub fn Scheduler.reconcile(
 
 // The phase to go to without waiting for a reply, if this placement has to end.
 fn Scheduler.interruption(self, assignment: Assignment) -> Phase? {
-  has_ended = @watch.has_ended(assignment.placement)
-  is_up = @watch.is_up(assignment.placement.host)
+  placement = assignment.placement
   match assignment.phase {
     // The host was never told to mount anything, so it needn't be asked.
-    :attaching if has_ended or not is_up or @should_leave(assignment) => :detaching
-    :starting | :running | :stopping if has_ended => :force_detaching
+    :attaching if not @watch.is_live(placement) or @should_leave(assignment) => :detaching
+    :starting | :running | :stopping if @watch.has_ended(placement) => :force_detaching
     :starting | :running if @should_leave(assignment) => :stopping
     else => none
   }

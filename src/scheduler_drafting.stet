@@ -75,17 +75,16 @@ fn Planning.footing(self, service: ServiceId) -> Footing {
     or goals.overdue.has(host)
   if is_leaving { return :off_host }
 
-  is_up = watch.is_up(host)
+  if watch.is_live(placement) {
+    if phase != :running { return :starting(host) }
+    return if outlook.members.has(service) { :serving_member(host) } else { :serving(host) }
+  }
+
   if watch.has_ended(placement) {
-    return if is_up and phase == :running { :rebooted(host) } else { :lost(host) }
+    return if phase == :running and watch.is_up(host) { :rebooted(host) } else { :lost(host) }
   }
 
-  if not is_up {
-    return if phase == :attaching { :lost(host) } else { :on_silent_host(host) }
-  }
-
-  if phase != :running { return :starting(host) }
-  if outlook.members.has(service) { :serving_member(host) } else { :serving(host) }
+  if phase == :attaching { :lost(host) } else { :on_silent_host(host) }
 }
 
 fn Planning.rooms(self) -> Map<HostId, Room> {

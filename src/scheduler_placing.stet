@@ -10,10 +10,6 @@ fn Scheduler.is_open(self, host: HostId) -> Bool {
   @is_usable(host) and not @watch.may_be_turned_off(host)
 }
 
-fn Scheduler.may_stay_on(self, service: ServiceId, host: HostId) -> Bool {
-  @is_usable(host) and @layout.allows(@wish(service), host)
-}
-
 fn Scheduler.may_go_to(self, service: ServiceId, host: HostId) -> Bool {
   @is_open(host) and @layout.allows(@wish(service), host)
 }
@@ -36,15 +32,14 @@ pub fn Scheduler.active_host(self, service: ServiceId) -> HostId? {
 
 // Whether the service is wanted, and has no host or one that it shouldn't stay on.
 fn Scheduler.needs_host(self, service: ServiceId) -> Bool {
-  if @wish(service) == :stopped { return false }
+  wish = @wish(service)
+  if wish == :stopped { return false }
   host = @active_host(service) else return true
-  not @may_stay_on(service, host)
+  not (@is_usable(host) and @layout.allows(wish, host))
 }
 
 fn Scheduler.is_serving(self, assignment: Assignment) -> Bool {
-  assignment.phase == :running
-    and @watch.is_up(assignment.placement.host)
-    and not @watch.has_ended(assignment.placement)
+  assignment.phase == :running and @watch.is_live(assignment.placement)
 }
 
 fn Scheduler.slots_needed(self, service: ServiceId) -> Size { @layout.services[service].disks.size }

@@ -48,6 +48,12 @@ pub fn Watch.has_ended(self, placement: Placement) -> Bool {
   @of(placement.host).boot > placement.boot
 }
 
+// Whether the boot that this placement was made for is taken to be up.
+pub fn Watch.is_live(self, placement: Placement) -> Bool {
+  seen = @of(placement.host)
+  seen.health == :up and seen.boot <= placement.boot
+}
+
 pub fn Watch.may_be_turned_off(self, host: HostId) -> Bool { @of(host).shutdown is not :safe }
 
 fn Watch.latest_request(self, host: HostId) -> PowerRequest {
