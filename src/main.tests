@@ -1,7 +1,7 @@
 // These tests run the real main on a simulated machine.
 import server/scenarios { CommandResult, run_command }
+import ./makers/storms { storm }
 import ./replay { Replay }
-import ./storms { storm }
 
 const examples = embed "../scenarios/"
 

@@ -2,12 +2,12 @@
 // giving the same scenario. If you change a maker on purpose, check those tests, and then put the
 // checksum that this one reports in its row.
 import crc
-import ./crowds { crowd, rush }
-import ./groupings { reshuffle, scramble }
-import ./maintenance { maintenance }
-import ./outages { outage }
-import ./shortages { shortage }
-import ./storms { storm }
+import ./makers/crowds { crowd, rush }
+import ./makers/maintenance { maintenance }
+import ./makers/outages { outage }
+import ./makers/shortages { shortage }
+import ./makers/storms { storm }
+import ./makers/trades { reshuffle, scramble }
 
 // The CRC-32 of the scenarios for the first 100 seeds.
 fn checksum<E>(maker: fn(Int) -> Text fails E) -> u32 {

@@ -1,8 +1,8 @@
-import ./outages { outage }
+import ./makers/outages { outage }
+import ./makers/storms { storm }
 import ./replay { Replay }
 import ./samples { first, run }
 import ./scenario
-import ./storms { storm }
 
 fn trace_of(text: Str, seed: Int) -> List<Text> {
   var replay = Replay(text, seed), lines = List<Text>()

@@ -1,12 +1,13 @@
-import ./crowds { crowd, rush }
-import ./groupings { reshuffle, scramble, with_groups }
-import ./maintenance { maintenance }
-import ./outages { outage }
+import ./makers/additions { with_groups }
+import ./makers/crowds { crowd, rush }
+import ./makers/maintenance { maintenance }
+import ./makers/outages { outage }
+import ./makers/shortages { shortage }
+import ./makers/storms { storm }
+import ./makers/trades { reshuffle, scramble }
 import ./replay { Replay }
 import ./report_audit { expect_true }
 import ./scenario
-import ./shortages { shortage }
-import ./storms { storm }
 
 const listing = """
   zones east west

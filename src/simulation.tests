@@ -1,13 +1,14 @@
 import ./audit { expect_safe }
-import ./crowds { crowd, rush }
-import ./groupings { reshuffle, scramble, with_groups }
 import ./layout { HostId, ServiceId, Wish }
-import ./maintenance { maintenance, with_deadlines }
-import ./outages { outage }
+import ./makers/additions { with_deadlines, with_groups }
+import ./makers/crowds { crowd, rush }
+import ./makers/maintenance { maintenance }
+import ./makers/outages { outage }
+import ./makers/shortages { shortage }
+import ./makers/storms { storm }
+import ./makers/trades { reshuffle, scramble }
 import ./report
 import ./room_audit { expect_fair_shares, expect_rings_to_finish }
-import ./shortages { shortage }
-import ./storms { storm }
 
 // The hosts that the script's last words allow for a service, or none if it's to be stopped.
 fn allowed_hosts(given: Scenario, service: ServiceId) -> List<HostId>? {

@@ -1,5 +1,6 @@
 // Makes random scenarios: five minutes of moves and faults of every kind, and then a full repair.
 import random { Rng }
+import ./listing { disks_of, service_lines }
 
 pub fn storm(seed: Int) -> Text {
   var rng = random.new(seed), text = "zones z0 z1\n"
@@ -11,19 +12,13 @@ pub fn storm(seed: Int) -> Text {
   services = List.filled_by(rng.between(1, 5), index => "s{index}")
   var all_disks = List<Text>()
   for service in services {
-    disks = List.filled_by(rng.below(4), index => "{service}-d{index}")
-    all_disks.extend(disks)
-    for disk in disks {
-      text += "disk {disk} in {pick(edit rng, ["z0", "z1", "z0 z1", "z0 z1", "z0 z1", "z0 z1"])}\n"
+    var disks = disks_of(service, rng.below(4))
+    for edit disk in disks {
+      disk.zones = pick(edit rng, ["z0", "z1", "z0 z1", "z0 z1", "z0 z1", "z0 z1"])
+      all_disks.push(disk.name)
     }
 
-    text += if disks.is_empty() {
-      "service {service}\n"
-    } else {
-      "service {service} uses {disks.join(" ")}\n"
-    }
-
-    text += "run {service} anywhere\n"
+    text += service_lines(service, disks) + "run {service} anywhere\n"
   }
 
   nodes = hosts + ["scheduler", "attacher", "storage", "power"]

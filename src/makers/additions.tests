@@ -1,10 +1,29 @@
-// Makes random scenarios with deadlines.
+// Adds random groups or deadlines to a scenario.
 import random
-import ./crowds { rush }
-import ./groupings { reshuffle, with_groups }
-import ./outages { outage }
-import ./scenario
-import ./storms { storm }
+import /src/scenario
+
+// Puts most of a scenario's services into one or two groups.
+pub fn with_groups(text: Str, seed: Int) -> Text {
+  var rng = random.stream(seed, 2), lines = ""
+  var members = List.filled(rng.between(1, 2), List<Text>())
+  for _, service in scenario.parse(text).layout.services {
+    if rng.below(4) > 0 { members[rng.below(members.size)].push(service.name) }
+  }
+
+  for index, edit names in members {
+    if names.is_empty() { continue }
+    rng.shuffle(edit names)
+    needs = max(names.size - rng.between(1, 3), rng.below(names.size))
+    lines += "group g{index} needs {needs} of {names.join(" ")}\n"
+    match rng.below(4) {
+      0 => lines += "spread g{index} by host\n"
+      1 => lines += "spread g{index} by zone\n"
+      else => {}
+    }
+  }
+
+  "{text}{lines}"
+}
 
 // Adds drains with deadlines in a scenario's first five minutes. Some are cancelled or replaced,
 // often within a second of the deadline.
@@ -26,18 +45,4 @@ pub fn with_deadlines(text: Str, seed: Int) -> Text {
   }
 
   "{text}{lines}"
-}
-
-// A storm, a crowd, an outage or a trade of places, usually with groups.
-pub fn maintenance(seed: Int) -> Text {
-  with_deadlines(
-    match seed % 6 {
-      0 => storm(seed)
-      1 => with_groups(storm(seed), seed)
-      2 => with_groups(rush(seed), seed)
-      3 => with_groups(outage(seed), seed)
-      else => reshuffle(seed)
-    },
-    seed,
-  )
 }

@@ -3,6 +3,7 @@
 // faults end at 10m. At 15m each host that's off is restarted, and each is given a service of its
 // own, whose name begins with "last".
 import random { Rng }
+import ./listing { Disk, service_lines }
 
 pub fn outage(seed: Int) -> Text {
   var rng = random.new(seed), text = "zones z\n"
@@ -17,7 +18,8 @@ pub fn outage(seed: Int) -> Text {
   }
 
   for service in 0..4 {
-    text += "disk d{service} in z\nservice s{service} uses d{service}\nrun s{service} anywhere\n"
+    text += service_lines("s{service}", [Disk { name: "d{service}", zones: "z" }])
+    text += "run s{service} anywhere\n"
     for _ in 0..4 {
       wish = if rng.below(2) == 0 { "anywhere" } else { "on h{rng.below(host_count)}" }
       text += "at {rng.below(600)}s run s{service} {wish}\n"

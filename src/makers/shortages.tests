@@ -1,15 +1,15 @@
 // Makes random scenarios with more services than room. Slots are slow to clear, so running services
 // are waiting for them while others are started, are taken off at a deadline or lose their hosts.
 import random { Rng }
-import ./groupings { with_groups }
+import ./additions { with_groups }
+import ./listing { disks_of, service_lines }
 
 pub fn shortage(seed: Int) -> Text {
   var rng = random.new(seed), text = "zones z0 z1\n", script = ""
   var slots = List.filled_by(rng.between(2, 5), _ => rng.below(3) / 2)
   for service in 0..rng.between(3, 9) {
-    disks = List.filled_by((rng.below(12) + 6) / 7, index => "s{service}-d{index}")
-    for disk in disks { text += "disk {disk} in z0 z1\n" }
-    text += "service s{service}{if disks.is_empty() { "" } else { " uses " }}{disks.join(" ")}\n"
+    disks = disks_of("s{service}", (rng.below(12) + 6) / 7)
+    text += service_lines("s{service}", disks)
     if rng.below(4) == 0 {
       script += "at {rng.between(30, 90)}s run s{service} {wish(edit rng, slots.size)}\n"
       continue
@@ -19,7 +19,7 @@ pub fn shortage(seed: Int) -> Text {
     slots[host] += disks.size
     script += "run s{service} on h{host}\n"
     if rng.below(4) == 0 {
-      for disk in disks { script += "at 20s slow {disk} {rng.between(10, 70)}s\n" }
+      for disk in disks { script += "at 20s slow {disk.name} {rng.between(10, 70)}s\n" }
       script += "at 30s stop s{service}\n"
     } else {
       script += "at {rng.between(25, 45)}s run s{service} {wish(edit rng, slots.size)}\n"

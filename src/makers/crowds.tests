@@ -5,6 +5,7 @@
 // In some, every move is to a later host, so that none is part of a ring. There a slow service may
 // move too.
 import random { Rng }
+import ./listing { Disk, disks_of, service_lines }
 
 pub fn crowd(seed: Int) -> Text {
   var rng = random.new(seed), text = "zones z0 z1\n", script = ""
@@ -19,7 +20,7 @@ pub fn crowd(seed: Int) -> Text {
       slots += disks.size
       script += "run {name} on h{host}\n"
       if is_slow {
-        for disk in disks { script += "at 1m slow {disk} 30m\n" }
+        for disk in disks { script += "at 1m slow {disk.name} 30m\n" }
       }
 
       script += match rng.below(6) {
@@ -42,11 +43,10 @@ pub fn crowd(seed: Int) -> Text {
   text + script
 }
 
-// Returns the names of its disks.
-fn add_service(edit text: Text, edit rng: Rng, name: Str) -> List<Text> {
-  disks = List.filled_by(max(rng.below(3), 1), index => "{name}-d{index}")
-  for disk in disks { text += "disk {disk} in z0 z1\n" }
-  text += "service {name} uses {disks.join(" ")}\n"
+// Lists a service with one disk or two, and returns them.
+fn add_service(edit text: Text, edit rng: Rng, name: Str) -> List<Disk> {
+  disks = disks_of(name, max(rng.below(3), 1))
+  text += service_lines(name, disks)
   disks
 }
 

@@ -1,29 +1,7 @@
-// Makes random scenarios with groups.
+// Makes random scenarios in which the members of groups trade places on full hosts.
 import random
-import ./scenario
-
-// Puts most of a scenario's services into one or two groups.
-pub fn with_groups(text: Str, seed: Int) -> Text {
-  var rng = random.stream(seed, 2), lines = ""
-  var members = List.filled(rng.between(1, 2), List<Text>())
-  for _, service in scenario.parse(text).layout.services {
-    if rng.below(4) > 0 { members[rng.below(members.size)].push(service.name) }
-  }
-
-  for index, edit names in members {
-    if names.is_empty() { continue }
-    rng.shuffle(edit names)
-    needs = max(names.size - rng.between(1, 3), rng.below(names.size))
-    lines += "group g{index} needs {needs} of {names.join(" ")}\n"
-    match rng.below(4) {
-      0 => lines += "spread g{index} by host\n"
-      1 => lines += "spread g{index} by zone\n"
-      else => {}
-    }
-  }
-
-  "{text}{lines}"
-}
+import ./additions { with_groups }
+import ./listing { Disk, disks_of, service_lines }
 
 // Services on full hosts are told to trade places, three times. While they do, some are stopped and
 // started, and hosts are drained or fail. The hosts are all back at 5m.
@@ -39,11 +17,13 @@ pub fn reshuffle(seed: Int) -> Text {
 
   rng.shuffle(edit homes)
   for service in 0..homes.size {
-    text += if rng.below(8) == 0 {
-      "service s{service}\n"
+    disks: List<Disk> = if rng.below(8) == 0 {
+      []
     } else {
-      "disk d{service} in z0 z1 z2\nservice s{service} uses d{service}\n"
+      [Disk { name: "d{service}", zones: "z0 z1 z2" }]
     }
+
+    text += service_lines("s{service}", disks)
   }
 
   for at in [0, 30, rng.between(31, 90), 180] {
@@ -78,15 +58,14 @@ pub fn scramble(seed: Int) -> Text {
   for service in 0..rng.between(5, 12) {
     is_slow = rng.below(12) == 0
     name = "{if is_slow { "slow" } else { "s" }}{service}"
-    disks = List.filled_by(1 + rng.below(5) / 4, index => "{name}-d{index}")
-    for disk in disks { text += "disk {disk} in z0 z1\n" }
-    text += "service {name} uses {disks.join(" ")}\n"
+    disks = disks_of(name, 1 + rng.below(5) / 4)
+    text += service_lines(name, disks)
 
     host = rng.below(slots.size)
     slots[host] += disks.size
     if not is_slow and rng.below(4) > 0 { members[rng.below(members.size)].push(name) }
     if is_slow {
-      script += "run {name} on h{host}\nat 20s slow {disks[0]} 9m\n"
+      script += "run {name} on h{host}\nat 20s slow {disks[0].name} 9m\n"
         + "at {rng.between(30, 50)}s stop {name}\n"
     } else if rng.below(5) == 0 {
       script += "at {rng.between(25, 35)}s run {name} on h{host}\n"
