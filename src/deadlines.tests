@@ -1,19 +1,14 @@
 // Examples of what a drain's deadline does.
-import ./replay { Replay, play }
+import ./replay { play }
 
 // The time and the host of each deadline that's reached in two minutes.
 fn reached(script: Str) -> Text {
-  var replay =
-    Replay("zones z;host h0 in z slots 1;host h1 in z slots 1;{script}".replace(";", "\n"), 1)
-  var found = List<Text>()
-  while replay.run.now < 2m {
-    for line in replay.advance() {
-      (_, some(host)) = line.cut_text("scheduler  reaches the deadline for draining ") else continue
-      found.push("{replay.run.now} {host}")
-    }
-  }
-
-  found.join(", ")
+  play([1, 1], "", script, 2m).trace
+    .filter_map(line => {
+      (time, host) = line.cut_text("  scheduler  reaches the deadline for draining ")
+      "{time.trim()} {try host}"
+    })
+    .join(", ")
 }
 
 test reached {

@@ -5,9 +5,9 @@ import ./samples { first, run }
 import ./scenario
 
 fn trace_of(text: Str, seed: Int) -> List<Text> {
-  var replay = Replay(text, seed), lines = List<Text>()
-  while not replay.run.is_over() { lines.append(replay.advance()) }
-  lines
+  var replay = Replay(text, seed)
+  while not replay.run.is_over() { _ = replay.advance() }
+  replay.trace
 }
 
 test "a storm's trace says what really happened" (seed: u32) { _ = trace_of(storm(seed), seed) }

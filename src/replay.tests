@@ -4,6 +4,7 @@ import ./mail_replay { Post }
 import ./narration
 import ./report
 import ./report_audit { expect_true }
+import ./runs { small_cluster }
 import ./scenario { Cue }
 import ./scheduler_replay { Beliefs }
 import ./simulation { Simulation }
@@ -15,6 +16,7 @@ pub data Replay {
   beliefs: Beliefs = Beliefs {},
   timed_out: Set<Text> = Set(),
   script: List<Cue>,
+  trace: List<Text> = [],
   had_enough: Map<Text, List<Bool>> = Map(),  // by group, at the end of each second
 }
 
@@ -53,6 +55,7 @@ pub fn Replay.advance(edit self) -> List<Text> {
     @had_enough.get_or_insert(name, []).push(@world.running_count(name) >= group.needs)
   }
 
+  @trace.extend(lines)
   lines
 }
 
@@ -71,17 +74,9 @@ fn Replay.read(edit self, actor: Str, words: [Str]) {
   }
 }
 
-// Runs a scenario, and audits its trace and its reports. The hosts are h0, h1 and so on, two to a
-// zone. Each service is one letter and has one disk of the same name in capitals. Semicolons
-// separate lines.
+// Runs a `small_cluster` in which storage always takes 3s, and audits its trace and its reports.
 pub fn play(slots: [Int], services: Str, script: Str, until: Duration) -> Replay {
-  var text = "zones z0 z1 z2\nstorage takes 3s to 3s\n"
-  for index, count in slots { text += "host h{index} in z{index / 2} slots {count}\n" }
-  for name in services.words() {
-    text += "disk {name.upper_ascii()} in z0 z1 z2\nservice {name} uses {name.upper_ascii()}\n"
-  }
-
-  var replay = Replay(text + script.replace(";", "\n"), 1)
+  var replay = Replay(small_cluster(slots, services, "storage takes 3s to 3s; {script}"), 1)
   while replay.run.now < until {
     _ = replay.advance()
     expect_true(report.of(replay.run), replay)

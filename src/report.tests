@@ -5,64 +5,47 @@ import ./makers/outages { outage }
 import ./makers/shortages { shortage }
 import ./makers/storms { storm }
 import ./makers/trades { reshuffle, scramble }
-import ./replay { Replay }
+import ./replay { Replay, play }
 import ./report_audit { expect_true }
-import ./scenario
+import ./runs { follow, start }
 
-const listing = """
-  zones east west
-  host h1 in east slots 1
-  host h2 in east slots 1
-  disk data in east
-  disk pages in east
-  service db uses data
-  service search uses pages
-  storage takes 3s to 3s
-  run db anywhere
-
-  """
-
-// What the report says below db's own line. Semicolons separate the lines of the script.
 fn db_waits(script: Str, until: Duration) -> Text {
-  var run = Simulation(scenario.parse(listing + script.replace(";", "\n")), 1)
-  while run.now < until { _ = run.advance() }
-  (before_search, _) = of(run).text.cut_text("\n  search is")
-  before_search.lines()[2..].map(line => line.trim()).join(" / ")
+  play([1, 1], "db search", "run db anywhere; {script}", until).reason("db")
 }
 
 test db_waits {
   "", 20s                                       => ""
   "at 20s stop db", 1m                          => ""
   "at 20s crash scheduler", 1m                  => ""
-  "at 20s crash scheduler; at 30s drain h1", 1m => "waits for the scheduler [scheduler is down]"
+  "at 20s crash scheduler; at 30s drain h0", 1m => "waits for the scheduler [scheduler is down]"
   "at 20s crash scheduler; at 30s stop db", 1m  => "waits for the scheduler [scheduler is down]"
-  "crash attacher", 1m                          => "waits for the attacher to answer attach(db#1, h1) [attacher is down]"
-  "cut storage", 1m                             => "waits for storage to confirm attach(data, h1) [not begun; storage is cut off]"
-  "", 3s                                        => "waits for storage to confirm attach(data, h1) [in progress]"
-  "", 5s                                        => "waits for storage to confirm attach(data, h1) [done, but no reply has arrived]"
-  "slow data 5m; at 9s stop db", 1m             => "waits for storage to confirm detach(data, h1) [still busy with attach(data, h1)]"
-  "cut h1", 20s                                 => "waits for h1 to confirm the start [h1 is cut off]"
-  "at 20s crash h1", 30s                        => "waits for the scheduler to notice that h1 lost power [h1 is down]"
-  "at 20s stop db", 20s                         => "waits for h1 to confirm the stop and the unmounts"
-  "cut power; at 20s cut h1", 1m                => "waits for h1 to confirm the stop, or for that to time out: it's silent [h1 is cut off]"
-  "cut power; at 20s cut h1", 2m                => "waits for power to confirm that h1 is off: it's silent, and may be writing [power is cut off]"
-  "drain h2; at 20s cut h1", 2m                 => "waits for a suitable host / h1: silent / h2: drained"
-  "at 20s cut h1; at 2m move db to h1", 3m      => "waits for a suitable host / h1: off"
-  "cut power; at 20s cut h1; at 1m9s lag h1 9m; at 70s heal h1; at 72s cut h1", 3m => "waits for power to confirm that h1 is off: it's silent, and may be writing [power is cut off]"
-  "cut power; at 20s cut h1; at 1m9s lag h1 9m; at 70s heal h1; at 72s cut h1", 110s => "waits for h1 to confirm the stop, or for that to time out: it's silent [h1 is cut off]"
-  "cut power; at 20s cut h1; at 70s heal h1; at 2m move db to h1", 3m => "waits for a suitable host / h1: may still be turned off"
-  "cut power; at 20s cut h1; at 70s heal h1; at 2m move db to h1; at 2m drain h1", 3m => "waits for a suitable host / h1: drained"
-  "cut power; at 20s cut h1; at 70s heal h1; at 2m move db to h1; at 2m cut h1", 3m => "waits for a suitable host / h1: silent"
-  "run search on h2; at 20s move db to h2", 1m  => "waits for a suitable host / h2: 1 slot needed, 0 free"
-  "at 20s run db in west", 1m                   => "waits for a host, but none is listed where it's wanted"
-  "slow pages 5m; run search on h2; at 20s stop search; at 20s drain h1", 1m => "waits for 1 slot on h2, which has 0 free, and holds pages (detaching)"
-  "stop db; run search on h1; at 20s move search to h2; at 21s run db on h2", 22s => "waits for a suitable host / h2: 1 slot needed, and the free ones are promised to other services"
+  "crash attacher", 1m                          => "waits for the attacher to answer attach(db#1, h0) [attacher is down]"
+  "cut storage", 1m                             => "waits for storage to confirm attach(DB, h0) [not begun; storage is cut off]"
+  "", 3s                                        => "waits for storage to confirm attach(DB, h0) [in progress]"
+  "", 5s                                        => "waits for storage to confirm attach(DB, h0) [done, but no reply has arrived]"
+  "slow DB 5m; at 9s stop db", 1m               => "waits for storage to confirm detach(DB, h0) [still busy with attach(DB, h0)]"
+  "cut h0", 20s                                 => "waits for h0 to confirm the start [h0 is cut off]"
+  "at 20s crash h0", 30s                        => "waits for the scheduler to notice that h0 lost power [h0 is down]"
+  "at 20s stop db", 20s                         => "waits for h0 to confirm the stop and the unmounts"
+  "cut power; at 20s cut h0", 1m                => "waits for h0 to confirm the stop, or for that to time out: it's silent [h0 is cut off]"
+  "cut power; at 20s cut h0", 2m                => "waits for power to confirm that h0 is off: it's silent, and may be writing [power is cut off]"
+  "drain h1; at 20s cut h0", 2m                 => "waits for a suitable host / h0: silent / h1: drained"
+  "at 20s cut h0; at 2m move db to h0", 3m      => "waits for a suitable host / h0: off"
+  "cut power; at 20s cut h0; at 1m9s lag h0 9m; at 70s heal h0; at 72s cut h0", 3m => "waits for power to confirm that h0 is off: it's silent, and may be writing [power is cut off]"
+  "cut power; at 20s cut h0; at 1m9s lag h0 9m; at 70s heal h0; at 72s cut h0", 110s => "waits for h0 to confirm the stop, or for that to time out: it's silent [h0 is cut off]"
+  "cut power; at 20s cut h0; at 70s heal h0; at 2m move db to h0", 3m => "waits for a suitable host / h0: may still be turned off"
+  "cut power; at 20s cut h0; at 70s heal h0; at 2m move db to h0; at 2m drain h0", 3m => "waits for a suitable host / h0: drained"
+  "cut power; at 20s cut h0; at 70s heal h0; at 2m move db to h0; at 2m cut h0", 3m => "waits for a suitable host / h0: silent"
+  "run search on h1; at 20s move db to h1", 1m  => "waits for a suitable host / h1: 1 slot needed, 0 free"
+  "at 20s run db in z1", 1m                     => "waits for a host, but none is listed where it's wanted"
+  "slow SEARCH 5m; run search on h1; at 20s stop search; at 20s drain h0", 1m => "waits for 1 slot on h1, which has 0 free, and holds SEARCH (detaching)"
+  "stop db; run search on h0; at 20s move search to h1; at 21s run db on h1", 22s => "waits for a suitable host / h1: 1 slot needed, and the free ones are promised to other services"
 }
 
 test "at any moment, a service that isn't as it's wanted has a wait" (seed: u32) {
-  var run = Simulation(scenario.parse(storm(seed)), seed)
-  while run.now < 6m {
-    if run.advance().is_empty() { continue }
+  var simulation = start(storm(seed), seed)
+  follow(edit simulation, 6m, (run, steps) => {
+    if steps.is_empty() { return }
     told = of(run)
     controller = run.cluster.scheduler
     for id, service in controller.layout.services {
@@ -78,7 +61,7 @@ test "at any moment, a service that isn't as it's wanted has a wait" (seed: u32)
       (_, some(rest)) = told.text.cut_text("\n  {service.name} is") else panic("it has no line")
       expect rest.lines()[1].starts_with("    waits for") and not told.is_settled
     }
-  }
+  })
 }
 
 // Returns the reports, from each tick in which something happens and from the end.

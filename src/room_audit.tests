@@ -1,16 +1,15 @@
 // Checks who gets room that's scarce. It reads the scheduler's record and the hosts that it has
 // chosen, and calls nothing that chooses them.
 import ./layout { HostId, ServiceId }
-import ./scenario
+import ./runs { start }
 import ./scheduler { Assignment, Scheduler }
-import ./simulation { Simulation }
 
 // The scheduler, before and after a second.
 type Second { before: read Scheduler, controller: read Scheduler }
 
 // Runs a scenario, and checks each second in which the scheduler is up and something happens.
 pub fn expect_fair_shares(text: Str, seed: Int, until: Duration) {
-  var run = Simulation(scenario.parse(text), seed)
+  var run = start(text, seed)
   while run.now < until {
     before = copy run.cluster.scheduler
     if run.advance().is_empty() or run.trouble(:scheduler) is some(:down) { continue }
@@ -140,7 +139,7 @@ fn Second.room(self, service: ServiceId, host: HostId) -> Int {
 // For a scenario in which no group loses a member, and no move is called off. Expects each service
 // in a ring that has begun to have a host until it's placed, unless nobody waits for it any more.
 pub fn expect_rings_to_finish(text: Str, seed: Int, until: Duration) {
-  var run = Simulation(scenario.parse(text), seed)
+  var run = start(text, seed)
   while run.now < until {
     begun = copy run.cluster.scheduler.decided.reserved.in_rings
     _ = run.advance()

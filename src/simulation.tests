@@ -7,8 +7,10 @@ import ./makers/outages { outage }
 import ./makers/shortages { shortage }
 import ./makers/storms { storm }
 import ./makers/trades { reshuffle, scramble }
+import ./replay { play }
 import ./report
 import ./room_audit { expect_fair_shares, expect_rings_to_finish }
+import ./runs { follow, one_service, run_to_end, run_until, small_cluster, start }
 
 // The hosts that the script's last words allow for a service, or none if it's to be stopped.
 fn allowed_hosts(given: Scenario, service: ServiceId) -> List<HostId>? {
@@ -87,16 +89,14 @@ fn expect_settled(cluster: Cluster, given: Scenario) {
 fn weather(seed: Int) -> List<Step> { weather_through(storm(seed), seed) }
 
 fn weather_through(text: Str, seed: Int) -> List<Step> {
-  given = scenario.parse(text)
-  var simulation = Simulation(given, seed), history = List<Step>()
-  while not simulation.is_over() {
-    steps = simulation.advance()
-    if not steps.is_empty() { expect_safe(simulation.cluster) }
+  var simulation = start(text, seed), history = List<Step>()
+  follow(edit simulation, none, (run, steps) => {
+    if not steps.is_empty() { expect_safe(run.cluster) }
     history.extend(steps)
-  }
+  })
 
   expect simulation.now < overtime
-  expect_settled(simulation.cluster, given)
+  expect_settled(simulation.cluster, scenario.parse(text))
   expect simulation.cluster.mail.messages.all((_, message) => message.is_heartbeat())
   history
 }
@@ -115,111 +115,76 @@ test "storms reach the dangerous cases" {
 
 test "the same seed gives the same run" { expect weather(7) == weather(7) }
 
+fn end_of(script: Str) -> Duration { run_to_end(one_service(script)).now }
+
 test "a run that never rests ends an hour after its script" {
-  text = "zones z\nhost h in z slots 1\ndisk d in z\nservice s uses d\nslow d 9h\nat 1m run s on h"
-  var simulation = Simulation(scenario.parse(text), 1)
-  while not simulation.is_over() { _ = simulation.advance() }
-  expect simulation.now == 61m
+  expect end_of("slow S 9h; at 1m run s on h0") == 61m
 }
 
 test "a run ends five minutes after its last change" {
-  text = "zones z\nhost h in z slots 1\ndisk d in z\nservice s uses d\nslow d 20m\nat 1h run s on h"
-  var simulation = Simulation(scenario.parse(text), 1)
-  while not simulation.is_over() { _ = simulation.advance() }
-  expect simulation.cluster.hosts[HostId(0)].is_running(ServiceId(0))
-  expect 85m < simulation.now < 86m
-}
-
-fn end_of(script: Str) -> Duration {
-  var simulation = small_run(script.replace(";", "\n"), 0s)
-  while not simulation.is_over() { _ = simulation.advance() }
-  simulation.now
+  run = run_to_end(one_service("slow S 20m; at 1h run s on h0"))
+  expect run.cluster.hosts[HostId(0)].is_running(ServiceId(0))
+  expect 85m < run.now < 86m
 }
 
 test "a run ends as if a deadline that stands were an event, and any other weren't there" {
-  weather = each("", "crash scheduler", "run s on h; slow d 9h", "run s on h; lose 50%")
+  weather = each("", "crash scheduler", "run s on h0; slow S 9h", "run s on h0; lose 50%")
   (script, plain) = each(
-    ("drain h within 2h", "drain h; at 2h explain"),
-    ("drain h within 1m; at 2h explain", "drain h; at 2h explain"),
-    ("drain h within 2h; at 1m undrain h", "drain h; at 1m undrain h"),
-    ("drain h within 2h; at 1m drain h", "drain h; at 1m drain h"),
-    ("drain h within 2h; at 1m drain h within 9m", "drain h; at 10m explain"),
+    ("drain h0 within 2h", "drain h0; at 2h explain"),
+    ("drain h0 within 1m; at 2h explain", "drain h0; at 2h explain"),
+    ("drain h0 within 2h; at 1m undrain h0", "drain h0; at 1m undrain h0"),
+    ("drain h0 within 2h; at 1m drain h0", "drain h0; at 1m drain h0"),
+    ("drain h0 within 2h; at 1m drain h0 within 9m", "drain h0; at 10m explain"),
   )
   expect end_of("{weather};{script}") == end_of("{weather};{plain}")
 }
 
 test "a host is silent a full 30 seconds after its last heartbeat arrived" {
   // The last one is sent at 25s, and takes a second.
-  expect small_run("at 30s cut h", 55s).cluster.scheduler.watch.is_up(HostId(0))
-  expect small_run("at 30s cut h", 56s).cluster.scheduler.watch.is_silent(HostId(0))
+  expect run_until(one_service("at 30s cut h0"), 55s).cluster.scheduler.watch.is_up(HostId(0))
+  expect run_until(one_service("at 30s cut h0"), 56s).cluster.scheduler.watch.is_silent(HostId(0))
 }
 
 test "a late request turns off a host that has come back, but not one that has rebooted" {
   reboots = each(false, true)
-  text = "zones z\nhost h in z slots 1\nservice s\nrun s on h\nlag power 2m\n"
-    + "at 10s cut h\nat 10s stop s\nat 1m heal h\nat 90s run s on h\n"
-    + if reboots { "at 70s crash h\nat 71s restart h" } else { "" }
-  var simulation = Simulation(scenario.parse(text), 1)
-  while simulation.now < 2m { _ = simulation.advance() }
-  expect simulation.cluster.hosts[HostId(0)].is_running(ServiceId(0)) == reboots
-  while not simulation.is_over() { _ = simulation.advance() }
-  expect simulation.cluster.hosts[HostId(0)].is_on == reboots
-  expect simulation.cluster.hosts[HostId(0)].is_running(ServiceId(0)) == reboots
-}
+  script = "service s; run s on h0; lag power 2m;"
+    + "at 10s cut h0; at 10s stop s; at 1m heal h0; at 90s run s on h0;"
+    + if reboots { "at 70s crash h0; at 71s restart h0" } else { "" }
+  text = small_cluster([1], "", script)
+  expect run_until(text, 2m).cluster.hosts[HostId(0)].is_running(ServiceId(0)) == reboots
 
-// A run of one service with one disk on one host, up to this time.
-fn small_run(script: Str, until: Duration, seed: Int = 1) -> Simulation {
-  text = "zones z\nhost h in z slots 1\ndisk d in z\nservice s uses d\n{script}"
-  var simulation = Simulation(scenario.parse(text), seed)
-  while simulation.now < until { _ = simulation.advance() }
-  simulation
+  host = run_to_end(text).cluster.hosts[HostId(0)]
+  expect host.is_on == reboots
+  expect host.is_running(ServiceId(0)) == reboots
 }
 
 test "a message that's on its way is lost if its node is down or cut off when it arrives" {
   fault = each("", "at 5s cut attacher", "at 5s crash attacher")
-  script = "network takes 10s to 10s\nrun s on h\n{fault}"
-  expect small_run(script, 9s).cluster.attacher.tasks.is_empty()
-  expect small_run(script, 10s).cluster.attacher.tasks.is_empty() == (fault != "")
+  script = "network takes 10s to 10s; run s on h0; {fault}"
+  expect run_until(one_service(script), 9s).cluster.attacher.tasks.is_empty()
+  expect run_until(one_service(script), 10s).cluster.attacher.tasks.is_empty() == (fault != "")
 }
 
 test "the only host is found silent only if the attacher can still be heard" {
-  expect small_run("cut h", 5m).cluster.scheduler.watch.is_silent(HostId(0))
-  expect small_run("cut h\ncrash attacher", 5m).cluster.scheduler.watch.is_up(HostId(0))
+  expect run_until(one_service("cut h0"), 5m).cluster.scheduler.watch.is_silent(HostId(0))
+  expect run_until(one_service("cut h0; crash attacher"), 5m).cluster.scheduler.watch
+    .is_up(HostId(0))
 }
 
 test "storage takes 3 to 8 seconds unless the script says otherwise" {
   // The command arrives at 2s.
   times = List.filled_by(100, seed => {
-    volumes = small_run("run s on h", 2s, seed).cluster.storage.volumes.values()
+    volumes = run_until(one_service("run s on h0"), 2s, seed).cluster.storage.volumes.values()
     (volumes[0].busy_until else panic("it's done already")).seconds() - 2
   })
 
   expect Set.of(times) == Set.of([3, 4, 5, 6, 7, 8])
 }
 
-// Where each service is running at this time, or "-". The hosts are h0, h1 and so on, and each
-// service is one letter and has one disk of the same name in capitals. Semicolons separate lines.
-fn places(slots: [Int], services: Str, script: Str, until: Duration) -> Text {
-  var text = "zones z\n"
-  for index, count in slots { text += "host h{index} in z slots {count}\n" }
-  for name in services.words() {
-    text += "disk {name.upper_ascii()} in z\nservice {name} uses {name.upper_ascii()}\n"
-  }
-
-  var simulation = Simulation(scenario.parse(text + script.replace(";", "\n")), 1)
-  while simulation.now < until { _ = simulation.advance() }
-  cluster = simulation.cluster
-  cluster.scheduler.layout.services
-    .map((id, _) => {
-      running_on(cluster, id).first().map(host => "h{Int(host)}") else "-"
-    })
-    .join(" ")
-}
-
 test "a service takes free slots over those of one that can't leave yet" {
   script = "run b on h0; run x on h1; at 30s slow X 50m; at 30s stop x;"
     + "at 1m move b to h1; at 2m run a anywhere"
-  expect places([1, 1, 2], "a b x", script, 3m) == "h2 h0 -"
+  expect play([1, 1, 2], "a b x", script, 3m).places() == "h2 h0 -"
 }
 
 // No service waits beside a suitable host with more unused slots than all who wait for it need,
@@ -242,10 +207,8 @@ fn expect_no_idle_room(cluster: Cluster, given: Scenario) {
 
 test "while detaches are stuck, no service waits beside room that nobody else could use" {
   for seed in 0..1000 {
-    given = scenario.parse(crowd(seed))
-    var simulation = Simulation(given, seed)
-    while simulation.now < 20m { _ = simulation.advance() }
-    expect_no_idle_room(simulation.cluster, given)
+    text = crowd(seed)
+    expect_no_idle_room(run_until(text, 20m, seed).cluster, scenario.parse(text))
   }
 }
 
@@ -253,14 +216,14 @@ const stuck_on_h2 = "run x on h2; at 30s slow X 50m; at 30s stop x;"
 
 test "a service keeps running while the one whose slot it needs can't leave" {
   script = stuck_on_h2 + "run a on h0; run b on h1; at 1m move a to h1; at 1m move b to h2"
-  expect places([1, 1, 1], "a b x", script, 30m) == "h0 h1 -"
-  expect places([1, 1, 1], "a b x", script, 55m) == "h1 h2 -"
+  expect play([1, 1, 1], "a b x", script, 30m).places() == "h0 h1 -"
+  expect play([1, 1, 1], "a b x", script, 55m).places() == "h1 h2 -"
 }
 
 test "two services don't both stop for one free slot" {
   script = stuck_on_h2 + "run a on h0; run b on h1; at 1m move a to h2; at 1m move b to h2"
-  expect places([1, 1, 2], "a b x", script, 30m) == "h2 h1 -"
-  expect places([1, 1, 2], "a b x", script, 55m) == "h2 h2 -"
+  expect play([1, 1, 2], "a b x", script, 30m).places() == "h2 h1 -"
+  expect play([1, 1, 2], "a b x", script, 55m).places() == "h2 h2 -"
 }
 
 // Slow moves that take turns can outlast the hour at which a run is cut short.
@@ -297,33 +260,28 @@ test "a move never keeps a service down for another's slow detach, and every mov
 test "a swap goes ahead though others queue behind it" {
   script = "run a on h0; run b on h1; run c on h2; run d on h3;"
     + "at 1m move a to h1; at 1m move b to h0; at 1m move c to h0; at 1m move d to h2"
-  expect places([1, 1, 1, 1], "c d a b", script, 5m) == "h2 h3 h1 h0"
+  expect play([1, 1, 1, 1], "c d a b", script, 5m).places() == "h2 h3 h1 h0"
 }
 
 test "a run doesn't end while a restarted attacher is catching up over a slow network" {
-  script = "run s on h\nat 3s crash attacher\nat 1m network takes 6m to 6m\nat 2m restart attacher"
-  var simulation = small_run("at 3s cut scheduler\n{script}\nat 2m heal scheduler", 0s)
-  while not simulation.is_over() { _ = simulation.advance() }
-  expect simulation.cluster.hosts[HostId(0)].is_running(ServiceId(0))
+  script = "run s on h0; at 3s crash attacher; at 1m network takes 6m to 6m; at 2m restart attacher"
+  run = run_to_end(one_service("at 3s cut scheduler; {script}; at 2m heal scheduler"))
+  expect run.cluster.hosts[HostId(0)].is_running(ServiceId(0))
 }
 
 test "however two nodes fail before the network slows, nothing changes after a run ends" {
   set_time_limit(120s)
-  nodes: List<Text> = ["h", "scheduler", "attacher", "storage", "power"]
+  nodes: List<Text> = ["h0", "scheduler", "attacher", "storage", "power"]
   moment = each(1, 4, 9, 15, 21, 24, 27)  // in each phase of a start and a stop
-  var script = "run s on h\nat 20s stop s\nat 2m network takes 6m to 6m\n"
+  var script = "run s on h0; at 20s stop s; at 2m network takes 6m to 6m;"
   for node in [nodes[each(0..5)], nodes[each(0..5)]] {
-    script += "at {moment}s crash {node}\nat 2m restart {node}\n"
+    script += "at {moment}s crash {node}; at 2m restart {node};"
   }
 
-  var simulation = small_run(script, 0s)
-  while not simulation.is_over() { _ = simulation.advance() }
-
-  end = simulation.now
+  var run = run_to_end(one_service(script))
+  end = run.now
   if end == 2m + overtime { return }  // It was cut short.
-  while simulation.now < end + 30m {
-    expect not simulation.advance().any(step => step.is_progress())
-  }
+  follow(edit run, end + 30m, (_, steps) => { expect not steps.any(step => step.is_progress()) })
 }
 
 // Delivers a copy of each message that's on its way to power, in a copy of the cluster. None may
@@ -342,49 +300,48 @@ fn expect_no_request_hurts_newcomers(cluster: Cluster, mail_at_placing: Map<Host
 test "no request to turn a host off can end a later placement, and no host is kept empty for good" {
   set_time_limit(120s)
   for seed in 0..300 {
-    given = scenario.parse(outage(seed))
-    var simulation = Simulation(given, seed), mail_at_placing = Map<HostId, Int>()
-    while not simulation.is_over() {
-      sent_count = simulation.cluster.mail.sent_count
-      steps = simulation.advance()
+    text = outage(seed)
+    var simulation = start(text, seed), mail_at_placing = Map<HostId, Int>(), sent_before = 0
+    follow(edit simulation, none, (run, steps) => {
       for step in steps {
         if step is :scheduler(:entered(placement, :attaching)) {
-          mail_at_placing[placement.host] = sent_count
+          mail_at_placing[placement.host] = sent_before
         }
       }
 
-      if steps.is_empty() { continue }
-      expect_safe(simulation.cluster)
-      expect_no_request_hurts_newcomers(simulation.cluster, mail_at_placing)
-    }
+      sent_before = run.cluster.mail.sent_count
+      if steps.is_empty() { return }
+      expect_safe(run.cluster)
+      expect_no_request_hurts_newcomers(run.cluster, mail_at_placing)
+    })
 
-    expect_settled(simulation.cluster, given)
+    expect_settled(simulation.cluster, scenario.parse(text))
     expect simulation.cluster.mail.messages.all((_, message) => message.is_heartbeat())
   }
 }
 
-// h is asked to be turned off at 66s, and is heard again at 71s.
-const heard_again = "run s on h\nat 20s cut h\nat 51s stop s\nat 70s heal h\n"
+// h0 is asked to be turned off at 66s, and is heard again at 71s.
+const heard_again = "run s on h0; at 20s cut h0; at 51s stop s; at 70s heal h0;"
 
 test "a host that falls silent again is turned off, whatever became of the last take-back" {
   // The take-back is confirmed, or it or its confirmation arrives after the new request at 126s.
   fate = each(
     "",
-    "at 70s lag power 1m\nat 72s lag power 0s",
-    "at 72s lag scheduler 1m\nat 73s lag scheduler 0s",
+    "at 70s lag power 1m; at 72s lag power 0s",
+    "at 72s lag scheduler 1m; at 73s lag scheduler 0s",
   )
-  script = "{heard_again}crash power\nat 70s restart power\nat 72s cut h\n{fate}\n"
-    + "at 80s cut power\nat 125s heal power\nat 125s lag power 20s"
-  expect small_run(script, 146s).cluster.hosts[HostId(0)].is_on
-  expect small_run(script, 146s).cluster.scheduler.watch.may_be_turned_off(HostId(0))
-  expect not small_run(script, 147s).cluster.hosts[HostId(0)].is_on
+  script = "{heard_again}crash power; at 70s restart power; at 72s cut h0; {fate};"
+    + "at 80s cut power; at 125s heal power; at 125s lag power 20s"
+  expect run_until(one_service(script), 146s).cluster.hosts[HostId(0)].is_on
+  expect run_until(one_service(script), 146s).cluster.scheduler.watch.may_be_turned_off(HostId(0))
+  expect not run_until(one_service(script), 147s).cluster.hosts[HostId(0)].is_on
 }
 
 test "a take-back that comes too late is told that the host is off" {
   // The request arrives at 77s, and the reply to it is lost.
-  script = "{heard_again}lag power 10s\nat 77s cut scheduler\nat 78s heal scheduler"
-  expect small_run(script, 82s).cluster.scheduler.watch.is_up(HostId(0))
-  expect small_run(script, 83s).cluster.scheduler.watch.of(HostId(0)).health == :off
+  script = "{heard_again}lag power 10s; at 77s cut scheduler; at 78s heal scheduler"
+  expect run_until(one_service(script), 82s).cluster.scheduler.watch.is_up(HostId(0))
+  expect run_until(one_service(script), 83s).cluster.scheduler.watch.of(HostId(0)).health == :off
 }
 
 test "a scheduler that was away turns a host off only if it's still cut off" {
@@ -392,19 +349,21 @@ test "a scheduler that was away turns a host off only if it's still cut off" {
   heals = each(true, false)
   for leaves in 45..66 by 2 {
     for away in 15..80 by 4 {
-      // h is silent from 46s, and its stop times out at 66s.
-      script = "run s on h\nat 20s cut h\nat 51s stop s\nat {leaves}s {fault} scheduler\n"
-        + "at {leaves + away}s {repair} scheduler\n"
-        + if heals { "at {leaves + away}s heal h" } else { "" }
-      expect small_run(script, 4m).cluster.hosts[HostId(0)].is_on == heals
+      // h0 is silent from 46s, and its stop times out at 66s.
+      script = "run s on h0; at 20s cut h0; at 51s stop s; at {leaves}s {fault} scheduler;"
+        + "at {leaves + away}s {repair} scheduler;"
+        + if heals { "at {leaves + away}s heal h0" } else { "" }
+      expect run_until(one_service(script), 4m).cluster.hosts[HostId(0)].is_on == heals
     }
   }
 }
 
 test "restarting a scheduler that's up doesn't make it listen" {
-  script = "run s on h\nat 20s cut h\nat 51s stop s\nat 60s restart scheduler"
-  expect not small_run(script, 67s).cluster.hosts[HostId(0)].is_on
-  expect small_run("at 60s crash scheduler\n{script}", 96s).cluster.hosts[HostId(0)].is_on
+  script = "run s on h0; at 20s cut h0; at 51s stop s; at 60s restart scheduler"
+  expect not run_until(one_service(script), 67s).cluster.hosts[HostId(0)].is_on
+  expect run_until(one_service("at 60s crash scheduler; {script}"), 96s).cluster.hosts[HostId(
+    0
+  )].is_on
 }
 
 test "a service that's started during a move never keeps the mover down, and every move ends" {
@@ -418,40 +377,40 @@ const moving_to_h2 =
 
 test "a mover keeps its slot against a service that goes down later" {
   script = moving_to_h2 + "run b on h1; at 1m run b anywhere; at 1m drain h0; at 1m crash h1"
-  expect places([1, 1, 2], "b a x", script, 5m) == "- h2 -"
+  expect play([1, 1, 2], "b a x", script, 5m).places() == "- h2 -"
 }
 
 test "a service that's started during a move goes elsewhere if it can" {
-  expect places([1, 2, 2], "b a x", moving_to_h2 + "at 65s run b anywhere", 90s) == "h1 - -"
+  expect play([1, 2, 2], "b a x", moving_to_h2 + "at 65s run b anywhere", 90s).places() == "h1 - -"
 }
 
 test "a mover that may go anywhere isn't sent off to make room for a latecomer" {
   script = stuck_on_h2
     + "run a on h0; drain h1; at 1m run a anywhere; at 1m drain h0;"
     + "at 62s undrain h1; at 62s run b on h2"
-  expect places([1, 1, 2], "b a x", script, 5m) == "- h2 -"
+  expect play([1, 1, 2], "b a x", script, 5m).places() == "- h2 -"
 }
 
 test "a mover gives up its slot if it's no longer wanted there" {
   script = moving_to_h2 + "at 65s run b on h2; at 70s {each("stop a", "move a to h1")}"
-  expect places([1, 1, 2], "b a x", script, 90s) == "h2 - -"
+  expect play([1, 1, 2], "b a x", script, 90s).places() == "h2 - -"
 }
 
 test "a mover gives up its slot if the host can no longer be placed on" {
   script = moving_to_h2 + "at 65s run b on h2; at 70s drain h2; at 71s undrain h2"
-  expect places([1, 1, 2], "b a x", script, 90s) == "h2 - -"
+  expect play([1, 1, 2], "b a x", script, 90s).places() == "h2 - -"
 }
 
 test "a service with no disks isn't held back by a mover's slots" {
   script = "service e;" + moving_to_h2 + "at 65s run e on h2"
-  expect places([1, 1, 2], "a x", script, 90s) == "- - h2"
+  expect play([1, 1, 2], "a x", script, 90s).places() == "- - h2"
 }
 
 const swap_with_h2 = "run a on h0; run b on h2; at 1m move a to h2; at 1m move b to h0;"
 
 test "the first of a swap to stop keeps the slot that the second leaves" {
   script = stuck_on_h2 + swap_with_h2 + "at 65s run c on h2"
-  expect places([1, 1, 2], "c a b x", script, 5m) == "- h2 h0 -"
+  expect play([1, 1, 2], "c a b x", script, 5m).places() == "- h2 h0 -"
 }
 
 // a stops first, and then its host gets a slow detach too.
@@ -461,23 +420,23 @@ const swap_from_h2 =
 
 test "the second of a swap gets the slot that the first leaves" {
   (latecomer, stays) = each(("at 65s run c on h2", "-"), ("run c on h1; at 65s move c to h2", "h1"))
-  expect places([1, 1, 2], "c a b x", swap_from_h2 + latecomer, 5m) == "{stays} h0 h2 -"
+  expect play([1, 1, 2], "c a b x", swap_from_h2 + latecomer, 5m).places() == "{stays} h0 h2 -"
 }
 
 test "a swap that's called off keeps nothing from its first service" {
-  expect places([1, 1, 2], "a b x", swap_from_h2 + "at 65s move a to h2", 5m) == "h2 h0 -"
+  expect play([1, 1, 2], "a b x", swap_from_h2 + "at 65s move a to h2", 5m).places() == "h2 h0 -"
 }
 
 test "a swap doesn't hold back a service that was waiting when it began" {
   script = swap_with_h2 + "at 1m slow A 30m; at 1m run c on h2"
-  expect places([1, 1, 2], "a b c", script, 5m) == "- h2 h2"
+  expect play([1, 1, 2], "a b c", script, 5m).places() == "- h2 h2"
 }
 
 test "on a lossy network, a run ends at the first quiet moment with nobody waiting, or the limit" {
   set_time_limit(120s)
   loss = each(1, 50, 80, 99)
   for seed in 0..50 {
-    var simulation = small_run("lose {loss}%\nrun s on h", 0s, seed)
+    var simulation = start(one_service("lose {loss}%; run s on h0"), seed)
     while simulation.now < overtime {
       is_quiet =
         simulation.now >= simulation.last_progress + 5m + 3 * simulation.network.longest_trip
@@ -496,12 +455,11 @@ test "a wait that can't end is seen through to the limit only while some message
     ("lose 99%", true),
     ("lose 0%", false),
     ("lose 100%", false),
-    ("lose 50%\nlose 0%", false),
+    ("lose 50%; lose 0%", false),
   )
-  var simulation = small_run("{losses}\ndrain h\nrun s on h", 0s)
-  while not simulation.is_over() { _ = simulation.advance() }
-  expect simulation.now == 1h or simulation.now < 6m
-  expect (simulation.now == 1h) == is_seen_through
+  end = end_of("{losses}; drain h0; run s on h0")
+  expect end == 1h or end < 6m
+  expect (end == 1h) == is_seen_through
 }
 
 test "a storm with groups breaks no rule, and the cluster settles after it" (seed: u32) {
@@ -515,16 +473,15 @@ test "in a crowd, no move leaves a group short, or keeps a service down, and all
     text = with_groups(rush(seed), seed)
     expect_short_outages(text, seed)
 
-    var simulation = Simulation(scenario.parse(text), seed)
-    while simulation.now < 5m {
-      for step in simulation.advance() {
+    var simulation = start(text, seed)
+    follow(edit simulation, 5m, (run, steps) => {
+      layout = run.cluster.scheduler.layout
+      for step in steps {
         :host(_, :stopped(id)) = step else continue
-        layout = simulation.cluster.scheduler.layout
         group = layout.services[id].group else continue
-        expect simulation.now < 2m
-          or fellows_hosts(simulation.cluster, id).size >= layout.groups[group].needs
+        expect run.now < 2m or fellows_hosts(run.cluster, id).size >= layout.groups[group].needs
       }
-    }
+    })
   }
 }
 
@@ -533,8 +490,8 @@ test "a group that needs nobody, and isn't spread, changes no step" {
   for seed in 0..150 {
     for text in [storm(seed), rush(seed)] {
       names = scenario.parse(text).layout.services.map((_, service) => service.name)
-      var plain = Simulation(scenario.parse(text), seed)
-      var grouped = Simulation(scenario.parse("{text}group g needs 0 of {names.join(" ")}"), seed)
+      var plain = start(text, seed)
+      var grouped = start("{text}group g needs 0 of {names.join(" ")}", seed)
       while plain.now < 6m { expect grouped.advance() == plain.advance() }
     }
   }
@@ -554,8 +511,8 @@ test "until a deadline is reached, its drain is an ordinary one" {
   for seed in 0..240 {
     text = maintenance(seed)
     ordinary = text.lines().map(line => line.cut_text(" within ").0).join("\n")
-    var timed = Simulation(scenario.parse(text), seed)
-    var plain = Simulation(scenario.parse(ordinary), seed)
+    var timed = start(text, seed)
+    var plain = start(ordinary, seed)
     while plain.now < 6m {
       steps = timed.advance()
       if steps.any(step => step is :scheduler(:reached_deadline(_))) { break }
@@ -571,18 +528,18 @@ test "in a crowd, no deadline leaves a group short" {
   var held_past_deadline = 0
   for seed in 0..300 {
     text = with_deadlines(with_groups(rush(seed), seed), seed)
-    var simulation = Simulation(scenario.parse(text), seed), serving = Set<ServiceId>()
-    while simulation.now < 6m {
-      for step in simulation.advance() {
+    var simulation = start(text, seed), serving = Set<ServiceId>()
+    follow(edit simulation, 6m, (run, steps) => {
+      layout = run.cluster.scheduler.layout
+      for step in steps {
         if step is :scheduler(:entered(placement, :running)) { serving.add(placement.service) }
         :host(_, :stopped(id)) = step else continue
-        layout = simulation.cluster.scheduler.layout
         group = layout.services[id].group else continue
-        if serving.swap_remove(id) and simulation.cluster.scheduler.wish(id) != :stopped {
-          expect fellows_hosts(simulation.cluster, id).size >= layout.groups[group].needs
+        if serving.swap_remove(id) and run.cluster.scheduler.wish(id) != :stopped {
+          expect fellows_hosts(run.cluster, id).size >= layout.groups[group].needs
         }
       }
-    }
+    })
 
     controller = simulation.cluster.scheduler
     held_past_deadline += serving.count(
