@@ -1,5 +1,13 @@
-// Examples of what a drain's deadline does.
+// Tests what a drain's deadline does.
+import ./layout { ServiceId }
+import ./makers/additions { with_deadlines, with_groups }
+import ./makers/crowds { rush }
+import ./makers/maintenance { maintenance }
+import ./makers/storms { storm }
+import ./makers/trades { reshuffle }
 import ./replay { play }
+import ./runs { follow, start }
+import ./settling_audit { fellows_hosts, weather_through }
 
 // The time and the host of each deadline that's reached in two minutes.
 fn reached(script: Str) -> Text {
@@ -62,12 +70,6 @@ test "a service that stopped for a move before the deadline keeps its slot" {
   expect play([1, 1], "b a", script, 2m).places() == "- h1"
 }
 
-test "a deadline breaks up a swap that has begun" {
-  script = "run a on h0; run b on h1; at 20s move a to h1; at 20s move b to h0;"
-    + "at 22s drain h1 within 0s"
-  expect play([1, 1], "a b", script, 1m).places() == "- h0"
-}
-
 test "undrain doesn't take back a stop, and the service comes back" {
   script = "run a on h0; at 20s drain h0 within 0s; at 21s undrain h0"
   expect play([1], "a", script, 25s).places() == "-"
@@ -124,4 +126,53 @@ test "a member that's held back past the deadline keeps no slot" {
   script = "group g needs 1 of a b; run a on h0; run x on h1; at 20s drain h1 within 0s;"
     + "at 20s move a to h2; at 20s move x to h2; at 20s drain h0 within 0s"
   expect play([1, 1, 1], "a b x", script, 1m).places() == "h0 - h2"
+}
+
+test "deadlines among faults break no rule, and the cluster settles after them" (seed: u32) {
+  _ = weather_through(with_deadlines(with_groups(storm(seed), seed), seed), seed)
+  _ = weather_through(with_deadlines(reshuffle(seed), seed), seed)
+}
+
+test "until a deadline is reached, its drain is an ordinary one" {
+  set_time_limit(120s)
+  for seed in 0..240 {
+    text = maintenance(seed)
+    ordinary = text.lines().map(line => line.cut_text(" within ").0).join("\n")
+    var timed = start(text, seed)
+    var plain = start(ordinary, seed)
+    while plain.now < 6m {
+      steps = timed.advance()
+      if steps.any(step => step is :scheduler(:reached_deadline(_))) { break }
+      expect steps.filter(step => step is not :cue(_))
+        == plain.advance().filter(step => step is not :cue(_))
+    }
+  }
+}
+
+// A group has no say in a `stop`, or over a member that hasn't been heard to run.
+test "in a crowd, no deadline leaves a group short" {
+  set_time_limit(120s)
+  var held_back_count = 0
+  for seed in 0..300 {
+    text = with_deadlines(with_groups(rush(seed), seed), seed)
+    var simulation = start(text, seed), serving = Set<ServiceId>()
+    follow(edit simulation, 6m, (run, steps) => {
+      layout = run.cluster.scheduler.layout
+      for step in steps {
+        if step is :scheduler(:entered(placement, :running)) { serving.add(placement.service) }
+        :host(_, :stopped(id)) = step else continue
+        group = layout.services[id].group else continue
+        if serving.swap_remove(id) and run.cluster.scheduler.wish(id) != :stopped {
+          expect fellows_hosts(run.cluster, id).size >= layout.groups[group].needs
+        }
+      }
+    })
+
+    controller = simulation.cluster.scheduler
+    held_back_count += serving.count(
+      id => controller.active_host(id) is some(host) and controller.goals.overdue.has(host)
+    )
+  }
+
+  expect held_back_count >= 20
 }

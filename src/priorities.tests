@@ -1,5 +1,8 @@
-// Examples of who gets room that several services want.
+// Tests who gets room that several services want.
+import ./makers/maintenance { maintenance }
+import ./makers/shortages { shortage }
 import ./replay { play }
+import ./room_audit { expect_fair_shares }
 
 // x's slot on h1 is free from about 90s. a is running on h0, and waits for that slot from 20s.
 const a_waits = "run x on h1; at 15s slow X 1m; at 20s stop x; run a on h0; at 20s move a to h1;"
@@ -47,12 +50,6 @@ test "if such a move has to give way, the one that was waiting behind it has the
   expect play([1, 1], "a c d x", script, 3m).places() == places
 }
 
-test "a service that's down doesn't spoil a swap that leaves no room for it" {
-  script =
-    "run a on h0; run b on h1; at 15s run c anywhere; at 20s move a to h1; at 20s move b to h0"
-  expect play([1, 1], "a b c", script, 2m).places() == "h1 h0 -"
-}
-
 test "a service is down from the second that its host is known to have rebooted" {
   script = "{a_waits} run c on h2; at 21s run c anywhere; at 21s drain h0; at 21s drain h2;"
     + "at 41s crash h2; at 42s restart h2"
@@ -90,14 +87,18 @@ test "a service that's down goes before one on a silent host, in room that a mov
   expect play([1, 1, 1], "a c d", script, 3m).places() == "h1 h2 h0"
 }
 
-test "a swap that has begun keeps its room from a service that's down or on a silent host" {
-  script = "run a on h0; run b on h1; at 15s slow A 1m; at 20s move a to h1; at 20s move b to h0;"
-    + each(c_is_cut_off, "at 30s run c anywhere")
-  expect play([1, 1, 1], "a b c", script + "; at 15s drain h2", 4m).places().starts_with("h1 h0 ")
-}
-
 test "a running service gives way, though the one that it made room for then can't use what's left" {
   script = "disk P in z0; disk Q in z0; service large uses P Q; {a_waits} {c_is_cut_off}"
     + "at 25s run large on h0"
   expect play([2, 1, 1], "a c x", script, 46s).reason("a").starts_with("waits for a suitable host")
+}
+
+test "when room is short, none goes to a healthy service that would fit one with nowhere to go" {
+  set_time_limit(120s)
+  for seed in 0..4000 { expect_fair_shares(shortage(seed), seed, 3m) }
+}
+
+test "among faults too, no room goes to a healthy service that would fit one with nowhere to go" {
+  set_time_limit(120s)
+  for seed in 0..600 { expect_fair_shares(maintenance(seed), seed, 6m) }
 }

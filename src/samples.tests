@@ -1,4 +1,4 @@
-// Values that the nodes' tests share.
+// Values that several files of tests share.
 import ./layout { DiskId, HostId, ServiceId }
 import ./protocol { DiskOrder, HostOrder, Placement }
 
@@ -16,3 +16,6 @@ pub fn attach(placement: Placement) -> DiskOrder { DiskOrder { placement, action
 pub fn detach(placement: Placement) -> DiskOrder { DiskOrder { placement, action: :detach } }
 pub fn run(placement: Placement) -> HostOrder { HostOrder { placement, action: :run } }
 pub fn stop(placement: Placement) -> HostOrder { HostOrder { placement, action: :stop } }
+
+// The start of a script in which x holds a slot on h2 for 50 minutes, while its disk detaches.
+pub const stuck_on_h2 = "run x on h2; at 30s slow X 50m; at 30s stop x;"
