@@ -1,18 +1,7 @@
 # Compares the cost of a run with that of its twin, which is as long and does as much, but all at
 # once. It goes by CPU time, since other scripts run beside it.
 
-# Prints a scenario: the zones z and y, this many hosts of 5 slots in z, this many services with a disk
-# each, and then what this awk code prints.
-cluster() {
-  awk "BEGIN {
-    print \"zones z y\"
-    for (h = 0; h < $1; h++) print \"host h\" h \" in z slots 5\"
-    for (s = 0; s < $2; s++) print \"disk d\" s \" in z\\nservice s\" s \" uses d\" s
-    $3
-  }"
-}
-
-# Runs the scenario in this file, and prints the milliseconds that it took. Its output goes to `out`.
+# Runs the scenario in this file, and prints the milliseconds that it took.
 # It's given up after 100 seconds.
 cost() (
   ulimit -t 100
@@ -21,12 +10,15 @@ cost() (
   awk -F '[ms ]' 'NR == 2 { print int(1000 * (60 * ($1 + $4) + $2 + $5)) }' times
 )
 
-# Expects the scenario in the file `slow` to cost at most three times the one in `quick`, or as many
-# times as the second argument says.
-expect_ratio() {
+# expect_cheap SCENARIO SETTING TWIN_SETTING [RATIO]
+# SCENARIO is a function that prints one for a setting. With the first, it may cost at most RATIO times
+# as much as with the twin's, or three times if that's left out.
+expect_cheap() {
+  "$1" "$2" > slow
+  "$1" "$3" > quick
   quick=$(cost quick)
   slow=$(cost slow)
-  if [ "$slow" -gt $((quick * ${2:-3})) ]; then
+  if [ "$slow" -gt $((quick * ${4:-3})) ]; then
     echo "$1: it took ${slow}ms, and its twin ${quick}ms"
     exit 1
   fi
