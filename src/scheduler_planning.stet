@@ -68,7 +68,7 @@ type Outcome = settled | unsettled
 fn Scheduler.replan(self) -> Decisions {
   var planning = Planning { scheduler: self, decided: Decisions { ..@decided, may_stop: Set() } }
 
-  // It takes a second round to hold back a move that a service in need was relying on.
+  // A rescue mends what a later round has done, so a plan that takes one round gets none.
   if planning.hold_round() == :settled { return planning.decided }
 
   var rescued = Set<ServiceId>()
@@ -80,6 +80,7 @@ fn Scheduler.replan(self) -> Decisions {
   }
 }
 
+// Drafts a plan, lets go those in it that can be spared, and holds back those that then can't be.
 fn Planning.hold_round(edit self) -> Outcome {
   @drop_reservations()
   allowance = @allowance()
@@ -124,14 +125,15 @@ fn Planning.follow(edit self, draft: Draft) {
 // Decisions that give these services a host, and in which nobody has been let go yet.
 data Rescue { services: List<ServiceId>, decided: Decisions }
 
-// A round can leave a service in need with no host, by holding back the move that was to make room
-// for it. If it would fit in the room of those that were let go, it gets that room, and who may
-// stop is decided afresh.
+// A later round can leave a service in need with no host, by holding back the move that was to make
+// room for it. If it would fit in the room of those that were let go, it gets that room, and who
+// may stop is decided afresh.
 fn Planning.find_rescue(self, already_rescued: Set<ServiceId>) -> Rescue? {
   stranded = @scheduler.layout.services.keys()
     .filter(service => @is_stranded(service) and not already_rescued.has(service))
   if stranded.is_empty() or @decided.may_stop.is_empty() { return none }
 
+  // The trial goes back to the last plan's reservations, as if no round had let anyone go.
   var trial = Planning {
     scheduler: @scheduler,
     decided: Decisions { ..@decided, may_stop: Set(), reserved: @scheduler.decided.reserved },
