@@ -311,12 +311,29 @@ The choice of hosts, the reading of a scenario, the simulated network, the repea
 also only tested. Lookups and arithmetic are checked at run time, and only tests show that they never panic.
 
 ## The files
-src/ has a module for each node, though the power service's switches are in cluster.stet. That file
-joins the nodes and states the rules, and consistency.stet says why they hold. The rules for
-placing a service and turning a host off are in scheduler.stet, with their terms in
-scheduler_rules.stet. scheduler_pooling.stet lists the hosts that would do, planner.stet chooses among them,
-and planner_yielding.stet takes room back for a service in need. departures.stet says when a running service
-may stop for its move, and scheduler_reserving.stet keeps its slots for it. scheduler_draining.stet has a
-drain's deadline. For groups, scheduler_spreading.stet keeps members apart, and scheduler_sparing.stet
-holds them back, in the order that turns.stet gives. replay.tests reads a trace back, report_audit.tests a
-report, and room_audit.tests checks who gets room. test/transcripts/ has scenarios with their whole output.
+Each node has a module in src/. These are the places to start reading:
+
+| Files in src/ | What they do |
+|-|-|
+| main.stet, scenario.stet | Read the command line and the scenario. |
+| simulation.stet, network.stet | Drive the cluster a second at a time, and carry its messages. |
+| cluster.stet, consistency.stet | Join the nodes, state the safety rules, and say why they hold. The power service's switches are here too. |
+| scheduler.stet, scheduler_rules.stet | Lead a placement through its phases, and state the rules for placing a service and turning a host off. |
+| scheduler_planning.stet | Plans again when something changes. Its first comment gives the order of the steps. |
+| The other scheduler_\*.stet | Each has one job, such as goals, drafts, reservations, deadlines, groups or waits, which its first comment gives. |
+| standing.stet | Says how badly a service needs a host, and what it keeps meanwhile. |
+| planner.stet, planner_yielding.stet | Choose hosts, and take room back for a service in need. |
+| departures.stet, turns.stet | Decide when a running service may stop, and which members of a group go first. |
+| narration.stet, report.stet | Write the trace and the report. |
+
+A .tests file that's named for a module tests that module. The other tests and their helpers are these:
+
+| Files | What they do |
+|-|-|
+| src/faults.tests, power_offs.tests, moves.tests, swaps.tests, priorities.tests, groups.tests, deadlines.tests | Each tests one topic, by examples and by random scenarios. |
+| src/makers/ | Makes the random scenarios. It has no tests, and src/makers.tests pins what each seed gives. |
+| src/runs.tests | Sets up a run and advances it. |
+| src/\*replay.tests, src/\*audit.tests | Read a trace back, and check a run or a report, apart from the code that they check. |
+| test/transcripts/ | Holds scenarios with their whole output, which src/main.tests lists. |
+| test/answers_\*.sh, test/cost_\*.sh | Run large scenarios through the built program, and check what it prints or what it costs. |
+| test/run.sh | Tries the built program's files and exit codes. |
