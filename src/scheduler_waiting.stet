@@ -5,6 +5,11 @@ part of scheduler
 pub type Wait = for_a_host | for_slots(HostId) | for_group(GroupId)
 
 pub fn Scheduler.wait(self, service: ServiceId) -> Wait? {
+  // A wanted service that's on a host, and has nothing to wait for, is wanted on that host.
+  claim if result is none and @wish(service) != :stopped and @active_host(service) is some(host) {
+    @is_wanted_on(service, host)
+  }
+
   if not @needs_host(service) { return none }
   if @assignments.get(service)?.phase is some(:stopping | :detaching | :force_detaching) {
     return none
